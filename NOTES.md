@@ -1,0 +1,18 @@
+# Notes
+
+## Open questions
+- **May two solves overlap?** All the loads are given, so they could. But in a simulation each time
+  step needs the one before, and times that came from overlapping them would say nothing about
+  one. So no thread starts a solve until the last is complete, and those waits are counted.
+- **What is a barrier's cost in waits?** A wait is taken to be one thread waiting for one other, so
+  a barrier among T threads counts as T(T - 1).
+- **Which formats?** The spec names none. The equations are a lower triangular Matrix Market file,
+  and the loads and the displacements are plain text with a line for each solve.
+
+## Rules that must always hold
+1. A row is never computed before all the rows it reads.
+2. A wait is removed only when the remaining waits and each thread's own order imply it.
+3. Every wait that the others imply is removed.
+4. The displacements match the single-threaded solve bit for bit, and printing them loses no bit.
+5. The threads never wait for each other forever.
+6. Equations or loads that can't be solved are refused with the reason, and never answered.
