@@ -1,0 +1,30 @@
+// Matrices for the tests of several modules.
+import random
+import ./matrix { Entry, Matrix }
+
+pub type SampleSize = Int where 1 <= it <= 40
+pub type Percent = Int where 0 <= it <= 100
+
+// The recipe for a random matrix, which a test can take as a generated parameter.
+pub data Sample { size: SampleSize, density: Percent, seed: u16 }
+
+pub fn Sample.matrix(self) -> Matrix {
+  var rng = random.new(@seed), entries = List<Entry>()
+  for row in 0..@size {
+    entries.push(Entry { row: u32(row), column: u32(row), value: 1.0 + rng.float() })
+    for column in 0..row {
+      // Squaring favors sparse patterns, which have several rows to a level.
+      if rng.below(100 * 100) < @density * @density {
+        entries.push(Entry { row: u32(row), column: u32(column), value: rng.float() - 0.5 })
+      }
+    }
+  }
+
+  rng.shuffle(edit entries)
+  Matrix(@size, entries)
+}
+
+pub fn random_loads(count: Size) -> List<F64> {
+  var rng = random.new(1)
+  List.filled_by(count, _ => rng.float() - 0.5)
+}
