@@ -1,0 +1,77 @@
+// Reads equations in Matrix Market's coordinate format: a banner, a line of sizes, and then a line
+// for each entry.
+import ./matrix { Entry, Matrix }
+
+table Problem | message: Str {
+  bad_banner  | "expected %%MatrixMarket matrix coordinate real general"
+  bad_sizes   | "expected the numbers of rows, columns and entries"
+  not_square  | "the matrix isn't square"
+  bad_size    | "the matrix must have from 1 to 4,294,967,295 rows"
+  bad_entry   | "expected a row, a column and a finite number"
+  outside     | "the entry is outside the matrix"
+  too_many    | "there are more entries than the line of sizes says"
+  too_few     | "the file ends before its last entry"
+}
+
+pub type Malformed { line: Int, problem: Problem }
+
+pub Malformed is Shown {
+  fn text(self) -> Text { "line {@line}: {@problem.message}" }
+}
+
+data Sizes { rows: u32, entries: Int }
+
+// Fails with Malformed, or with matrix.Unsolvable.
+pub fn parse(text: [u8]) -> Matrix {
+  lines = text.lines()
+  if not is_banner(lines.first() else []) { fail Malformed { line: 1, problem: :bad_banner } }
+
+  var declared: Sizes? = none, entries = List<Entry>()
+  for at, line in lines {
+    content = line.trim()
+    if content.is_empty() or content.starts_with("%") { continue }
+    {
+      if declared is some(sizes) {
+        if entries.size == sizes.entries { fail Problem.too_many }
+        entries.push(parse_entry(content, sizes.rows))
+      } else {
+        declared = parse_sizes(content)
+      }
+    } catch problem {
+      fail Malformed { line: at + 1, problem }
+    }
+  }
+
+  sizes = declared else fail Malformed { line: lines.size + 1, problem: :bad_sizes }
+  if entries.size < sizes.entries { fail Malformed { line: lines.size + 1, problem: :too_few } }
+  Matrix(sizes.rows, entries)
+}
+
+// A `symmetric` file lists only a lower triangle too, but it stands for a matrix that isn't one.
+fn is_banner(line: [u8]) -> Bool {
+  banner = line.utf8_lossy().lower_ascii()
+  banner.words().list() is ["%%matrixmarket", "matrix", "coordinate", "real" | "integer", "general"]
+}
+
+fn parse_sizes(line: [u8]) -> Sizes {
+  numbers = line.words().map(word => word.parse_digits(10))
+  [some(rows), some(columns), some(entries)] = numbers else fail Problem.bad_sizes
+  if rows != columns { fail Problem.not_square }
+  if not (1 <= rows <= u32.max_value()) { fail Problem.bad_size }
+  Sizes { rows: u32(rows), entries }
+}
+
+fn parse_entry(line: [u8], size: u32) -> Entry {
+  [row, column, value] = line.words().list() else fail Problem.bad_entry
+  Entry {
+    row: parse_index(row, size),
+    column: parse_index(column, size),
+    value: value.to_float() else fail Problem.bad_entry,
+  }
+}
+
+fn parse_index(word: [u8], size: u32) -> u32 {
+  number = word.to_int() else fail Problem.bad_entry
+  if not (1 <= number <= size) { fail Problem.outside }
+  u32(number - 1)
+}
