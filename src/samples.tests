@@ -4,6 +4,8 @@ import ./matrix { Entry, Matrix }
 
 pub type SampleSize = Int where 1 <= it <= 40
 pub type Percent = Int where 0 <= it <= 100
+pub type FewThreads = Int where 1 <= it <= 6
+pub type SmallGrain = Int where 1 <= it <= 4
 
 // The recipe for a random matrix, which a test can take as a generated parameter.
 pub data Sample { size: SampleSize, density: Percent, seed: u16 }
@@ -22,6 +24,17 @@ pub fn Sample.matrix(self) -> Matrix {
 
   rng.shuffle(edit entries)
   Matrix(@size, entries)
+}
+
+// Returns a matrix in which row r reads the rows in `reads[r]`.
+pub fn with_pattern(reads: [List<u32>]) -> Matrix {
+  var entries = List<Entry>()
+  for row, columns in reads {
+    entries.push(Entry { row: u32(row), column: u32(row), value: 3.0 })
+    for column in columns { entries.push(Entry { row: u32(row), column, value: -0.7 }) }
+  }
+
+  Matrix(reads.size, entries)
 }
 
 pub fn random_loads(count: Size) -> List<F64> {

@@ -1,0 +1,59 @@
+// Assigns rows to threads. A row's *level* is the length of the longest chain of rows that it
+// depends on, so the rows of one level don't read each other. Each level is cut into *tasks*, at
+// most one for each thread.
+import ./matrix { Matrix }
+
+pub type ThreadCount = Int where 1 <= it <= 256  // The runtime can't start more.
+
+// The fewest entries that are worth a thread, since a signal costs as much as a hundred or so.
+pub type Grain = Int where 1 <= it
+
+pub data Task { thread: Size, level: Size, rows: List<u32> }
+
+// Tasks are known by their index in `tasks`, which is in order of level. A thread runs its own in
+// that order. `threads` counts only those that have any.
+pub data Schedule { threads: Size, levels: Size, tasks: List<Task> }
+
+pub fn Schedule.new(matrix: Matrix, max_threads: ThreadCount, grain: Grain) -> Schedule {
+  levels = rows_by_level(matrix)
+  var tasks = List<Task>(), threads = 0
+  for level, rows in levels {
+    shares = divide(matrix, rows, max_threads, grain)
+    threads = max(threads, shares.size)
+    for thread, share in take shares { tasks.push(Task { thread, level, rows: share }) }
+  }
+
+  Schedule { threads, levels: levels.size, tasks }
+}
+
+fn rows_by_level(matrix: Matrix) -> List<List<u32>> {
+  var level_of = List<Int>(), levels = List<List<u32>>()
+  for row in 0..matrix.size() {
+    var level = 0
+    for earlier in matrix.reads(row) { level = max(level, level_of[earlier] + 1) }
+    level_of.push(level)
+    if level == levels.size { levels.push([]) }
+    levels[level].push(u32(row))
+  }
+
+  levels
+}
+
+// Cuts a level into runs with about the same number of entries. Rows that are numbered alike tend
+// to be neighbors in the structure, so a thread mostly reads what it computed itself.
+fn divide(matrix: Matrix, rows: [u32], max_threads: ThreadCount, grain: Grain) -> List<List<u32>> {
+  total = rows.sum(row => entry_count(matrix, row))
+  count = (total / grain).clamp(1, min(max_threads, rows.size))
+  var shares = List.filled(count, List<u32>()), before = 0
+  for row in rows {
+    entries = entry_count(matrix, row)
+    shares[(before + entries / 2) * count / total].push(row)
+    before += entries
+  }
+
+  // One long row can cover several shares.
+  shares.retain(share => not share.is_empty())
+  shares
+}
+
+fn entry_count(matrix: Matrix, row: Int) -> Int { matrix.reads(row).size + 1 }
