@@ -12,6 +12,9 @@ pub data Task { thread: Size, level: Size, rows: List<u32> }
 
 // Tasks are known by their index in `tasks`, which is in order of level. A thread runs its own in
 // that order. `threads` counts only those that have any.
+//
+// After the last level, each thread has a *closing* task with no rows. It waits for the whole
+// solve, as a simulation's next time step would.
 pub data Schedule { threads: Size, levels: Size, tasks: List<Task> }
 
 pub fn Schedule.new(matrix: Matrix, max_threads: ThreadCount, grain: Grain) -> Schedule {
@@ -23,8 +26,11 @@ pub fn Schedule.new(matrix: Matrix, max_threads: ThreadCount, grain: Grain) -> S
     for thread, share in take shares { tasks.push(Task { thread, level, rows: share }) }
   }
 
+  for thread in 0..threads { tasks.push(Task { thread, level: levels.size, rows: [] }) }
   Schedule { threads, levels: levels.size, tasks }
 }
+
+pub fn Schedule.is_closing(self, task: Task) -> Bool { task.level == @levels }
 
 fn rows_by_level(matrix: Matrix) -> List<List<u32>> {
   var level_of = List<Int>(), levels = List<List<u32>>()

@@ -6,22 +6,35 @@ import ./schedule { Schedule }
 pub type Waits = List<List<Size>>
 
 // Returns a wait for each pair of tasks on different threads where one reads a row of the other.
+// A closing task waits for each other thread's last rows.
 pub fn direct(matrix: Matrix, schedule: Schedule) -> Waits {
   owners = owners_of_rows(schedule, matrix.size())
-  var waits = Waits()
-  for task in schedule.tasks {
-    var sources = Set<Size>()
-    for row in task.rows {
-      for earlier in matrix.reads(row) {
-        owner = owners[earlier] else panic("every row is in a task")
-        if schedule.tasks[owner].thread != task.thread { sources.add(owner) }
-      }
+  var waits = Waits(), last_of_thread = Map<Size, Size>()
+  for id, task in schedule.tasks {
+    var sources = if schedule.is_closing(task) {
+      last_of_thread.values()
+    } else {
+      last_of_thread[task.thread] = id
+      tasks_read(matrix, owners, task.rows)
     }
 
-    waits.push(sources.keys().sorted())
+    sources.retain(source => schedule.tasks[source].thread != task.thread)
+    sources.sort()
+    waits.push(sources)
   }
 
   waits
+}
+
+fn tasks_read(matrix: Matrix, owners: [Size?], rows: [u32]) -> List<Size> {
+  var sources = Set<Size>()
+  for row in rows {
+    for earlier in matrix.reads(row) {
+      sources.add(owners[earlier] else panic("every row is in a task"))
+    }
+  }
+
+  sources.keys()
 }
 
 // Returns the task that computes each row.

@@ -74,5 +74,7 @@ test "the remaining waits put each row after all that it reads, and have no cycl
     for row in task.rows {
       expect matrix.reads(row).all(earlier => computed.has(earlier))
     }
+
+    if schedule.is_closing(task) { expect computed.size == matrix.size() }
   }
 }
