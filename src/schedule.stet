@@ -32,6 +32,12 @@ pub fn Schedule.new(matrix: Matrix, max_threads: ThreadCount, grain: Grain) -> S
 
 pub fn Schedule.is_closing(self, task: Task) -> Bool { task.level == @levels }
 
+pub fn Schedule.tasks_by_thread(self) -> List<List<Size>> {
+  var ids = List.filled(@threads, List<Size>())
+  for id, task in @tasks { ids[task.thread].push(id) }
+  ids
+}
+
 fn rows_by_level(matrix: Matrix) -> List<List<u32>> {
   var level_of = List<Int>(), levels = List<List<u32>>()
   for row in 0..matrix.size() {

@@ -1,0 +1,36 @@
+// Counters that threads signal each other through. They only rise, so nothing is reset between
+// solves, and a thread that looks late can't miss a signal.
+import shared_memory { Words }
+import tasks
+
+// Counters are 128 bytes apart, since processors fetch cache lines in pairs.
+const stride = 16
+
+// About 100 microseconds. A longer wait usually means that the other thread has lost its core.
+const spins_before_sleep = 5000
+
+pub data NoSharedMemory {}
+
+pub type Counters { words: Words }
+
+// Returns `count` counters, all at 0.
+pub fn Counters.new(count: Size) -> Counters {
+  Counters { words: shared_memory.new_words(count * stride) else fail NoSharedMemory {} }
+}
+
+// A thread that sees the new value also sees all that this one stored before it.
+pub fn Counters.raise_to(self, counter: Size, value: Size) {
+  @words.set(counter * stride, u64(value))
+}
+
+pub fn Counters.wait_for(self, counter: Size, value: Size) {
+  var spins = 0
+  while @words.get(counter * stride) < u64(value) {
+    if spins < spins_before_sleep {
+      shared_memory.pause()
+      spins += 1
+    } else {
+      _ = tasks.sleep(1us)
+    }
+  }
+}

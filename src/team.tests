@@ -1,0 +1,49 @@
+// `simulate` runs the threads in many orders, switching between them at shared loads and stores.
+import ./matrix { Matrix }
+import ./samples { FewThreads, Sample, SmallGrain, random_loads, with_pattern }
+import ./steps { have_same_bits }
+
+with SharedWords = shared_memory.FakeWords.new()
+
+// Returns whether `solve` gives the single-threaded bits for three steps.
+fn agrees<E>(matrix: Matrix, solve: fn([List<F64>]) -> Solved fails E) -> Bool {
+  var unknowns = random_loads(3 * matrix.size()).chunks(matrix.size()).map(step => copy step)
+  solved = solve(unknowns)
+  for edit step in unknowns { matrix.solve(edit step) }
+  have_same_bits(solved.displacements, unknowns)
+}
+
+fn agrees_with_signals(matrix: Matrix, schedule: Schedule, kept: Waits) -> Bool {
+  agrees(matrix, loads => solve_with_signals(schedule, Layout(matrix, schedule), kept, loads))
+}
+
+// Three levels of three rows. The last level reads the first too, and those waits are implied.
+fn braced() -> Matrix {
+  with_pattern([[], [], [], [1], [2], [0], [2, 4], [0, 5], [1, 3]])
+}
+
+test "signals give the single-threaded bits for any matrix" (
+  sample: Sample,
+  threads: FewThreads,
+  grain: SmallGrain,
+) {
+  matrix = sample.matrix()
+  schedule = Schedule(matrix, threads, grain)
+  kept = waits.reduce(schedule, waits.direct(matrix, schedule))
+  expect agrees_with_signals(matrix, schedule, kept)
+}
+
+test "signals give the single-threaded bits in any order of the threads" {
+  matrix = braced()
+  schedule = Schedule(matrix, 3, 1)
+  direct = waits.direct(matrix, schedule)
+  kept = waits.reduce(schedule, direct)
+  expect waits.count(direct) == 15 and waits.count(kept) == 12
+  expect simulate(only: [], () => agrees_with_signals(matrix, schedule, kept))
+}
+
+test "without the waits, the results would differ" {
+  matrix = braced()
+  schedule = Schedule(matrix, 3, 1)
+  expect not agrees_with_signals(matrix, schedule, Waits.filled(schedule.tasks.size, []))
+}
