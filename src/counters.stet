@@ -23,6 +23,9 @@ pub fn Counters.raise_to(self, counter: Size, value: Size) {
   @words.set(counter * stride, u64(value))
 }
 
+// This publishes earlier stores too.
+pub fn Counters.increment(self, counter: Size) { _ = @words.add(counter * stride, 1) }
+
 pub fn Counters.wait_for(self, counter: Size, value: Size) {
   var spins = 0
   while @words.get(counter * stride) < u64(value) {

@@ -49,6 +49,25 @@ fn stages_by_thread(schedule: Schedule, layout: Layout, waits: Waits) -> List<Li
   }))
 }
 
+// Runs the same tasks on the same threads, but all of them meet after every level.
+pub fn solve_with_barriers(schedule: Schedule, layout: Layout, loads: [List<F64>]) -> Solved {
+  tasks_of_thread = schedule.tasks_by_thread()
+  arrivals = Counters(1)
+  solve_on_threads(schedule.threads, layout, loads, (unknowns, thread, step) => {
+    var level = 0
+    for id in tasks_of_thread[thread] {
+      // A thread also attends the barriers of levels in which it has no rows.
+      while level < schedule.tasks[id].level {
+        level += 1
+        arrivals.increment(0)
+        arrivals.wait_for(0, (step * schedule.levels + level) * schedule.threads)
+      }
+
+      layout.compute(unknowns, step, layout.slots_of_task[id])
+    }
+  })
+}
+
 // Each thread calls `solve_share(unknowns, thread, step)` for every step in turn.
 fn solve_on_threads(
   threads: Size,

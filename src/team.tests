@@ -17,12 +17,16 @@ fn agrees_with_signals(matrix: Matrix, schedule: Schedule, kept: Waits) -> Bool 
   agrees(matrix, loads => solve_with_signals(schedule, Layout(matrix, schedule), kept, loads))
 }
 
+fn agrees_with_barriers(matrix: Matrix, schedule: Schedule) -> Bool {
+  agrees(matrix, loads => solve_with_barriers(schedule, Layout(matrix, schedule), loads))
+}
+
 // Three levels of three rows. The last level reads the first too, and those waits are implied.
 fn braced() -> Matrix {
   with_pattern([[], [], [], [1], [2], [0], [2, 4], [0, 5], [1, 3]])
 }
 
-test "signals give the single-threaded bits for any matrix" (
+test "signals and barriers give the single-threaded bits for any matrix" (
   sample: Sample,
   threads: FewThreads,
   grain: SmallGrain,
@@ -31,6 +35,7 @@ test "signals give the single-threaded bits for any matrix" (
   schedule = Schedule(matrix, threads, grain)
   kept = waits.reduce(schedule, waits.direct(matrix, schedule))
   expect agrees_with_signals(matrix, schedule, kept)
+  expect agrees_with_barriers(matrix, schedule)
 }
 
 test "signals give the single-threaded bits in any order of the threads" {
@@ -40,6 +45,11 @@ test "signals give the single-threaded bits in any order of the threads" {
   kept = waits.reduce(schedule, direct)
   expect waits.count(direct) == 15 and waits.count(kept) == 12
   expect simulate(only: [], () => agrees_with_signals(matrix, schedule, kept))
+}
+
+test "barriers give the single-threaded bits in any order of the threads" {
+  matrix = each(braced(), with_pattern([[], [], [], [0, 1, 2], [3], [3], [3]]))
+  expect simulate(only: [], () => agrees_with_barriers(matrix, Schedule(matrix, 3, 1)))
 }
 
 test "without the waits, the results would differ" {
