@@ -11,6 +11,10 @@ const spins_before_sleep = 5000
 
 pub data NoSharedMemory {}
 
+pub NoSharedMemory is Shown {
+  fn text(self) -> Text { "there isn't enough memory for the threads to share" }
+}
+
 pub type Counters { words: Words }
 
 // Returns `count` counters, all at 0.
@@ -32,8 +36,8 @@ pub fn Counters.wait_for(self, counter: Size, value: Size) {
     if spins < spins_before_sleep {
       shared_memory.pause()
       spins += 1
-    } else {
-      _ = tasks.sleep(1us)
+    } else if tasks.sleep(1us) is :canceled {
+      panic("nothing cancels a solve")
     }
   }
 }

@@ -1,17 +1,24 @@
 import cli
+import cores
 import io
 import system
+import ./comparison { compare }
 import ./market
-import ./matrix { Matrix }
+import ./schedule { Grain, ThreadCount }
 import ./steps { LoadParser }
 
 // Solves sparse lower triangular equations for each line of loads, and prints the displacements.
+// Standard error gets the waits and times of direct signals, and of a barrier per level.
 data Options {
   matrix: cli.File,       // the equations, in Matrix Market's coordinate format
   loads: cli.FileOrDash,  // a line for each time step, with a load for each row, or - for stdin
+  threads: ThreadCount?,  // use up to N threads (default: one for each core)
+  grain: Grain = 256,     // give a level a thread for every N of its entries
 }
 
-Options is cli.Cli { matrix as "MATRIX", loads as "LOADS" }
+Options is cli.Cli {
+  matrix as "MATRIX", loads as "LOADS", threads as "-t --threads"
+}
 
 type Failure = bad_input(Text) | not_solved(Text) | output_lost(Text)
 
@@ -19,17 +26,6 @@ fn read_loads(file: cli.FileOrDash, rows: Size) -> List<List<F64>> {
   var parser = LoadParser(rows)
   io.reader_or_stdin(file.path()).each_line(line => parser.add_line(line))
   parser.finish()
-}
-
-fn solve(matrix: Matrix, take unknowns: List<List<F64>>) -> List<List<F64>> {
-  for at, edit step in unknowns {
-    matrix.solve(edit step)
-    if step.find_where(unknown => not unknown.is_finite()) is some(row) {
-      fail Failure.not_solved("step {at + 1}: the displacement of row {row + 1} overflows")
-    }
-  }
-
-  unknowns
 }
 
 fn print_displacements(displacements: [List<F64>]) {
@@ -44,10 +40,15 @@ fn run(options: Options) {
   }
 
   loads = read_loads(options.loads, matrix.size()) catch e { fail Failure.bad_input("loads: {e}") }
-  displacements = solve(matrix, loads)
-  print_displacements(displacements) catch e {
+  comparison = compare(matrix, loads, options.threads else cores.count(), options.grain) catch e {
+    fail Failure.not_solved("{e}")
+  }
+
+  print_displacements(comparison.displacements) catch e {
     fail Failure.output_lost("the output is incomplete: {e}")
   }
+
+  io.print_error(comparison.report())
 }
 
 fn main() -> u8 {

@@ -1,7 +1,10 @@
 // These tests run the real main on a simulated machine.
+import shared_memory
 import server/scenarios { CommandResult, run_command }
 
-// Rows 3 and 4 each read both of rows 1 and 2.
+with SharedWords = shared_memory.FakeWords.new()
+
+// Only row 2 goes to a second thread. Row 3's wait for it makes row 4's needless.
 const frame = """
   %%MatrixMarket matrix coordinate real general
   4 4 8
@@ -10,8 +13,8 @@ const frame = """
   3 1 -1
   3 2 1
   3 3 4
-  4 1 1
   4 2 -2
+  4 3 2
   4 4 1
   """
 
@@ -26,8 +29,29 @@ fn refused(exit_code: u8, message: Str) -> CommandResult {
 
 test "prints a line of displacements for each line of loads" with scenarios {
   with_tool(() => {
-    expect run_command("frame quake") == CommandResult { stdout: "1 2 0.5 3\n-0 0 0.25 1\n" }
+    result = run_command("frame quake" + each("", " -t 1", " -t 2 --grain 1", " -t 256 --grain 1"))
+    expect result.exit_code == 0 and result.stdout == "1 2 0.5 3\n-0 0 0.25 0.5\n"
     expect run_command("frame -", input: "2 1 3 0").stdout == "1 2 0.5 3\n"
+  })
+}
+
+test "compares the waits on standard error" with scenarios {
+  with_tool(() => {
+    lines = run_command("frame quake --threads 2 --grain 1").stderr.lines().map(line => copy line)
+    expect lines.size == 7 and lines[0].starts_with("4 rows, 3 levels, 2 steps, 2 threads; ")
+
+    // The times that follow depend on how the simulated threads take turns.
+    expect lines[2].starts_with("single thread               0 ")
+    expect lines[3].starts_with("barrier per level           6 ")
+    expect lines[4].starts_with("all signals                 4 ")
+    expect lines[5].starts_with("reduced signals             2 ")
+  })
+}
+
+test "refuses options that are out of range" with scenarios {
+  with_tool(() => {
+    result = run_command("frame quake " + each("-t 0", "-t 257", "--grain 0"))
+    expect result.exit_code == 2 and result.stdout == ""
   })
 }
 
