@@ -2,7 +2,7 @@
 import cores
 import shared_memory { Words }
 import ./counters { Counters, NoSharedMemory }
-import ./layout { Layout, Slots }
+import ./layout { Layout }
 import ./schedule { Schedule }
 import ./waits { Waits }
 
@@ -14,7 +14,7 @@ pub data Solved { displacements: List<List<F64>>, time: Duration }
 data Wait { thread: Size, progress: Size }
 
 // A task as its thread runs it. It has a signal only if another task waits for it.
-data Stage { waits: List<Wait>, slots: Slots, signal: Size? }
+data Stage { waits: List<Wait>, task: Size, signal: Size? }
 
 pub fn solve_with_signals(
   schedule: Schedule,
@@ -22,7 +22,7 @@ pub fn solve_with_signals(
   waits: Waits,
   loads: [List<F64>],
 ) -> Solved {
-  stages = stages_by_thread(schedule, layout, waits)
+  stages = stages_by_thread(schedule, waits)
   progress = Counters(schedule.threads)
   solve_on_threads(schedule.threads, layout, loads, (unknowns, thread, step) => {
     earlier_steps = step * schedule.tasks.size
@@ -31,20 +31,20 @@ pub fn solve_with_signals(
         progress.wait_for(wait.thread, earlier_steps + wait.progress)
       }
 
-      layout.compute(unknowns, step, stage.slots)
+      layout.compute(unknowns, step, stage.task)
       if stage.signal is some(signal) { progress.raise_to(thread, earlier_steps + signal) }
     }
   })
 }
 
-fn stages_by_thread(schedule: Schedule, layout: Layout, waits: Waits) -> List<List<Stage>> {
+fn stages_by_thread(schedule: Schedule, waits: Waits) -> List<List<Stage>> {
   awaited = Set.of(waits.flatten())
   schedule.tasks_by_thread().map(ids => ids.map(id => Stage {
     waits: waits[id].map(source => Wait {
       thread: schedule.tasks[source].thread,
       progress: source + 1,
     }),
-    slots: layout.slots_of_task[id],
+    task: id,
     signal: if awaited.has(id) { id + 1 } else { none },
   }))
 }
@@ -63,7 +63,7 @@ pub fn solve_with_barriers(schedule: Schedule, layout: Layout, loads: [List<F64>
         arrivals.wait_for(0, (step * schedule.levels + level) * schedule.threads)
       }
 
-      layout.compute(unknowns, step, layout.slots_of_task[id])
+      layout.compute(unknowns, step, id)
     }
   })
 }
