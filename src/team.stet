@@ -23,7 +23,7 @@ pub fn solve_with_signals(
   loads: [List<F64>],
 ) -> Solved {
   stages = stages_by_thread(schedule, waits)
-  progress = Counters(schedule.threads)
+  progress = Counters(count: schedule.threads, threads: schedule.threads)
   solve_on_threads(schedule.threads, layout, loads, (unknowns, thread, step) => {
     earlier_steps = step * schedule.tasks.size
     for stage in stages[thread] {
@@ -52,7 +52,7 @@ fn stages_by_thread(schedule: Schedule, waits: Waits) -> List<List<Stage>> {
 // Runs the same tasks on the same threads, but all of them meet after every level.
 pub fn solve_with_barriers(schedule: Schedule, layout: Layout, loads: [List<F64>]) -> Solved {
   tasks_of_thread = schedule.tasks_by_thread()
-  arrivals = Counters(1)
+  arrivals = Counters(count: 1, threads: schedule.threads)
   solve_on_threads(schedule.threads, layout, loads, (unknowns, thread, step) => {
     var level = 0
     for id in tasks_of_thread[thread] {
