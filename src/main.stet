@@ -1,11 +1,15 @@
 import cli
 import cores
 import io
+import parallel
 import system
 import ./comparison { compare }
 import ./market
 import ./schedule { Grain, ThreadCount }
 import ./steps { LoadParser }
+
+// About this many numbers are turned into text at a time, on all cores.
+const numbers_per_batch = 1 << 22
 
 // Solves sparse lower triangular equations for each line of loads, and prints the displacements.
 // Standard error gets the waits and times of direct signals, and of a barrier per level.
@@ -28,9 +32,11 @@ fn read_loads(file: cli.FileOrDash, rows: Size) -> List<List<F64>> {
   parser.finish()
 }
 
-fn print_displacements(displacements: [List<F64>]) {
+fn print_displacements(displacements: [List<F64>], rows: Size) {
   io.with_stdout(add => {
-    for step in displacements { add(steps.format_step(step)) }
+    for batch in displacements.chunks(numbers_per_batch.ceil_div(rows)) {
+      for line in parallel.map(batch, step => steps.format_step(step)) { add(line) }
+    }
   })
 }
 
@@ -44,7 +50,7 @@ fn run(options: Options) {
     fail Failure.not_solved("{e}")
   }
 
-  print_displacements(comparison.displacements) catch e {
+  print_displacements(comparison.displacements, matrix.size()) catch e {
     fail Failure.output_lost("the output is incomplete: {e}")
   }
 
