@@ -1,6 +1,7 @@
 // Works out which tasks have to wait for which, and removes the waits that others imply.
 import ./matrix { Matrix }
-import ./schedule { Schedule }
+import ./schedule { Schedule, Task }
+import ./timeline { Span, keeps_thread_order, keeps_waits }
 
 // For each task, the tasks of other threads that must finish before it starts, in rising order.
 pub type Waits = List<List<Size>>
@@ -50,14 +51,59 @@ fn owners_of_rows(schedule: Schedule, rows: Size) -> List<Size?> {
 // A vector clock: all the tasks of thread t that are numbered below `clock[t]` have finished.
 type VectorClock = List<Size>
 
+spec fn has_seen(clock: [Size], tasks: [Task], id: Int) -> Bool {
+  0 <= id < tasks.size and tasks[id].thread < clock.size and id < clock[tasks[id].thread]
+}
+
+spec fn is_true_at(timeline: [Span], tasks: [Task], clock: [Size], moment: Int) -> Bool {
+  every id in 0..timeline.size {
+    if has_seen(clock, tasks, id) { timeline[id].end <= moment }
+  }
+}
+
 // The transitive reduction. It takes a step for each wait, and one for each thread at each task and
 // at each wait that's kept.
 pub fn reduce(schedule: Schedule, waits: Waits) -> Waits {
+  require waits.size == schedule.tasks.size
+
+  // A wait is removed only when the remaining waits and each thread's own order imply it.
+  claim every timeline: [Span] {
+    if keeps_thread_order(timeline, schedule.tasks) and keeps_waits(timeline, result) {
+      keeps_waits(timeline, waits)
+    }
+  }
+
+  // No wait is added, and each is for an earlier task, so they can't form a cycle.
+  claim result.size == waits.size
+  claim every id in 0..result.size {
+    every source in result[id] { source < id and waits[id].has(source) }
+  }
+
+  tasks = schedule.tasks
   var clocks = List.filled(schedule.threads, VectorClock.filled(schedule.threads, 0))
   var clock_after = List<VectorClock>(), kept = Waits()
-  for id, task in schedule.tasks {
+  for id, task in tasks {
+    invariant kept.size == id and clock_after.size == id
+    invariant every done in 0..id {
+      every source in kept[done] { source < done and waits[done].has(source) }
+    }
+
+    invariant every timeline: [Span] {
+      if keeps_thread_order(timeline, tasks) and keeps_waits(timeline, kept) {
+        keeps_waits(timeline, waits[..id])
+          and every done in 0..id {
+            is_true_at(timeline, tasks, clock_after[done], timeline[done].end)
+          }
+          and every next in id..tasks.size {
+            if tasks[next].thread < clocks.size {
+              is_true_at(timeline, tasks, clocks[tasks[next].thread], timeline[next].start)
+            }
+          }
+      }
+    }
+
     edit clock = clocks[task.thread]
-    kept.push(keep_unknown(schedule, waits[id], clock_after, edit clock))
+    kept.push(keep_unknown(tasks, waits[id], clock_after, edit clock))
     clock[task.thread] = id + 1
     clock_after.push(clock)
   }
@@ -68,19 +114,44 @@ pub fn reduce(schedule: Schedule, waits: Waits) -> Waits {
 // Returns the `sources` that a thread with this clock still has to wait for, and advances the clock
 // past them. Only a later task can imply an earlier one, so going backward finds all of those.
 fn keep_unknown(
-  schedule: Schedule,
+  tasks: [Task],
   sources: [Size],
   clock_after: [VectorClock],
   edit clock: VectorClock,
 ) -> List<Size> {
+  claim every source in result { sources.has(source) and source < clock_after.size }
+  claim every source in sources { result.has(source) or has_seen(clock, tasks, source) }
+  claim every id in 0..tasks.size {
+    if has_seen(clock, tasks, id) {
+      has_seen(old clock, tasks, id)
+        or any source in result { has_seen(clock_after[source], tasks, id) }
+    }
+  }
+
   var kept = List<Size>()
-  for source in reverse sources {
-    if source < clock[schedule.tasks[source].thread] { continue }
+  for at, source in reverse sources {
+    invariant every other in kept { sources.has(other) and other < clock_after.size }
+    invariant every other in sources[at..] { kept.has(other) or has_seen(clock, tasks, other) }
+    invariant every id in 0..tasks.size {
+      if has_seen(clock, tasks, id) {
+        has_seen(old clock, tasks, id)
+          or any other in kept { has_seen(clock_after[other], tasks, id) }
+      }
+    }
+
+    if source < clock[tasks[source].thread] { continue }
     kept.push(source)
-    for thread, edit known in clock { known = max(known, clock_after[source][thread]) }
+    merge(edit clock, clock_after[source])
   }
 
   kept.reversed()
+}
+
+fn merge(edit clock: VectorClock, other: VectorClock) {
+  claim clock.size == old clock.size <= other.size
+  claim every thread in 0..clock.size { clock[thread] == max((old clock)[thread], other[thread]) }
+
+  for thread, edit known in clock { known = max(known, other[thread]) }
 }
 
 pub fn count(waits: Waits) -> Int { waits.sum(sources => sources.size) }
