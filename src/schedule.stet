@@ -30,7 +30,7 @@ pub fn Schedule.new(matrix: Matrix, max_threads: ThreadCount, grain: Grain) -> S
   Schedule { threads, levels: levels.size, tasks }
 }
 
-pub fn Schedule.is_closing(self, task: Task) -> Bool { task.level == @levels }
+pub fn Task.is_closing(self) -> Bool { @rows.is_empty() }
 
 pub fn Schedule.tasks_by_thread(self) -> List<List<Size>> {
   var ids = List.filled(@threads, List<Size>())

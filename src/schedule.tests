@@ -10,7 +10,7 @@ test "each row is in one task, at the first level after all that it reads" (
   var level_of = Map<u32, Int>()
   for task in schedule.tasks {
     expect task.thread < schedule.threads <= threads and task.level <= schedule.levels
-    expect task.rows.is_empty() == schedule.is_closing(task)
+    expect task.is_closing() == (task.level == schedule.levels)
     for row in task.rows {
       expect not level_of.has(row)
       after = matrix.reads(row).map(earlier => (level_of.get(earlier) else panic("too early")) + 1)
@@ -20,7 +20,7 @@ test "each row is in one task, at the first level after all that it reads" (
   }
 
   expect level_of.size == matrix.size()
-  expect schedule.tasks.count(task => schedule.is_closing(task)) == schedule.threads
+  expect schedule.tasks.count(task => task.is_closing()) == schedule.threads
 
   places = schedule.tasks.map(task => (task.level, task.thread))
   expect places.is_sorted() and Set.of(places).size == places.size

@@ -1,51 +1,91 @@
 // Works out which tasks have to wait for which, and removes the waits that others imply.
 import ./matrix { Matrix }
 import ./schedule { Schedule, Task }
-import ./timeline { Span, keeps_thread_order, keeps_waits }
+import ./timeline { Span, ends_before, keeps_thread_order, keeps_waits }
 
 // For each task, the tasks of other threads that must finish before it starts, in rising order.
 pub type Waits = List<List<Size>>
 
+// A row is never computed before all the rows it reads.
+pub proof fn rows_follow_what_they_read(matrix: Matrix, schedule: Schedule, timeline: [Span]) {
+  require keeps_thread_order(timeline, schedule.tasks)
+  require keeps_waits(timeline, reduce(schedule, direct(matrix, schedule)))
+
+  claim every id, task in schedule.tasks {
+    every row in task.rows {
+      every earlier in matrix.reads(row) {
+        any owner in 0..id {
+          schedule.tasks[owner].rows.has(earlier) and ends_before(timeline, owner, id)
+        }
+      }
+    }
+  }
+}
+
 // Returns a wait for each pair of tasks on different threads where one reads a row of the other.
 // A closing task waits for each other thread's last rows.
 pub fn direct(matrix: Matrix, schedule: Schedule) -> Waits {
-  owners = owners_of_rows(schedule, matrix.size())
+  claim result.size == schedule.tasks.size
+  claim every id, task in schedule.tasks {
+    every row in task.rows {
+      every earlier in matrix.reads(row) { is_ready(earlier, schedule.tasks, id, result[id]) }
+    }
+  }
+
+  tasks = schedule.tasks
   var waits = Waits(), last_of_thread = Map<Size, Size>()
-  for id, task in schedule.tasks {
-    var sources = if schedule.is_closing(task) {
+  var owners = List<Size?>.filled(matrix.size(), none)
+  for id, task in tasks {
+    invariant waits.size == id
+    invariant every row in 0..owners.size {
+      if owners[row] is some(owner) {
+        owner < id and any own in tasks[owner].rows { own == row }
+      }
+    }
+
+    invariant every done in 0..id {
+      every row in tasks[done].rows {
+        every earlier in matrix.reads(row) { is_ready(earlier, tasks, done, waits[done]) }
+      }
+    }
+
+    sources = if task.is_closing() {
       last_of_thread.values()
     } else {
       last_of_thread[task.thread] = id
       tasks_read(matrix, owners, task.rows)
     }
 
-    sources.retain(source => schedule.tasks[source].thread != task.thread)
-    sources.sort()
-    waits.push(sources)
+    waits.push(sources.filter(source => tasks[source].thread != task.thread).sorted())
+    for row in task.rows { owners[row] = id }
   }
 
   waits
 }
 
+// Whether task `id` can rely on `row` once it has waited for `sources`.
+spec fn is_ready(row: u32, tasks: [Task], id: Int, sources: [Size]) -> Bool {
+  id < tasks.size and any owner in 0..id {
+    tasks[owner].rows.has(row) and (tasks[owner].thread == tasks[id].thread or sources.has(owner))
+  }
+}
+
+// `owners` has the task that computes each row, for the tasks so far.
 fn tasks_read(matrix: Matrix, owners: [Size?], rows: [u32]) -> List<Size> {
+  claim every row in rows {
+    every earlier in matrix.reads(row) {
+      owners.get(earlier) is some(some(owner)) and result.has(owner)
+    }
+  }
+
   var sources = Set<Size>()
   for row in rows {
     for earlier in matrix.reads(row) {
-      sources.add(owners[earlier] else panic("every row is in a task"))
+      sources.add(owners[earlier] else panic("a row is scheduled after the rows that it reads"))
     }
   }
 
   sources.keys()
-}
-
-// Returns the task that computes each row.
-fn owners_of_rows(schedule: Schedule, rows: Size) -> List<Size?> {
-  var owners = List<Size?>.filled(rows, none)
-  for id, task in schedule.tasks {
-    for row in task.rows { owners[row] = id }
-  }
-
-  owners
 }
 
 // A vector clock: all the tasks of thread t that are numbered below `clock[t]` have finished.

@@ -75,6 +75,6 @@ test "the remaining waits put each row after all that it reads, and have no cycl
       expect matrix.reads(row).all(earlier => computed.has(earlier))
     }
 
-    if schedule.is_closing(task) { expect computed.size == matrix.size() }
+    if task.is_closing() { expect computed.size == matrix.size() }
   }
 }
