@@ -18,12 +18,29 @@ pub data Task { thread: Size, level: Size, rows: List<u32> }
 pub data Schedule { threads: Size, levels: Size, tasks: List<Task> }
 
 pub fn Schedule.new(matrix: Matrix, max_threads: ThreadCount, grain: Grain) -> Schedule {
+  // No row is left out.
+  claim every row: u32 {
+    if row < matrix.size() {
+      any task in result.tasks { task.rows.has(row) }
+    }
+  }
+
   levels = rows_by_level(matrix)
   var tasks = List<Task>(), threads = 0
   for level, rows in levels {
+    invariant every done in 0..level {
+      every row in levels[done] {
+        any task in tasks { task.rows.has(row) }
+      }
+    }
+
     shares = divide(matrix, rows, max_threads, grain)
     threads = max(threads, shares.size)
-    for thread, share in take shares { tasks.push(Task { thread, level, rows: share }) }
+    tasks.append(List.filled_by(shares.size, thread => Task {
+      thread,
+      level,
+      rows: shares[thread],
+    }))
   }
 
   for thread in 0..threads { tasks.push(Task { thread, level: levels.size, rows: [] }) }
@@ -39,8 +56,20 @@ pub fn Schedule.tasks_by_thread(self) -> List<List<Size>> {
 }
 
 fn rows_by_level(matrix: Matrix) -> List<List<u32>> {
+  claim every row: u32 {
+    if row < matrix.size() {
+      any rows in result { rows.has(row) }
+    }
+  }
+
   var level_of = List<Int>(), levels = List<List<u32>>()
   for row in 0..matrix.size() {
+    invariant every done: u32 {
+      if done < row {
+        any rows in levels { rows.has(done) }
+      }
+    }
+
     var level = 0
     for earlier in matrix.reads(row) { level = max(level, level_of[earlier] + 1) }
     level_of.push(level)
@@ -54,10 +83,18 @@ fn rows_by_level(matrix: Matrix) -> List<List<u32>> {
 // Cuts a level into runs with about the same number of entries. Rows that are numbered alike tend
 // to be neighbors in the structure, so a thread mostly reads what it computed itself.
 fn divide(matrix: Matrix, rows: [u32], max_threads: ThreadCount, grain: Grain) -> List<List<u32>> {
+  claim every row in rows {
+    any share in result { share.has(row) }
+  }
+
   total = rows.sum(row => entry_count(matrix, row))
   count = (total / grain).clamp(1, min(max_threads, rows.size))
   var shares = List.filled(count, List<u32>()), before = 0
-  for row in rows {
+  for at, row in rows {
+    invariant every done in rows[..at] {
+      any share in shares { share.has(done) }
+    }
+
     entries = entry_count(matrix, row)
     shares[(before + entries / 2) * count / total].push(row)
     before += entries
