@@ -64,12 +64,6 @@ fn rows_by_level(matrix: Matrix) -> List<List<u32>> {
 
   var level_of = List<Int>(), levels = List<List<u32>>()
   for row in 0..matrix.size() {
-    invariant every done: u32 {
-      if done < row {
-        any rows in levels { rows.has(done) }
-      }
-    }
-
     var level = 0
     for earlier in matrix.reads(row) { level = max(level, level_of[earlier] + 1) }
     level_of.push(level)

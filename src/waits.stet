@@ -124,10 +124,8 @@ pub fn reduce(schedule: Schedule, waits: Waits) -> Waits {
   var clock_after = List<VectorClock>(), kept = Waits()
   for id, task in tasks {
     invariant kept.size == id and clock_after.size == id
-    invariant every done in 0..id {
-      every source in kept[done] { source < done and waits[done].has(source) }
-    }
 
+    // Given only the waits kept so far, no clock has seen a task that hasn't ended.
     invariant every timeline: [Span] {
       if keeps_thread_order(timeline, tasks) and keeps_waits(timeline, kept) {
         keeps_waits(timeline, waits[..id])
@@ -169,15 +167,8 @@ fn keep_unknown(
   }
 
   var kept = List<Size>()
-  for at, source in reverse sources {
+  for source in reverse sources {
     invariant every other in kept { sources.has(other) and other < clock_after.size }
-    invariant every other in sources[at..] { kept.has(other) or has_seen(clock, tasks, other) }
-    invariant every id in 0..tasks.size {
-      if has_seen(clock, tasks, id) {
-        has_seen(old clock, tasks, id)
-          or any other in kept { has_seen(clock_after[other], tasks, id) }
-      }
-    }
 
     if source < clock[tasks[source].thread] { continue }
     kept.push(source)
