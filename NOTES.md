@@ -16,3 +16,14 @@
 4. The displacements match the single-threaded solve bit for bit, and printing them loses no bit.
 5. The threads never wait for each other forever.
 6. Equations or loads that can't be solved are refused with the reason, and never answered.
+
+## Other rules
+- A row subtracts its terms from left to right and then divides by its diagonal, in 64-bit floats
+  with no fused multiply-add. So the order of a file's entries doesn't change a bit of the result.
+- An entry that's given twice is refused, and not added up. One whose value is 0 is still a
+  dependency.
+- Both files may have blank lines, and comment lines that begin with `%`. There must be at least one
+  row and one step, and every number must be finite.
+- A matrix can have up to 4,294,967,295 rows, since a row's number has 32 bits.
+- Threads that would get no rows aren't started, and the report counts only those that are.
+- Displacements are printed as the shortest decimals that read back the same, including `-0`.
