@@ -1,8 +1,5 @@
 // These tests run the real main on a simulated machine.
-import shared_memory
 import server/scenarios { CommandResult, run_command }
-
-with SharedWords = shared_memory.FakeWords.new()
 
 // Only row 2 goes to a second thread. Row 3's wait for it makes row 4's needless.
 const frame = """

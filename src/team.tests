@@ -3,8 +3,6 @@ import ./matrix { Matrix }
 import ./samples { FewThreads, Sample, SmallGrain, random_loads, with_pattern }
 import ./steps { have_same_bits }
 
-with SharedWords = shared_memory.FakeWords.new()
-
 // Returns whether `solve` gives the single-threaded bits for three steps.
 fn agrees<E>(matrix: Matrix, solve: fn([List<F64>]) -> Solved fails E) -> Bool {
   var unknowns = random_loads(3 * matrix.size()).chunks(matrix.size()).map(step => copy step)

@@ -1,0 +1,105 @@
+// One thread's part of the matrix, and its inner loops. The thread knows each row by a *slot* in
+// its own list of unknowns.
+//
+// A task's rows don't read each other, so those of equal length are computed together, in the lanes
+// of a *block*. Each row's entries keep their order, which is why its result has the same bits.
+import ./matrix { Matrix }
+
+const block_rows = 4
+
+// Blocks of `lanes` rows each, one after another.
+type Blocks<lanes> {
+  diagonals: List<[F64; lanes]> = [],
+  columns: List<[u32; lanes]> = [],
+  values: List<[F64; lanes]> = [],
+}
+
+// Neighboring blocks whose rows all have `length` entries left of the diagonal.
+pub type Run {
+  is_wide: Bool,
+  first_slot: u32,
+  first_block: u32,
+  blocks: u32,
+  length: u32,
+  first_entry: Size,
+}
+
+pub type Kernel { wide: Blocks<block_rows> = Blocks {}, single: Blocks<1> = Blocks {} }
+
+pub fn Kernel.new() -> Kernel { Kernel {} }
+
+// Adds a task's rows, whose slots have to be consecutive, and returns the runs that compute them.
+pub fn Kernel.add(edit self, matrix: Matrix, slot_of_row: [u32], rows: [u32]) -> List<Run> {
+  var runs = List<Run>()
+  for alike in rows.chunks_by(row => matrix.reads(row).size) {
+    whole = alike.size - alike.size % block_rows
+    if whole > 0 {
+      runs.push(@wide.add_run(matrix, slot_of_row, alike[..whole]))
+    }
+
+    if whole < alike.size {
+      runs.push(@single.add_run(matrix, slot_of_row, alike[whole..]))
+    }
+  }
+
+  runs
+}
+
+fn Blocks.add_run(edit self, matrix: Matrix, slot_of_row: [u32], rows: [u32]) -> Run {
+  run = Run {
+    is_wide: lanes > 1,
+    first_slot: slot_of_row[rows[0]],
+    first_block: u32(@diagonals.size),
+    blocks: u32(rows.size / lanes),
+    length: u32(matrix.reads(rows[0]).size),
+    first_entry: @columns.size,
+  }
+
+  for block in rows.chunks(lanes) {
+    var diagonals = [0.0; lanes], columns = [u32(0); lanes], values = [0.0; lanes]
+    for lane, row in block { diagonals[lane] = matrix.diagonal[row] }
+    @diagonals.push(diagonals)
+    for at in 0..run.length {
+      for lane, row in block {
+        columns[lane] = slot_of_row[matrix.reads(row)[at]]
+        values[lane] = matrix.coefficients(row)[at]
+      }
+
+      @columns.push(columns)
+      @values.push(values)
+    }
+  }
+
+  run
+}
+
+// Turns the runs' loads in `numbers` into displacements, and puts those in `unknowns` too.
+pub simd fn Kernel.compute(self, runs: [Run], edit numbers: [F64], edit unknowns: [F64]) {
+  for run in runs {
+    if run.is_wide {
+      @wide.compute(run, edit numbers, edit unknowns)
+    } else {
+      @single.compute(run, edit numbers, edit unknowns)
+    }
+  }
+}
+
+inline fn Blocks.compute(self, run: Run, edit numbers: [F64], edit unknowns: [F64]) {
+  var slot: Size = run.first_slot, entry = run.first_entry
+  for diagonals in @diagonals[run.first_block..][..run.blocks] {
+    edit own = numbers[slot..][..lanes]
+    values = @values[entry..][..run.length]
+    var rest = [0.0; lanes]
+    for lane in 0..lanes { rest[lane] = own[lane] }
+    for at, columns in @columns[entry..][..run.length] {
+      for lane in 0..lanes { rest[lane] -= values[at][lane] * unknowns[columns[lane]] }
+    }
+
+    for lane in 0..lanes { rest[lane] /= diagonals[lane] }
+    for lane in 0..lanes { own[lane] = rest[lane] }
+    edit solved = unknowns[slot..][..lanes]
+    for lane in 0..lanes { solved[lane] = rest[lane] }
+    slot += lanes
+    entry += run.length
+  }
+}
