@@ -3,9 +3,10 @@
 ## Open questions
 - **May two solves overlap?** All the loads are given, so they could. But in a simulation each time
   step needs the one before, and times that came from overlapping them would say nothing about
-  one. So no thread starts a solve until the last is complete, and those waits are counted.
+  one. So no thread starts a solve until the one before has ended, and those waits count.
 - **What is a barrier's cost in waits?** A wait is taken to be one thread waiting for one other, so
-  a barrier among T threads counts as T(T - 1).
+  a barrier among T threads counts as T(T - 1). Every threaded method also takes a brief lock to
+  copy numbers between threads, which orders no rows and isn't counted.
 - **Which formats?** The spec names none. The equations are a lower triangular Matrix Market file,
   and the loads and the displacements are plain text with a line for each solve.
 

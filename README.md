@@ -15,19 +15,20 @@ others imply. It prints the displacements, and compares waits and times with a b
 That shakes a braced building of 30 by 30 joints and 60 floors for 200 time steps. The comparison
 goes to standard error:
 
-    54,000 rows, 118 levels, 200 steps, 4 threads; planned in 6.2 ms
+    54,000 rows, 118 levels, 200 steps, 4 threads; planned in 8.3 ms
                        waits/step  us/step  total ms
-    single thread               0    332.8      66.6
-    barrier per level        1416    181.3      36.3
-    all signals              1122    180.5      36.1
-    reduced signals           534    168.4      33.7
+    single thread               0    341.5      68.3
+    barrier per level        1416    243.3      48.7
+    all signals              1122    194.2      38.8
+    reduced signals           534    182.9      36.6
     All results match bit for bit.
 
 A wait is one thread waiting for one other, so a barrier among four threads counts as 12. The last
 three methods run the same rows on the same threads, and differ only in how they wait. The single
 thread runs plain forward substitution, whereas they compute four rows at a time, so part of their
 gain shows with `--threads 1` too. The times leave out reading and printing. A removed wait was only
-a look at a counter, so on a few cores the reduction saves many waits and little time.
+a look at a counter, so on a few cores the reduction saves many waits, but less time than one
+run differs from the next.
 
 ## Usage
 
@@ -43,7 +44,7 @@ a look at a counter, so on a few cores the reduction saves many waits and little
 
 It exits with 2 for a bad option or input, with 1 if it can't solve, as when a displacement
 overflows, and with 3 if output was lost. All steps are kept in memory, at about 32 bytes a load:
-5,000 steps of the building above take 8.5 GB and 25 seconds.
+5,000 steps of the building above take 8.5 GB and 22 seconds.
 
 ## What's proved, and what isn't
 
@@ -61,6 +62,6 @@ own order and its waits (src/waits.stet, src/schedule.stet):
 **Only tested:**
 - No remaining wait could be removed, no row is assigned twice, and a plan's closing waits cover the
   whole solve.
-- The threads follow the plan and don't hang. They're run in many simulated orders, and for real
-  against a solve written in Python, on x86-64 only.
+- The threads follow the plan, pass each other the right numbers and don't hang. They're run in many
+  simulated orders, and for real against a solve written in Python, on x86-64 only.
 - Files are read correctly, bad ones are refused, and printing loses no bit.
