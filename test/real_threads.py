@@ -60,9 +60,15 @@ def check_building(sizes, option_sets):
     check(f"building {sizes}", "building.mtx", "quake.txt", option_sets)
 
 
+def check_frame(sizes, option_sets):
+    subprocess.run([sys.executable, EXAMPLES / "frame.py", *sizes.split()], check=True)
+    check(f"frame {sizes}", "frame.mtx", "sway.txt", option_sets)
+
+
 random.seed(1)
 check_building("6 6 10 3000", ["-t 1", "-t 2 --grain 1", "-t 4 --grain 1"])
 check_building("40 40 80 10", ["", "-t 16"])
+check_frame("8 8 20 150", ["", "-t 1", "-t 3", "-t 16 --grain 16"])
 check_pattern("scattered", 20_000, 20, lambda row: random.choices(range(1, row), k=row % 9))
 check_pattern("chain", 100_000, 2, lambda row: [row - 1])
 check_pattern("one full row", 50_000, 2, lambda row: range(1, row) if row == 50_000 else [])
