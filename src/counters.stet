@@ -40,3 +40,28 @@ pub fn Counters.wait_for(self, counter: Size, value: Size) {
     }
   }
 }
+
+pub fn Counters.get(self, counter: Size) -> Int { ProcessCounters.count(@ids.id(counter)) }
+
+// Has threads do numbered jobs one at a time, in order, where each may take a long while.
+pub type Turns { ended: Counters, passed: tasks.Notify }
+
+pub fn Turns.new(threads: Size) -> Turns {
+  Turns { ended: Counters(count: 1, threads: threads), passed: tasks.Notify.new() }
+}
+
+// Returns false if the task is canceled first. Only the thread that's next in line spins, so that
+// its turn isn't lost on waking up.
+pub fn Turns.wait_for(self, turn: Size) -> Bool {
+  if not @passed.wait_until(forever, () => @ended.get(0) >= turn - 1) { return false }
+  for _ in 0..@ended.spins_before_sleep * 10 {
+    if @ended.get(0) >= turn { return true }
+  }
+
+  @passed.wait_until(forever, () => @ended.get(0) >= turn)
+}
+
+pub fn Turns.pass(self) {
+  @ended.increment(0)
+  @passed.wake_all()
+}

@@ -1,15 +1,12 @@
 import cli
 import cores
 import io
-import parallel
 import system
 import ./comparison { compare }
 import ./market
+import ./output
 import ./schedule { Grain, ThreadCount }
 import ./steps { LoadParser }
-
-// About this many numbers are turned into text at a time, on all cores.
-const numbers_per_batch = 1 << 22
 
 // Solves sparse lower triangular equations for each line of loads, and prints the displacements.
 // Standard error gets the waits and times of direct signals, and of a barrier per level.
@@ -32,14 +29,6 @@ fn read_loads(file: cli.FileOrDash, rows: Size) -> List<List<F64>> {
   parser.finish()
 }
 
-fn print_displacements(displacements: [List<F64>], rows: Size) {
-  io.with_stdout(add => {
-    for batch in displacements.chunks(numbers_per_batch.ceil_div(rows)) {
-      for line in parallel.map(batch, step => steps.format_step(step)) { add(line) }
-    }
-  })
-}
-
 fn run(options: Options) {
   matrix = market.parse(io.reader(options.matrix.path()).read_all()) catch e {
     fail Failure.bad_input("matrix: {e}")
@@ -50,7 +39,7 @@ fn run(options: Options) {
     fail Failure.not_solved("{e}")
   }
 
-  print_displacements(comparison.displacements, matrix.size()) catch e {
+  output.print(comparison.displacements, matrix.size()) catch e {
     fail Failure.output_lost("the output is incomplete: {e}")
   }
 

@@ -44,20 +44,6 @@ fn parse_step(line: [u8], line_number: Int, rows: Size) -> List<F64> {
   loads
 }
 
-// Returns a line of the shortest decimals that read back as the same bits.
-pub fn format_step(numbers: [F64]) -> Text {
-  var line = ""
-  for at, number in numbers {
-    if at > 0 { line.push(' ') }
-
-    // A negative zero would otherwise print without its sign.
-    if number.bits() == 1 << 63 { line.add("-0") } else { line.add("{number}") }
-  }
-
-  line.push('\n')
-  line
-}
-
 // Unlike `==`, this tells 0 from -0.
 pub fn have_same_bits(left: [List<F64>], right: [List<F64>]) -> Bool {
   if left.size != right.size { return false }

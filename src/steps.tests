@@ -1,3 +1,5 @@
+import ./decimals { Printer }
+
 fn parse(text: Str, rows: Size) -> List<List<F64>> {
   var parser = LoadParser(rows)
   for line in text.lines() { parser.add_line(line) }
@@ -18,7 +20,9 @@ test "refuses loads that don't fit the equations" {
 test "printing loses no bit" (patterns: List<u64>) {
   edges = [0.0, -0.0, F64.from_bits(1), F64.max_value(), 0.1 + 0.2]
   numbers = patterns.map(bits => F64.from_bits(bits)).filter(number => number.is_finite()) + edges
-  expect have_same_bits(parse(format_step(numbers), numbers.size), [numbers])
+  var printer = Printer()
+  printer.add_line(numbers)
+  expect have_same_bits(parse(printer.text().utf8_lossy(), numbers.size), [numbers])
 }
 
 test "the smallest difference counts" {

@@ -65,9 +65,22 @@ def check_frame(sizes, option_sets):
     check(f"frame {sizes}", "frame.mtx", "sway.txt", option_sets)
 
 
+def check_lost_output(matrix, loads):
+    command = [os.environ["PROGRAM"], matrix, loads]
+    with open("/dev/full", "w") as full:
+        run = subprocess.run(command, stdout=full, stderr=subprocess.PIPE, text=True, timeout=120)
+    assert run.returncode == 3 and "the output is incomplete" in run.stderr, run
+
+    with subprocess.Popen(command, stdout=subprocess.PIPE, stderr=subprocess.PIPE) as run:
+        run.stdout.read(1_000_000)
+        run.stdout.close()
+        assert run.wait(timeout=120) == 3 and b"the output is incomplete" in run.stderr.read()
+
+
 random.seed(1)
 check_building("6 6 10 3000", ["-t 1", "-t 2 --grain 1", "-t 4 --grain 1"])
 check_building("40 40 80 10", ["", "-t 16"])
+check_lost_output("building.mtx", "quake.txt")
 check_frame("8 8 20 150", ["", "-t 1", "-t 3", "-t 16 --grain 16"])
 check_pattern("scattered", 20_000, 20, lambda row: random.choices(range(1, row), k=row % 9))
 check_pattern("chain", 100_000, 2, lambda row: [row - 1])
