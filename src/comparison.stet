@@ -1,5 +1,6 @@
 // Solves the same equations in each way, checks that they agree, and compares what they cost.
 import unicode
+import ./jobs { Jobs }
 import ./layout { Layout }
 import ./matrix { Matrix }
 import ./schedule { Grain, Schedule, ThreadCount }
@@ -39,27 +40,41 @@ pub NotSolved is Shown {
 
 pub fn compare(
   matrix: Matrix,
-  loads: [List<F64>],
+  take loads: List<List<F64>>,
   max_threads: ThreadCount,
   grain: Grain,
 ) -> Comparison {
   start = Clock.monotonic()
   schedule = Schedule(matrix, max_threads, grain)
   layout = Layout(matrix, schedule)
+  jobs = Jobs(matrix, schedule, layout)
   direct = waits.direct(matrix, schedule)
   kept = waits.reduce(schedule, direct)
   planning_time = Clock.monotonic() - start
 
-  alone = solve_alone(matrix, loads)
-  barriers_time = checked_time(:barriers, team.solve_with_barriers(schedule, layout, loads), alone)
-  all_time =
-    checked_time(:all_signals, team.solve_with_signals(schedule, layout, direct, loads), alone)
-  reduced = team.solve_with_signals(schedule, layout, kept, loads)
+  var plain = copy loads[0]
+  matrix.solve(edit plain)
+  for edit step in loads { layout.put_in_slots(copy step, edit step) }
+  alone = solve_alone(layout, jobs, loads)
+  barriers_time =
+    checked_time(:barriers, team.solve_with_barriers(schedule, layout, jobs, loads), alone)
+  all_time = checked_time(
+    :all_signals,
+    team.solve_with_signals(schedule, layout, jobs, direct, loads),
+    alone,
+  )
+  reduced = team.solve_with_signals(schedule, layout, jobs, kept, loads)
   reduced_time = checked_time(:reduced_signals, reduced, alone)
+
+  var displacements = take reduced.displacements
+  for edit step in displacements { layout.put_in_rows(copy step, edit step) }
+
+  // The methods share one kernel, which does the same whatever the loads are.
+  if not have_same_bits(displacements[..1], [plain]) { fail NotSolved.differs(:reduced_signals) }
 
   barrier_waits = schedule.levels * schedule.threads * (schedule.threads - 1)
   Comparison {
-    displacements: reduced.displacements,
+    displacements,
     rows: matrix.size(),
     levels: schedule.levels,
     threads: schedule.threads,
@@ -73,14 +88,14 @@ pub fn compare(
   }
 }
 
-fn solve_alone(matrix: Matrix, loads: [List<F64>]) -> Solved {
+fn solve_alone(layout: Layout, jobs: Jobs, loads: [List<F64>]) -> Solved {
   var displacements = copy loads
   start = Clock.monotonic()
-  for edit unknowns in displacements { matrix.solve(edit unknowns) }
+  for step, edit unknowns in displacements { jobs.solve_alone(layout, loads[step], edit unknowns) }
   time = Clock.monotonic() - start
 
   for step, unknowns in displacements {
-    if unknowns.find_where(unknown => not unknown.is_finite()) is some(row) {
+    if layout.slot_of_row.find_where(slot => not unknowns[slot].is_finite()) is some(row) {
       fail NotSolved.overflow(step, row)
     }
   }

@@ -1,5 +1,5 @@
-// One thread's part of the matrix, and its inner loops. The thread knows each row by a *slot* in
-// its own list of unknowns.
+// One thread's part of the matrix, and its inner loops. It knows each row by its *slot*, which is
+// its place in the lists of loads and unknowns.
 //
 // A task's rows don't read each other, so those of equal length are computed together, in the lanes
 // of a *block*. Each row's entries keep their order, which is why its result has the same bits.
@@ -15,39 +15,37 @@ type Blocks<lanes> {
 }
 
 // Neighboring blocks whose rows all have `length` entries left of the diagonal.
-pub type Run {
-  is_wide: Bool,
-  first_slot: u32,
-  first_block: u32,
-  blocks: u32,
-  length: u32,
-  first_entry: Size,
-}
+data Run { first_slot: u32, first_block: u32, blocks: u32, length: u32, first_entry: Size }
 
-pub type Kernel { wide: Blocks<block_rows> = Blocks {}, single: Blocks<1> = Blocks {} }
+type Pass = wide(Run) | single(Run)
+
+// `passes` are in the order that they're made.
+pub type Kernel {
+  passes: List<Pass> = [],
+  wide: Blocks<block_rows> = Blocks {},
+  single: Blocks<1> = Blocks {},
+}
 
 pub fn Kernel.new() -> Kernel { Kernel {} }
 
-// Adds a task's rows, whose slots have to be consecutive, and returns the runs that compute them.
-pub fn Kernel.add(edit self, matrix: Matrix, slot_of_row: [u32], rows: [u32]) -> List<Run> {
-  var runs = List<Run>()
+pub fn Kernel.pass_count(self) -> Size { @passes.size }
+
+// Adds a task's rows, whose slots have to be consecutive.
+pub fn Kernel.add(edit self, matrix: Matrix, slot_of_row: [u32], rows: [u32]) {
   for alike in rows.chunks_by(row => matrix.reads(row).size) {
     whole = alike.size - alike.size % block_rows
     if whole > 0 {
-      runs.push(@wide.add_run(matrix, slot_of_row, alike[..whole]))
+      @passes.push(:wide(@wide.add_run(matrix, slot_of_row, alike[..whole])))
     }
 
     if whole < alike.size {
-      runs.push(@single.add_run(matrix, slot_of_row, alike[whole..]))
+      @passes.push(:single(@single.add_run(matrix, slot_of_row, alike[whole..])))
     }
   }
-
-  runs
 }
 
 fn Blocks.add_run(edit self, matrix: Matrix, slot_of_row: [u32], rows: [u32]) -> Run {
   run = Run {
-    is_wide: lanes > 1,
     first_slot: slot_of_row[rows[0]],
     first_block: u32(@diagonals.size),
     blocks: u32(rows.size / lanes),
@@ -73,21 +71,20 @@ fn Blocks.add_run(edit self, matrix: Matrix, slot_of_row: [u32], rows: [u32]) ->
   run
 }
 
-// Turns the runs' loads in `numbers` into displacements, and puts those in `unknowns` too.
-pub simd fn Kernel.compute(self, runs: [Run], edit numbers: [F64], edit unknowns: [F64]) {
-  for run in runs {
-    if run.is_wide {
-      @wide.compute(run, edit numbers, edit unknowns)
-    } else {
-      @single.compute(run, edit numbers, edit unknowns)
+// Makes the passes in `first..end`, which compute their rows' unknowns.
+pub simd fn Kernel.compute(self, first: Size, end: Size, loads: [F64], edit unknowns: [F64]) {
+  for pass in @passes[first..end] {
+    match pass {
+      :wide(run) => @wide.compute(run, loads, edit unknowns)
+      :single(run) => @single.compute(run, loads, edit unknowns)
     }
   }
 }
 
-inline fn Blocks.compute(self, run: Run, edit numbers: [F64], edit unknowns: [F64]) {
+inline fn Blocks.compute(self, run: Run, loads: [F64], edit unknowns: [F64]) {
   var slot: Size = run.first_slot, entry = run.first_entry
   for diagonals in @diagonals[run.first_block..][..run.blocks] {
-    edit own = numbers[slot..][..lanes]
+    own = loads[slot..][..lanes]
     values = @values[entry..][..run.length]
     var rest = [0.0; lanes]
     for lane in 0..lanes { rest[lane] = own[lane] }
@@ -96,7 +93,6 @@ inline fn Blocks.compute(self, run: Run, edit numbers: [F64], edit unknowns: [F6
     }
 
     for lane in 0..lanes { rest[lane] /= diagonals[lane] }
-    for lane in 0..lanes { own[lane] = rest[lane] }
     edit solved = unknowns[slot..][..lanes]
     for lane in 0..lanes { solved[lane] = rest[lane] }
     slot += lanes

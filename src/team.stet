@@ -1,34 +1,41 @@
 // Solves on several threads, which are started once and stay for all the time steps.
 import cores
 import ./counters { Counters }
+import ./jobs { Job, Jobs }
 import ./layout { Layout }
 import ./schedule { Schedule }
 import ./waits { Waits }
 
-// `time` leaves out starting the threads, and moving numbers into their slots and back.
+// `time` leaves out starting the threads.
 pub data Solved { displacements: List<List<F64>>, time: Duration }
 
 // A mailbox doesn't know which step its numbers are from. Only the waits keep a reader from coming
 // too early, and the closing ones keep a writer from replacing numbers that haven't been read.
 port Mailboxes {
-  post(task: Int, unknowns: [F64], slots: [u32])
-  collect(task: Int, offset: Size, edit into: [F64])
+  post(mailbox: Int, unknowns: [F64], slots: [u32])
+  collect(mailbox: Int, offset: Size, slots: [u32], edit unknowns: [F64])
 }
 
 locked type Mailbox { numbers: List<F64> }
 
 Mailbox is Mailboxes {
-  fn post(edit self, _task: Int, unknowns: [F64], slots: [u32]) {
+  fn post(edit self, _mailbox: Int, unknowns: [F64], slots: [u32]) {
     for at, slot in slots { @numbers[at] = unknowns[slot] }
   }
 
-  fn collect(self, _task: Int, offset: Size, edit into: [F64]) {
-    into.copy_from(@numbers[offset..][..into.size])
+  fn collect(self, _mailbox: Int, offset: Size, slots: [u32], edit unknowns: [F64]) {
+    numbers = @numbers[offset..][..slots.size]
+    for at, slot in slots { unknowns[slot] = numbers[at] }
   }
 }
 
-fn mailboxes_for(layout: Layout) -> List<Mailbox> {
-  layout.jobs.map(job => Mailbox { numbers: List.filled(job.posts.size, 0.0) })
+fn mailboxes_for(jobs: Jobs) -> List<Mailbox> {
+  var sizes = List.filled(jobs.mailboxes + 1, 0)
+  for job in jobs.by_task {
+    if job.post is some(post) { sizes[post.mailbox] = post.slots.size }
+  }
+
+  sizes.map(size => Mailbox { numbers: List.filled(size, 0.0) })
 }
 
 // What a thread hands in at the end. `numbers` has its rows' displacements, one step after another.
@@ -51,16 +58,17 @@ data Stage { waits: List<Wait>, task: Size, signals: Bool }
 pub fn solve_with_signals(
   schedule: Schedule,
   layout: Layout,
+  jobs: Jobs,
   waits: Waits,
   loads: [List<F64>],
 ) -> Solved {
   stages = stages_by_thread(schedule, waits)
   sent = Counters(count: schedule.threads, threads: schedule.threads)
-  with Mailboxes = mailboxes_for(layout) {
-    solve_on_threads(layout, loads, (thread, step, edit numbers, edit unknowns) => {
+  with Mailboxes = mailboxes_for(jobs) {
+    solve_on_threads(layout, loads, (thread, step, numbers, edit unknowns) => {
       for stage in stages[thread] {
         for wait in stage.waits { sent.wait_for(wait.thread, step * wait.per_step + wait.nth) }
-        run_task(layout, thread, stage.task, edit numbers, edit unknowns)
+        run(layout, jobs.by_task[stage.task], numbers, edit unknowns)
         if stage.signals { sent.increment(thread) }
       }
     })
@@ -86,11 +94,16 @@ fn stages_by_thread(schedule: Schedule, waits: Waits) -> List<List<Stage>> {
 }
 
 // Runs the same tasks on the same threads, but all of them meet after every level.
-pub fn solve_with_barriers(schedule: Schedule, layout: Layout, loads: [List<F64>]) -> Solved {
+pub fn solve_with_barriers(
+  schedule: Schedule,
+  layout: Layout,
+  jobs: Jobs,
+  loads: [List<F64>],
+) -> Solved {
   tasks_of_thread = schedule.tasks_by_thread()
   arrivals = Counters(count: 1, threads: schedule.threads)
-  with Mailboxes = mailboxes_for(layout) {
-    solve_on_threads(layout, loads, (thread, step, edit numbers, edit unknowns) => {
+  with Mailboxes = mailboxes_for(jobs) {
+    solve_on_threads(layout, loads, (thread, step, numbers, edit unknowns) => {
       var level = 0
       for id in tasks_of_thread[thread] {
         // A thread also attends the barriers of levels in which it has no rows.
@@ -100,45 +113,42 @@ pub fn solve_with_barriers(schedule: Schedule, layout: Layout, loads: [List<F64>
           arrivals.wait_for(0, (step * schedule.levels + level) * schedule.threads)
         }
 
-        run_task(layout, thread, id, edit numbers, edit unknowns)
+        run(layout, jobs.by_task[id], numbers, edit unknowns)
       }
     })
   }
 }
 
-fn run_task(layout: Layout, thread: Size, task: Size, edit numbers: [F64], edit unknowns: [F64]) {
-  job = layout.jobs[task]
+fn run(layout: Layout, job: Job, loads: [F64], edit unknowns: [F64]) {
   for parcel in job.parcels {
-    Mailboxes.collect(
-      parcel.source,
-      parcel.offset,
-      edit unknowns[parcel.first_slot..][..parcel.count],
-    )
+    Mailboxes.collect(parcel.mailbox, parcel.offset, parcel.slots, edit unknowns)
   }
 
-  layout.shares[thread].kernel.compute(job.runs, edit numbers, edit unknowns)
-  if not job.posts.is_empty() { Mailboxes.post(task, unknowns, job.posts) }
+  layout.shares[job.thread].kernel.compute(job.first_pass, job.end_pass, loads, edit unknowns)
+  if job.post is some(post) { Mailboxes.post(post.mailbox, unknowns, post.slots) }
 }
 
-// Each thread calls `solve_step(thread, step, numbers, unknowns)` for every step in turn, to turn
-// its rows' loads in `numbers` into displacements.
+// Each thread calls `solve_step(thread, step, loads, unknowns)` for every step in turn. The loads
+// and the displacements are in the order of their slots.
 fn solve_on_threads(
   layout: Layout,
   loads: [List<F64>],
-  solve_step: concurrent fn(Size, Size, edit [F64], edit [F64]),
+  solve_step: concurrent fn(Size, Size, [F64], edit [F64]),
 ) -> Solved {
   threads = layout.shares.size
   ready = Counters(count: 1, threads: threads)
   with Outcomes = OutcomeList {} {
     cores.each(threads, thread => {
       share = layout.shares[thread]
-      var numbers = pick_loads(loads, share.rows), unknowns = List.filled(share.slots, 0.0)
+      var numbers = List<F64>(), unknowns = List.filled(layout.slots(), 0.0)
+      numbers.reserve(loads.size * share.slots)
       ready.increment(0)
       ready.wait_for(0, threads)
 
       start = Clock.monotonic()
-      for step in 0..loads.size {
-        solve_step(thread, step, edit numbers.chunk(step, share.rows.size), edit unknowns)
+      for step, by_slot in loads {
+        solve_step(thread, step, by_slot, edit unknowns)
+        numbers.extend(unknowns[share.first_slot..][..share.slots])
       }
 
       Outcomes.add(Outcome { thread, numbers, time: Clock.monotonic() - start })
@@ -148,24 +158,13 @@ fn solve_on_threads(
   }
 }
 
-fn pick_loads(loads: [List<F64>], rows: [u32]) -> List<F64> {
-  var numbers = List<F64>()
-  numbers.reserve(loads.size * rows.size)
-  for step in loads {
-    for row in rows { numbers.push(step[row]) }
-  }
-
-  numbers
-}
-
 fn combine(layout: Layout, steps: Size, outcomes: [Outcome]) -> Solved {
-  size = layout.shares.sum(share => share.rows.size)
-  var displacements = List.filled(steps, List.filled(size, 0.0)), time = 0s
+  var displacements = List.filled(steps, List.filled(layout.slots(), 0.0)), time = 0s
   for outcome in outcomes {
     time = max(time, outcome.time)
-    rows = layout.shares[outcome.thread].rows
+    share = layout.shares[outcome.thread]
     for step, edit whole in displacements {
-      for slot, number in outcome.numbers.chunk(step, rows.size) { whole[rows[slot]] = number }
+      whole[share.first_slot..][..share.slots].copy_from(outcome.numbers.chunk(step, share.slots))
     }
   }
 

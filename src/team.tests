@@ -3,20 +3,36 @@ import ./matrix { Matrix }
 import ./samples { FewThreads, Sample, SmallGrain, random_loads, with_pattern }
 import ./steps { have_same_bits }
 
-// Returns whether `solve` gives the single-threaded bits for three steps.
-fn agrees<E>(matrix: Matrix, solve: fn([List<F64>]) -> Solved fails E) -> Bool {
+// Returns whether `solve` gives the bits of plain forward substitution for three steps.
+fn agrees(
+  matrix: Matrix,
+  schedule: Schedule,
+  solve: fn(Layout, Jobs, [List<F64>]) -> Solved,
+) -> Bool {
+  layout = Layout(matrix, schedule)
   var unknowns = random_loads(3 * matrix.size()).chunks(matrix.size()).map(step => copy step)
-  solved = solve(unknowns)
+  var loads = copy unknowns
+  for step, edit by_slot in loads { layout.put_in_slots(unknowns[step], edit by_slot) }
+  var solved = solve(layout, Jobs(matrix, schedule, layout), loads).displacements
+  for edit step in solved { layout.put_in_rows(copy step, edit step) }
   for edit step in unknowns { matrix.solve(edit step) }
-  have_same_bits(solved.displacements, unknowns)
+  have_same_bits(solved, unknowns)
 }
 
 fn agrees_with_signals(matrix: Matrix, schedule: Schedule, kept: Waits) -> Bool {
-  agrees(matrix, loads => solve_with_signals(schedule, Layout(matrix, schedule), kept, loads))
+  agrees(
+    matrix,
+    schedule,
+    (layout, jobs, loads) => solve_with_signals(schedule, layout, jobs, kept, loads),
+  )
 }
 
 fn agrees_with_barriers(matrix: Matrix, schedule: Schedule) -> Bool {
-  agrees(matrix, loads => solve_with_barriers(schedule, Layout(matrix, schedule), loads))
+  agrees(
+    matrix,
+    schedule,
+    (layout, jobs, loads) => solve_with_barriers(schedule, layout, jobs, loads),
+  )
 }
 
 // Three levels of three rows. The last level reads the first too, and those waits are implied.
