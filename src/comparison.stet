@@ -1,11 +1,12 @@
 // Solves the same equations in each way, checks that they agree, and compares what they cost.
+import io
 import unicode
-import ./jobs { Jobs }
-import ./layout { Layout }
+import ./answers { Answer }
 import ./matrix { Matrix }
+import ./plan { Plan }
+import ./rounds { Problem }
 import ./schedule { Grain, Schedule, ThreadCount }
-import ./steps { have_same_bits }
-import ./team { Solved }
+import ./team { Waiting }
 import ./waits
 
 table Method      | title: Str {
@@ -18,106 +19,76 @@ table Method      | title: Str {
 // A wait is one thread waiting for one other, and `waits` counts them in one step.
 data Cost { method: Method, waits: Int, time: Duration }
 
+table method_of(waiting: Waiting) -> Method {
+  :barriers        => :barriers
+  :all_signals     => :all_signals
+  :reduced_signals => :reduced_signals
+}
+
 pub type Comparison {
-  pub readonly displacements: List<List<F64>>,
   rows: Size,
   levels: Size,
+  steps: Size,
   threads: Size,
   planning_time: Duration,
   costs: List<Cost>,
 }
 
-pub type NotSolved = overflow(step: Int, row: Int) | differs(Method)
+pub data Solved { plan: Plan, answers: List<Answer>, comparison: Comparison }
 
-pub NotSolved is Shown {
-  fn text(self) -> Text {
-    match self {
-      :overflow(step, row) => "step {step + 1}: the displacement of row {row + 1} overflows"
-      :differs(method) => "a bug: the results of \"{method.title}\" differ from a single thread's"
-    }
+pub fn describe(problem: Problem) -> Text {
+  match problem {
+    :bad_loads(_, message) => "loads: {message}"
+    :overflow(step, row) => "step {step + 1}: the displacement of row {row + 1} overflows"
+    :not_plain => "a bug: the results differ from those of plain forward substitution"
+    :differs(waiting) =>
+      "a bug: the results of \"{method_of(waiting).title}\" differ from a single thread's"
   }
 }
 
+// Fails with a Problem. So a method's time counts only if its answers are right.
 pub fn compare(
   matrix: Matrix,
-  take loads: List<List<F64>>,
+  take loads: io.Reader,
   max_threads: ThreadCount,
   grain: Grain,
-) -> Comparison {
+) -> Solved {
   start = Clock.monotonic()
-  schedule = Schedule(matrix, max_threads, grain)
-  layout = Layout(matrix, schedule)
-  jobs = Jobs(matrix, schedule, layout)
-  direct = waits.direct(matrix, schedule)
-  kept = waits.reduce(schedule, direct)
+  plan = Plan(matrix, Schedule(matrix, max_threads, grain))
   planning_time = Clock.monotonic() - start
 
-  var plain = copy loads[0]
-  matrix.solve(edit plain)
-  for edit step in loads { layout.put_in_slots(copy step, edit step) }
-  alone = solve_alone(layout, jobs, loads)
-  barriers_time =
-    checked_time(:barriers, team.solve_with_barriers(schedule, layout, jobs, loads), alone)
-  all_time = checked_time(
-    :all_signals,
-    team.solve_with_signals(schedule, layout, jobs, direct, loads),
-    alone,
-  )
-  reduced = team.solve_with_signals(schedule, layout, jobs, kept, loads)
-  reduced_time = checked_time(:reduced_signals, reduced, alone)
+  outcome = rounds.solve(matrix, plan, loads)
+  var costs: List<Cost> = [Cost { method: :single_thread, waits: 0, time: outcome.time_alone }]
+  for waiting in Waiting.all {
+    time = outcome.team_times[Int(waiting)]
+    costs.push(Cost { method: method_of(waiting), waits: count_waits(plan, waiting), time })
+  }
 
-  var displacements = take reduced.displacements
-  for edit step in displacements { layout.put_in_rows(copy step, edit step) }
-
-  // The methods share one kernel, which does the same whatever the loads are.
-  if not have_same_bits(displacements[..1], [plain]) { fail NotSolved.differs(:reduced_signals) }
-
-  barrier_waits = schedule.levels * schedule.threads * (schedule.threads - 1)
-  Comparison {
-    displacements,
+  comparison = Comparison {
     rows: matrix.size(),
-    levels: schedule.levels,
-    threads: schedule.threads,
+    levels: plan.schedule.levels,
+    steps: outcome.answers.sum(answer => answer.steps),
+    threads: plan.schedule.threads,
     planning_time,
-    costs: [
-      Cost { method: :single_thread, waits: 0, time: alone.time },
-      Cost { method: :barriers, waits: barrier_waits, time: barriers_time },
-      Cost { method: :all_signals, waits: waits.count(direct), time: all_time },
-      Cost { method: :reduced_signals, waits: waits.count(kept), time: reduced_time },
-    ],
+    costs,
   }
+
+  Solved { plan, answers: take outcome.answers, comparison }
 }
 
-fn solve_alone(layout: Layout, jobs: Jobs, loads: [List<F64>]) -> Solved {
-  var displacements = copy loads
-  start = Clock.monotonic()
-  for step, edit unknowns in displacements { jobs.solve_alone(layout, loads[step], edit unknowns) }
-  time = Clock.monotonic() - start
-
-  for step, unknowns in displacements {
-    if layout.slot_of_row.find_where(slot => not unknowns[slot].is_finite()) is some(row) {
-      fail NotSolved.overflow(step, row)
-    }
+fn count_waits(plan: Plan, waiting: Waiting) -> Int {
+  match waiting {
+    :barriers => plan.schedule.levels * plan.schedule.threads * (plan.schedule.threads - 1)
+    :all_signals => waits.count(plan.direct)
+    :reduced_signals => waits.count(plan.kept)
   }
-
-  Solved { displacements, time }
-}
-
-// A method's time counts only if its answer is right.
-fn checked_time(method: Method, solved: Solved, alone: Solved) -> Duration {
-  if not have_same_bits(solved.displacements, alone.displacements) {
-    fail NotSolved.differs(method)
-  }
-
-  solved.time
 }
 
 pub fn Comparison.report(self) -> Text {
-  step_count = @displacements.size
   sizes = [
     @rows.with_noun("row", "rows"),
     @levels.with_noun("level", "levels"),
-    step_count.with_noun("step", "steps"),
+    @steps.with_noun("step", "steps"),
     @threads.with_noun("thread", "threads"),
   ]
 
@@ -126,7 +97,7 @@ pub fn Comparison.report(self) -> Text {
     lines.push([
       cost.method.title,
       "{cost.waits}",
-      (cost.time.float_seconds() * 1.0e6 / F64(step_count)).to_fixed(1),
+      (cost.time.float_seconds() * 1.0e6 / F64(@steps)).to_fixed(1),
       milliseconds(cost.time),
     ])
   }

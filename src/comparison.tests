@@ -1,12 +1,6 @@
-test "an answer that's off by one bit is never reported" {
-  alone = Solved { displacements: [[1.0, 0.0]], time: 1s }
-  wrong = Solved { displacements: [[1.0, -0.0]], time: 1s }
-  expect checked_time(:barriers, wrong, alone) fails :differs(:barriers)
-}
-
 test "times are shown for a step and in total" {
   comparison = Comparison {
-    displacements: [[1.0], [2.0]],
+    steps: 2,
     rows: 1,
     levels: 1,
     threads: 1,

@@ -5,8 +5,8 @@ import net { ProcessCounters }
 import serving
 import tasks
 
-// About 100 microseconds. A longer wait usually means that the other thread has lost its core.
-const spins_on_own_core = 60_000
+// About a millisecond. A longer wait usually means that the other thread has lost its core.
+const spins_on_own_core = 1_000_000
 
 // With more threads than cores, spinning may hold up the very thread that's awaited.
 const spins_on_shared_core = 500
@@ -30,38 +30,55 @@ pub fn Counters.increment(self, counter: Size) {
 }
 
 pub fn Counters.wait_for(self, counter: Size, value: Size) {
-  id = @ids.id(counter)
-  var spins = 0
-  while ProcessCounters.count(id) < value {
-    if spins < @spins_before_sleep {
-      spins += 1
-    } else if tasks.sleep(1us) is :canceled {
-      panic("nothing cancels a solve")
-    }
+  while not @spin_until(counter, value) {
+    if tasks.sleep(1us) is :canceled { panic("nothing cancels a solve") }
   }
 }
 
-pub fn Counters.get(self, counter: Size) -> Int { ProcessCounters.count(@ids.id(counter)) }
+// Returns false if it's time to sleep.
+inline fn Counters.spin_until(self, counter: Size, value: Size) -> Bool {
+  id = @ids.id(counter)
+  for _ in 0..@spins_before_sleep {
+    if ProcessCounters.count(id) >= value { return true }
+  }
 
-// Has threads do numbered jobs one at a time, in order, where each may take a long while.
+  false
+}
+
+// Has threads do numbered jobs one at a time, in order. A job may take a long while, as when it
+// waits for input.
 pub type Turns { ended: Counters, passed: tasks.Notify }
 
 pub fn Turns.new(threads: Size) -> Turns {
   Turns { ended: Counters(count: 1, threads: threads), passed: tasks.Notify.new() }
 }
 
-// Returns false if the task is canceled first. Only the thread that's next in line spins, so that
-// its turn isn't lost on waking up.
+// Returns false if the task is canceled first.
 pub fn Turns.wait_for(self, turn: Size) -> Bool {
-  if not @passed.wait_until(forever, () => @ended.get(0) >= turn - 1) { return false }
-  for _ in 0..@ended.spins_before_sleep * 10 {
-    if @ended.get(0) >= turn { return true }
-  }
-
-  @passed.wait_until(forever, () => @ended.get(0) >= turn)
+  @ended.spin_until(0, turn)
+    or @passed.wait_until(forever, () => ProcessCounters.count(@ended.ids.id(0)) >= turn)
 }
 
 pub fn Turns.pass(self) {
   @ended.increment(0)
   @passed.wake_all()
+}
+
+// Each thread has two counters, and uses them in turn. One for all the threads would take twice as
+// long, since those that are waiting keep taking its cache line from those that arrive.
+pub type Barrier { arrivals: Counters, threads: Size }
+
+pub fn Barrier.new(threads: Size) -> Barrier {
+  Barrier { arrivals: Counters(count: 2 * threads, threads: threads), threads }
+}
+
+// `meetings` is the thread's own count of those that it has been to.
+pub fn Barrier.meet(self, thread: Size, edit meetings: Size) {
+  first = meetings % 2 * @threads
+  @arrivals.increment(first + thread)
+  for other in 0..@threads {
+    if other != thread { @arrivals.wait_for(first + other, meetings / 2 + 1) }
+  }
+
+  meetings += 1
 }

@@ -20,14 +20,19 @@ pub data Job {
   post: Post? = none,
 }
 
-// There's a job for each task.
-pub type Jobs { pub readonly by_task: List<Job>, pub readonly mailboxes: Size = 0 }
+// There's a job for each task. `copies` has the slots that each thread gets from others.
+pub type Jobs {
+  pub readonly by_task: List<Job> = [],
+  pub readonly copies: List<List<u32>>,
+  pub readonly mailboxes: Size = 0,
+}
 
 // A row that one thread computes in task `source`, and another first reads in task `reader`.
 data Import { source: Size, reader: Size, row: u32 }
 
 pub fn Jobs.new(matrix: Matrix, schedule: Schedule, layout: Layout) -> Jobs {
-  var jobs = Jobs { by_task: [] }, done = List.filled(schedule.threads, 0)
+  var jobs = Jobs { copies: List.filled(schedule.threads, []) }
+  var done = List.filled(schedule.threads, 0)
   var task_of_row = List.filled(matrix.size(), Size(0))
   for id, task in schedule.tasks {
     passes = layout.shares[task.thread].passes_before[done[task.thread]..]
@@ -74,6 +79,7 @@ fn Jobs.add_parcel(edit self, source: Size, reader: Size, take slots: List<u32>)
   @mailboxes = max(@mailboxes, post.mailbox + 1)
   slots.sort_by_int(slot => slot)
   @by_task[reader].parcels.push(Parcel { mailbox: post.mailbox, offset: post.slots.size, slots })
+  @copies[@by_task[reader].thread].extend(slots)
   post.slots.extend(slots)
   @by_task[source].post = post
 }

@@ -43,14 +43,21 @@ pub fn Layout.rows(self) -> Size { @slot_of_row.size }
 
 pub fn Layout.slots(self) -> Size { @row_of_slot.size }
 
+// Both lists may have several steps, one after another.
 pub fn Layout.put_in_slots(self, by_row: [F64], edit by_slot: [F64]) {
-  require by_slot.size == @row_of_slot.size
-
-  for slot, row in @row_of_slot { by_slot[slot] = by_row[row] }
+  for step in 0..by_row.size / @rows() {
+    pick(by_row.chunk(step, @rows()), @row_of_slot, edit by_slot.chunk(step, @slots()))
+  }
 }
 
 pub fn Layout.put_in_rows(self, by_slot: [F64], edit by_row: [F64]) {
-  require by_row.size == @slot_of_row.size
+  for step in 0..by_row.size / @rows() {
+    pick(by_slot.chunk(step, @slots()), @slot_of_row, edit by_row.chunk(step, @rows()))
+  }
+}
 
-  for row, slot in @slot_of_row { by_row[row] = by_slot[slot] }
+fn pick(numbers: [F64], places: [u32], edit picked: [F64]) {
+  require picked.size == places.size
+
+  for at, place in places { picked[at] = numbers[place] }
 }

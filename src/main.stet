@@ -2,11 +2,10 @@ import cli
 import cores
 import io
 import system
-import ./comparison { compare }
+import ./comparison { compare, describe }
 import ./market
 import ./output
 import ./schedule { Grain, ThreadCount }
-import ./steps { LoadParser }
 
 // Solves sparse lower triangular equations for each line of loads, and prints the displacements.
 // Standard error gets the waits and times of direct signals, and of a barrier per level.
@@ -23,27 +22,26 @@ Options is cli.Cli {
 
 type Failure = bad_input(Text) | not_solved(Text) | output_lost(Text)
 
-fn read_loads(file: cli.FileOrDash, rows: Size) -> List<List<F64>> {
-  var parser = LoadParser(rows)
-  io.reader_or_stdin(file.path()).each_line(line => parser.add_line(line))
-  parser.finish()
-}
-
 fn run(options: Options) {
   matrix = market.parse(io.reader(options.matrix.path()).read_all()) catch e {
     fail Failure.bad_input("matrix: {e}")
   }
 
-  loads = read_loads(options.loads, matrix.size()) catch e { fail Failure.bad_input("loads: {e}") }
-  comparison = compare(matrix, loads, options.threads else cores.count(), options.grain) catch e {
-    fail Failure.not_solved("{e}")
+  loads = io.reader_or_stdin(options.loads.path()) catch e { fail Failure.bad_input("loads: {e}") }
+  solved = compare(matrix, loads, options.threads else cores.count(), options.grain) catch problem {
+    message = describe(problem)
+    fail if problem is :bad_loads(_, _) {
+      Failure.bad_input(message)
+    } else {
+      Failure.not_solved(message)
+    }
   }
 
-  output.print(comparison.displacements, matrix.size()) catch e {
+  output.print(solved.plan, solved.answers) catch e {
     fail Failure.output_lost("the output is incomplete: {e}")
   }
 
-  io.print_error(comparison.report())
+  io.print_error(solved.comparison.report())
 }
 
 fn main() -> u8 {

@@ -60,6 +60,7 @@ test "prints only the reason when it can't solve" with scenarios {
       == refused(2, "matrix: line 1: expected %%MatrixMarket matrix coordinate real general")
     expect run_command("frame -", input: "1 2 3 4\n1 2\n")
       == refused(2, "loads: line 2: expected 4 loads, but found 2")
+    expect run_command("frame -", input: "% nothing\n") == refused(2, "loads: there are no loads")
     expect run_command("frame -", input: "1 2 3 4\n1 1e308 1 1\n")
       == refused(1, "step 2: the displacement of row 2 overflows")
   })

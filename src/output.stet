@@ -2,22 +2,26 @@
 // cores take turns to write.
 import cores
 import io
+import ./answers { Answer, Workspace }
 import ./counters { Turns }
 import ./decimals { Printer }
+import ./plan { Plan }
 
 // About 700 KB of text, which stays in the core's cache until it's written.
 const numbers_per_piece = 1 << 15
 
-pub fn print(displacements: [List<F64>], rows: Size) {
-  steps_per_piece = numbers_per_piece.ceil_div(rows)
-  pieces = displacements.size.ceil_div(steps_per_piece)
+pub fn print(plan: Plan, answers: [Answer]) {
+  answers_per_piece = numbers_per_piece.ceil_div(answers[0].steps * plan.layout.rows())
+  pieces = answers.size.ceil_div(answers_per_piece)
   threads = min(cores.count(), pieces)
   turns = Turns(threads)
   cores.each(threads, thread => {
-    var printer = Printer()
+    var printer = Printer(), space = Workspace()
     for piece in thread..pieces by threads {
       printer.clear()
-      for step in displacements.chunk_up_to(piece, steps_per_piece) { printer.add_line(step) }
+      for answer in answers.chunk_up_to(piece, answers_per_piece) {
+        answer.each_step(plan, edit space, step => printer.add_line(step))
+      }
 
       // A write that fails cancels the other threads.
       if not turns.wait_for(piece) { return }

@@ -1,20 +1,49 @@
+import sim
+import system { FakeStdin }
 import ./decimals { Printer }
 
-fn parse(text: Str, rows: Size) -> List<List<F64>> {
-  var parser = LoadParser(rows)
-  for line in text.lines() { parser.add_line(line) }
-  parser.finish()
+fn parse(text: Str, rows: Size) -> List<F64> {
+  var loads = Loads(), lines = List<Line>()
+  with Stdin = FakeStdin.new(text) {
+    var reader = StepReader(io.stdin())
+    lines = reader.next(9) catch _ { panic("a fake input can be read") }
+  }
+
+  for line in lines { loads.add_line(line, rows) }
+  var numbers = List.filled(lines.size * rows, 0.0)
+  loads.spread(edit numbers)
+  numbers
 }
 
 test "reads a step from each line that isn't blank or a comment" {
-  expect parse("% quake\n1 -2.5\n\n 3e2\t0\n", 2) == [[1.0, -2.5], [300.0, 0.0]]
+  expect parse("% quake\n1 -2.5\n\n 3e2\t0\n", 2) == [1.0, -2.5, 300.0, 0.0]
+  expect parse("% nothing\n", 2) == []
 }
 
 test "refuses loads that don't fit the equations" {
   expect parse("1 2\n\n1\n1 2 3", 2) fails :wrong_count(3, 1, 2)
   expect parse("1 2 3", 2) fails :wrong_count(1, 3, 2)
-  expect parse("% nothing\n", 2) fails :no_steps
   expect parse("1 {each("x", "nan", "inf", "1e999")}", 2) fails :not_a_number(1, 2)
+  expect parse("1 ".repeat(20), 2) fails :wrong_count(1, 20, 2)
+  expect parse("1 ".repeat(20) + "1x", 21) fails :not_a_number(1, 21)
+}
+
+test "a load that's repeated is kept once" {
+  var loads = Loads()
+  loads.add_line(Line { number: 1, text: copy ("0.125 ".repeat(50) + "7 ".repeat(50)).bytes }, 100)
+  expect loads.stretches == [Stretch { load: 0.125, count: 50 }, Stretch { load: 7.0, count: 50 }]
+}
+
+test "repeats are read as if each word were read by itself" (stretches: u8) {
+  var line = "1 "
+  for _ in 0..stretches % 8 {
+    word = sim.one_of(["1", "11", "1.5", "-0", "0", "1.0000001", "1.0000002", "1.00000011"])
+    line.add((word + sim.one_of([" ", " ", "\t", "  ", " \r"])).repeat(Sim.below(12)))
+  }
+
+  text = line + sim.one_of(["", "1", "12"])
+  plain = text.words().filter_map(word => word.to_float())
+  expect have_same_bits(parse(text, plain.size), plain)
 }
 
 test "printing loses no bit" (patterns: List<u64>) {
@@ -22,12 +51,11 @@ test "printing loses no bit" (patterns: List<u64>) {
   numbers = patterns.map(bits => F64.from_bits(bits)).filter(number => number.is_finite()) + edges
   var printer = Printer()
   printer.add_line(numbers)
-  expect have_same_bits(parse(printer.text().utf8_lossy(), numbers.size), [numbers])
+  expect have_same_bits(parse(printer.text().utf8_lossy(), numbers.size), numbers)
 }
 
 test "the smallest difference counts" {
-  expect not have_same_bits([[0.0]], [[-0.0]])
-  expect not have_same_bits([[2.0], [1.0]], [[2.0], [1.0 + F64.epsilon()]])
-  expect not have_same_bits([[1.0]], [[1.0, 1.0]])
-  expect not have_same_bits([[1.0]], [[1.0], [1.0]])
+  expect not have_same_bits([0.0], [-0.0])
+  expect not have_same_bits([2.0, 1.0], [2.0, 1.0 + F64.epsilon()])
+  expect not have_same_bits([1.0], [1.0, 1.0])
 }

@@ -1,24 +1,23 @@
-// Solves on several threads, which are started once and stay for all the time steps.
-import cores
-import ./counters { Counters }
-import ./jobs { Job, Jobs }
+// Solves a step on several threads, which wait for each other in one of three ways.
+import ./counters { Barrier, Counters }
+import ./jobs { Job }
 import ./layout { Layout }
+import ./plan { Plan }
 import ./schedule { Schedule }
 import ./waits { Waits }
 
-// `time` leaves out starting the threads.
-pub data Solved { displacements: List<List<F64>>, time: Duration }
+pub type Waiting = barriers | all_signals | reduced_signals
 
 // A mailbox doesn't know which step its numbers are from. Only the waits keep a reader from coming
 // too early, and the closing ones keep a writer from replacing numbers that haven't been read.
-port Mailboxes {
+pub port Mailboxes {
   post(mailbox: Int, unknowns: [F64], slots: [u32])
   collect(mailbox: Int, offset: Size, slots: [u32], edit unknowns: [F64])
 }
 
-locked type Mailbox { numbers: List<F64> }
+pub locked type Mailbox { numbers: List<F64> }
 
-Mailbox is Mailboxes {
+pub Mailbox is Mailboxes {
   fn post(edit self, _mailbox: Int, unknowns: [F64], slots: [u32]) {
     for at, slot in slots { @numbers[at] = unknowns[slot] }
   }
@@ -29,144 +28,129 @@ Mailbox is Mailboxes {
   }
 }
 
-fn mailboxes_for(jobs: Jobs) -> List<Mailbox> {
-  var sizes = List.filled(jobs.mailboxes + 1, 0)
-  for job in jobs.by_task {
-    if job.post is some(post) { sizes[post.mailbox] = post.slots.size }
-  }
-
-  sizes.map(size => Mailbox { numbers: List.filled(size, 0.0) })
-}
-
-// What a thread hands in at the end. `numbers` has its rows' displacements, one step after another.
-data Outcome { thread: Size, numbers: List<F64>, time: Duration }
-
-type OutcomeList { outcomes: List<Outcome> = [] }
-
-fn OutcomeList.add(edit self, take outcome: Outcome) { @outcomes.push(outcome) }
-
-fn OutcomeList.take_all(edit self) -> List<Outcome> { replace(edit @outcomes, []) }
-
-locked port Outcomes = OutcomeList { add, take_all }
-
 // A wait ends at a thread's `nth` signal of the current step, of the `per_step` that it sends.
 data Wait { thread: Size, nth: Size, per_step: Size }
 
 // A task as its thread runs it. It signals only if another task waits for it.
 data Stage { waits: List<Wait>, task: Size, signals: Bool }
 
-pub fn solve_with_signals(
-  schedule: Schedule,
-  layout: Layout,
-  jobs: Jobs,
-  waits: Waits,
-  loads: [List<F64>],
-) -> Solved {
-  stages = stages_by_thread(schedule, waits)
-  sent = Counters(count: schedule.threads, threads: schedule.threads)
-  with Mailboxes = mailboxes_for(jobs) {
-    solve_on_threads(layout, loads, (thread, step, numbers, edit unknowns) => {
-      for stage in stages[thread] {
-        for wait in stage.waits { sent.wait_for(wait.thread, step * wait.per_step + wait.nth) }
-        run(layout, jobs.by_task[stage.task], numbers, edit unknowns)
-        if stage.signals { sent.increment(thread) }
-      }
-    })
+type Signals { stages: List<List<Stage>>, sent: Counters }
+
+// What the threads share. Each way of waiting has its own mailboxes, so that one that comes too
+// early can't find the right numbers left by another.
+pub type Team {
+  barrier: Barrier,
+  tasks_of_thread: List<List<Size>>,
+  all: Signals,
+  reduced: Signals,
+}
+
+// One thread's own counts of what it has done.
+pub type Member { pub readonly thread: Size, meetings: Size = 0, steps: [Size; 3] = [0; 3] }
+
+pub fn Member.new(thread: Size) -> Member { Member { thread } }
+
+pub fn Team.new(plan: Plan) -> Team {
+  Team {
+    barrier: Barrier(plan.schedule.threads),
+    tasks_of_thread: plan.schedule.tasks_by_thread(),
+    all: Signals(plan.schedule, plan.direct),
+    reduced: Signals(plan.schedule, plan.kept),
   }
 }
 
-fn stages_by_thread(schedule: Schedule, waits: Waits) -> List<List<Stage>> {
+pub fn mailboxes_for(plan: Plan) -> List<Mailbox> {
+  var sizes = List.filled(plan.jobs.mailboxes + 1, 0)
+  for job in plan.jobs.by_task {
+    if job.post is some(post) { sizes[post.mailbox] = post.slots.size }
+  }
+
+  sizes.flat_map(size => Waiting.all.map(_ => Mailbox { numbers: List.filled(size, 0.0) }))
+}
+
+fn Signals.new(schedule: Schedule, waits: Waits) -> Signals {
   tasks_of_thread = schedule.tasks_by_thread()
-  awaited = Set.of(waits.flatten())
-  var wait_for_task = Map<Size, Wait>()
+  var is_awaited = List.filled(schedule.tasks.size, false)
+  for source in waits.flatten() { is_awaited[source] = true }
+
+  var wait_for_task = List<Wait?>.filled(schedule.tasks.size, none)
   for thread, ids in tasks_of_thread {
-    senders = ids.filter(id => awaited.has(id))
+    senders = ids.filter(id => is_awaited[id])
     for at, id in senders {
       wait_for_task[id] = Wait { thread, nth: at + 1, per_step: senders.size }
     }
   }
 
-  tasks_of_thread.map(ids => ids.map(id => Stage {
-    waits: waits[id].map(source => wait_for_task.get(source) else panic("every task has a thread")),
+  stages = tasks_of_thread.map(ids => ids.map(id => Stage {
+    waits: waits[id].map(source => wait_for_task[source] else panic("every task has a thread")),
     task: id,
-    signals: awaited.has(id),
+    signals: is_awaited[id],
   }))
+
+  Signals { stages, sent: Counters(count: schedule.threads, threads: schedule.threads) }
 }
 
-// Runs the same tasks on the same threads, but all of them meet after every level.
-pub fn solve_with_barriers(
-  schedule: Schedule,
-  layout: Layout,
-  jobs: Jobs,
-  loads: [List<F64>],
-) -> Solved {
-  tasks_of_thread = schedule.tasks_by_thread()
-  arrivals = Counters(count: 1, threads: schedule.threads)
-  with Mailboxes = mailboxes_for(jobs) {
-    solve_on_threads(layout, loads, (thread, step, numbers, edit unknowns) => {
-      var level = 0
-      for id in tasks_of_thread[thread] {
-        // A thread also attends the barriers of levels in which it has no rows.
-        while level < schedule.tasks[id].level {
-          level += 1
-          arrivals.increment(0)
-          arrivals.wait_for(0, (step * schedule.levels + level) * schedule.threads)
-        }
+// Returns once every member has called it.
+pub fn Team.meet(self, edit member: Member) { @barrier.meet(member.thread, edit member.meetings) }
 
-        run(layout, jobs.by_task[id], numbers, edit unknowns)
-      }
-    })
-  }
-}
-
-fn run(layout: Layout, job: Job, loads: [F64], edit unknowns: [F64]) {
-  for parcel in job.parcels {
-    Mailboxes.collect(parcel.mailbox, parcel.offset, parcel.slots, edit unknowns)
-  }
-
-  layout.shares[job.thread].kernel.compute(job.first_pass, job.end_pass, loads, edit unknowns)
-  if job.post is some(post) { Mailboxes.post(post.mailbox, unknowns, post.slots) }
-}
-
-// Each thread calls `solve_step(thread, step, loads, unknowns)` for every step in turn. The loads
-// and the displacements are in the order of their slots.
-fn solve_on_threads(
-  layout: Layout,
-  loads: [List<F64>],
-  solve_step: concurrent fn(Size, Size, [F64], edit [F64]),
-) -> Solved {
-  threads = layout.shares.size
-  ready = Counters(count: 1, threads: threads)
-  with Outcomes = OutcomeList {} {
-    cores.each(threads, thread => {
-      share = layout.shares[thread]
-      var numbers = List<F64>(), unknowns = List.filled(layout.slots(), 0.0)
-      numbers.reserve(loads.size * share.slots)
-      ready.increment(0)
-      ready.wait_for(0, threads)
-
-      start = Clock.monotonic()
-      for step, by_slot in loads {
-        solve_step(thread, step, by_slot, edit unknowns)
-        numbers.extend(unknowns[share.first_slot..][..share.slots])
+// Computes a member's rows of one step, and returns when the whole team has.
+pub fn Team.solve(
+  self,
+  plan: Plan,
+  waiting: Waiting,
+  edit member: Member,
+  loads: [F64],
+  edit unknowns: [F64],
+) {
+  if waiting is :barriers {
+    var level = 0
+    for id in @tasks_of_thread[member.thread] {
+      // A thread also attends the barriers of levels in which it has no rows.
+      while level < plan.schedule.tasks[id].level {
+        level += 1
+        @meet(edit member)
       }
 
-      Outcomes.add(Outcome { thread, numbers, time: Clock.monotonic() - start })
-    })
+      run(plan.layout, plan.jobs.by_task[id], waiting, loads, edit unknowns)
+    }
+  } else {
+    signals = if waiting is :all_signals { @all } else { @reduced }
+    step = member.steps[Int(waiting)]
+    for stage in signals.stages[member.thread] {
+      for wait in stage.waits {
+        signals.sent.wait_for(wait.thread, step * wait.per_step + wait.nth)
+      }
 
-    combine(layout, loads.size, Outcomes.take_all())
-  }
-}
-
-fn combine(layout: Layout, steps: Size, outcomes: [Outcome]) -> Solved {
-  var displacements = List.filled(steps, List.filled(layout.slots(), 0.0)), time = 0s
-  for outcome in outcomes {
-    time = max(time, outcome.time)
-    share = layout.shares[outcome.thread]
-    for step, edit whole in displacements {
-      whole[share.first_slot..][..share.slots].copy_from(outcome.numbers.chunk(step, share.slots))
+      run(plan.layout, plan.jobs.by_task[stage.task], waiting, loads, edit unknowns)
+      if stage.signals { signals.sent.increment(member.thread) }
     }
   }
 
-  Solved { displacements, time }
+  member.steps[Int(waiting)] += 1
+}
+
+fn run(layout: Layout, job: Job, waiting: Waiting, loads: [F64], edit unknowns: [F64]) {
+  for parcel in job.parcels {
+    Mailboxes.collect(
+      mailbox_id(parcel.mailbox, waiting),
+      parcel.offset,
+      parcel.slots,
+      edit unknowns,
+    )
+  }
+
+  layout.shares[job.thread].kernel.compute(job.first_pass, job.end_pass, loads, edit unknowns)
+  if job.post is some(post) {
+    Mailboxes.post(mailbox_id(post.mailbox, waiting), unknowns, post.slots)
+  }
+}
+
+fn mailbox_id(mailbox: Size, waiting: Waiting) -> Int { mailbox * Waiting.all.size + Int(waiting) }
+
+// Spoils a member's results and its copies of others', so that the next solve can't pass by
+// leaving them as they are.
+pub fn Member.forget(self, plan: Plan, edit unknowns: [F64]) {
+  share = plan.layout.shares[@thread]
+  unknowns[share.first_slot..][..share.slots].fill(F64.infinity())
+  for slot in plan.jobs.copies[@thread] { unknowns[slot] = F64.infinity() }
 }

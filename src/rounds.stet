@@ -1,0 +1,296 @@
+// Takes the loads through every method on threads that are started once, a *round* at a time, so
+// that only a few steps are in flight and those stay in the caches.
+//
+// First the threads take turns to read a *batch* of steps, and then to solve it alone, while the
+// others parse theirs. Then the whole team solves each of the round's batches in each of its ways,
+// and compares the bits. No solve starts until the one before has ended.
+import cores
+import io
+import ./answers { Answer, Workspace }
+import ./counters { Turns }
+import ./matrix { Matrix }
+import ./plan { Plan }
+import ./steps { BadLoads, Line, Loads, StepReader, have_same_bits }
+import ./team { Mailboxes, Member, Team, Waiting }
+
+// A small matrix has several steps to a batch, so that turns and clocks cost little beside them.
+const slots_per_batch = 1 << 13
+const slots_per_round = 1 << 19
+
+// One solve at a time keeps only this many threads busy with reading and parsing.
+const most_readers = 8
+
+// Of two problems, the lesser is reported.
+pub type Problem =
+  | bad_loads(batch: Int, message: Text)
+  | overflow(step: Int, row: Int)
+  | not_plain
+  | differs(Waiting)
+
+fn Problem.rank(self) -> (Int, Int) {
+  match self {
+    :bad_loads(batch, _) => (0, batch)
+    :overflow(step, _) => (1, step)
+    :not_plain => (2, 0)
+    :differs(waiting) => (3, Int(waiting))
+  }
+}
+
+// The times leave out all but the solves, and the team's are those of its slowest thread.
+pub data Outcome {
+  answers: List<Answer> = [],
+  time_alone: Duration = 0s,
+  team_times: [Duration; 3] = [0s; 3],
+}
+
+// `reader` is none while a thread is using it, and once there's no more to read.
+type Record { reader: StepReader?, problem: Problem? = none, outcome: Outcome = Outcome {} }
+
+locked port Records = Record {
+  lend_reader,
+  return_reader,
+  note,
+  has_bad_loads,
+  add_answer,
+  add_team_times,
+  finish,
+}
+
+fn Record.lend_reader(edit self) -> StepReader? {
+  if @has_bad_loads() { none } else { @reader.take() }
+}
+
+fn Record.return_reader(edit self, take reader: StepReader) { @reader = reader }
+
+fn Record.note(edit self, take problem: Problem) {
+  if @problem is some(known) and known.rank() <= problem.rank() { return }
+  @problem = problem
+}
+
+fn Record.has_bad_loads(self) -> Bool { @problem is some(:bad_loads(_, _)) }
+
+fn Record.add_answer(edit self, take answer: Answer, time: Duration) {
+  @outcome.answers.push(answer)
+  @outcome.time_alone += time
+}
+
+fn Record.add_team_times(edit self, times: [Duration; 3]) {
+  for at, edit slowest in @outcome.team_times { slowest = max(slowest, times[at]) }
+}
+
+fn Record.finish(edit self) -> Outcome fails Problem {
+  if @problem is some(problem) { fail problem }
+  if @outcome.answers.is_empty() { fail Problem.bad_loads(0, "{BadLoads.no_steps}") }
+  @outcome.answers.sort_by_int(answer => answer.first_step)
+  replace(edit @outcome, Outcome {})
+}
+
+// Each batch of the round, with the single-threaded solve that the team has to match.
+port Sheets {
+  set(place: Int, steps: Size, loads: [F64], unknowns: [F64])
+  steps(place: Int) -> Size
+  copy_loads(place: Int, first_slot: Size, edit into: [F64])
+  matches(place: Int, first_slot: Size, unknowns: [F64]) -> Bool
+}
+
+locked type Sheet { step_count: Size = 0, loads: List<F64> = [], unknowns: List<F64> = [] }
+
+Sheet is Sheets {
+  fn set(edit self, _place: Int, steps: Size, loads: [F64], unknowns: [F64]) {
+    @step_count = steps
+    @loads.clear()
+    @loads.extend(loads)
+    @unknowns.clear()
+    @unknowns.extend(unknowns)
+  }
+
+  fn steps(self, _place: Int) -> Size { @step_count }
+
+  fn copy_loads(self, _place: Int, first_slot: Size, edit into: [F64]) {
+    into.copy_from(@loads[first_slot..][..into.size])
+  }
+
+  fn matches(self, _place: Int, first_slot: Size, unknowns: [F64]) -> Bool {
+    have_same_bits(@unknowns[first_slot..][..unknowns.size], unknowns)
+  }
+}
+
+// What the threads share. Each of the first `readers` has every `readers`th batch.
+type Rounds {
+  matrix: read Matrix,
+  plan: read Plan,
+  team: Team,
+  reading: Turns,
+  solving: Turns,
+  readers: Size,
+  steps_per_batch: Size,
+  batches_per_round: Size,
+}
+
+// Fails with the first Problem.
+pub fn solve(matrix: Matrix, plan: Plan, take input: io.Reader) -> Outcome {
+  slots = plan.layout.slots()
+  steps_per_batch = max(slots_per_batch / slots, 1)
+  solve_in_batches(
+    matrix,
+    plan,
+    input,
+    steps_per_batch,
+    slots_per_round.ceil_div(slots * steps_per_batch),
+  )
+}
+
+fn solve_in_batches(
+  matrix: Matrix,
+  plan: Plan,
+  take input: io.Reader,
+  steps_per_batch: Size,
+  least_batches: Size,
+) -> Outcome {
+  threads = plan.schedule.threads
+  readers = min(threads, most_readers)
+  rounds = Rounds {
+    matrix,
+    plan,
+    team: Team(plan),
+    reading: Turns(threads),
+    solving: Turns(threads),
+    readers,
+    steps_per_batch,
+    batches_per_round: least_batches.round_up(readers),
+  }
+
+  with Records = Record { reader: StepReader(input) },
+      Sheets = List.filled_by(rounds.batches_per_round, _ => Sheet {}),
+      Mailboxes = team.mailboxes_for(plan) {
+    cores.each(threads, thread => rounds.take_part(thread))
+    Records.finish()
+  }
+}
+
+fn Rounds.take_part(self, thread: Size) {
+  var member = Member(thread), space = Workspace(), loads = Loads()
+  var times = [0s; 3], first_batch = 0, has_ended = false
+  while not has_ended {
+    end_batch = first_batch + @batches_per_round
+    if thread < @readers {
+      for batch in first_batch + thread..end_batch by @readers {
+        @solve_alone(batch, edit loads, edit space)
+      }
+    }
+
+    // A thread may have to sleep until the input comes, which it can't do well at a barrier.
+    wait_for(@solving, end_batch)
+    @team.meet(edit member)
+    has_ended = Records.has_bad_loads()
+    for place in 0..@batches_per_round {
+      if has_ended { break }
+      steps = Sheets.steps(place)
+      @solve_together(place, steps, edit member, edit space, edit times)
+      has_ended = steps < @steps_per_batch
+    }
+
+    @team.meet(edit member)
+    first_batch = end_batch
+  }
+
+  Records.add_team_times(times)
+}
+
+fn wait_for(turns: Turns, turn: Size) {
+  if not turns.wait_for(turn) { panic("nothing cancels a solve") }
+}
+
+// Leaves a batch's loads in `loads`, and returns how many steps it has.
+fn Rounds.read(self, batch: Size, edit loads: Loads) -> Size {
+  wait_for(@reading, batch)
+  lines = @next_lines(batch)
+  @reading.pass()
+
+  loads.clear()
+  for line in lines {
+    loads.add_line(line, @matrix.size()) catch e {
+      Records.note(:bad_loads(batch, "{e}"))
+      return 0
+    }
+  }
+
+  lines.size
+}
+
+fn Rounds.next_lines(self, batch: Size) -> List<Line> {
+  var reader = Records.lend_reader() else return []
+  lines = reader.next(@steps_per_batch) catch e {
+    Records.note(:bad_loads(batch, "{e}"))
+    return []
+  }
+
+  if lines.size == @steps_per_batch { Records.return_reader(reader) }
+  lines
+}
+
+fn Rounds.solve_alone(self, batch: Size, edit loads: Loads, edit space: Workspace) {
+  steps = @read(batch, edit loads)
+  space.resize(@plan.layout, steps)
+  if steps > 0 { space.set_loads(@plan.layout, loads) }
+
+  wait_for(@solving, batch)
+  start = Clock.monotonic()
+  @plan.solve_alone(space.loads, edit space.unknowns)
+  time = Clock.monotonic() - start
+  @solving.pass()
+
+  Sheets.set(batch % @batches_per_round, steps, space.loads, space.unknowns)
+  if steps == 0 { return }
+  first_step = batch * @steps_per_batch
+  if space.first_overflow(@plan.layout) is some((step, row)) {
+    Records.note(:overflow(first_step + step, row))
+  }
+
+  // The methods share their kernels, which do the same whatever the loads are.
+  if batch == 0 and not space.starts_like_plain_solve(@matrix, @plan.layout) {
+    Records.note(:not_plain)
+  }
+
+  Records.add_answer(space.answer(@plan.layout, first_step, loads), time)
+}
+
+fn Rounds.solve_together(
+  self,
+  place: Size,
+  steps: Size,
+  edit member: Member,
+  edit space: Workspace,
+  edit times: [Duration; 3],
+) {
+  slots = @plan.layout.slots()
+  share = @plan.layout.shares[member.thread]
+  space.resize(@plan.layout, steps)
+  for waiting in Waiting.all {
+    for step in 0..steps {
+      first = step * slots + share.first_slot
+      Sheets.copy_loads(place, first, edit space.loads[first..][..share.slots])
+      member.forget(@plan, edit space.unknowns.chunk(step, slots))
+    }
+
+    @team.meet(edit member)
+    start = Clock.monotonic()
+    for step in 0..steps {
+      @team.solve(
+        @plan,
+        waiting,
+        edit member,
+        space.loads.chunk(step, slots),
+        edit space.unknowns.chunk(step, slots),
+      )
+    }
+
+    times[Int(waiting)] += Clock.monotonic() - start
+    for step in 0..steps {
+      first = step * slots + share.first_slot
+      if not Sheets.matches(place, first, space.unknowns[first..][..share.slots]) {
+        Records.note(:differs(waiting))
+      }
+    }
+  }
+}

@@ -1,0 +1,97 @@
+// `simulate` runs the threads in many orders, switching between them at shared loads and stores.
+import system { FakeStdin }
+import ./decimals { Printer }
+import ./samples { FewThreads, Sample, SmallGrain, random_loads, with_pattern }
+import ./schedule { Schedule }
+import ./waits { Waits }
+
+// Returns the displacements. Batches and rounds are as small as they can be.
+fn solve_text(matrix: Matrix, plan: Plan, text: [u8], steps_per_batch: Size = 1) -> List<F64> {
+  var displacements = List<F64>(), space = Workspace()
+  with Stdin = FakeStdin.new(text) {
+    for answer in solve_in_batches(matrix, plan, io.stdin(), steps_per_batch, 1).answers {
+      answer.each_step(plan, edit space, step => displacements.extend(step))
+    }
+  }
+
+  displacements
+}
+
+// Whether every method gives the bits of plain forward substitution.
+fn agrees(matrix: Matrix, plan: Plan, take numbers: List<F64>, steps_per_batch: Size = 1) -> Bool {
+  var printer = Printer()
+  for step in 0..numbers.size / matrix.size() {
+    printer.add_line(numbers.chunk(step, matrix.size()))
+    matrix.solve(edit numbers.chunk(step, matrix.size()))
+  }
+
+  have_same_bits(solve_text(matrix, plan, printer.text(), steps_per_batch), numbers)
+}
+
+// Three levels of three rows. The last level reads the first too, and those waits are implied.
+fn braced() -> Matrix {
+  with_pattern([[], [], [], [1], [2], [0], [2, 4], [0, 5], [1, 3]])
+}
+
+fn on_three_threads(matrix: Matrix) -> Plan { Plan(matrix, Schedule(matrix, 3, 1)) }
+
+test "signals and barriers give the single-threaded bits for any matrix" (
+  sample: Sample,
+  threads: FewThreads,
+  grain: SmallGrain,
+  is_batched: Bool,
+) {
+  matrix = sample.matrix()
+  plan = Plan(matrix, Schedule(matrix, threads, grain))
+  expect agrees(matrix, plan, random_loads(3 * matrix.size()), if is_batched { 2 } else { 1 })
+}
+
+test "signals and barriers give the single-threaded bits in any order of the threads" {
+  matrix = each(braced(), with_pattern([[], [], [], [0, 1, 2], [3], [3], [3]]))
+  plan = on_three_threads(matrix)
+  expect simulate(only: [], () => agrees(matrix, plan, random_loads(4 * matrix.size()), 3))
+}
+
+test "the loads may end anywhere in a batch or a round" {
+  expect agrees(braced(), on_three_threads(braced()), random_loads(9 * each(1..=13)), 2)
+}
+
+test "steps whose loads were kept are solved again, in their place among the others" {
+  matrix = with_pattern(List.filled_by(40, row => if row < 4 { [] } else { [u32(row - 4)] }))
+  loads = List.filled(40, 0.5) + random_loads(40) + List.filled(80, -0.0)
+  expect agrees(matrix, on_three_threads(matrix), loads)
+}
+
+test "without the waits, the results differ, and none are given" {
+  plan = on_three_threads(braced())
+  expect waits.count(plan.direct) == 15 and waits.count(plan.kept) == 12
+
+  careless = Plan { ..plan, kept: Waits.filled(plan.kept.size, []) }
+  expect agrees(braced(), careless, random_loads(27)) fails :differs(:reduced_signals)
+}
+
+test "an answer that's off by one bit doesn't match" {
+  with Sheets = Sheet {} {
+    Sheets.set(0, 1, [1.0, 0.0], [1.0, 0.0])
+    expect Sheets.matches(0, 1, [0.0]) and not Sheets.matches(0, 1, [-0.0])
+  }
+}
+
+test "kernels that don't solve the given equations are caught" {
+  other = with_pattern([[], [], [], [0], [2], [0], [2, 4], [0, 5], [1, 3]])
+  expect agrees(braced(), on_three_threads(other), random_loads(9)) fails :not_plain
+}
+
+test "the first bad line is reported in any order of the threads, even after an overflow" {
+  matrix = with_pattern([[], [], [], [0, 1, 2]])
+  plan = on_three_threads(matrix)
+  fine = "1 1 1 1\n"
+  huge = "1e308 1e308 1e308 1.7e308\n"
+  simulate(only: [], () => {
+    expect solve_text(matrix, plan, fine + huge + huge + huge) fails :overflow(1, 3)
+    expect solve_text(matrix, plan, huge + fine + fine + "1 x\n1\n" + fine) fails :bad_loads(
+      _,
+      "line 4: load 2 isn't a finite number",
+    )
+  })
+}
