@@ -1,8 +1,10 @@
 // One thread's part of the matrix, and its inner loops. It knows each row by its *slot*, which is
 // its place in the lists of loads and unknowns.
 //
-// A task's rows don't read each other, so those of equal length are computed together, in the lanes
-// of a *block*. Each row's entries keep their order, which is why its result has the same bits.
+// A task's rows don't read each other, so they're computed together: in bands if they can be, and
+// otherwise in *blocks* of rows of equal length, which may read any slots. Each row's entries keep
+// their order, which is why its result has the same bits.
+import ./bands { Bands }
 import ./matrix { Matrix }
 
 const block_rows = 4
@@ -17,11 +19,12 @@ type Blocks<lanes> {
 // Neighboring blocks whose rows all have `length` entries left of the diagonal.
 data Run { first_slot: u32, first_block: u32, blocks: u32, length: u32, first_entry: Size }
 
-type Pass = wide(Run) | single(Run)
+type Pass = banded(bands.Run) | wide(Run) | single(Run)
 
 // `passes` are in the order that they're made.
 pub type Kernel {
   passes: List<Pass> = [],
+  banded: Bands = Bands(),
   wide: Blocks<block_rows> = Blocks {},
   single: Blocks<1> = Blocks {},
 }
@@ -30,8 +33,19 @@ pub fn Kernel.new() -> Kernel { Kernel {} }
 
 pub fn Kernel.pass_count(self) -> Size { @passes.size }
 
-// Adds a task's rows, whose slots have to be consecutive.
-pub fn Kernel.add(edit self, matrix: Matrix, slot_of_row: [u32], rows: [u32]) {
+// Adds a task's rows, whose slots have to be consecutive, in bands if there are `sketches` of them.
+pub fn Kernel.add(
+  edit self,
+  matrix: Matrix,
+  slot_of_row: [u32],
+  rows: [u32],
+  sketches: List<bands.Sketch>?,
+) {
+  if sketches is some(found) {
+    @passes.push(:banded(@banded.add(matrix, slot_of_row, rows, found)))
+    return
+  }
+
   for alike in rows.chunks_by(row => matrix.reads(row).size) {
     whole = alike.size - alike.size % block_rows
     if whole > 0 {
@@ -75,6 +89,7 @@ fn Blocks.add_run(edit self, matrix: Matrix, slot_of_row: [u32], rows: [u32]) ->
 pub simd fn Kernel.compute(self, first: Size, end: Size, loads: [F64], edit unknowns: [F64]) {
   for pass in @passes[first..end] {
     match pass {
+      :banded(run) => @banded.compute(run, loads, edit unknowns)
       :wide(run) => @wide.compute(run, loads, edit unknowns)
       :single(run) => @single.compute(run, loads, edit unknowns)
     }

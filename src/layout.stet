@@ -1,6 +1,7 @@
 // The matrix rearranged for the threads. Each thread's rows get a range of slots, in the order that
 // it computes them. All the threads use the same numbers for slots, so one can also do all the
 // work.
+import ./bands
 import ./kernel { Kernel }
 import ./matrix { Matrix }
 import ./schedule { Schedule }
@@ -9,6 +10,7 @@ import ./schedule { Schedule }
 // and after the last.
 pub data Share { first_slot: Size, slots: Size, kernel: Kernel, passes_before: List<Size> }
 
+// The slots around each thread's are spare, and get row 0's load.
 pub type Layout {
   pub readonly shares: List<Share>,
   pub readonly slot_of_row: List<u32>,
@@ -16,27 +18,55 @@ pub type Layout {
 }
 
 pub fn Layout.new(matrix: Matrix, schedule: Schedule) -> Layout {
-  var shares = List<Share>(), slots = 0
+  var shares = List<Share>(), slots = bands.most_rows
   for ids in schedule.tasks_by_thread() {
-    shares.push(Share { first_slot: slots, slots: 0, kernel: Kernel(), passes_before: [0] })
-    slots += ids.sum(id => schedule.tasks[id].rows.size)
+    rows = ids.sum(id => schedule.tasks[id].rows.size)
+    shares.push(Share { first_slot: slots, slots: rows, kernel: Kernel(), passes_before: [0] })
+    slots += rows + bands.most_rows
   }
 
-  var slot_of_row = List.filled(matrix.size(), u32(0)), row_of_slot = List.filled(slots, u32(0))
-  for task in schedule.tasks {
-    edit share = shares[task.thread]
-    rows = task.rows.sorted_by(row => matrix.reads(row).size)
-    for row in rows {
-      slot_of_row[row] = u32(share.first_slot + share.slots)
-      row_of_slot[share.first_slot + share.slots] = row
-      share.slots += 1
-    }
+  var rows_of_task = schedule.tasks.map(task => task.rows)
+  var slot_of_row = give_slots(matrix.size(), schedule, shares, rows_of_task)
+  var sketches = rows_of_task.map(rows => bands.sketch(matrix, slot_of_row, rows))
 
-    share.kernel.add(matrix, slot_of_row, rows)
+  // Blocks need their rows sorted by length, which would break up the bands that read those rows.
+  var in_bands = 0
+  for id, rows in rows_of_task {
+    if sketches[id] is not none { in_bands += rows.sum(row => matrix.reads(row).size) }
+  }
+
+  if 2 * in_bands < matrix.read_count() {
+    for edit rows in rows_of_task { rows.sort_by_int(row => matrix.reads(row).size) }
+    slot_of_row = give_slots(matrix.size(), schedule, shares, rows_of_task)
+    sketches.fill(none)
+  }
+
+  for id, task in schedule.tasks {
+    edit share = shares[task.thread]
+    share.kernel.add(matrix, slot_of_row, rows_of_task[id], sketches[id])
     share.passes_before.push(share.kernel.pass_count())
   }
 
+  var row_of_slot = List.filled(slots, u32(0))
+  for row, slot in slot_of_row { row_of_slot[slot] = u32(row) }
   Layout { shares, slot_of_row, row_of_slot }
+}
+
+fn give_slots(
+  size: Size,
+  schedule: Schedule,
+  shares: [Share],
+  rows_of_task: [List<u32>],
+) -> List<u32> {
+  var slot_of_row = List.filled(size, u32(0)), next_slots = shares.map(share => share.first_slot)
+  for id, task in schedule.tasks {
+    for row in rows_of_task[id] {
+      slot_of_row[row] = u32(next_slots[task.thread])
+      next_slots[task.thread] += 1
+    }
+  }
+
+  slot_of_row
 }
 
 pub fn Layout.rows(self) -> Size { @slot_of_row.size }

@@ -58,6 +58,9 @@ pub fn Matrix.new(size: Size, take entries: List<Entry>) -> Matrix {
 
 pub fn Matrix.size(self) -> Size { @diagonal.size }
 
+// Counts the entries left of the diagonal.
+pub fn Matrix.read_count(self) -> Size { @columns.size }
+
 // Returns the earlier rows whose unknowns `row` reads.
 pub fn Matrix.reads(self, row: Int) -> [u32] { @columns[@starts[row]..@starts[row + 1]] }
 

@@ -41,3 +41,22 @@ pub fn random_loads(count: Size) -> List<F64> {
   var rng = random.new(1)
   List.filled_by(count, _ => rng.float() - 0.5)
 }
+
+// The recipe for a braced wall. Some of its members may be missing, or have their own stiffness.
+pub data Grid { width: SampleSize, height: SampleSize, odd_members: Percent, seed: u16 }
+
+pub fn Grid.matrix(self) -> Matrix {
+  var rng = random.new(@seed), entries = List<Entry>()
+  for row in 0..@width * @height {
+    for (left, down, usual) in [(0, 0, 3.0), (1, 0, -0.7), (0, 1, 0.4), (2, 1, -0.2)] {
+      if row % @width < left or row / @width < down { continue }
+      column = row - left - down * @width
+      is_odd = rng.below(100) < @odd_members
+      if is_odd and column < row and rng.below(200) == 0 { continue }
+      value = if is_odd { usual + rng.float() } else { usual }
+      entries.push(Entry { row: u32(row), column: u32(column), value })
+    }
+  }
+
+  Matrix(@width * @height, entries)
+}

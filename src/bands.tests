@@ -1,0 +1,53 @@
+import ./samples { Grid, random_loads }
+import ./schedule { Schedule }
+import ./steps { have_same_bits }
+
+// Solves with bands alone, however narrow, and returns them and the displacements.
+fn solve_in_bands(matrix: Matrix, loads: [F64]) -> (Bands, List<F64>) {
+  tasks = Schedule(matrix, 1, 1).tasks
+  var slot_of_row = List.filled(matrix.size(), u32(0))
+  var by_slot = List.filled(matrix.size() + 2 * most_rows, 0.0)
+  for at, row in tasks.flat_map(task => task.rows) {
+    slot_of_row[row] = u32(most_rows + at)
+    by_slot[most_rows + at] = loads[row]
+  }
+
+  var all = Bands(), unknowns = List.filled(by_slot.size, F64.nan())
+  for task in tasks {
+    var sketches = List<Sketch>(), at = 0
+    while at < task.rows.size {
+      band = widest_band(matrix, slot_of_row, task.rows[at..].first_items(most_rows))
+      sketches.push(band)
+      at += band.rows
+    }
+
+    run = all.add(matrix, slot_of_row, task.rows, sketches)
+    all.compute(run, by_slot, edit unknowns)
+  }
+
+  (all, slot_of_row.map(slot => unknowns[slot]))
+}
+
+fn agrees(matrix: Matrix, loads: [F64]) -> Bool {
+  var plain = copy loads
+  matrix.solve(edit plain)
+  have_same_bits(solve_in_bands(matrix, loads).1, plain)
+}
+
+test "bands give the plain bits" (grid: Grid) {
+  matrix = grid.matrix()
+  expect agrees(matrix, random_loads(matrix.size()))
+
+  // Subtracting a zero in place of a missing term would change these.
+  expect agrees(matrix, List.filled(matrix.size(), -0.0))
+}
+
+test "a regular structure has bands of every width, which are uniform if its members are" {
+  odd_members = each(0, 100)
+  matrix = Grid { width: 36, height: 36, odd_members, seed: 1 }.matrix()
+  loads = random_loads(matrix.size())
+  found =
+    solve_in_bands(matrix, loads).0.bands.filter(band => band.is_uniform == (odd_members == 0))
+  expect Set.of(found.map(band => band.vectors)).size == 4
+  expect agrees(matrix, loads)
+}
