@@ -5,7 +5,7 @@ import ./answers { Answer }
 import ./matrix { Matrix }
 import ./plan { Plan }
 import ./rounds { Problem }
-import ./schedule { Grain, Schedule, ThreadCount }
+import ./division { Division, Grain, ThreadCount }
 import ./team { Waiting }
 import ./waits
 
@@ -54,7 +54,7 @@ pub fn compare(
   grain: Grain,
 ) -> Solved {
   start = Clock.monotonic()
-  plan = Plan(matrix, Schedule(matrix, max_threads, grain))
+  plan = Plan(matrix, Division(matrix, max_threads, grain), grain)
   planning_time = Clock.monotonic() - start
 
   outcome = rounds.solve(matrix, plan, loads)
@@ -66,9 +66,9 @@ pub fn compare(
 
   comparison = Comparison {
     rows: matrix.size(),
-    levels: plan.schedule.levels,
+    levels: plan.division.levels,
     steps: outcome.answers.sum(answer => answer.steps),
-    threads: plan.schedule.threads,
+    threads: plan.division.threads,
     planning_time,
     costs,
   }
@@ -78,7 +78,7 @@ pub fn compare(
 
 fn count_waits(plan: Plan, waiting: Waiting) -> Int {
   match waiting {
-    :barriers => plan.schedule.levels * plan.schedule.threads * (plan.schedule.threads - 1)
+    :barriers => plan.division.levels * plan.division.threads * (plan.division.threads - 1)
     :all_signals => waits.count(plan.direct)
     :reduced_signals => waits.count(plan.kept)
   }

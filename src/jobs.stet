@@ -1,8 +1,8 @@
 // What each task does when it runs. A thread has its own list of unknowns, so it needs copies of
 // the other threads' rows that it reads. Those travel through *mailboxes*. Taking a mailbox's lock
 // costs as much as a wait, so each parcel brings all that the sender has ready for the reader.
-import ./layout { Layout }
-import ./matrix { Matrix }
+import ./division { Import }
+import ./layout { Layout, Passes }
 import ./schedule { Schedule }
 
 // The numbers from `offset` on in a mailbox, and the slots that they're for.
@@ -12,13 +12,7 @@ pub data Parcel { mailbox: Size, offset: Size, slots: List<u32> }
 pub data Post { mailbox: Size, slots: List<u32> = [] }
 
 // A task collects its parcels, makes some passes of its thread's kernel, and then posts.
-pub data Job {
-  thread: Size,
-  parcels: List<Parcel> = [],
-  first_pass: Size,
-  end_pass: Size,
-  post: Post? = none,
-}
+pub data Job { thread: Size, parcels: List<Parcel> = [], passes: Passes, post: Post? = none }
 
 // There's a job for each task. `copies` has the slots that each thread gets from others.
 pub type Jobs {
@@ -27,40 +21,37 @@ pub type Jobs {
   pub readonly mailboxes: Size = 0,
 }
 
-// A row that one thread computes in task `source`, and another first reads in task `reader`.
-data Import { source: Size, reader: Size, row: u32 }
-
-pub fn Jobs.new(matrix: Matrix, schedule: Schedule, layout: Layout) -> Jobs {
+pub fn Jobs.new(schedule: Schedule, layout: Layout, imports: [List<Import>]) -> Jobs {
   var jobs = Jobs { copies: List.filled(schedule.threads, []) }
-  var done = List.filled(schedule.threads, 0)
-  var task_of_row = List.filled(matrix.size(), Size(0))
+  var task_of_stage = List.filled(layout.passes_of_stage.size, Size(0))
   for id, task in schedule.tasks {
-    passes = layout.shares[task.thread].passes_before[done[task.thread]..]
-    jobs.by_task.push(Job { thread: task.thread, first_pass: passes[0], end_pass: passes[1] })
-    done[task.thread] += 1
-    for row in task.rows { task_of_row[row] = id }
-  }
-
-  var last_reader = List.filled(matrix.size(), -1)
-  for thread, ids in schedule.tasks_by_thread() {
-    var imports = List<Import>()
-    for reader in ids {
-      for row in schedule.tasks[reader].rows.flat_map(row => copy matrix.reads(row)) {
-        if last_reader[row] == thread { continue }
-        last_reader[row] = thread
-        imports.push(Import { source: task_of_row[row], reader, row })
-      }
+    var passes = Passes {}
+    for at, stage in task.stages {
+      task_of_stage[stage] = id
+      if at == 0 { passes.first = layout.passes_of_stage[stage].first }
+      passes.end = layout.passes_of_stage[stage].end
     }
 
-    for sender, from_sender in imports.group_by(one => schedule.tasks[one.source].thread) {
-      if sender != thread { jobs.add_parcels(from_sender, layout.slot_of_row) }
+    jobs.by_task.push(Job { thread: task.thread, passes })
+  }
+
+  for of_thread in imports {
+    between_tasks = of_thread.map(one => Import {
+      source: task_of_stage[one.source],
+      reader: task_of_stage[one.reader],
+      row: one.row,
+    })
+
+    for _, from_sender in between_tasks.group_by(one => schedule.tasks[one.source].thread) {
+      jobs.add_parcels(from_sender, layout.slot_of_row)
     }
   }
 
   jobs
 }
 
-// `imports` are all that one thread reads of another's, in the order of their readers.
+// `imports` are all that one thread reads of another's, between tasks, in the order of their
+// readers.
 fn Jobs.add_parcels(edit self, imports: [Import], slot_of_row: [u32]) {
   var by_source = copy imports, sent = 0
   by_source.sort_by_int(one => one.source)
@@ -86,7 +77,5 @@ fn Jobs.add_parcel(edit self, source: Size, reader: Size, take slots: List<u32>)
 
 // Solves one step on this thread alone, which needs no copies.
 pub fn Jobs.solve_alone(self, layout: Layout, loads: [F64], edit unknowns: [F64]) {
-  for job in @by_task {
-    layout.shares[job.thread].kernel.compute(job.first_pass, job.end_pass, loads, edit unknowns)
-  }
+  for job in @by_task { layout.compute(job.thread, job.passes, loads, edit unknowns) }
 }

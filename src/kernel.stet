@@ -1,7 +1,7 @@
 // One thread's part of the matrix, and its inner loops. It knows each row by its *slot*, which is
 // its place in the lists of loads and unknowns.
 //
-// A task's rows don't read each other, so they're computed together: in bands if they can be, and
+// A stage's rows don't read each other, so they're computed together: in bands if they can be, and
 // otherwise in *blocks* of rows of equal length, which may read any slots. Each row's entries keep
 // their order, which is why its result has the same bits.
 import ./bands { Bands }
@@ -33,7 +33,8 @@ pub fn Kernel.new() -> Kernel { Kernel {} }
 
 pub fn Kernel.pass_count(self) -> Size { @passes.size }
 
-// Adds a task's rows, whose slots have to be consecutive, in bands if there are `sketches` of them.
+// Adds a stage's rows, whose slots have to be consecutive, in bands if there are `sketches` of
+// them.
 pub fn Kernel.add(
   edit self,
   matrix: Matrix,

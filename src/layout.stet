@@ -4,65 +4,70 @@
 import ./bands
 import ./kernel { Kernel }
 import ./matrix { Matrix }
-import ./schedule { Schedule }
+import ./division { Division }
 
-// One thread's part. `passes_before` counts the kernel's passes before each of the thread's tasks,
-// and after the last.
-pub data Share { first_slot: Size, slots: Size, kernel: Kernel, passes_before: List<Size> }
+// One thread's part.
+pub data Share { first_slot: Size, slots: Size, kernel: Kernel }
+
+// Consecutive passes of a kernel.
+pub data Passes { first: Size = 0, end: Size = 0 }
 
 // The slots around each thread's are spare, and get row 0's load.
 pub type Layout {
   pub readonly shares: List<Share>,
+  pub readonly passes_of_stage: List<Passes>,
   pub readonly slot_of_row: List<u32>,
   row_of_slot: List<u32>,
 }
 
-pub fn Layout.new(matrix: Matrix, schedule: Schedule) -> Layout {
+pub fn Layout.new(matrix: Matrix, division: Division) -> Layout {
   var shares = List<Share>(), slots = bands.most_rows
-  for ids in schedule.tasks_by_thread() {
-    rows = ids.sum(id => schedule.tasks[id].rows.size)
-    shares.push(Share { first_slot: slots, slots: rows, kernel: Kernel(), passes_before: [0] })
+  for ids in division.stages_by_thread() {
+    rows = ids.sum(id => division.stages[id].rows.size)
+    shares.push(Share { first_slot: slots, slots: rows, kernel: Kernel() })
     slots += rows + bands.most_rows
   }
 
-  var rows_of_task = schedule.tasks.map(task => task.rows)
-  var slot_of_row = give_slots(matrix.size(), schedule, shares, rows_of_task)
-  var sketches = rows_of_task.map(rows => bands.sketch(matrix, slot_of_row, rows))
+  var rows_of_stage = division.stages.map(stage => stage.rows)
+  var slot_of_row = give_slots(matrix.size(), division, shares, rows_of_stage)
+  var sketches = rows_of_stage.map(rows => bands.sketch(matrix, slot_of_row, rows))
 
   // Blocks need their rows sorted by length, which would break up the bands that read those rows.
   var in_bands = 0
-  for id, rows in rows_of_task {
+  for id, rows in rows_of_stage {
     if sketches[id] is not none { in_bands += rows.sum(row => matrix.reads(row).size) }
   }
 
   if 2 * in_bands < matrix.read_count() {
-    for edit rows in rows_of_task { rows.sort_by_int(row => matrix.reads(row).size) }
-    slot_of_row = give_slots(matrix.size(), schedule, shares, rows_of_task)
+    for edit rows in rows_of_stage { rows.sort_by_int(row => matrix.reads(row).size) }
+    slot_of_row = give_slots(matrix.size(), division, shares, rows_of_stage)
     sketches.fill(none)
   }
 
-  for id, task in schedule.tasks {
-    edit share = shares[task.thread]
-    share.kernel.add(matrix, slot_of_row, rows_of_task[id], sketches[id])
-    share.passes_before.push(share.kernel.pass_count())
+  var passes_of_stage = List<Passes>()
+  for id, stage in division.stages {
+    edit kernel = shares[stage.thread].kernel
+    first = kernel.pass_count()
+    kernel.add(matrix, slot_of_row, rows_of_stage[id], sketches[id])
+    passes_of_stage.push(Passes { first, end: kernel.pass_count() })
   }
 
   var row_of_slot = List.filled(slots, u32(0))
   for row, slot in slot_of_row { row_of_slot[slot] = u32(row) }
-  Layout { shares, slot_of_row, row_of_slot }
+  Layout { shares, passes_of_stage, slot_of_row, row_of_slot }
 }
 
 fn give_slots(
   size: Size,
-  schedule: Schedule,
+  division: Division,
   shares: [Share],
-  rows_of_task: [List<u32>],
+  rows_of_stage: [List<u32>],
 ) -> List<u32> {
   var slot_of_row = List.filled(size, u32(0)), next_slots = shares.map(share => share.first_slot)
-  for id, task in schedule.tasks {
-    for row in rows_of_task[id] {
-      slot_of_row[row] = u32(next_slots[task.thread])
-      next_slots[task.thread] += 1
+  for id, stage in division.stages {
+    for row in rows_of_stage[id] {
+      slot_of_row[row] = u32(next_slots[stage.thread])
+      next_slots[stage.thread] += 1
     }
   }
 
@@ -72,6 +77,10 @@ fn give_slots(
 pub fn Layout.rows(self) -> Size { @slot_of_row.size }
 
 pub fn Layout.slots(self) -> Size { @row_of_slot.size }
+
+pub fn Layout.compute(self, thread: Size, passes: Passes, loads: [F64], edit unknowns: [F64]) {
+  @shares[thread].kernel.compute(passes.first, passes.end, loads, edit unknowns)
+}
 
 // Both lists may have several steps, one after another.
 pub fn Layout.put_in_slots(self, by_row: [F64], edit by_slot: [F64]) {

@@ -147,7 +147,7 @@ fn solve_in_batches(
   steps_per_batch: Size,
   least_batches: Size,
 ) -> Outcome {
-  threads = plan.schedule.threads
+  threads = plan.division.threads
   readers = min(threads, most_readers)
   rounds = Rounds {
     matrix,

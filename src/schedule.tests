@@ -1,40 +1,35 @@
-import ./samples { FewThreads, Sample, SmallGrain, with_pattern }
+import ./division { Stage }
+import ./samples { with_pattern }
 
-test "each row is in one task, at the first level after all that it reads" (
-  sample: Sample,
-  threads: FewThreads,
-  grain: SmallGrain,
-) {
-  matrix = sample.matrix()
-  schedule = Schedule(matrix, threads, grain)
-  var level_of = Map<u32, Int>()
-  for task in schedule.tasks {
-    expect task.thread < schedule.threads <= threads and task.level <= schedule.levels
-    expect task.is_closing() == (task.level == schedule.levels)
-    for row in task.rows {
-      expect not level_of.has(row)
-      after = matrix.reads(row).map(earlier => (level_of.get(earlier) else panic("too early")) + 1)
-      expect task.level == (after.max() else 0)
-      level_of[row] = task.level
+// Two chains of 40 rows, each on its own thread. Each row of the second reads the first.
+fn two_chains() -> (Matrix, Division) {
+  var reads: List<List<u32>> = [[]], stages = List<Stage>()
+  for row in 1..40 { reads.push([u32(row - 1)]) }
+  reads.push([0])
+  for row in 41..80 { reads.push([u32(row - 40), u32(row - 1)]) }
+  for level in 0..=40 {
+    if level < 40 { stages.push(Stage { thread: 0, level, rows: [u32(level)] }) }
+    if level > 0 {
+      stages.push(Stage { thread: 1, level, rows: [u32(39 + level)] })
     }
   }
 
-  expect level_of.size == matrix.size()
-  expect schedule.tasks.count(task => task.is_closing()) == schedule.threads
-
-  places = schedule.tasks.map(task => (task.level, task.thread))
-  expect places.is_sorted() and Set.of(places).size == places.size
+  (with_pattern(reads), Division { threads: 2, levels: 41, stages })
 }
 
-test "a level is divided by its entries, and not by its rows" {
-  matrix = with_pattern([[], [], [], [0, 1, 2], [0], [1]])
-  expect divide(matrix, [3, 4, 5], 2, 1) == [[3], [4, 5]]
+fn task_sizes(grain: Grain) -> List<List<Int>> {
+  (matrix, division) = two_chains()
+  grouping = group(matrix, division, division.imports(matrix), grain)
+  schedule = Schedule(division, grouping.task_of_stage)
+  schedule.tasks_by_thread().map(ids => ids.map(id => schedule.tasks[id].stages.size))
 }
 
-test "a level gets only the threads that it has a grain of work for" {
-  matrix = with_pattern([[], [], [], [], [], []])
-  expect Schedule(matrix, 256, 1).threads == 6
-  expect Schedule(matrix, 4, 1).threads == 4
-  expect Schedule(matrix, 4, 3).threads == 2
-  expect Schedule(matrix, 4, Int.max_value()).threads == 1
+test "a thread follows another by several levels at a time" {
+  sizes = task_sizes(2)
+  expect sizes[0] == sizes[1] and 2 < sizes[0].size < 10
+}
+
+test "tasks are larger where signals cost more" {
+  expect task_sizes(1)[1] == List.filled(40, 1) + [0]
+  expect task_sizes(256) == [[40, 0], [40, 0]]
 }

@@ -32,15 +32,15 @@ pub Mailbox is Mailboxes {
 data Wait { thread: Size, nth: Size, per_step: Size }
 
 // A task as its thread runs it. It signals only if another task waits for it.
-data Stage { waits: List<Wait>, task: Size, signals: Bool }
+data Errand { waits: List<Wait>, task: Size, signals: Bool }
 
-type Signals { stages: List<List<Stage>>, sent: Counters }
+type Signals { errands: List<List<Errand>>, sent: Counters }
 
 // What the threads share. Each way of waiting has its own mailboxes, so that one that comes too
 // early can't find the right numbers left by another.
 pub type Team {
   barrier: Barrier,
-  tasks_of_thread: List<List<Size>>,
+  stages_of_thread: List<List<Size>>,
   all: Signals,
   reduced: Signals,
 }
@@ -52,20 +52,24 @@ pub fn Member.new(thread: Size) -> Member { Member { thread } }
 
 pub fn Team.new(plan: Plan) -> Team {
   Team {
-    barrier: Barrier(plan.schedule.threads),
-    tasks_of_thread: plan.schedule.tasks_by_thread(),
-    all: Signals(plan.schedule, plan.direct),
-    reduced: Signals(plan.schedule, plan.kept),
+    barrier: Barrier(plan.division.threads),
+    stages_of_thread: plan.division.stages_by_thread(),
+    all: Signals(plan.grouped, plan.direct),
+    reduced: Signals(plan.grouped, plan.kept),
   }
 }
 
 pub fn mailboxes_for(plan: Plan) -> List<Mailbox> {
-  var sizes = List.filled(plan.jobs.mailboxes + 1, 0)
-  for job in plan.jobs.by_task {
-    if job.post is some(post) { sizes[post.mailbox] = post.slots.size }
+  count = max(plan.level_jobs.mailboxes, plan.grouped_jobs.mailboxes) + 1
+  var sizes = List.filled(count * Waiting.all.size, 0)
+  for waiting in Waiting.all {
+    jobs = if waiting is :barriers { plan.level_jobs } else { plan.grouped_jobs }
+    for job in jobs.by_task {
+      if job.post is some(post) { sizes[mailbox_id(post.mailbox, waiting)] = post.slots.size }
+    }
   }
 
-  sizes.flat_map(size => Waiting.all.map(_ => Mailbox { numbers: List.filled(size, 0.0) }))
+  sizes.map(size => Mailbox { numbers: List.filled(size, 0.0) })
 }
 
 fn Signals.new(schedule: Schedule, waits: Waits) -> Signals {
@@ -81,13 +85,13 @@ fn Signals.new(schedule: Schedule, waits: Waits) -> Signals {
     }
   }
 
-  stages = tasks_of_thread.map(ids => ids.map(id => Stage {
+  errands = tasks_of_thread.map(ids => ids.map(id => Errand {
     waits: waits[id].map(source => wait_for_task[source] else panic("every task has a thread")),
     task: id,
     signals: is_awaited[id],
   }))
 
-  Signals { stages, sent: Counters(count: schedule.threads, threads: schedule.threads) }
+  Signals { errands, sent: Counters(count: schedule.threads, threads: schedule.threads) }
 }
 
 // Returns once every member has called it.
@@ -103,26 +107,26 @@ pub fn Team.solve(
   edit unknowns: [F64],
 ) {
   if waiting is :barriers {
-    var level = 0
-    for id in @tasks_of_thread[member.thread] {
-      // A thread also attends the barriers of levels in which it has no rows.
-      while level < plan.schedule.tasks[id].level {
-        level += 1
-        @meet(edit member)
+    // A thread also attends the barriers of levels in which it has no rows.
+    var ids = @stages_of_thread[member.thread][..]
+    for level in 0..plan.division.levels {
+      if ids.first() is some(id) and plan.division.stages[id].level == level {
+        run(plan.layout, plan.level_jobs.by_task[id], waiting, loads, edit unknowns)
+        ids = ids[1..]
       }
 
-      run(plan.layout, plan.jobs.by_task[id], waiting, loads, edit unknowns)
+      @meet(edit member)
     }
   } else {
     signals = if waiting is :all_signals { @all } else { @reduced }
     step = member.steps[Int(waiting)]
-    for stage in signals.stages[member.thread] {
-      for wait in stage.waits {
+    for errand in signals.errands[member.thread] {
+      for wait in errand.waits {
         signals.sent.wait_for(wait.thread, step * wait.per_step + wait.nth)
       }
 
-      run(plan.layout, plan.jobs.by_task[stage.task], waiting, loads, edit unknowns)
-      if stage.signals { signals.sent.increment(member.thread) }
+      run(plan.layout, plan.grouped_jobs.by_task[errand.task], waiting, loads, edit unknowns)
+      if errand.signals { signals.sent.increment(member.thread) }
     }
   }
 
@@ -139,7 +143,7 @@ fn run(layout: Layout, job: Job, waiting: Waiting, loads: [F64], edit unknowns: 
     )
   }
 
-  layout.shares[job.thread].kernel.compute(job.first_pass, job.end_pass, loads, edit unknowns)
+  layout.compute(job.thread, job.passes, loads, edit unknowns)
   if job.post is some(post) {
     Mailboxes.post(mailbox_id(post.mailbox, waiting), unknowns, post.slots)
   }
@@ -152,5 +156,5 @@ fn mailbox_id(mailbox: Size, waiting: Waiting) -> Int { mailbox * Waiting.all.si
 pub fn Member.forget(self, plan: Plan, edit unknowns: [F64]) {
   share = plan.layout.shares[@thread]
   unknowns[share.first_slot..][..share.slots].fill(F64.infinity())
-  for slot in plan.jobs.copies[@thread] { unknowns[slot] = F64.infinity() }
+  for slot in plan.grouped_jobs.copies[@thread] { unknowns[slot] = F64.infinity() }
 }

@@ -1,4 +1,5 @@
 // Works out which tasks have to wait for which, and removes the waits that others imply.
+import ./division { Division, Stage }
 import ./matrix { Matrix }
 import ./schedule { Schedule, Task }
 import ./timeline { Span, ends_before, keeps_thread_order, keeps_waits }
@@ -7,85 +8,73 @@ import ./timeline { Span, ends_before, keeps_thread_order, keeps_waits }
 pub type Waits = List<List<Size>>
 
 // A row is never computed before all the rows it reads.
-pub proof fn rows_follow_what_they_read(matrix: Matrix, schedule: Schedule, timeline: [Span]) {
+pub proof fn rows_follow_what_they_read(
+  matrix: Matrix,
+  division: Division,
+  schedule: Schedule,
+  timeline: [Span],
+) {
   require keeps_thread_order(timeline, schedule.tasks)
-  require keeps_waits(timeline, reduce(schedule, direct(matrix, schedule)))
+  require keeps_waits(timeline, reduce(schedule, direct(matrix, division, schedule)))
 
   claim every id, task in schedule.tasks {
-    every row in task.rows {
-      every earlier in matrix.reads(row) {
-        any owner in 0..id {
-          schedule.tasks[owner].rows.has(earlier) and ends_before(timeline, owner, id)
+    every at, stage in task.stages {
+      every earlier in 0..matrix.size() {
+        if reads(division.stages[stage], matrix, earlier) {
+          computes(division, task.stages[..at], earlier) or any owner in 0..id {
+            computes(division, schedule.tasks[owner].stages, earlier)
+              and ends_before(timeline, owner, id)
+          }
         }
       }
     }
   }
 }
 
+spec fn reads(stage: Stage, matrix: Matrix, earlier: Int) -> Bool {
+  any row in stage.rows { matrix.reads(row).has(u32(earlier)) }
+}
+
+spec fn computes(division: Division, stages: [Size], row: Int) -> Bool {
+  any stage in stages { division.stages[stage].rows.has(u32(row)) }
+}
+
 // Returns a wait for each pair of tasks on different threads where one reads a row of the other.
 // A closing task waits for each other thread's last rows.
-pub fn direct(matrix: Matrix, schedule: Schedule) -> Waits {
+pub fn direct(matrix: Matrix, division: Division, schedule: Schedule) -> Waits {
   claim result.size == schedule.tasks.size
-  claim every id, task in schedule.tasks {
-    every row in task.rows {
-      every earlier in matrix.reads(row) { is_ready(earlier, schedule.tasks, id, result[id]) }
-    }
-  }
 
   tasks = schedule.tasks
   var waits = Waits(), last_of_thread = Map<Size, Size>()
   var owners = List<Size?>.filled(matrix.size(), none)
   for id, task in tasks {
-    invariant waits.size == id
-    invariant every row in 0..owners.size {
-      if owners[row] is some(owner) {
-        owner < id and any own in tasks[owner].rows { own == row }
-      }
-    }
-
-    invariant every done in 0..id {
-      every row in tasks[done].rows {
-        every earlier in matrix.reads(row) { is_ready(earlier, tasks, done, waits[done]) }
-      }
-    }
-
-    sources = if task.is_closing() {
-      last_of_thread.values()
+    var sources = Set<Size>()
+    if task.is_closing() {
+      sources.extend(last_of_thread.values())
     } else {
       last_of_thread[task.thread] = id
-      tasks_read(matrix, owners, task.rows)
     }
 
-    waits.push(sources.filter(source => tasks[source].thread != task.thread).sorted())
-    for row in task.rows { owners[row] = id }
+    for stage in task.stages {
+      rows = division.stages[stage].rows
+      for row in rows { add_owners(owners, matrix.reads(row), edit sources) }
+      for row in rows { owners[row] = id }
+    }
+
+    waits.push(sources.keys().filter(source => tasks[source].thread != task.thread).sorted())
   }
 
   waits
 }
 
-// Whether task `id` can rely on `row` once it has waited for `sources`.
-spec fn is_ready(row: u32, tasks: [Task], id: Int, sources: [Size]) -> Bool {
-  id < tasks.size and any owner in 0..id {
-    tasks[owner].rows.has(row) and (tasks[owner].thread == tasks[id].thread or sources.has(owner))
-  }
-}
-
-// `owners` has the task that computes each row, for the tasks so far.
-fn tasks_read(matrix: Matrix, owners: [Size?], rows: [u32]) -> List<Size> {
-  claim every row in rows {
-    every earlier in matrix.reads(row) {
-      owners.get(earlier) is some(some(owner)) and result.has(owner)
-    }
-  }
-
-  var sources = Set<Size>()
+// `owners` has the task that computes each row, for the stages so far.
+inline fn add_owners(owners: [Size?], rows: [u32], edit sources: Set<Size>) {
+  var last = -1
   for row in rows {
-    for earlier in matrix.reads(row) {
-      sources.add(owners[earlier] else panic("a row is scheduled after the rows that it reads"))
-    }
+    owner = owners[row] else panic("a row is scheduled after the rows that it reads")
+    if owner != last { sources.add(owner) }
+    last = owner
   }
-
-  sources.keys()
 }
 
 // A vector clock: all the tasks of thread t that are numbered below `clock[t]` have finished.

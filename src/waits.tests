@@ -1,9 +1,9 @@
+import ./plan { Plan }
 import ./samples { FewThreads, Sample, SmallGrain }
-import ./schedule { Task }
 
 fn on_threads(threads: [Size]) -> Schedule {
-  tasks = List.filled_by(threads.size, id => Task { thread: threads[id], level: id, rows: [] })
-  Schedule { threads: 3, levels: tasks.size, tasks }
+  tasks = List.filled_by(threads.size, id => Task { thread: threads[id], stages: [] })
+  Schedule { threads: 3, tasks }
 }
 
 // The plain meaning of "imply": a search back from `last`, along waits and each thread's own order.
@@ -45,9 +45,8 @@ test "a wait is removed exactly when the remaining ones imply it" (
   grain: SmallGrain,
 ) {
   matrix = sample.matrix()
-  schedule = Schedule(matrix, threads, grain)
-  waits = direct(matrix, schedule)
-  kept = reduce(schedule, waits)
+  plan = Plan(matrix, Division(matrix, threads, grain), grain)
+  (schedule, waits, kept) = (plan.grouped, plan.direct, plan.kept)
   for id, sources in waits {
     expect kept[id].all(source => sources.has(source))
     for source in sources {
@@ -64,15 +63,22 @@ test "the remaining waits put each row after all that it reads, and have no cycl
   grain: SmallGrain,
 ) {
   matrix = sample.matrix()
-  schedule = Schedule(matrix, threads, grain)
-  kept = reduce(schedule, direct(matrix, schedule))
+  plan = Plan(matrix, Division(matrix, threads, grain), grain)
+  (stages, schedule, kept) = (plan.division.stages, plan.grouped, plan.kept)
+  expect schedule.tasks.count(task => task.is_closing()) == schedule.threads
   for id, task in schedule.tasks {
     finished = finished_before(schedule, kept, id)
     expect not finished.has(id)
 
-    computed = finished.keys().flat_map(other => schedule.tasks[other].rows)
-    for row in task.rows {
-      expect matrix.reads(row).all(earlier => computed.has(earlier))
+    done = finished.keys().flat_map(other => schedule.tasks[other].stages)
+    var computed = done.flat_map(stage => stages[stage].rows)
+    for stage in task.stages {
+      expect stages[stage].thread == task.thread
+      for row in stages[stage].rows {
+        expect matrix.reads(row).all(earlier => computed.has(earlier))
+      }
+
+      computed.extend(stages[stage].rows)
     }
 
     if task.is_closing() { expect computed.size == matrix.size() }
