@@ -5,7 +5,7 @@ import ./answers { Answer }
 import ./matrix { Matrix }
 import ./plan { Plan }
 import ./rounds { Problem }
-import ./division { Division, Grain, ThreadCount }
+import ./division { Grain, ThreadCount }
 import ./team { Waiting }
 import ./waits
 
@@ -54,7 +54,7 @@ pub fn compare(
   grain: Grain,
 ) -> Solved {
   start = Clock.monotonic()
-  plan = Plan(matrix, Division(matrix, max_threads, grain), grain)
+  plan = Plan(matrix, max_threads, grain)
   planning_time = Clock.monotonic() - start
 
   outcome = rounds.solve(matrix, plan, loads)

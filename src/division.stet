@@ -2,6 +2,7 @@
 // depends on, so the rows of one level don't read each other. Each level is cut into *stages*, at
 // most one for each thread.
 import ./matrix { Matrix }
+import ./partition { Partition }
 
 pub type ThreadCount = Int where 1 <= it <= 256  // The runtime can't start more.
 
@@ -14,6 +15,7 @@ pub data Stage { thread: Size, level: Size, rows: List<u32> }
 // that order. `threads` counts only those that have any.
 pub data Division { threads: Size, levels: Size, stages: List<Stage> }
 
+// Gives each level as many threads as it has a grain of work for.
 pub fn Division.new(matrix: Matrix, max_threads: ThreadCount, grain: Grain) -> Division {
   // No row is left out.
   claim every row: u32 {
@@ -41,6 +43,58 @@ pub fn Division.new(matrix: Matrix, max_threads: ThreadCount, grain: Grain) -> D
   }
 
   Division { threads, levels: levels.size, stages }
+}
+
+// Returns none if the partition leaves one of the threads with no rows.
+pub fn Division.of(matrix: Matrix, threads: Size, partition: Partition) -> Division? {
+  // No row is left out.
+  claim if result is some(division) {
+    every row: u32 {
+      if row < matrix.size() {
+        any stage in division.stages { stage.rows.has(row) }
+      }
+    }
+  }
+
+  if not are_all_used(threads, partition.thread_of_row) { return none }
+  levels = rows_by_level(matrix)
+  var stages = List<Stage>()
+  for level, rows in levels {
+    invariant every done in 0..level {
+      every row in levels[done] {
+        any stage in stages { stage.rows.has(row) }
+      }
+    }
+
+    stages.append(cut_level(level, rows, partition))
+  }
+
+  Division { threads, levels: levels.size, stages }
+}
+
+fn are_all_used(threads: Size, thread_of_row: [u8]) -> Bool {
+  var is_used = List.filled(threads, false)
+  for thread in thread_of_row { is_used[thread] = true }
+  not is_used.has(false)
+}
+
+fn cut_level(level: Size, rows: [u32], partition: Partition) -> List<Stage> {
+  claim every row in rows {
+    any stage in result { stage.rows.has(row) }
+  }
+
+  var in_order = copy rows, stages = List<Stage>()
+  in_order.sort_by_int(row => partition.place(row))
+  for row in in_order {
+    thread = partition.thread_of_row[row]
+    if stages.is_empty() or stages[stages.size - 1].thread != thread {
+      stages.push(Stage { thread, level, rows: [] })
+    }
+
+    stages[stages.size - 1].rows.push(row)
+  }
+
+  stages
 }
 
 pub fn Division.stages_by_thread(self) -> List<List<Size>> {

@@ -2,7 +2,6 @@
 import system { FakeStdin }
 import ./decimals { Printer }
 import ./samples { FewThreads, Sample, SmallGrain, random_loads, with_pattern }
-import ./division { Division }
 import ./waits { Waits }
 
 // Returns the displacements. Batches and rounds are as small as they can be.
@@ -33,7 +32,7 @@ fn braced() -> Matrix {
   with_pattern([[], [], [], [1], [2], [0], [2, 4], [0, 5], [1, 3]])
 }
 
-fn on_three_threads(matrix: Matrix) -> Plan { Plan(matrix, Division(matrix, 3, 1), 1) }
+fn on_three_threads(matrix: Matrix) -> Plan { Plan(matrix, 3, 1) }
 
 test "signals and barriers give the single-threaded bits for any matrix" (
   sample: Sample,
@@ -42,7 +41,7 @@ test "signals and barriers give the single-threaded bits for any matrix" (
   is_batched: Bool,
 ) {
   matrix = sample.matrix()
-  plan = Plan(matrix, Division(matrix, threads, grain), grain)
+  plan = Plan(matrix, threads, grain)
   expect agrees(matrix, plan, random_loads(3 * matrix.size()), if is_batched { 2 } else { 1 })
 }
 

@@ -45,7 +45,7 @@ test "a wait is removed exactly when the remaining ones imply it" (
   grain: SmallGrain,
 ) {
   matrix = sample.matrix()
-  plan = Plan(matrix, Division(matrix, threads, grain), grain)
+  plan = Plan(matrix, threads, grain)
   (schedule, waits, kept) = (plan.grouped, plan.direct, plan.kept)
   for id, sources in waits {
     expect kept[id].all(source => sources.has(source))
@@ -63,7 +63,7 @@ test "the remaining waits put each row after all that it reads, and have no cycl
   grain: SmallGrain,
 ) {
   matrix = sample.matrix()
-  plan = Plan(matrix, Division(matrix, threads, grain), grain)
+  plan = Plan(matrix, threads, grain)
   (stages, schedule, kept) = (plan.division.stages, plan.grouped, plan.kept)
   expect schedule.tasks.count(task => task.is_closing()) == schedule.threads
   for id, task in schedule.tasks {
