@@ -81,7 +81,7 @@ pub fn Answer.each_step(self, plan: Plan, edit space: Workspace, use: fn([F64]))
     :loads(loads) => {
       space.resize(plan.layout, @steps)
       space.set_loads(plan.layout, loads)
-      plan.solve_alone(space.loads, edit space.unknowns)
+      plan.solve_alone(edit space.loads, edit space.unknowns)
       plan.layout.put_in_rows(space.unknowns, edit space.by_row)
       for step in space.by_row.chunks(plan.layout.rows()) { use(step) }
     }

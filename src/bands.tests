@@ -1,27 +1,27 @@
 import ./samples { Grid, random_loads }
-import ./division { Division }
+import ./levels { Levels }
 import ./steps { have_same_bits }
 
 // Solves with bands alone, however narrow, and returns them and the displacements.
 fn solve_in_bands(matrix: Matrix, loads: [F64]) -> (Bands, List<F64>) {
-  stages = Division(matrix, 1, 1).stages
+  levels = Levels(matrix).rows
   var slot_of_row = List.filled(matrix.size(), u32(0))
   var by_slot = List.filled(matrix.size() + 2 * most_rows, 0.0)
-  for at, row in stages.flat_map(stage => stage.rows) {
+  for at, row in levels.flatten() {
     slot_of_row[row] = u32(most_rows + at)
     by_slot[most_rows + at] = loads[row]
   }
 
   var all = Bands(), unknowns = List.filled(by_slot.size, F64.nan())
-  for stage in stages {
+  for rows in levels {
     var sketches = List<Sketch>(), at = 0
-    while at < stage.rows.size {
-      band = widest_band(matrix, slot_of_row, stage.rows[at..].first_items(most_rows))
+    while at < rows.size {
+      band = widest_band(matrix, slot_of_row, rows[at..].first_items(most_rows))
       sketches.push(band)
       at += band.rows
     }
 
-    run = all.add(matrix, slot_of_row, stage.rows, sketches)
+    run = all.add(matrix, slot_of_row, rows, sketches)
     all.compute(run, by_slot, edit unknowns)
   }
 

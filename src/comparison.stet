@@ -5,7 +5,7 @@ import ./answers { Answer }
 import ./matrix { Matrix }
 import ./plan { Plan }
 import ./rounds { Problem }
-import ./division { Grain, ThreadCount }
+import ./partition { Grain, ThreadCount }
 import ./team { Waiting }
 import ./waits
 

@@ -76,6 +76,8 @@ fn Jobs.add_parcel(edit self, source: Size, reader: Size, take slots: List<u32>)
 }
 
 // Solves one step on this thread alone, which needs no copies.
-pub fn Jobs.solve_alone(self, layout: Layout, loads: [F64], edit unknowns: [F64]) {
-  for job in @by_task { layout.compute(job.thread, job.passes, loads, edit unknowns) }
+pub fn Jobs.solve_alone(self, layout: Layout, edit loads: [F64], edit unknowns: [F64]) {
+  for job in @by_task {
+    layout.compute(job.thread, job.passes, edit loads, edit unknowns)
+  }
 }

@@ -5,7 +5,9 @@
 // otherwise in *blocks* of rows of equal length, which may read any slots. Each row's entries keep
 // their order, which is why its result has the same bits.
 import ./bands { Bands }
+import ./chains { Panel }
 import ./matrix { Matrix }
+import ./panels { Panels }
 
 const block_rows = 4
 
@@ -19,11 +21,12 @@ type Blocks<lanes> {
 // Neighboring blocks whose rows all have `length` entries left of the diagonal.
 data Run { first_slot: u32, first_block: u32, blocks: u32, length: u32, first_entry: Size }
 
-type Pass = banded(bands.Run) | wide(Run) | single(Run)
+type Pass = panel(Size) | banded(bands.Run) | wide(Run) | single(Run)
 
 // `passes` are in the order that they're made.
 pub type Kernel {
   passes: List<Pass> = [],
+  panels: Panels = Panels(),
   banded: Bands = Bands(),
   wide: Blocks<block_rows> = Blocks {},
   single: Blocks<1> = Blocks {},
@@ -32,6 +35,10 @@ pub type Kernel {
 pub fn Kernel.new() -> Kernel { Kernel {} }
 
 pub fn Kernel.pass_count(self) -> Size { @passes.size }
+
+pub fn Kernel.add_panel(edit self, matrix: Matrix, slot_of_row: [u32], panel: Panel) {
+  @passes.push(:panel(@panels.add(matrix, slot_of_row, panel)))
+}
 
 // Adds a stage's rows, whose slots have to be consecutive, in bands if there are `sketches` of
 // them.
@@ -86,10 +93,11 @@ fn Blocks.add_run(edit self, matrix: Matrix, slot_of_row: [u32], rows: [u32]) ->
   run
 }
 
-// Makes the passes in `first..end`, which compute their rows' unknowns.
-pub simd fn Kernel.compute(self, first: Size, end: Size, loads: [F64], edit unknowns: [F64]) {
+// Makes the passes in `first..end`, which compute their rows' unknowns. Panels subtract from loads.
+pub simd fn Kernel.compute(self, first: Size, end: Size, edit loads: [F64], edit unknowns: [F64]) {
   for pass in @passes[first..end] {
     match pass {
+      :panel(number) => @panels.compute(number, edit loads, unknowns)
       :banded(run) => @banded.compute(run, loads, edit unknowns)
       :wide(run) => @wide.compute(run, loads, edit unknowns)
       :single(run) => @single.compute(run, loads, edit unknowns)

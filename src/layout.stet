@@ -20,7 +20,8 @@ pub type Layout {
   row_of_slot: List<u32>,
 }
 
-pub fn Layout.new(matrix: Matrix, division: Division) -> Layout {
+// `leftovers` has the entries that aren't in panels.
+pub fn Layout.new(matrix: Matrix, leftovers: Matrix, division: Division) -> Layout {
   var shares = List<Share>(), slots = bands.most_rows
   for ids in division.stages_by_thread() {
     rows = ids.sum(id => division.stages[id].rows.size)
@@ -30,16 +31,16 @@ pub fn Layout.new(matrix: Matrix, division: Division) -> Layout {
 
   var rows_of_stage = division.stages.map(stage => stage.rows)
   var slot_of_row = give_slots(matrix.size(), division, shares, rows_of_stage)
-  var sketches = rows_of_stage.map(rows => bands.sketch(matrix, slot_of_row, rows))
+  var sketches = rows_of_stage.map(rows => bands.sketch(leftovers, slot_of_row, rows))
 
   // Blocks need their rows sorted by length, which would break up the bands that read those rows.
   var in_bands = 0
   for id, rows in rows_of_stage {
-    if sketches[id] is not none { in_bands += rows.sum(row => matrix.reads(row).size) }
+    if sketches[id] is not none { in_bands += rows.sum(row => leftovers.reads(row).size) }
   }
 
-  if 2 * in_bands < matrix.read_count() {
-    for edit rows in rows_of_stage { rows.sort_by_int(row => matrix.reads(row).size) }
+  if 2 * in_bands < leftovers.read_count() {
+    for edit rows in rows_of_stage { rows.sort_by_int(row => leftovers.reads(row).size) }
     slot_of_row = give_slots(matrix.size(), division, shares, rows_of_stage)
     sketches.fill(none)
   }
@@ -48,7 +49,8 @@ pub fn Layout.new(matrix: Matrix, division: Division) -> Layout {
   for id, stage in division.stages {
     edit kernel = shares[stage.thread].kernel
     first = kernel.pass_count()
-    kernel.add(matrix, slot_of_row, rows_of_stage[id], sketches[id])
+    for panel in stage.panels { kernel.add_panel(matrix, slot_of_row, panel) }
+    kernel.add(leftovers, slot_of_row, rows_of_stage[id], sketches[id])
     passes_of_stage.push(Passes { first, end: kernel.pass_count() })
   }
 
@@ -78,8 +80,8 @@ pub fn Layout.rows(self) -> Size { @slot_of_row.size }
 
 pub fn Layout.slots(self) -> Size { @row_of_slot.size }
 
-pub fn Layout.compute(self, thread: Size, passes: Passes, loads: [F64], edit unknowns: [F64]) {
-  @shares[thread].kernel.compute(passes.first, passes.end, loads, edit unknowns)
+pub fn Layout.compute(self, thread: Size, passes: Passes, edit loads: [F64], edit unknowns: [F64]) {
+  @shares[thread].kernel.compute(passes.first, passes.end, edit loads, edit unknowns)
 }
 
 // Both lists may have several steps, one after another.

@@ -5,7 +5,7 @@ import system
 import ./comparison { compare, describe }
 import ./market
 import ./output
-import ./division { Grain, ThreadCount }
+import ./partition { Grain, ThreadCount }
 
 // Solves sparse lower triangular equations for each line of loads, and prints the displacements.
 // Standard error gets the waits and times of direct signals, and of a barrier per level.

@@ -67,6 +67,19 @@ pub fn Matrix.reads(self, row: Int) -> [u32] { @columns[@starts[row]..@starts[ro
 // Returns what each of `reads(row)` is multiplied by.
 pub fn Matrix.coefficients(self, row: Int) -> [F64] { @values[@starts[row]..@starts[row + 1]] }
 
+// Returns a copy in which each row lacks the entries before its column in `first_columns`.
+pub fn Matrix.from_columns(self, first_columns: [u32]) -> Matrix {
+  var matrix = Matrix { diagonal: @diagonal, starts: [0], columns: [], values: [] }
+  for row, first in first_columns {
+    skipped = @reads(row).partition_point(column => column < first)
+    matrix.columns.extend(@reads(row)[skipped..])
+    matrix.values.extend(@coefficients(row)[skipped..])
+    matrix.starts.push(matrix.columns.size)
+  }
+
+  matrix
+}
+
 // Turns one step's loads into its displacements, by forward substitution.
 pub fn Matrix.solve(self, edit unknowns: [F64]) {
   require unknowns.size == @size()

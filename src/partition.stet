@@ -1,7 +1,13 @@
-// Ways to choose each row's thread other than by cutting up every level, which has threads reading
-// each other's rows in both directions at every level. Any choice gives the right answers, so these
-// only have to be good for some matrices.
+// Ways to choose each row's thread. Any choice gives the right answers, so each only has to be good
+// for some matrices.
+import ./chains { Panel }
+import ./levels { Levels }
 import ./matrix { Matrix }
+
+pub type ThreadCount = Int where 1 <= it <= 256  // The runtime can't start more.
+
+// The fewest entries of a level that are worth a thread.
+pub type Grain = Int where 1 <= it
 
 // A stage's rows are computed in the order of their `keys`, or of their numbers if there are none.
 pub data Partition { thread_of_row: List<u8>, keys: List<u32> = [] }
@@ -10,6 +16,54 @@ pub data Partition { thread_of_row: List<u8>, keys: List<u32> = [] }
 pub fn Partition.place(self, row: u32) -> Int {
   Int(@thread_of_row[row]) << 32 | if @keys.is_empty() { 0 } else { Int(@keys[row]) }
 }
+
+pub fn Partition.threads(self) -> Size { Int(@thread_of_row.max() else 0) + 1 }
+
+// Moves each chain's rows to one thread, numbers the threads that still have rows, and counts them.
+pub fn Partition.settle(edit self, panels: [Panel]) -> Size {
+  for panel in panels {
+    thread = copy @thread_of_row[panel.first_row + panel.rows / 2]
+    @thread_of_row[panel.first_row..][..panel.rows].fill(thread)
+  }
+
+  var is_used = [false; 256], numbers = [u8(0); 256], count = 0
+  for thread in @thread_of_row { is_used[thread] = true }
+  for thread in 0..256 {
+    if is_used[thread] { (numbers[thread], count) = (u8(count), count + 1) }
+  }
+
+  for edit thread in @thread_of_row { thread = numbers[thread] }
+  count
+}
+
+// Gives each level a thread for every grain of its entries, and cuts it into runs with about the
+// same number. That's balanced, but threads read each other's rows both ways, at every level.
+pub fn by_levels(
+  matrix: Matrix,
+  levels: Levels,
+  max_threads: ThreadCount,
+  grain: Grain,
+) -> Partition {
+  var thread_of_row = List.filled(matrix.size(), u8(0))
+  for rows in levels.rows {
+    total = rows.sum(row => entry_count(matrix, row))
+    count = (total / grain).clamp(1, min(max_threads, rows.size))
+    var before = 0, last_share = -1, thread = -1
+    for row in rows {
+      entries = entry_count(matrix, row)
+      share = (before + entries / 2) * count / total
+
+      // One long row can cover several shares.
+      thread += Int(share != last_share)
+      thread_of_row[row] = u8(thread)
+      (before, last_share) = (before + entries, share)
+    }
+  }
+
+  Partition { thread_of_row }
+}
+
+fn entry_count(matrix: Matrix, row: Int) -> Int { matrix.reads(row).size + 1 }
 
 fn work(matrix: Matrix, row: Int) -> Int { 3 + matrix.reads(row).size }
 

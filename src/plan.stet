@@ -1,10 +1,12 @@
 // All that's worked out once for a matrix, and then used for every step.
 import parallel
-import ./division { Division, Grain, Import, ThreadCount }
+import ./chains { Panel }
+import ./division { Division, Import }
 import ./jobs { Jobs }
 import ./layout { Layout }
+import ./levels { Levels }
 import ./matrix { Matrix }
-import ./partition
+import ./partition { Grain, Partition, ThreadCount }
 import ./schedule { Grouping, Schedule }
 import ./waits { Waits }
 
@@ -12,7 +14,6 @@ import ./waits { Waits }
 pub data Plan {
   division: Division,
   layout: Layout,
-  by_level: Schedule,
   level_jobs: Jobs,
   grouped: Schedule,
   grouped_jobs: Jobs,
@@ -20,53 +21,65 @@ pub data Plan {
   kept: Waits,
 }
 
+// What's the same however the rows are divided.
+data Survey { matrix: read Matrix, leftovers: read Matrix, levels: read Levels, panels: [Panel] }
+
 type Cut = levels | strips | subtrees
 
 data Draft { division: Division, imports: List<List<Import>>, grouping: Grouping }
 
-fn Draft.new(matrix: Matrix, take division: Division, grain: Grain) -> Draft {
-  imports = division.imports(matrix)
-  grouping = schedule.group(matrix, division, imports, grain)
-  Draft { division, imports, grouping }
+pub fn Plan.new(matrix: Matrix, max_threads: ThreadCount, grain: Grain) -> Plan {
+  levels = Levels(matrix)
+  panels = chains.find(matrix, levels.level_of)
+  trimmed = if panels.is_empty() { none } else { some(chains.leftovers(matrix, panels)) }
+  leftovers = if trimmed is some(rest) { rest } else { matrix }
+  survey = Survey { matrix, leftovers, levels, panels }
+  Draft { division, imports, grouping } = survey.quickest_draft(max_threads, grain)
+
+  grouped = Schedule(division, grouping.task_of_stage)
+  (layout, direct) = parallel.both_complete(
+    () => Layout(matrix, leftovers, division),
+    () => waits.direct(matrix, division, grouped),
+  )
+
+  kept = waits.reduce(grouped, direct)
+  level_jobs = Jobs(Schedule.by_level(division), layout, imports)
+  grouped_jobs = Jobs(grouped, layout, imports)
+  Plan { division, layout, level_jobs, grouped, grouped_jobs, direct, kept }
 }
 
 // The levels decide how many threads there's work for. Of the ways to divide the rows among that
 // many, it takes the one that's expected to be quickest.
-pub fn Plan.new(matrix: Matrix, max_threads: ThreadCount, grain: Grain) -> Plan {
-  by_levels = Division(matrix, max_threads, grain)
-  threads = by_levels.threads
-  if threads == 1 or grain == 1 { return Plan.of(matrix, Draft(matrix, by_levels, grain)) }
+fn Survey.quickest_draft(self, max_threads: ThreadCount, grain: Grain) -> Draft {
+  by_levels = partition.by_levels(@matrix, @levels, max_threads, grain)
+  threads = by_levels.threads()
+  if threads == 1 or grain == 1 { return @draft(by_levels, grain) }
 
-  var drafts = parallel.map(Cut.all, cut => {
-    division = try match cut {
-      :levels => some(by_levels)
-      :strips => Division.of(matrix, threads, partition.in_strips(matrix, threads))
-      :subtrees => Division.of(matrix, threads, partition.by_subtrees(matrix, threads))
-    }
-
-    some(Draft(matrix, division, grain))
+  var drafts = parallel.map(Cut.all, cut => match cut {
+    :levels => @draft(by_levels, grain)
+    :strips => @draft(partition.in_strips(@matrix, threads), grain)
+    :subtrees => @draft(partition.by_subtrees(@matrix, threads), grain)
   })
 
-  best = drafts.find_min_by(draft => draft?.grouping.time else Int.max_value()) else 0
-  Plan.of(matrix, drafts[best].take() else panic("the levels always give a draft"))
+  drafts.swap_remove(drafts.find_min_by(draft => draft.grouping.time) else panic("there are three"))
 }
 
-fn Plan.of(matrix: Matrix, take draft: Draft) -> Plan {
-  Draft { division, imports, grouping } = take draft
-  layout = Layout(matrix, division)
-  by_level = Schedule.by_level(division)
-  grouped = Schedule(division, grouping.task_of_stage)
-  direct = waits.direct(matrix, division, grouped)
-  kept = waits.reduce(grouped, direct)
-  level_jobs = Jobs(by_level, layout, imports)
-  grouped_jobs = Jobs(grouped, layout, imports)
-  Plan { division, layout, by_level, level_jobs, grouped, grouped_jobs, direct, kept }
+fn Survey.draft(self, take rows: Partition, grain: Grain) -> Draft {
+  division = Division(@levels, @panels, rows)
+  imports = division.imports(@leftovers)
+  grouping = schedule.group(@leftovers, division, imports, grain)
+  Draft { division, imports, grouping }
 }
 
-// Solves some steps on this thread alone. Both lists have one step's slots after another's.
-pub fn Plan.solve_alone(self, loads: [F64], edit unknowns: [F64]) {
+// Solves some steps on this thread alone, and spoils their loads. Both lists have one step's slots
+// after another's.
+pub fn Plan.solve_alone(self, edit loads: [F64], edit unknowns: [F64]) {
   slots = @layout.slots()
   for step in 0..loads.size / slots {
-    @grouped_jobs.solve_alone(@layout, loads.chunk(step, slots), edit unknowns.chunk(step, slots))
+    @grouped_jobs.solve_alone(
+      @layout,
+      edit loads.chunk(step, slots),
+      edit unknowns.chunk(step, slots),
+    )
   }
 }

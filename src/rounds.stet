@@ -87,7 +87,8 @@ fn Record.finish(edit self) -> Outcome fails Problem {
 
 // Each batch of the round, with the single-threaded solve that the team has to match.
 port Sheets {
-  set(place: Int, steps: Size, loads: [F64], unknowns: [F64])
+  set_loads(place: Int, steps: Size, loads: [F64])
+  set_unknowns(place: Int, unknowns: [F64])
   steps(place: Int) -> Size
   copy_loads(place: Int, first_slot: Size, edit into: [F64])
   matches(place: Int, first_slot: Size, unknowns: [F64]) -> Bool
@@ -96,10 +97,13 @@ port Sheets {
 locked type Sheet { step_count: Size = 0, loads: List<F64> = [], unknowns: List<F64> = [] }
 
 Sheet is Sheets {
-  fn set(edit self, _place: Int, steps: Size, loads: [F64], unknowns: [F64]) {
+  fn set_loads(edit self, _place: Int, steps: Size, loads: [F64]) {
     @step_count = steps
     @loads.clear()
     @loads.extend(loads)
+  }
+
+  fn set_unknowns(edit self, _place: Int, unknowns: [F64]) {
     @unknowns.clear()
     @unknowns.extend(unknowns)
   }
@@ -233,14 +237,15 @@ fn Rounds.solve_alone(self, batch: Size, edit loads: Loads, edit space: Workspac
   steps = @read(batch, edit loads)
   space.resize(@plan.layout, steps)
   if steps > 0 { space.set_loads(@plan.layout, loads) }
+  Sheets.set_loads(batch % @batches_per_round, steps, space.loads)
 
   wait_for(@solving, batch)
   start = Clock.monotonic()
-  @plan.solve_alone(space.loads, edit space.unknowns)
+  @plan.solve_alone(edit space.loads, edit space.unknowns)
   time = Clock.monotonic() - start
   @solving.pass()
 
-  Sheets.set(batch % @batches_per_round, steps, space.loads, space.unknowns)
+  Sheets.set_unknowns(batch % @batches_per_round, space.unknowns)
   if steps == 0 { return }
   first_step = batch * @steps_per_batch
   if space.first_overflow(@plan.layout) is some((step, row)) {
@@ -280,7 +285,7 @@ fn Rounds.solve_together(
         @plan,
         waiting,
         edit member,
-        space.loads.chunk(step, slots),
+        edit space.loads.chunk(step, slots),
         edit space.unknowns.chunk(step, slots),
       )
     }

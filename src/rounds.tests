@@ -1,7 +1,7 @@
 // `simulate` runs the threads in many orders, switching between them at shared loads and stores.
 import system { FakeStdin }
 import ./decimals { Printer }
-import ./samples { FewThreads, Sample, SmallGrain, random_loads, with_pattern }
+import ./samples { Dissection, FewThreads, Grid, Sample, SmallGrain, random_loads, with_pattern }
 import ./waits { Waits }
 
 // Returns the displacements. Batches and rounds are as small as they can be.
@@ -45,6 +45,34 @@ test "signals and barriers give the single-threaded bits for any matrix" (
   expect agrees(matrix, plan, random_loads(3 * matrix.size()), if is_batched { 2 } else { 1 })
 }
 
+test "they give the same bits for factors, whose chains have panels" (
+  factor: Dissection,
+  threads: FewThreads,
+  grain: SmallGrain,
+) {
+  set_time_limit(120s)
+  matrix = factor.matrix()
+  loads = random_loads(matrix.size()) + List.filled(matrix.size(), -0.0)
+  expect agrees(matrix, Plan(matrix, threads, grain), loads)
+}
+
+test "they give the same bits for walls, which have bands" (
+  wall: Grid,
+  threads: FewThreads,
+  grain: SmallGrain,
+) {
+  set_time_limit(120s)
+  matrix = wall.matrix()
+  expect agrees(matrix, Plan(matrix, threads, grain), random_loads(2 * matrix.size()))
+}
+
+test "tasks of several levels give the same bits in any order of the threads" {
+  matrix = Dissection { depth: 1, chain: 18, density: 80, seed: 1 }.matrix()
+  plan = Plan(matrix, 3, 2)
+  expect plan.grouped.tasks.any(task => task.stages.size > 1) and plan.division.threads == 2
+  expect simulate(only: [], () => agrees(matrix, plan, random_loads(2 * matrix.size()), 2))
+}
+
 test "signals and barriers give the single-threaded bits in any order of the threads" {
   matrix = each(braced(), with_pattern([[], [], [], [0, 1, 2], [3], [3], [3]]))
   plan = on_three_threads(matrix)
@@ -71,7 +99,7 @@ test "without the waits, the results differ, and none are given" {
 
 test "an answer that's off by one bit doesn't match" {
   with Sheets = Sheet {} {
-    Sheets.set(0, 1, [1.0, 0.0], [1.0, 0.0])
+    Sheets.set_unknowns(0, [1.0, 0.0])
     expect Sheets.matches(0, 1, [0.0]) and not Sheets.matches(0, 1, [-0.0])
   }
 }

@@ -60,3 +60,42 @@ pub fn Grid.matrix(self) -> Matrix {
 
   Matrix(@width * @height, entries)
 }
+
+// The recipe for a matrix like a Cholesky factor. Two halves that don't read each other are
+// followed by a chain, whose rows read `density` percent of them. So are the halves, if there's
+// depth left.
+pub data Dissection { depth: Depth, chain: ChainSize, density: Percent, seed: u16 }
+
+pub type Depth = Int where 0 <= it <= 2
+pub type ChainSize = Int where 1 <= it <= 20
+
+pub fn Dissection.matrix(self) -> Matrix {
+  var rng = random.new(@seed), entries = List<Entry>()
+  Matrix(@add_part(0, @depth, edit rng, edit entries), entries)
+}
+
+// Returns the row after the part's last.
+fn Dissection.add_part(
+  self,
+  first: Size,
+  depth: Int,
+  edit rng: random.Rng,
+  edit entries: List<Entry>,
+) -> Size {
+  var start = first
+  for _ in 0..if depth > 0 { 2 } else { 0 } {
+    start = @add_part(start, depth - 1, edit rng, edit entries)
+  }
+
+  end = start + @chain + rng.below(3)
+  for row in start..end {
+    entries.push(Entry { row: u32(row), column: u32(row), value: 4.0 + rng.float() })
+    for column in first..row {
+      if column >= start - 1 or rng.below(100) < @density {
+        entries.push(Entry { row: u32(row), column: u32(column), value: rng.float() - 0.5 })
+      }
+    }
+  }
+
+  end
+}

@@ -1,8 +1,9 @@
 // Groups each thread's stages into *tasks*. A thread waits only before a task and signals only
 // after one, and passing numbers between cores takes as long as thousands of entries. So where rows
 // are read mostly in one direction, threads do several levels at a time, each behind the other.
-import ./division { Division, Grain, Import }
+import ./division { Division, Import }
 import ./matrix { Matrix }
+import ./partition { Grain }
 
 // `stages` are consecutive ones of the thread.
 pub data Task { thread: Size, stages: List<Size> }
@@ -54,12 +55,12 @@ data Outline { work: Int, needs: List<Size> = [], is_needed: Bool = false }
 
 // Tries several sizes of task. A grain of 1 says that signals cost nothing, so nothing is grouped.
 pub fn group(
-  matrix: Matrix,
+  leftovers: Matrix,
   division: Division,
   imports: [List<Import>],
   grain: Grain,
 ) -> Grouping {
-  var outlines = division.stages.map(stage => Outline { work: stage.work(matrix) })
+  var outlines = division.stages.map(stage => Outline { work: stage.work(leftovers) })
   if division.threads == 1 {
     return Grouping {
       task_of_stage: List.filled(outlines.size, 0),

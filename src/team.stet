@@ -103,7 +103,7 @@ pub fn Team.solve(
   plan: Plan,
   waiting: Waiting,
   edit member: Member,
-  loads: [F64],
+  edit loads: [F64],
   edit unknowns: [F64],
 ) {
   if waiting is :barriers {
@@ -111,7 +111,7 @@ pub fn Team.solve(
     var ids = @stages_of_thread[member.thread][..]
     for level in 0..plan.division.levels {
       if ids.first() is some(id) and plan.division.stages[id].level == level {
-        run(plan.layout, plan.level_jobs.by_task[id], waiting, loads, edit unknowns)
+        run(plan.layout, plan.level_jobs.by_task[id], waiting, edit loads, edit unknowns)
         ids = ids[1..]
       }
 
@@ -125,7 +125,7 @@ pub fn Team.solve(
         signals.sent.wait_for(wait.thread, step * wait.per_step + wait.nth)
       }
 
-      run(plan.layout, plan.grouped_jobs.by_task[errand.task], waiting, loads, edit unknowns)
+      run(plan.layout, plan.grouped_jobs.by_task[errand.task], waiting, edit loads, edit unknowns)
       if errand.signals { signals.sent.increment(member.thread) }
     }
   }
@@ -133,7 +133,7 @@ pub fn Team.solve(
   member.steps[Int(waiting)] += 1
 }
 
-fn run(layout: Layout, job: Job, waiting: Waiting, loads: [F64], edit unknowns: [F64]) {
+fn run(layout: Layout, job: Job, waiting: Waiting, edit loads: [F64], edit unknowns: [F64]) {
   for parcel in job.parcels {
     Mailboxes.collect(
       mailbox_id(parcel.mailbox, waiting),
@@ -143,7 +143,7 @@ fn run(layout: Layout, job: Job, waiting: Waiting, loads: [F64], edit unknowns: 
     )
   }
 
-  layout.compute(job.thread, job.passes, loads, edit unknowns)
+  layout.compute(job.thread, job.passes, edit loads, edit unknowns)
   if job.post is some(post) {
     Mailboxes.post(mailbox_id(post.mailbox, waiting), unknowns, post.slots)
   }

@@ -32,7 +32,9 @@ pub proof fn rows_follow_what_they_read(
 }
 
 spec fn reads(stage: Stage, matrix: Matrix, earlier: Int) -> Bool {
-  any row in stage.rows { matrix.reads(row).has(u32(earlier)) }
+  any row in stage.rows { matrix.reads(row).has(u32(earlier)) } or any panel in stage.panels {
+    any column in panel.columns { column.row == earlier }
+  }
 }
 
 spec fn computes(division: Division, stages: [Size], row: Int) -> Bool {
@@ -56,6 +58,10 @@ pub fn direct(matrix: Matrix, division: Division, schedule: Schedule) -> Waits {
     }
 
     for stage in task.stages {
+      for panel in division.stages[stage].panels {
+        add_owners(owners, panel.columns.map(column => column.row), edit sources)
+      }
+
       rows = division.stages[stage].rows
       for row in rows { add_owners(owners, matrix.reads(row), edit sources) }
       for row in rows { owners[row] = id }
