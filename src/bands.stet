@@ -3,11 +3,11 @@
 // that lacks a term, as at a wall, is masked out of it, so each row subtracts just its own entries,
 // in their order.
 import ./matrix { Matrix }
+import ./masked { subtract_masked, vector_lanes }
 
 // A band reads and writes whole vectors. So the slots need this much room at each end, and those
 // after a band's last row must belong to rows that its thread computes later, or to none.
 pub const most_rows = 32
-const vector_lanes = 8
 
 // A band has a diagonal, and then a coefficient for each term. Each is one number if the band is
 // uniform, as along members of one kind, and otherwise a number for each lane.
@@ -213,19 +213,10 @@ inline fn Term.subtract<vectors>(
   known = unknowns[@first_slot..Int(@first_slot) + vectors * vector_lanes]
   for vector in 0..vectors {
     first = vector * vector_lanes
-    mask = u64(@masks[vector])
-    var products = [0.0; vector_lanes]
-    for lane in 0..vector_lanes {
-      products[lane] = coefficient(first + lane) * known[first + lane]
-    }
-
-    edit part = rest[vector]
-    for lane in 0..vector_lanes {
-      part[lane] = if mask & (u64(1) << lane) != 0 {
-        part[lane] - products[lane]
-      } else {
-        part[lane]
-      }
-    }
+    subtract_masked(
+      edit rest[vector],
+      @masks[vector],
+      lane => coefficient(first + lane) * known[first + lane],
+    )
   }
 }

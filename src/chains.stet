@@ -62,15 +62,16 @@ fn whole_panel(matrix: Matrix, first: Int, rows: Size, edit readers: [u16]) -> P
 // piece with the level at which it can be made. So a thread does most of a later chain's work while
 // another is busy with an earlier chain.
 pub fn Panel.cut(self, level_of: [Int], thread_of_row: [u8]) -> List<(Int, Panel)> {
-  var pieces = List<(Int, Panel)>(), start = 0, level = 0, awaited = -1
+  var pieces = List<(Int, Panel)>(), start = 0, level = 0, awaited = -1, has_changed = false
   for at, column in @columns {
+    has_changed = has_changed | (thread_of_row[column.row] != awaited)
     if level_of[column.row] < level { continue }
-    if thread_of_row[column.row] != awaited and at - start >= most_rows {
+    if has_changed and at - start >= most_rows {
       pieces.push((level, @piece(start, at)))
       start = at
     }
 
-    (level, awaited) = (level_of[column.row] + 1, thread_of_row[column.row])
+    (level, awaited, has_changed) = (level_of[column.row] + 1, thread_of_row[column.row], false)
   }
 
   pieces.push((level_of[@first_row], @piece(start, @columns.size)))

@@ -4,13 +4,16 @@ import hint
 import masks
 import ./chains { Panel, most_rows }
 import ./matrix { Matrix }
+import ./masked { subtract_masked, vector_lanes }
 
-const vector_lanes = 8
-const vectors = most_rows / vector_lanes
+const halves = most_rows / vector_lanes
+
+// A factor seldom fits in one core's cache, so coefficients are fetched this many ahead.
+const look_ahead = 512
 
 // A term's coefficients are stored only from its first reader's to its last's, so its lanes overlap
 // those of its neighbors. They start `advance` after those of the term before.
-data Term { slot: u32, advance: i8, masks: [u8; vectors] }
+data Term { slot: u32, advance: i8, masks: [u8; halves] }
 
 data Head { slots: [u32; most_rows], rows: Size, first_term: Size, terms: Size, first_value: Int }
 
@@ -70,36 +73,29 @@ pub fn Panels.add(edit self, matrix: Matrix, slot_of_row: [u32], panel: Panel) -
 pub simd fn Panels.compute(self, number: Size, edit loads: [F64], unknowns: [F64]) {
   hint.no_inline()  // The caller has no version for AVX-512.
   head = @heads[number]
-  var gathered = [0.0; most_rows], rest = [[0.0; vector_lanes]; vectors], start = head.first_value
+  var gathered = [0.0; most_rows], rest = [[0.0; vector_lanes]; halves], start = head.first_value
   for lane in 0..most_rows { gathered[lane] = loads[head.slots[lane]] }
-  for vector in 0..vectors {
+  for vector in 0..halves {
     for lane in 0..vector_lanes { rest[vector][lane] = gathered[vector * vector_lanes + lane] }
   }
 
   for term in @terms[head.first_term..][..head.terms] {
     start += term.advance
     values = @values[start..start + most_rows]
+    @values.prefetch(start + look_ahead)
+    @values.prefetch(start + look_ahead + vector_lanes)
     known = unknowns[term.slot]
-    for vector in 0..vectors {
-      mask = u64(term.masks[vector])
-      var products = [0.0; vector_lanes]
-      for lane in 0..vector_lanes {
-        products[lane] = values[vector * vector_lanes + lane] * known
-      }
-
-      edit part = rest[vector]
-      for lane in 0..vector_lanes {
-        part[lane] = if mask & (u64(1) << lane) != 0 {
-          part[lane] - products[lane]
-        } else {
-          part[lane]
-        }
-      }
+    for vector in 0..halves {
+      subtract_masked(
+        edit rest[vector],
+        term.masks[vector],
+        lane => values[vector * vector_lanes + lane] * known,
+      )
     }
   }
 
   var left = [0.0; most_rows]
-  for vector in 0..vectors {
+  for vector in 0..halves {
     for lane in 0..vector_lanes { left[vector * vector_lanes + lane] = rest[vector][lane] }
   }
 
