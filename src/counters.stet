@@ -19,15 +19,20 @@ pub fn Counters.new(count: Size, threads: Size) -> Counters {
   Counters { ids: serving.Counters.new(count), spins_before_sleep: spins }
 }
 
+// The counter falls again when this thread ends, so it mustn't end while another may yet look.
 pub fn Counters.increment(self, counter: Size) {
-  id = @ids.id(counter)
-  if not ProcessCounters.take(id, 1, Int.max_value()) {
+  if not ProcessCounters.take(@ids.id(counter), 1, Int.max_value()) {
     panic("a run uses far fewer counters than a process has")
   }
-
-  // Otherwise the counter would fall again when this thread ends.
-  ProcessCounters.keep(id, 1)
 }
+
+// Is slower, but outlasts this thread.
+pub fn Counters.increment_for_good(self, counter: Size) {
+  @increment(counter)
+  ProcessCounters.keep(@ids.id(counter), 1)
+}
+
+inline fn Counters.get(self, counter: Size) -> Int { ProcessCounters.count(@ids.id(counter)) }
 
 pub fn Counters.wait_for(self, counter: Size, value: Size) {
   while not @spin_until(counter, value) {
@@ -55,12 +60,11 @@ pub fn Turns.new(threads: Size) -> Turns {
 
 // Returns false if the task is canceled first.
 pub fn Turns.wait_for(self, turn: Size) -> Bool {
-  @ended.spin_until(0, turn)
-    or @passed.wait_until(forever, () => ProcessCounters.count(@ended.ids.id(0)) >= turn)
+  @ended.spin_until(0, turn) or @passed.wait_until(forever, () => @ended.get(0) >= turn)
 }
 
 pub fn Turns.pass(self) {
-  @ended.increment(0)
+  @ended.increment_for_good(0)
   @passed.wake_all()
 }
 
@@ -74,11 +78,13 @@ pub fn Barrier.new(threads: Size) -> Barrier {
 
 // `meetings` is the thread's own count of those that it has been to.
 pub fn Barrier.meet(self, thread: Size, edit meetings: Size) {
-  first = meetings % 2 * @threads
-  @arrivals.increment(first + thread)
-  for other in 0..@threads {
-    if other != thread { @arrivals.wait_for(first + other, meetings / 2 + 1) }
-  }
-
+  (first, expected) = (meetings % 2 * @threads, meetings / 2 + 1)
   meetings += 1
+  @arrivals.increment(first + thread)
+
+  // A first look at them all has their cache lines fetched together. None can be ahead.
+  var total = 0
+  for other in 0..@threads { total += @arrivals.get(first + other) }
+  if total == @threads * expected { return }
+  for other in 0..@threads { @arrivals.wait_for(first + other, expected) }
 }

@@ -199,6 +199,7 @@ fn Rounds.take_part(self, thread: Size) {
   }
 
   Records.add_team_times(times)
+  @team.leave()
 }
 
 fn wait_for(turns: Turns, turn: Size) {

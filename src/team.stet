@@ -40,6 +40,7 @@ type Signals { errands: List<List<Errand>>, sent: Counters }
 // early can't find the right numbers left by another.
 pub type Team {
   barrier: Barrier,
+  leavers: Counters,
   stages_of_thread: List<List<Size>>,
   all: Signals,
   reduced: Signals,
@@ -53,6 +54,7 @@ pub fn Member.new(thread: Size) -> Member { Member { thread } }
 pub fn Team.new(plan: Plan) -> Team {
   Team {
     barrier: Barrier(plan.division.threads),
+    leavers: Counters(count: 1, threads: plan.division.threads),
     stages_of_thread: plan.division.stages_by_thread(),
     all: Signals(plan.grouped, plan.direct),
     reduced: Signals(plan.grouped, plan.kept),
@@ -96,6 +98,12 @@ fn Signals.new(schedule: Schedule, waits: Waits) -> Signals {
 
 // Returns once every member has called it.
 pub fn Team.meet(self, edit member: Member) { @barrier.meet(member.thread, edit member.meetings) }
+
+// Each member has to call this before its thread ends, which takes back its signals.
+pub fn Team.leave(self) {
+  @leavers.increment_for_good(0)
+  @leavers.wait_for(0, @stages_of_thread.size)
+}
 
 // Computes a member's rows of one step, and returns when the whole team has.
 pub fn Team.solve(
