@@ -1,5 +1,6 @@
 // Reads equations in Matrix Market's coordinate format: a banner, a line of sizes, and then a line
 // for each entry.
+import parallel
 import ./matrix { Entry, Matrix }
 
 table Problem | message: Str {
@@ -21,15 +22,81 @@ pub Malformed is Shown {
 
 data Sizes { rows: u32, entries: Int }
 
+const bytes_per_piece = 1 << 18
+
 // Fails with Malformed, or with matrix.Unsolvable.
 pub fn parse(text: [u8]) -> Matrix {
+  parse_in_pieces(text, bytes_per_piece) else parse_plainly(text)
+}
+
+// Parses the entries on all cores. Returns none if anything is wrong, and leaves it to the plain
+// version to say what.
+fn parse_in_pieces(text: [u8], piece_bytes: Size) -> Matrix? {
+  (banner, some(after_banner)) = text.cut('\n') else return none
+  if not is_banner(banner) { return none }
+
+  var rest = after_banner, header = text[..0]
+  while is_skipped(header) {
+    (line, after) = rest.cut('\n')
+    (header, rest) = (line.trim(), try after)
+  }
+
+  var pieces = List<[u8]>()
+  while not rest.is_empty() {
+    least = min(piece_bytes, rest.size) - 1
+    size = min(least + rest[least..].find_or_end('\n') + 1, rest.size)
+    pieces.push(rest[..size])
+    rest = rest[size..]
+  }
+
+  sizes = parse_sizes(header) catch _ { return none }
+  lists = parallel.map(pieces, piece => parse_entries(piece, sizes.rows)) catch _ { return none }
+  if lists.sum(entries => entries.size) != sizes.entries { return none }
+  Matrix.of_lists(sizes.rows, lists)
+}
+
+fn parse_entries(text: [u8], size: u32) -> List<Entry> {
+  var entries = List<Entry>()
+  for line in text.split('\n') {
+    if usual_entry(line, size) is some(entry) {
+      entries.push(entry)
+    } else if not is_skipped(line.trim()) {
+      entries.push(parse_entry(line, size))
+    }
+  }
+
+  entries.shrink_to_fit()
+  entries
+}
+
+// Reads a line whose numbers have one space between them.
+inline fn usual_entry(line: [u8], size: u32) -> Entry? {
+  (row, after_row) = try usual_index(line, 0, size)
+  (column, after_column) = try usual_index(line, after_row, size)
+  Entry { row, column, value: try line[after_column..].trim_end().to_float() }
+}
+
+// Also returns where the next number starts.
+inline fn usual_index(line: [u8], start: Size, size: u32) -> (u32, Size)? {
+  var number = 0, at = start
+  while at < line.size and line[at].is_digit() and number <= size {
+    number = number * 10 + (line[at] - '0')
+    at += 1
+  }
+
+  if line.get(at) == ' ' and 1 <= number <= size { (u32(number - 1), at + 1) } else { none }
+}
+
+fn is_skipped(content: [u8]) -> Bool { content.is_empty() or content.starts_with("%") }
+
+fn parse_plainly(text: [u8]) -> Matrix {
   lines = text.lines()
   if not is_banner(lines.first() else []) { fail Malformed { line: 1, problem: :bad_banner } }
 
   var declared: Sizes? = none, entries = List<Entry>()
   for at, line in lines {
     content = line.trim()
-    if content.is_empty() or content.starts_with("%") { continue }
+    if is_skipped(content) { continue }
     {
       if declared is some(sizes) {
         if entries.size == sizes.entries { fail Problem.too_many }

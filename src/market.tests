@@ -1,3 +1,5 @@
+import sim
+
 const banner = "%%MatrixMarket matrix coordinate real general\n"
 const valid = banner + "% a comment\n2 2 3\n1 1 2\n\n2 2 4e0\r\n  2\t1 -1.5"
 
@@ -47,4 +49,43 @@ test "a damaged file is refused or can be solved" (position: u8, new_byte: u8?) 
   var unknowns = List.filled(matrix.size(), 1.0)
   matrix.solve(edit unknowns)
   expect unknowns.all(unknown => unknown.is_finite())
+}
+
+// Mostly valid, with its entries in any order and spacing, and now and then a mistake.
+fn any_file(size: Size) -> Text {
+  var lines = List<Text>()
+  for row in 1..=size {
+    for column in 1..=row {
+      if column < row and Sim.below(8) == 0 { continue }
+      space = sim.one_of([" ", " ", " ", "\t", " +", " 0"])
+      line = "{row}{space}{column} {row}.{column}{sim.one_of(["", "", " ", "\r", "\n", "\n %"])}"
+      lines.insert(Sim.below(lines.size + 1), line)
+    }
+  }
+
+  count = lines.size
+  if Sim.below(3) == 0 {
+    lines[Sim.below(count)] =
+      sim.one_of(["", "1 1 0", "1 1 1", "2 1 1", "1 2 1", "0 1 1", "1 1", "99 1 1"])
+  }
+
+  "{banner}% made up\n\n{size} {size} {count}\n{lines.join("\n")}"
+}
+
+test "parsing in pieces gives the plain version's matrix, exactly when there is one" (
+  size: u8,
+  piece_bytes: u8,
+) {
+  text = any_file(1 + Int(size) % 24)
+  quick = parse_in_pieces(text, 1 + Int(piece_bytes))
+  plain = parse_plainly(text) catch _ {
+    expect quick is none
+    return
+  }
+
+  expect quick is some(matrix) and matrix.diagonal == plain.diagonal
+  for row in 0..plain.size() {
+    expect quick?.reads(row) == plain.reads(row)
+      and quick?.coefficients(row) == plain.coefficients(row)
+  }
 }

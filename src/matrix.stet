@@ -56,6 +56,76 @@ pub fn Matrix.new(size: Size, take entries: List<Entry>) -> Matrix {
   matrix
 }
 
+// Does what `new` does, by putting each entry straight into its row. Returns none where that fails.
+pub fn Matrix.of_lists(size: Size, lists: [List<Entry>]) -> Matrix? {
+  if size > lists.sum(entries => entries.size) { return none }
+
+  // At first, `starts[r + 1]` is where row r's next entry goes, so it ends where the next row
+  // starts.
+  var starts = List.filled(size + 2, 0), diagonal = List.filled(size, 0.0)
+  for entries in lists {
+    for entry in entries {
+      if entry.column < entry.row {
+        starts[Int(entry.row) + 2] += 1
+      } else if entry.column == entry.row and diagonal[entry.row] == 0.0 and entry.value != 0.0 {
+        diagonal[entry.row] = entry.value
+      } else {
+        return none
+      }
+    }
+  }
+
+  if diagonal.has(0.0) { return none }
+  for row in 2..starts.size { starts[row] += starts[row - 1] }
+  count = starts.pop() else panic("it has at least two")
+  var columns = List.filled(count, u32(0)), values = List.filled(count, 0.0)
+  for entries in lists {
+    for entry in entries {
+      if entry.column == entry.row { continue }
+      edit next = starts[Int(entry.row) + 1]
+      columns[next] = entry.column
+      values[next] = entry.value
+      next += 1
+    }
+  }
+
+  for row in 0..size {
+    (start, end) = (starts[row], starts[row + 1])
+    if not sort_row(edit columns[start..end], edit values[start..end]) { return none }
+  }
+
+  Matrix { diagonal, starts, columns, values }
+}
+
+// Returns false if a column is repeated.
+fn sort_row(edit columns: [u32], edit values: [F64]) -> Bool {
+  if is_rising(columns) { return true }
+  if columns.size <= 16 {
+    for next in 1..columns.size {
+      var at = next
+      while at > 0 and columns[at - 1] > columns[at] {
+        columns.swap(at - 1, at)
+        values.swap(at - 1, at)
+        at -= 1
+      }
+    }
+  } else {
+    var pairs = List.filled_by(columns.size, at => (columns[at], values[at]))
+    pairs.sort_by_int(pair => pair.0)
+    for at, pair in pairs { (columns[at], values[at]) = pair }
+  }
+
+  is_rising(columns)
+}
+
+fn is_rising(columns: [u32]) -> Bool {
+  for at in 1..columns.size {
+    if columns[at - 1] >= columns[at] { return false }
+  }
+
+  true
+}
+
 pub fn Matrix.size(self) -> Size { @diagonal.size }
 
 // Counts the entries left of the diagonal.
