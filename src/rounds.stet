@@ -10,7 +10,7 @@ import ./answers { Answer, Workspace }
 import ./counters { Turns }
 import ./matrix { Matrix }
 import ./plan { Plan }
-import ./steps { BadLoads, Line, Loads, StepReader, have_same_bits }
+import ./steps { BadLoads, Lines, Loads, StepReader, have_same_bits }
 import ./team { Mailboxes, Member, Team, Waiting }
 
 // A small matrix has several steps to a batch, so that turns and clocks cost little beside them.
@@ -173,13 +173,14 @@ fn solve_in_batches(
 }
 
 fn Rounds.take_part(self, thread: Size) {
-  var member = Member(thread), space = Workspace(), loads = Loads()
+  var member = Member(thread), space = Workspace(), lines = Lines(), loads = Loads()
   var times = [0s; 3], first_batch = 0, has_ended = false
   while not has_ended {
     end_batch = first_batch + @batches_per_round
     if thread < @readers {
       for batch in first_batch + thread..end_batch by @readers {
-        @solve_alone(batch, edit loads, edit space)
+        steps = @read(batch, edit lines, edit loads)
+        @solve_alone(batch, steps, loads, edit space)
       }
     }
 
@@ -207,35 +208,31 @@ fn wait_for(turns: Turns, turn: Size) {
 }
 
 // Leaves a batch's loads in `loads`, and returns how many steps it has.
-fn Rounds.read(self, batch: Size, edit loads: Loads) -> Size {
+fn Rounds.read(self, batch: Size, edit lines: Lines, edit loads: Loads) -> Size {
+  lines.clear()
   wait_for(@reading, batch)
-  lines = @next_lines(batch)
+  @read_lines(batch, edit lines)
   @reading.pass()
 
-  loads.clear()
-  for line in lines {
-    loads.add_line(line, @matrix.size()) catch e {
-      Records.note(:bad_loads(batch, "{e}"))
-      return 0
-    }
-  }
-
-  lines.size
-}
-
-fn Rounds.next_lines(self, batch: Size) -> List<Line> {
-  var reader = Records.lend_reader() else return []
-  lines = reader.next(@steps_per_batch) catch e {
+  loads.parse(lines, @matrix.size()) catch e {
     Records.note(:bad_loads(batch, "{e}"))
-    return []
+    return 0
   }
 
-  if lines.size == @steps_per_batch { Records.return_reader(reader) }
-  lines
+  lines.count()
 }
 
-fn Rounds.solve_alone(self, batch: Size, edit loads: Loads, edit space: Workspace) {
-  steps = @read(batch, edit loads)
+fn Rounds.read_lines(self, batch: Size, edit lines: Lines) {
+  var reader = Records.lend_reader() else return
+  reader.read(@steps_per_batch, edit lines) catch e {
+    Records.note(:bad_loads(batch, "{e}"))
+    return
+  }
+
+  if lines.count() == @steps_per_batch { Records.return_reader(reader) }
+}
+
+fn Rounds.solve_alone(self, batch: Size, steps: Size, loads: Loads, edit space: Workspace) {
   space.resize(@plan.layout, steps)
   if steps > 0 { space.set_loads(@plan.layout, loads) }
   Sheets.set_loads(batch % @batches_per_round, steps, space.loads)

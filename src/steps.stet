@@ -16,24 +16,56 @@ pub BadLoads is Shown {
   }
 }
 
-pub data Line { number: Int, text: List<u8> }
+// A step's line in the file, and its place in a batch's text.
+data Line { number: Int, start: Size, end: Size }
+
+// The lines of some steps. A thread keeps one, so that its memory stays in that core's cache.
+pub type Lines { text: List<u8> = [], lines: List<Line> = [] }
+
+pub fn Lines.new() -> Lines { Lines {} }
+
+pub fn Lines.count(self) -> Size { @lines.size }
+
+pub fn Lines.clear(edit self) {
+  @text.clear()
+  @lines.clear()
+}
 
 pub type StepReader { reader: io.Reader, line_number: Int = 0 }
 
 pub fn StepReader.new(take reader: io.Reader) -> StepReader { StepReader { reader } }
 
-// Returns the lines of the next `count` steps, or fewer if the input ends.
-pub fn StepReader.next(edit self, count: Size) -> List<Line> {
-  var lines = List<Line>()
-  while lines.size < count and @reader.read_line() is some(text) {
+const byte_order_mark: [u8; 3] = [0xef, 0xbb, 0xbf]
+
+// Adds lines until there are `count`, or the input ends.
+pub fn StepReader.read(edit self, count: Size, edit batch: Lines) {
+  while batch.count() < count and @reader.fill(1) > 0 {
+    var start = batch.text.size
+    @add_line_to(edit batch.text)
     @line_number += 1
-    content = text.trim_start()
-    if not (content.is_empty() or content.starts_with("%")) {
-      lines.push(Line { number: @line_number, text })
+    if @line_number == 1 and batch.text[start..].starts_with(byte_order_mark) {
+      start += byte_order_mark.size
+    }
+
+    content = batch.text[start..].trim_start()
+    if content.is_empty() or content.starts_with("%") {
+      batch.text.truncate(start)
+    } else {
+      batch.lines.push(Line { number: @line_number, start, end: batch.text.size })
     }
   }
+}
 
-  lines
+// The reader's own `read_line` would gather a long line in its buffer, which goes from core to
+// core.
+fn StepReader.add_line_to(edit self, edit text: List<u8>) {
+  while @reader.fill(1) > 0 {
+    size = @reader.buffered().find_or_end('\n')
+    has_ended = size < @reader.buffered().size
+    text.extend(@reader.buffered()[..size])
+    @reader.skip(size + Int(has_ended))
+    if has_ended { return }
+  }
 }
 
 // The same load on `count` rows in a row, as on all the joints of a floor.
@@ -46,21 +78,25 @@ pub fn Loads.new() -> Loads { Loads {} }
 
 pub fn Loads.bytes(self) -> Int { 16 * @stretches.size }
 
-pub fn Loads.clear(edit self) { @stretches.clear() }
+pub fn Loads.parse(edit self, batch: Lines, rows: Size) {
+  @stretches.clear()
+  for line in batch.lines {
+    @add_line(batch.text[line.start..line.end], line.number, rows)
+  }
+}
 
-pub fn Loads.add_line(edit self, line: Line, rows: Size) {
-  text = line.text
+fn Loads.add_line(edit self, text: [u8], line_number: Int, rows: Size) {
   var at = text.skip(0, spaces), found = 0
   while at < text.size {
     size = text[at..].find_in_or_end(spaces)
-    load = text[at..][..size].to_float() else fail BadLoads.not_a_number(line.number, found + 1)
+    load = text[at..][..size].to_float() else fail BadLoads.not_a_number(line_number, found + 1)
     repeats = count_repeats(text[at..], size + 1)
     @stretches.push(Stretch { load, count: 1 + repeats })
     found += 1 + repeats
     at = text.skip(at + repeats * (size + 1) + size, spaces)
   }
 
-  if found != rows { fail BadLoads.wrong_count(line.number, found, rows) }
+  if found != rows { fail BadLoads.wrong_count(line_number, found, rows) }
 }
 
 const spaces = ascii_set_where(byte => byte.is_space())
@@ -74,7 +110,7 @@ inline fn count_repeats(text: [u8], period: Size) -> Size {
 }
 
 // Sets `numbers` to the loads, one for each row of each step.
-pub fn Loads.spread(self, edit numbers: [F64]) {
+pub simd fn Loads.spread(self, edit numbers: [F64]) {
   var at = 0
   for stretch in @stretches {
     numbers[at..][..stretch.count].fill(stretch.load)

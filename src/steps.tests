@@ -2,17 +2,32 @@ import sim
 import system { FakeStdin }
 import ./decimals { Printer }
 
-fn parse(text: Str, rows: Size) -> List<F64> {
-  var loads = Loads(), lines = List<Line>()
+fn read_loads(text: [u8], rows: Size) -> Loads {
+  var loads = Loads(), lines = Lines()
   with Stdin = FakeStdin.new(text) {
     var reader = StepReader(io.stdin())
-    lines = reader.next(9) catch _ { panic("a fake input can be read") }
+    reader.read(9, edit lines) catch _ { panic("a fake input can be read") }
   }
 
-  for line in lines { loads.add_line(line, rows) }
-  var numbers = List.filled(lines.size * rows, 0.0)
+  loads.parse(lines, rows)
+  loads
+}
+
+fn parse(text: [u8], rows: Size) -> List<F64> {
+  loads = read_loads(text, rows)
+  var numbers = List.filled(loads.stretches.sum(stretch => stretch.count), 0.0)
   loads.spread(edit numbers)
   numbers
+}
+
+test "a byte-order mark is skipped only at the start" {
+  expect parse(concat([byte_order_mark, "1 2\r\n3 4"]), 2) == [1.0, 2.0, 3.0, 4.0]
+  expect parse(concat([byte_order_mark, "% quake\n3 4"]), 2) == [3.0, 4.0]
+  expect parse(concat(["1 2\n", byte_order_mark, "3 4"]), 2) fails :not_a_number(2, 1)
+}
+
+test "a line may be longer than the reader's buffer" {
+  expect parse(("2.5 ".repeat(40_000) + "\n").repeat(2), 40_000) == List.filled(80_000, 2.5)
 }
 
 test "reads a step from each line that isn't blank or a comment" {
@@ -29,8 +44,7 @@ test "refuses loads that don't fit the equations" {
 }
 
 test "a load that's repeated is kept once" {
-  var loads = Loads()
-  loads.add_line(Line { number: 1, text: copy ("0.125 ".repeat(50) + "7 ".repeat(50)).bytes }, 100)
+  loads = read_loads("0.125 ".repeat(50) + "7 ".repeat(50), 100)
   expect loads.stretches == [Stretch { load: 0.125, count: 50 }, Stretch { load: 7.0, count: 50 }]
 }
 

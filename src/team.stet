@@ -161,7 +161,7 @@ fn mailbox_id(mailbox: Size, waiting: Waiting) -> Int { mailbox * Waiting.all.si
 
 // Spoils a member's results and its copies of others', so that the next solve can't pass by
 // leaving them as they are.
-pub fn Member.forget(self, plan: Plan, edit unknowns: [F64]) {
+pub simd fn Member.forget(self, plan: Plan, edit unknowns: [F64]) {
   share = plan.layout.shares[@thread]
   unknowns[share.first_slot..][..share.slots].fill(F64.infinity())
   for slot in plan.grouped_jobs.copies[@thread] { unknowns[slot] = F64.infinity() }
