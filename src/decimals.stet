@@ -11,11 +11,14 @@ const lanes = 8
 const batch_size = 256
 const too_close = 1.0e-9
 
-// No number takes more than this with its space, and none is written further past its start.
+// No number takes more than this with its space.
 const most_bytes = 26
-const window_bytes = 48
+
+// A number is written in a window that has room for a piece at any offset that a byte can hold.
+const window_bytes = 256 + 24
 
 const ascii_zeros: u64 = 0x3030_3030_3030_3030
+const minus_zero_point: u64 = "-0.00000".bytes.load_le64(0)
 const fraction_bits: u64 = (1 << 52) - 1
 
 // The plain version, which is followed by a space.
@@ -77,20 +80,42 @@ fn list_endings() -> [u64; 1024] {
   all
 }
 
-// The pieces of some numbers' texts. Each is a word of bytes, or an offset from the text's start.
+// Some numbers on their way to text. Each step is a loop over all of them, in the narrowest type
+// that will do, since a vector then holds the most.
 type Batch {
   bits: [u64; batch_size] = [0; batch_size],
-  gap_high: [F64; batch_size] = [0.0; batch_size],
-  gap_low: [F64; batch_size] = [0.0; batch_size],
-  lead: [u64; batch_size] = [0; batch_size],     // the sign, and any "0.00"
-  pointed: [u64; batch_size] = [0; batch_size],  // the first digits, with any point among them
-  first: [u64; batch_size] = [0; batch_size],    // digits 1 to 8
-  second: [u64; batch_size] = [0; batch_size],   // digits 9 to 16
+  tops: [Top; batch_size] = [0; batch_size],
+  gaps: [Gap; batch_size] = [Gap { high: 0.0, low: 0.0 }; batch_size],
+  wholes: [F64; batch_size] = [0.0; batch_size],
+  extras: [F64; batch_size] = [0.0; batch_size],  // the digit after those, or -1 if it's not sure
 
-  // From the low byte: the offsets of `pointed`, `first` and the ending, digit 17, and the ending's
-  // index. It's 0 for a number that's left to the plain version.
-  shape: [u64; batch_size] = [0; batch_size],
+  // Digits 1 to 16 of each number, four to a u16, then two, and at last as characters.
+  fours: [u8; 8 * batch_size] = [0; 8 * batch_size],
+  twos: [u8; 16 * batch_size] = [0; 16 * batch_size],
+  text: [u8; 16 * batch_size] = [0; 16 * batch_size],
+
+  facts: [u16; batch_size] = [0; batch_size],  // digit 17, and the two flags below
+  zeros: [u16; batch_size] = [0; batch_size],  // how many of the 16 digits are trailing zeros
+
+  // The index of the ending, or 0 for a number that's left to the plain version.
+  points: [Point; batch_size] = [0; batch_size],
+  first_at: [u8; batch_size] = [0; batch_size],
+  ending_at: [u8; batch_size] = [0; batch_size],
+  last: [u8; batch_size] = [0; batch_size],  // digit 17
+
+  // The text starts with some characters of `minus_zero_point`, and may have a point among its
+  // first digits. That makes up the first 8 characters, which are its head.
+  lead_bits: [u8; batch_size] = [0; batch_size],
+  point_bits: [u8; batch_size] = [0; batch_size],
+  heads: [u64; batch_size] = [0; batch_size],
 }
+
+const has_15_digits: u16 = 16
+const is_unsure: u16 = 32
+
+// A float's sign and exponent.
+type Top = u16 where it < 4096
+type Point = u16 where it < 1024
 
 // Collects lines of text. Its memory is used again after `clear`.
 pub type Printer { bytes: List<u8> = [], size: Size = 0, batch: Batch = Batch {} }
@@ -111,156 +136,190 @@ pub fn Printer.add_line(edit self, numbers: [F64]) {
 
 // Returns how many bytes were printed.
 simd fn print_numbers(numbers: [F64], edit batch: Batch, edit out: [u8]) -> Size {
-  var size: Size = 0
+  var size = 0
   for start in 0..numbers.size by batch_size {
     some_numbers = numbers[start..min(start + batch_size, numbers.size)]
+    count = some_numbers.size
     for at, number in some_numbers { batch.bits[at] = number.bits() }
-    for at in 0..some_numbers.size {
-      gap = gaps[batch.bits[at] >> 52 & 2047]
-      batch.gap_high[at] = gap.high
-      batch.gap_low[at] = gap.low
-    }
-
-    for at in 0..some_numbers.size by lanes { batch.find_digits(at) }
-    for at in 0..some_numbers.size by lanes { batch.arrange(at) }
-    for at in 0..some_numbers.size { size += batch.write(at, edit out[size..size + window_bytes]) }
+    for at in 0..count { batch.tops[at] = Top(batch.bits[at] >> 52) }
+    for at in 0..count { batch.gaps[at] = gaps[batch.tops[at] & 2047] }
+    for at in 0..count by lanes { batch.scale(at) }
+    for at in 0..count by lanes { batch.split(at) }
+    batch.spell(count)
+    for at in 0..count by lanes { batch.count_zeros(at) }
+    for at in 0..count { batch.arrange(at) }
+    for at in 0..count by lanes { batch.make_heads(at) }
+    for at in 0..count { size += batch.write(at, edit out[size..size + window_bytes]) }
   }
 
   size
 }
 
-// Leaves the digits as plain numbers in `first`, `second` and `pointed`, and the ending's index in
-// `shape`, or 0 if it's too close to call.
-inline fn Batch.find_digits(edit self, start: Size) {
+inline fn Batch.scale(edit self, start: Size) {
   require start + lanes <= batch_size
 
-  var first = [u64(0); lanes], second = [u64(0); lanes], last = [u64(0); lanes]
-  var point = [u64(0); lanes]
+  var wholes = [0.0; lanes], extras = [0.0; lanes]
   for lane in 0..lanes {
-    bits = @bits[start + lane]
-    gap = @gap_high[start + lane]
-    exponent = bits >> 52 & 2047
-    gap_count = F64.from_bits(bits & fraction_bits | 1075 << 52)
+    fraction = @bits[start + lane] & fraction_bits
+    gap = @gaps[start + lane].high
+    gap_count = F64.from_bits(fraction | 1075 << 52)
     scaled = gap_count * gap
-    error = gap_count.mul_add(@gap_low[start + lane], gap_count.mul_add(gap, -scaled))
-    rough = scaled.floor()
+    error = gap_count.mul_add(@gaps[start + lane].low, gap_count.mul_add(gap, -scaled))
+
+    // The nearest whole number, and how far the float is above it.
+    rough = scaled.round_half_even()
     rest = scaled - rough + error
-
-    // The highest whole number that may read back right, and how far the float is above it.
-    carry = (rest + gap * 0.5).floor()
-    whole = rough + carry
+    carry = rest.round_half_even()
     above = rest - carry
-    tenths = above.mul_add(10.0, 0.5)
-    digit = if above < gap * 0.5 { 0.0 } else { tenths.floor() }
-    distance = (above - above.round_half_even()).abs()
-    is_clear = ((distance - gap * 0.5).abs() > too_close)
-      & ((tenths - tenths.round_half_even()).abs() > too_close)
+    tenths = (above * 10.0).round_half_even()
 
+    // Below a power of two, the gap is narrower.
+    excess = gap.mul_add(-0.5, above.abs())
+    is_sure = (excess.abs() > too_close)
+      & (above.mul_add(10.0, -tenths).abs() < 0.5 - too_close)
+      & (fraction != 0)
+    step = if excess < 0.0 { 0.0 } else { tenths }
+    wholes[lane] = if step < 0.0 { rough + carry - 1.0 } else { rough + carry }
+    extra = if step < 0.0 { step + 10.0 } else { step }
+    extras[lane] = if is_sure { extra } else { -1.0 }
+  }
+
+  for lane in 0..lanes { @wholes[start + lane] = wholes[lane] }
+  for lane in 0..lanes { @extras[start + lane] = extras[lane] }
+}
+
+inline fn Batch.split(edit self, start: Size) {
+  require start + lanes <= batch_size
+
+  var fours = [u64(0); lanes], facts = [u64(0); lanes]
+  for lane in 0..lanes {
+    (whole, extra) = (@wholes[start + lane], @extras[start + lane])
     is_short = whole < 1.0e15
     unit = if is_short { 1.0e7 } else { 1.0e8 }
     high = (whole / unit).floor()
     low = high.mul_add(-unit, whole)
-    first[lane] = to_word(high)
-    second[lane] = to_word(if is_short { low.mul_add(10.0, digit) } else { low })
-    last[lane] = to_word(if is_short { 0.0 } else { digit })
-
-    // 78,913 / 2^18 is near enough to log10(2). Below a power of two, the gap is narrower.
-    index = (exponent * 78_913 + (((point_bias + 17) << 18) - 1075 * 78_913)) >> 18
-    is_sure = is_clear & (bits & fraction_bits != 0) & (exponent -% 1 < 2046)
-    point[lane] = if is_sure {
-      if is_short { index -% 1 } else { index }
+    second = if is_short { low.mul_add(10.0, extra) } else { low }
+    fours[lane] = in_fours(to_word(high)) | in_fours(to_word(second)) <<% 32
+    facts[lane] = if extra < 0.0 {
+      is_unsure
+    } else if is_short {
+      has_15_digits
     } else {
-      0
+      to_word(extra)
     }
   }
 
-  for lane in 0..lanes { @first[start + lane] = first[lane] }
-  for lane in 0..lanes { @second[start + lane] = second[lane] }
-  for lane in 0..lanes { @pointed[start + lane] = last[lane] }
-  for lane in 0..lanes { @shape[start + lane] = point[lane] }
+  for lane in 0..lanes { @fours.store_le64(8 * (start + lane), fours[lane]) }
+  for lane in 0..lanes { @facts[start + lane] = u16.wrap(facts[lane]) }
 }
 
 // Converts a whole number below 2^32, in a way that every processor has vector instructions for.
 inline fn to_word(whole: F64) -> u64 { (whole + 4_503_599_627_370_496.0).bits() & 0xffff_ffff }
 
-// Returns the 8 digits of a number below 10^8 in a byte each, with the last in the lowest. Each
-// step divides all the fields of the word at once, and none of them overflows.
-inline fn spread_digits(number: u64) -> u64 {
-  halves = number +% (((number & 0xffff_ffff) * 109_951_163) >> 40) * ((1 << 32) - 10_000)
-  pairs = halves +% ((halves *% 10_486) >> 20 & 0x7f_0000_007f) *% ((1 << 16) - 100)
-  pairs +% ((pairs *% 103) >> 10 & 0x000f_000f_000f_000f) *% ((1 << 8) - 10)
+// Returns the first four of 8 digits in the low 16 bits, and the rest in the next 16.
+inline fn in_fours(number: u64) -> u64 {
+  first = (number * 109_951_163) >> 40
+  (number << 16) -% first * ((10_000 << 16) - 1)
 }
 
-// Turns the digits into text, and works out where each piece goes.
-inline fn Batch.arrange(edit self, start: Size) {
+// Each product and shift is an exact division, for numbers this small.
+inline fn Batch.spell(edit self, count: Size) {
+  require count <= batch_size
+
+  for at in 0..4 * count {
+    four = @fours.load_le16(2 * at)
+    first = u16((u32(four) * 5243) >> 16) >> 3
+    @twos.store_le32(4 * at, u32(first) | u32(four -% first *% 100) << 16)
+  }
+
+  for at in 0..8 * count {
+    two = @twos.load_le16(2 * at)
+    first = u16((u32(two) * 6554) >> 16)
+    @text.store_le16(2 * at, ((two <<% 8) -% first *% ((10 << 8) - 1)) | 0x3030)
+  }
+}
+
+inline fn Batch.count_zeros(edit self, start: Size) {
   require start + lanes <= batch_size
 
-  var lead = [u64(0); lanes], pointed = [u64(0); lanes], shape = [u64(0); lanes]
-  var first = [u64(0); lanes], second = [u64(0); lanes], zeros = [u64(0); lanes]
+  var words = [u64(0); lanes], skipped = [u64(0); lanes]
   for lane in 0..lanes {
-    first[lane] = spread_digits(@first[start + lane]).swap_bytes()
+    first = @text.load_le64(16 * (start + lane)) ^ ascii_zeros
+    second = @text.load_le64(16 * (start + lane) + 8) ^ ascii_zeros
+    words[lane] = if second != 0 { second } else { first }
+    skipped[lane] = if second != 0 { 0 } else { 64 }
   }
 
+  for lane in 0..lanes { words[lane] = u64(words[lane].leading_zeros()) }
   for lane in 0..lanes {
-    second[lane] = spread_digits(@second[start + lane]).swap_bytes()
+    @zeros[start + lane] = u16.wrap((words[lane] +% skipped[lane]) >> 3)
   }
-
-  for lane in 0..lanes {
-    zeros[lane] = u64((if second[lane] != 0 { second[lane] } else { first[lane] }).leading_zeros())
-  }
-
-  for lane in 0..lanes {
-    last = @pointed[start + lane]
-    index = @shape[start + lane]
-    sign = @bits[start + lane] >> 63
-    padded: u64 = if second[lane] != 0 { 16 } else { 8 }
-    digits = if last != 0 { 17 } else { padded -% (zeros[lane] >> 3) }
-
-    // The forms are 0.00123, 12.3 and 1.23e-7.
-    is_small = point_bias -% index < 6
-    is_large = index -% (point_bias + 1) < 21
-    before_point = if is_large { index -% point_bias } else { 1 }
-    pointed_at = if is_small { sign +% (point_bias + 2) -% index } else { sign }
-    first_at = if is_small { pointed_at } else { pointed_at +% 1 }
-    has_fraction = is_small | (digits > before_point)
-    ending_at = if has_fraction { first_at +% digits } else { pointed_at +% before_point }
-
-    text = first[lane] | ascii_zeros
-    shift = (before_point & 7) << 3
-    with_point = text & ~(u64.max_value() <<% shift) | ((text >> shift <<% 8 | u64('.')) <<% shift)
-    pointed[lane] = if is_small { text } else { with_point }
-    lead[lane] = if sign != 0 { 0x3030_3030_302e_302d } else { 0x3030_3030_3030_2e30 }
-    packed =
-      pointed_at | first_at <<% 8 | ending_at <<% 16 | (last | u64('0')) <<% 24 | index <<% 32
-    shape[lane] = if (index != 0) & (before_point < 8) { packed } else { 0 }
-  }
-
-  for lane in 0..lanes { @lead[start + lane] = lead[lane] }
-  for lane in 0..lanes { @pointed[start + lane] = pointed[lane] }
-  for lane in 0..lanes { @first[start + lane] = first[lane] | ascii_zeros }
-  for lane in 0..lanes { @second[start + lane] = second[lane] | ascii_zeros }
-  for lane in 0..lanes { @shape[start + lane] = shape[lane] }
 }
 
-// Each piece is stored whole, and the next covers the part that isn't wanted. Returns the size.
+// The forms are 0.00123, 12.3 and 1.23e-7.
+inline fn Batch.arrange(edit self, at: Size) {
+  require at < batch_size
+
+  (sign, exponent, facts) = (u16(@tops[at]) >> 11, u16(@tops[at]) & 2047, @facts[at])
+  last = facts & 15
+  digits = if last != 0 { 17 } else { 16 -% @zeros[at] }
+
+  // 78,913 / 2^18 is near enough to log10(2).
+  with_16 = u16((u32(exponent) * 78_913 + (((point_bias + 17) << 18) - 1075 * 78_913)) >> 18)
+  point = if facts & has_15_digits != 0 { with_16 -% 1 } else { with_16 }
+
+  is_small = point_bias -% point < 6
+  before_point = if point -% (point_bias + 1) < 21 { point -% point_bias } else { 1 }
+  lead_size = if is_small { sign +% (point_bias + 2) -% point } else { sign }
+  first_at = if is_small { lead_size } else { lead_size +% 1 }
+  has_fraction = is_small | (digits > before_point)
+  is_usual = (facts & is_unsure == 0) & (exponent -% 1 < 2046) & (sign +% before_point < 8)
+
+  @points[at] = Point(if is_usual { point & 1023 } else { 0 })
+  @first_at[at] = u8.wrap(first_at)
+  @ending_at[at] = u8.wrap(if has_fraction { first_at +% digits } else { sign +% before_point })
+  @last[at] = u8.wrap(last | '0')
+  @lead_bits[at] = u8.wrap(lead_size <<% 3)
+  @point_bits[at] = u8.wrap(if is_small { 0 } else { before_point <<% 3 })
+}
+
+inline fn Batch.make_heads(edit self, start: Size) {
+  require start + lanes <= batch_size
+
+  var heads = [u64(0); lanes]
+  for lane in 0..lanes {
+    at = start + lane
+    (lead_bits, point_bits) = (u64(@lead_bits[at]), u64(@point_bits[at]))
+    first = @text.load_le64(16 * at)
+    with_point = join(first, point_bits, first >> (point_bits & 63) <<% 8 | u64('.'))
+    lead = if @bits[at] >> 63 != 0 { minus_zero_point } else { minus_zero_point >> 8 }
+    joined = join(lead, lead_bits, if point_bits == 0 { first } else { with_point })
+    heads[lane] = if lead_bits < 64 { joined } else { lead }
+  }
+
+  for lane in 0..lanes { @heads[start + lane] = heads[lane] }
+}
+
+// Returns the low `bits` of `low`, followed by as much of `high` as fits.
+inline fn join(low: u64, bits: u64, high: u64) -> u64 {
+  low & ~(u64.max_value() <<% (bits & 63)) | high <<% (bits & 63)
+}
+
+// Each piece is stored whole, and a later one covers the part that isn't wanted. Returns the size.
 inline fn Batch.write(self, at: Size, edit window: [u8]) -> Size {
   require at < batch_size, window.size == window_bytes
 
-  shape = @shape[at]
-  if shape == 0 { return write_plainly(F64.from_bits(@bits[at]), edit window) }
-  first_at = Int(shape >> 8 & 15)
-  ending_at = Int(shape >> 16 & 31)
-  ending = endings[shape >> 32 & 1023]
-  window.store_le64(0, @lead[at])
-  window.store_le64(first_at, @first[at])
-  window.store_le64(first_at + 8, @second[at])
-  window[first_at + 16] = u8.wrap(shape >> 24)
-  window.store_le64(Int(shape & 15), @pointed[at])
+  if @points[at] == 0 { return write_plainly(F64.from_bits(@bits[at]), edit window) }
+  (first_at, ending_at) = (Int(@first_at[at]), Int(@ending_at[at]))
+  ending = endings[@points[at]]
+  window[first_at..first_at + 16].copy_from(@text[16 * at..16 * at + 16])
+  window[first_at + 16] = @last[at]
+  window.store_le64(0, @heads[at])
   window.store_le64(ending_at, ending)
   ending_at + Int(ending >> 56)
 }
 
-fn write_plainly(number: F64, edit window: [u8]) -> Size {
+fn write_plainly(number: F64, edit window: [u8]) -> u8 {
   hint.no_inline()
   if number.bits() == 0 {
     window[..2].copy_from("0 ")
@@ -269,5 +328,5 @@ fn write_plainly(number: F64, edit window: [u8]) -> Size {
 
   text = plain_decimal(number)
   window[..text.size].copy_from(text)
-  text.size
+  u8(text.size)
 }
