@@ -63,6 +63,12 @@ pub fn Turns.wait_for(self, turn: Size) -> Bool {
   @ended.spin_until(0, turn) or @passed.wait_until(forever, () => @ended.get(0) >= turn)
 }
 
+// Like `wait_for`, but sleeps until it's next in line, which leaves cores for a program that reads
+// the output.
+pub fn Turns.rest_until(self, turn: Size) -> Bool {
+  @passed.wait_until(forever, () => @ended.get(0) >= turn - 1) and @wait_for(turn)
+}
+
 pub fn Turns.pass(self) {
   @ended.increment_for_good(0)
   @passed.wake_all()

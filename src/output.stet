@@ -24,7 +24,7 @@ pub fn print(plan: Plan, answers: [Answer]) {
       }
 
       // A write that fails cancels the other threads.
-      if not turns.wait_for(piece) { return }
+      if not turns.rest_until(piece) { return }
       io.write_stdout(printer.text())
       turns.pass()
     }
