@@ -29,6 +29,17 @@ type Cut = levels | strips | subtrees
 data Draft { division: Division, imports: List<List<Import>>, grouping: Grouping }
 
 pub fn Plan.new(matrix: Matrix, max_threads: ThreadCount, grain: Grain) -> Plan {
+  // Every row is in a stage, and every stage is in a task.
+  claim every row: u32 {
+    if row < matrix.size() {
+      any stage in result.division.stages { stage.rows.has(row) }
+    }
+  }
+
+  claim every id in 0..result.division.stages.size {
+    any task in result.grouped.tasks { task.stages.has(id) }
+  }
+
   levels = Levels(matrix)
   panels = chains.find(matrix, levels.level_of)
   trimmed = if panels.is_empty() { none } else { some(chains.leftovers(matrix, panels)) }
@@ -48,9 +59,19 @@ pub fn Plan.new(matrix: Matrix, max_threads: ThreadCount, grain: Grain) -> Plan 
   Plan { division, layout, level_jobs, grouped, grouped_jobs, direct, kept }
 }
 
+spec fn has_every_row(division: Division, levels: Levels) -> Bool {
+  every rows in levels.rows {
+    every row in rows {
+      any stage in division.stages { stage.rows.has(row) }
+    }
+  }
+}
+
 // The levels decide how many threads there's work for. Of the ways to divide the rows among that
 // many, it takes the one that's expected to be quickest.
 fn Survey.quickest_draft(self, max_threads: ThreadCount, grain: Grain) -> Draft {
+  claim has_every_row(result.division, @levels)
+
   by_levels = partition.by_levels(@matrix, @levels, max_threads, grain)
   threads = by_levels.threads()
   if threads == 1 or grain == 1 { return @draft(by_levels, grain) }
@@ -65,6 +86,8 @@ fn Survey.quickest_draft(self, max_threads: ThreadCount, grain: Grain) -> Draft 
 }
 
 fn Survey.draft(self, take rows: Partition, grain: Grain) -> Draft {
+  claim has_every_row(result.division, @levels)
+
   division = Division(@levels, @panels, rows)
   imports = division.imports(@leftovers)
   grouping = schedule.group(@leftovers, division, imports, grain)

@@ -7,7 +7,7 @@ import ./timeline { Span, ends_before, keeps_thread_order, keeps_waits }
 // For each task, the tasks of other threads that must finish before it starts, in rising order.
 pub type Waits = List<List<Size>>
 
-// A row is never computed before all the rows it reads.
+// A row is never computed before all the rows it reads, and nor is a panel made.
 pub proof fn rows_follow_what_they_read(
   matrix: Matrix,
   division: Division,
@@ -18,11 +18,11 @@ pub proof fn rows_follow_what_they_read(
   require keeps_waits(timeline, reduce(schedule, direct(matrix, division, schedule)))
 
   claim every id, task in schedule.tasks {
-    every at, stage in task.stages {
-      every earlier in 0..matrix.size() {
-        if reads(division.stages[stage], matrix, earlier) {
-          computes(division, task.stages[..at], earlier) or any owner in 0..id {
-            computes(division, schedule.tasks[owner].stages, earlier)
+    every at in 0..task.stages.size {
+      every earlier: u32 {
+        if reads(matrix, division.stages[task.stages[at]], earlier) {
+          computes(division, task, at, earlier) or any owner in 0..id {
+            computes(division, schedule.tasks[owner], schedule.tasks[owner].stages.size, earlier)
               and ends_before(timeline, owner, id)
           }
         }
@@ -31,52 +31,177 @@ pub proof fn rows_follow_what_they_read(
   }
 }
 
-spec fn reads(stage: Stage, matrix: Matrix, earlier: Int) -> Bool {
-  any row in stage.rows { matrix.reads(row).has(u32(earlier)) } or any panel in stage.panels {
+spec fn reads(matrix: Matrix, stage: Stage, earlier: u32) -> Bool {
+  (any row in stage.rows { matrix.reads(row).has(earlier) }) or any panel in stage.panels {
     any column in panel.columns { column.row == earlier }
   }
 }
 
-spec fn computes(division: Division, stages: [Size], row: Int) -> Bool {
-  any stage in stages { division.stages[stage].rows.has(u32(row)) }
+// Whether one of the task's first `count` stages computes the row.
+spec fn computes(division: Division, task: Task, count: Int, row: u32) -> Bool {
+  any at in 0..count {
+    at < task.stages.size
+      and task.stages[at] < division.stages.size
+      and division.stages[task.stages[at]].rows.has(row)
+  }
+}
+
+// Whether all that task `id` reads is from its own earlier stages, from its thread's earlier tasks,
+// or from `sources`.
+spec fn is_ready(
+  matrix: Matrix,
+  division: Division,
+  tasks: [Task],
+  id: Int,
+  sources: [Size],
+) -> Bool {
+  0 <= id < tasks.size and every at in 0..tasks[id].stages.size {
+    tasks[id].stages[at] < division.stages.size and every earlier: u32 {
+      if reads(matrix, division.stages[tasks[id].stages[at]], earlier) {
+        computes(division, tasks[id], at, earlier) or any owner in 0..id {
+          computes(division, tasks[owner], tasks[owner].stages.size, earlier)
+            and (tasks[owner].thread == tasks[id].thread or sources.has(owner))
+        }
+      }
+    }
+  }
+}
+
+// Whether each row that has an owner was computed by it, before stage `at` of task `id`.
+spec fn are_owners(owners: [Size?], division: Division, tasks: [Task], id: Int, at: Int) -> Bool {
+  every row: u32 {
+    if owners.get(row) is some(some(owner)) {
+      owner <= id
+        and owner < tasks.size
+        and computes(
+          division,
+          tasks[owner],
+          if owner == id { at } else { tasks[owner].stages.size },
+          row,
+        )
+    }
+  }
 }
 
 // Returns a wait for each pair of tasks on different threads where one reads a row of the other.
 // A closing task waits for each other thread's last rows.
 pub fn direct(matrix: Matrix, division: Division, schedule: Schedule) -> Waits {
   claim result.size == schedule.tasks.size
+  claim every id in 0..result.size { is_ready(matrix, division, schedule.tasks, id, result[id]) }
 
   tasks = schedule.tasks
   var waits = Waits(), last_of_thread = Map<Size, Size>()
   var owners = List<Size?>.filled(matrix.size(), none)
   for id, task in tasks {
-    var sources = Set<Size>()
+    invariant waits.size == id and are_owners(owners, division, tasks, id, 0)
+    invariant every done in 0..id { is_ready(matrix, division, tasks, done, waits[done]) }
+
+    sources = task_waits(matrix, division, tasks, id, edit owners)
     if task.is_closing() {
-      sources.extend(last_of_thread.values())
+      waits.push(on_other_threads(tasks, task.thread, last_of_thread.values()))
     } else {
       last_of_thread[task.thread] = id
+      waits.push(sources)
     }
-
-    for stage in task.stages {
-      for panel in division.stages[stage].panels {
-        add_owners(owners, panel.columns.map(column => column.row), edit sources)
-      }
-
-      rows = division.stages[stage].rows
-      for row in rows { add_owners(owners, matrix.reads(row), edit sources) }
-      for row in rows { owners[row] = id }
-    }
-
-    waits.push(sources.keys().filter(source => tasks[source].thread != task.thread).sorted())
   }
 
   waits
 }
 
-// `owners` has the task that computes each row, for the stages so far.
-inline fn add_owners(owners: [Size?], rows: [u32], edit sources: Set<Size>) {
-  var last = -1
+fn on_other_threads(tasks: [Task], thread: Size, sources: [Size]) -> List<Size> {
+  claim every source in sources { tasks[source].thread == thread or result.has(source) }
+
+  sources.filter(source => tasks[source].thread != thread).sorted()
+}
+
+// `owners` has the task that computes each row, for the stages so far, and gets this task's too.
+fn task_waits(
+  matrix: Matrix,
+  division: Division,
+  tasks: [Task],
+  id: Size,
+  edit owners: [Size?],
+) -> List<Size> {
+  require id < tasks.size
+  proved require are_owners(owners, division, tasks, id, 0)
+
+  claim is_ready(matrix, division, tasks, id, result)
+  claim are_owners(owners, division, tasks, id + 1, 0)
+
+  var sources = Set<Size>()
+  for at, stage in tasks[id].stages {
+    invariant are_owners(owners, division, tasks, id, at)
+    invariant every done in 0..at {
+      tasks[id].stages[done] < division.stages.size and every earlier: u32 {
+        if reads(matrix, division.stages[tasks[id].stages[done]], earlier) {
+          computes(division, tasks[id], done, earlier) or any owner in 0..id {
+            computes(division, tasks[owner], tasks[owner].stages.size, earlier)
+              and sources.has(owner)
+          }
+        }
+      }
+    }
+
+    add_owners_read(matrix, division.stages[stage], owners, edit sources)
+    set_owner(edit owners, division.stages[stage].rows, id)
+  }
+
+  on_other_threads(tasks, tasks[id].thread, sources.keys())
+}
+
+fn set_owner(edit owners: [Size?], rows: [u32], id: Size) {
+  claim owners.size == old owners.size
+  claim every row: u32 {
+    if row < owners.size {
+      owners[row] == (old owners)[row] or (owners[row] == id and rows.has(row))
+    }
+  }
+
+  for row in rows { owners[row] = id }
+}
+
+spec fn has_owner(owners: [Size?], row: u32, sources: Set<Size>) -> Bool {
+  owners.get(row) is some(some(owner)) and sources.has(owner)
+}
+
+fn add_owners_read(matrix: Matrix, stage: Stage, owners: [Size?], edit sources: Set<Size>) {
+  claim every source in old sources { sources.has(source) }
+  claim every earlier: u32 {
+    if reads(matrix, stage, earlier) { has_owner(owners, earlier, sources) }
+  }
+
+  for at, panel in stage.panels {
+    invariant every done in stage.panels[..at] {
+      every column in done.columns { has_owner(owners, column.row, sources) }
+    }
+
+    rows = panel.columns.map(column => column.row)
+    prove every column in panel.columns { rows.has(column.row) }
+    add_owners(owners, rows, edit sources)
+  }
+
+  for at, row in stage.rows {
+    invariant every panel in stage.panels {
+      every column in panel.columns { has_owner(owners, column.row, sources) }
+    }
+
+    invariant every done in stage.rows[..at] {
+      every earlier in matrix.reads(done) { has_owner(owners, earlier, sources) }
+    }
+
+    add_owners(owners, matrix.reads(row), edit sources)
+  }
+}
+
+fn add_owners(owners: [Size?], rows: [u32], edit sources: Set<Size>) {
+  claim every source in old sources { sources.has(source) }
+  claim every row in rows { has_owner(owners, row, sources) }
+
+  // Neighboring rows mostly have the same owner.
+  var last: Size? = none
   for row in rows {
+    invariant if last is some(owner) { sources.has(owner) }
+
     owner = owners[row] else panic("a row is scheduled after the rows that it reads")
     if owner != last { sources.add(owner) }
     last = owner
