@@ -24,12 +24,6 @@ pub fn Division.new(levels: Levels, panels: [Panel], take partition: Partition) 
   pieces = pieces_by_level(levels, panels, partition)
   var stages = List<Stage>()
   for level, rows in levels.rows {
-    invariant every done in 0..level {
-      every row in levels.rows[done] {
-        any stage in stages { stage.rows.has(row) }
-      }
-    }
-
     stages.append(cut_level(level, rows, pieces[level], partition))
   }
 

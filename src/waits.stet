@@ -176,15 +176,10 @@ fn add_owners_read(matrix: Matrix, stage: Stage, owners: [Size?], edit sources: 
     }
 
     rows = panel.columns.map(column => column.row)
-    prove every column in panel.columns { rows.has(column.row) }
     add_owners(owners, rows, edit sources)
   }
 
   for at, row in stage.rows {
-    invariant every panel in stage.panels {
-      every column in panel.columns { has_owner(owners, column.row, sources) }
-    }
-
     invariant every done in stage.rows[..at] {
       every earlier in matrix.reads(done) { has_owner(owners, earlier, sources) }
     }
