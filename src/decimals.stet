@@ -1,11 +1,11 @@
-// Prints floats as the shortest decimals that read back the same, eight at a time.
+// Prints floats as the shortest decimals that read back the same, many at a time.
 //
 // A float is scaled by a power of ten, to 15 or 16 whole digits and a fraction. If the nearest
 // whole number is within half the gap between floats, it has all the digits that are needed.
 // Otherwise one more is. The scaling errs by less than 2^-40, so a float that's too close to call
 // goes to the library's printer, as do the forms that are rare.
-
-import hint
+//
+// A vector works out both sides of each choice, and the side that isn't taken may wrap.
 
 const lanes = 8
 const batch_size = 256
@@ -155,6 +155,7 @@ simd fn print_numbers(numbers: [F64], edit batch: Batch, edit out: [u8]) -> Size
   size
 }
 
+// Finds each float's digits, as a whole number and one more digit.
 inline fn Batch.scale(edit self, start: Size) {
   require start + lanes <= batch_size
 
@@ -188,6 +189,7 @@ inline fn Batch.scale(edit self, start: Size) {
   for lane in 0..lanes { @extras[start + lane] = extras[lane] }
 }
 
+// Cuts the first 16 digits into fours. After a whole number of 15, the extra digit is among them.
 inline fn Batch.split(edit self, start: Size) {
   require start + lanes <= batch_size
 
@@ -320,7 +322,6 @@ inline fn Batch.write(self, at: Size, edit window: [u8]) -> Size {
 }
 
 fn write_plainly(number: F64, edit window: [u8]) -> u8 {
-  hint.no_inline()
   if number.bits() == 0 {
     window[..2].copy_from("0 ")
     return 2

@@ -94,7 +94,8 @@ fn Blocks.add_run(edit self, matrix: Matrix, slot_of_row: [u32], rows: [u32]) ->
 }
 
 // Makes the passes in `first..end`, which compute their rows' unknowns. Panels subtract from loads.
-pub simd fn Kernel.compute(self, first: Size, end: Size, edit loads: [F64], edit unknowns: [F64]) {
+// As a `simd fn`, this would take in the panels' loop, which would then lose its AVX-512 version.
+pub fn Kernel.compute(self, first: Size, end: Size, edit loads: [F64], edit unknowns: [F64]) {
   for pass in @passes[first..end] {
     match pass {
       :panel(number) => @panels.compute(number, edit loads, unknowns)

@@ -1,6 +1,5 @@
 // The inner loop of a panel. It multiplies one unknown by a coefficient for each of the chain's
 // rows, and subtracts the products from the loads of those rows that read it.
-import hint
 import masks
 import ./chains { Panel, most_rows }
 import ./matrix { Matrix }
@@ -71,7 +70,6 @@ pub fn Panels.add(edit self, matrix: Matrix, slot_of_row: [u32], panel: Panel) -
 }
 
 pub simd fn Panels.compute(self, number: Size, edit loads: [F64], unknowns: [F64]) {
-  hint.no_inline()  // The caller has no version for AVX-512.
   head = @heads[number]
   var gathered = [0.0; most_rows], rest = [[0.0; vector_lanes]; halves], start = head.first_value
   for lane in 0..most_rows { gathered[lane] = loads[head.slots[lane]] }
