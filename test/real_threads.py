@@ -4,6 +4,7 @@ import os
 import random
 import subprocess
 import sys
+import time
 from array import array
 from pathlib import Path
 
@@ -77,11 +78,27 @@ def check_lost_output(matrix, loads):
         assert run.wait(timeout=120) == 3 and b"the output is incomplete" in run.stderr.read()
 
 
+def check_pipe(matrix, loads):
+    """The input stalls for long enough that the threads sleep. A bad last line leaves no output."""
+    text = Path(loads).read_bytes()
+    command = [os.environ["PROGRAM"], matrix, "-"]
+    whole = subprocess.run(command, input=text, capture_output=True, timeout=120, check=True).stdout
+    for ending, exit_code, expected in (b"", 0, whole), (b"1 x", 2, b""):
+        pipes = dict(stdin=subprocess.PIPE, stdout=subprocess.PIPE, stderr=subprocess.PIPE)
+        with subprocess.Popen(command, **pipes) as run:
+            run.stdin.write(text[:len(text) // 2])
+            time.sleep(0.2)
+            printed, errors = run.communicate(text[len(text) // 2:] + ending, timeout=120)
+        assert (run.returncode, printed) == (exit_code, expected), errors
+
+
 random.seed(1)
 check_building("6 6 10 3000", ["-t 1", "-t 2 --grain 1", "-t 4 --grain 1"])
 check_building("40 40 80 10", ["", "-t 16"])
 check_lost_output("building.mtx", "quake.txt")
+check_pipe("building.mtx", "quake.txt")
 check_frame("8 8 20 150", ["", "-t 1", "-t 3", "-t 16 --grain 16"])
+check_pipe("frame.mtx", "sway.txt")
 check_pattern("scattered", 20_000, 20, lambda row: random.choices(range(1, row), k=row % 9))
 check_pattern("chain", 100_000, 2, lambda row: [row - 1])
 check_pattern("one full row", 50_000, 2, lambda row: range(1, row) if row == 50_000 else [])
