@@ -3,7 +3,11 @@
 ## Open questions
 - **May two solves overlap?** All the loads are given, so they could. But in a simulation each time
   step needs the one before, and times that came from overlapping them would say nothing about
-  one. So no thread starts a solve until the one before has ended, and those waits count.
+  one. So no thread starts a timed solve until the one before has ended, and those waits count.
+  Other threads parse loads while one solves alone. Solves that are repeated only for printing
+  aren't timed, and do overlap.
+- **Must the barrier version divide every level evenly?** It runs the division that was chosen for
+  signals, with a barrier after each level, so that both compute the same rows on the same threads.
 - **What is a barrier's cost in waits?** A wait is taken to be one thread waiting for one other, so
   a barrier among T threads counts as T(T - 1). Every threaded method also takes a brief lock to
   copy numbers between threads, which orders no rows and isn't counted.
@@ -25,6 +29,9 @@
   dependency.
 - Both files may have blank lines, and comment lines that begin with `%`. There must be at least one
   row and one step, and every number must be finite.
-- A matrix can have up to 4,294,967,295 rows, since a row's number has 32 bits.
+- A matrix can have up to 4,294,967,295 rows, since a row's number has 32 bits. Solving it also
+  takes 32 spare numbers for each thread, and 32 more.
+- A bad line of loads is reported even if an earlier step overflows. Loads are read some lines
+  ahead, so from a pipe the report may wait for more input, or for its end.
 - Threads that would get no rows aren't started, and the report counts only those that are.
 - Displacements are printed as the shortest decimals that read back the same, including `-0`.

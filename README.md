@@ -1,34 +1,37 @@
 # fewwaits
 
 Solves the same sparse lower triangular equations for thousands of loads, on threads that are
-started once. Each level of independent rows is divided among the threads, which signal each other
-directly in place of meeting at a barrier. A transitive reduction then removes every wait that the
-others imply. It prints the displacements, and compares waits and times with a barrier per level.
+started once. The rows are divided among the threads, which signal each other directly in place of
+meeting at a barrier. A transitive reduction then removes every wait that the others imply. It
+prints the displacements, and compares waits and times with a barrier per level.
 
 ## Try it
 
     stet build -o tmp/fewwaits
     cd tmp
-    python3 ../examples/building.py 30 30 60 200
+    python3 ../examples/building.py 30 30 60 2000
     ./fewwaits building.mtx quake.txt --threads 4 > displacements.txt
 
-That shakes a braced building of 30 by 30 joints and 60 floors for 200 time steps. The comparison
-goes to standard error:
+That shakes a braced building of 30 by 30 joints and 60 floors for 2,000 time steps, which takes
+900 MB of loads and gives 2.3 GB of displacements. The comparison goes to standard error:
 
-    54,000 rows, 118 levels, 200 steps, 4 threads; planned in 8.3 ms
+    54,000 rows, 118 levels, 2,000 steps, 4 threads; planned in 10.8 ms
                        waits/step  us/step  total ms
-    single thread               0    341.5      68.3
-    barrier per level        1416    243.3      48.7
-    all signals              1122    194.2      38.8
-    reduced signals           534    182.9      36.6
+    single thread               0     97.6     195.1
+    barrier per level        1416    103.1     206.2
+    all signals                81     54.9     109.8
+    reduced signals            38     54.6     109.1
     All results match bit for bit.
 
-A wait is one thread waiting for one other, so a barrier among four threads counts as 12. The last
-three methods run the same rows on the same threads, and differ only in how they wait. The single
-thread runs plain forward substitution, whereas they compute four rows at a time, so part of their
-gain shows with `--threads 1` too. The times leave out reading and printing. A removed wait was only
-a look at a counter, so on a few cores the reduction saves many waits, but less time than one
-run differs from the next.
+A wait is one thread waiting for one other, so a barrier among four threads counts as 12. All four
+methods run the same code on the rows, and the last three run them on the same threads. With
+signals, a thread does several levels between waits where it can. The times leave out reading,
+checking and printing. A removed wait was only a look at a counter, so on a few cores the reduction
+saves many waits, but less time than one run differs from the next.
+
+`python3 ../examples/frame.py 12 12 40 2000` writes a Cholesky factor with its fill, in frame.mtx
+and sway.txt. Its 568 levels are mostly narrow, so there a step takes about 300 us with barriers,
+260 on a single thread and 75 with signals.
 
 ## Usage
 
@@ -39,29 +42,48 @@ run differs from the next.
 - `LOADS` has a line for each time step, with a number for each row, or is `-` for standard input.
   The displacements are printed in the same form.
 - `--threads` is the most threads to use, up to 256. The default is one for each core.
-- `--grain` gives a level one thread for every N of its entries. The default, 256, keeps narrow
-  levels on one thread. Pass 1 to see signals in a small example.
+- `--grain` allows one thread for every N entries of the widest level, and the larger it is, the
+  more work a thread does between signals. The default is 256. Pass 1 to have every level divided,
+  and to see signals in a small example.
 
 It exits with 2 for a bad option or input, with 1 if it can't solve, as when a displacement
-overflows, and with 3 if output was lost. All steps are kept in memory, at about 32 bytes a load:
-5,000 steps of the building above take 8.5 GB and 22 seconds.
+overflows, and with 3 if output was lost. Nothing is printed until every step has been checked, so
+it keeps 8 bytes for each load, or far less where a line has long runs of one load. On 4 cores, with
+the output discarded, the building takes 1.3 seconds and 37 MB, and the frame 1.5 seconds and
+128 MB. The threads spin while they wait, so it's far slower if other programs are using the cores.
+
+## How it works
+
+1. **Divide** (src/partition.stet, src/plan.stet). It tries cutting up each level, cutting the
+   structure into strips, and sharing out subtrees, and takes what it expects to be quickest. One
+   thread's part of one level is a *stage*.
+2. **Group** each thread's stages into *tasks* (src/schedule.stet), find the waits between those,
+   and reduce them (src/waits.stet).
+3. **Compute** many rows at once (src/kernel.stet), each with its terms in their order: *bands* of
+   neighbors in a regular structure, *panels* of the terms that a chain of long rows shares, and
+   *blocks* of any others.
+4. **Compare** the methods a few steps at a time (src/rounds.stet), and then print (src/output.stet).
 
 ## What's proved, and what isn't
 
-**Proved** of every plan that's made, whatever the speeds of the threads, as long as each keeps its
-own order and its waits (src/waits.stet, src/schedule.stet):
-- Every row is assigned, and is never computed before all the rows it reads.
+**Proved** of the plan for signals, whatever the speeds of the threads, as long as each keeps its
+own order and its waits (src/waits.stet, src/plan.stet):
+- Every row is in a task, and is never computed before all the rows it reads. Nor is a panel.
 - A wait is removed only when the remaining waits and each thread's own order imply it.
 - The reduction adds no wait, and the remaining waits have no cycle.
 
 **Checked on every run:**
-- The levels are in order. The planner would stop with a panic if they weren't, and the first and
-  third proofs rest on that check.
-- Each method's displacements match the single-threaded solve bit for bit, or none are printed.
+- The tasks and their stages are in order. The planner would stop with a panic if they weren't, and
+  the first and third proofs rest on that check.
+- Each method's displacements match the single-threaded solve bit for bit at every step, and the
+  first step's match plain forward substitution, or none are printed. Where the loads were kept in
+  place of the displacements, the single-threaded solve is run on them again for printing.
 
 **Only tested:**
-- No remaining wait could be removed, no row is assigned twice, and a plan's closing waits cover the
-  whole solve.
-- The threads follow the plan, pass each other the right numbers and don't hang. They're run in many
-  simulated orders, and for real against a solve written in Python, on x86-64 only.
+- No remaining wait could be removed, no row is assigned twice, a task has only its own thread's
+  stages, and a plan's closing waits cover the whole solve.
+- Bands, panels and blocks give the bits of plain forward substitution at every step.
+- The threads follow the plan or the barriers, pass each other the right numbers and don't hang.
+  They're run in many simulated orders, and for real against a solve written in Python, on x86-64
+  only.
 - Files are read correctly, bad ones are refused, and printing loses no bit.

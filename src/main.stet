@@ -13,7 +13,7 @@ data Options {
   matrix: cli.File,       // the equations, in Matrix Market's coordinate format
   loads: cli.FileOrDash,  // a line for each time step, with a load for each row, or - for stdin
   threads: ThreadCount?,  // use up to N threads (default: one for each core)
-  grain: Grain = 256,     // give a level a thread for every N of its entries
+  grain: Grain = 256,     // use a thread for every N entries of the widest level
 }
 
 Options is cli.Cli {
