@@ -13,9 +13,13 @@ const spins_on_shared_core = 500
 
 pub type Counters { ids: serving.Counters, spins_before_sleep: Size }
 
-// Returns `count` counters, all at 0, for that many `threads` to share.
-pub fn Counters.new(count: Size, threads: Size) -> Counters {
-  spins = if threads <= cores.count() { spins_on_own_core } else { spins_on_shared_core }
+// Returns how often each of that many threads should look at a counter before it sleeps.
+pub fn spins_for(threads: Size) -> Size {
+  if threads <= cores.count() { spins_on_own_core } else { spins_on_shared_core }
+}
+
+// Returns `count` counters, all at 0.
+pub fn Counters.new(count: Size, spins: Size) -> Counters {
   Counters { ids: serving.Counters.new(count), spins_before_sleep: spins }
 }
 
@@ -54,8 +58,8 @@ inline fn Counters.spin_until(self, counter: Size, value: Size) -> Bool {
 // waits for input.
 pub type Turns { ended: Counters, passed: tasks.Notify }
 
-pub fn Turns.new(threads: Size) -> Turns {
-  Turns { ended: Counters(count: 1, threads: threads), passed: tasks.Notify.new() }
+pub fn Turns.new(spins: Size) -> Turns {
+  Turns { ended: Counters(count: 1, spins: spins), passed: tasks.Notify.new() }
 }
 
 // Returns false if the task is canceled first.
@@ -78,8 +82,8 @@ pub fn Turns.pass(self) {
 // long, since those that are waiting keep taking its cache line from those that arrive.
 pub type Barrier { arrivals: Counters, threads: Size }
 
-pub fn Barrier.new(threads: Size) -> Barrier {
-  Barrier { arrivals: Counters(count: 2 * threads, threads: threads), threads }
+pub fn Barrier.new(threads: Size, spins: Size) -> Barrier {
+  Barrier { arrivals: Counters(count: 2 * threads, spins: spins), threads }
 }
 
 // `meetings` is the thread's own count of those that it has been to.

@@ -14,7 +14,7 @@ pub fn print(plan: Plan, answers: [Answer]) {
   answers_per_piece = numbers_per_piece.ceil_div(answers[0].steps * plan.layout.rows())
   pieces = answers.size.ceil_div(answers_per_piece)
   threads = min(cores.count(), pieces)
-  turns = Turns(threads)
+  turns = Turns(counters.spins_for(threads))
   cores.each(threads, thread => {
     var printer = Printer(), space = Workspace()
     for piece in thread..pieces by threads {

@@ -141,6 +141,7 @@ pub fn solve(matrix: Matrix, plan: Plan, take input: io.Reader) -> Outcome {
     input,
     steps_per_batch,
     slots_per_round.ceil_div(slots * steps_per_batch),
+    counters.spins_for(plan.division.threads),
   )
 }
 
@@ -150,15 +151,16 @@ fn solve_in_batches(
   take input: io.Reader,
   steps_per_batch: Size,
   least_batches: Size,
+  spins: Size,
 ) -> Outcome {
   threads = plan.division.threads
   readers = min(threads, most_readers)
   rounds = Rounds {
     matrix,
     plan,
-    team: Team(plan),
-    reading: Turns(threads),
-    solving: Turns(threads),
+    team: Team(plan, spins),
+    reading: Turns(spins),
+    solving: Turns(spins),
     readers,
     steps_per_batch,
     batches_per_round: least_batches.round_up(readers),

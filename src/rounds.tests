@@ -4,11 +4,12 @@ import ./decimals { Printer }
 import ./samples { Dissection, FewThreads, Grid, Sample, SmallGrain, random_loads, with_pattern }
 import ./waits { Waits }
 
-// Returns the displacements. Batches and rounds are as small as they can be.
+// Returns the displacements. Rounds and spins are as short as they can be, so that a
+// simulation has time for many orders.
 fn solve_text(matrix: Matrix, plan: Plan, text: [u8], steps_per_batch: Size = 1) -> List<F64> {
   var displacements = List<F64>(), space = Workspace()
   with Stdin = FakeStdin.new(text) {
-    for answer in solve_in_batches(matrix, plan, io.stdin(), steps_per_batch, 1).answers {
+    for answer in solve_in_batches(matrix, plan, io.stdin(), steps_per_batch, 1, spins: 1).answers {
       answer.each_step(plan, edit space, step => displacements.extend(step))
     }
   }

@@ -51,13 +51,13 @@ pub type Member { pub readonly thread: Size, meetings: Size = 0, steps: [Size; 3
 
 pub fn Member.new(thread: Size) -> Member { Member { thread } }
 
-pub fn Team.new(plan: Plan) -> Team {
+pub fn Team.new(plan: Plan, spins: Size) -> Team {
   Team {
-    barrier: Barrier(plan.division.threads),
-    leavers: Counters(count: 1, threads: plan.division.threads),
+    barrier: Barrier(plan.division.threads, spins),
+    leavers: Counters(count: 1, spins: spins),
     stages_of_thread: plan.division.stages_by_thread(),
-    all: Signals(plan.grouped, plan.direct),
-    reduced: Signals(plan.grouped, plan.kept),
+    all: Signals(plan.grouped, plan.direct, spins),
+    reduced: Signals(plan.grouped, plan.kept, spins),
   }
 }
 
@@ -74,7 +74,7 @@ pub fn mailboxes_for(plan: Plan) -> List<Mailbox> {
   sizes.map(size => Mailbox { numbers: List.filled(size, 0.0) })
 }
 
-fn Signals.new(schedule: Schedule, waits: Waits) -> Signals {
+fn Signals.new(schedule: Schedule, waits: Waits, spins: Size) -> Signals {
   tasks_of_thread = schedule.tasks_by_thread()
   var is_awaited = List.filled(schedule.tasks.size, false)
   for source in waits.flatten() { is_awaited[source] = true }
@@ -93,7 +93,7 @@ fn Signals.new(schedule: Schedule, waits: Waits) -> Signals {
     signals: is_awaited[id],
   }))
 
-  Signals { errands, sent: Counters(count: schedule.threads, threads: schedule.threads) }
+  Signals { errands, sent: Counters(count: schedule.threads, spins: spins) }
 }
 
 // Returns once every member has called it.
