@@ -19,7 +19,7 @@
 2. A wait is removed only when the remaining waits and each thread's own order imply it.
 3. Every wait that the others imply is removed.
 4. The displacements match the single-threaded solve bit for bit, and printing them loses no bit.
-5. The threads never wait for each other forever.
+5. The threads never wait for each other forever, and a run doesn't stall when the cores are shared.
 6. Equations or loads that can't be solved are refused with the reason, and never answered.
 
 ## Other rules

@@ -50,7 +50,10 @@ It exits with 2 for a bad option or input, with 1 if it can't solve, as when a d
 overflows, and with 3 if output was lost. Nothing is printed until every step has been checked, so
 it keeps 8 bytes for each load, or far less where a line has long runs of one load. On 4 cores, with
 the output discarded, the building takes 1.3 seconds and 37 MB, and the frame 1.5 seconds and
-128 MB. The threads spin while they wait, so it's far slower if other programs are using the cores.
+128 MB.
+
+A thread that has to wait spins at first, and sleeps if that doesn't pay. So several runs can share
+the cores, though each barrier then costs a sleep, and the times in the report mean little.
 
 ## How it works
 

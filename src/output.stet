@@ -3,7 +3,7 @@
 import cores
 import io
 import ./answers { Answer, Workspace }
-import ./counters { Turns }
+import ./counters { Turns, Waiter }
 import ./decimals { Printer }
 import ./plan { Plan }
 
@@ -16,7 +16,7 @@ pub fn print(plan: Plan, answers: [Answer]) {
   threads = min(cores.count(), pieces)
   turns = Turns(counters.spins_for(threads))
   cores.each(threads, thread => {
-    var printer = Printer(), space = Workspace()
+    var printer = Printer(), space = Workspace(), waiter = Waiter()
     for piece in thread..pieces by threads {
       printer.clear()
       for answer in answers.chunk_up_to(piece, answers_per_piece) {
@@ -24,7 +24,7 @@ pub fn print(plan: Plan, answers: [Answer]) {
       }
 
       // A write that fails cancels the other threads.
-      if not turns.rest_until(piece) { return }
+      if not turns.rest_until(piece, edit waiter) { return }
       io.write_stdout(printer.text())
       turns.pass()
     }

@@ -7,7 +7,7 @@
 import cores
 import io
 import ./answers { Answer, Workspace }
-import ./counters { Turns }
+import ./counters { Turns, Waiter }
 import ./matrix { Matrix }
 import ./plan { Plan }
 import ./steps { BadLoads, Lines, Loads, StepReader, have_same_bits }
@@ -181,13 +181,12 @@ fn Rounds.take_part(self, thread: Size) {
     end_batch = first_batch + @batches_per_round
     if thread < @readers {
       for batch in first_batch + thread..end_batch by @readers {
-        steps = @read(batch, edit lines, edit loads)
-        @solve_alone(batch, steps, loads, edit space)
+        steps = @read(batch, edit lines, edit loads, edit member.waiter)
+        @solve_alone(batch, steps, loads, edit space, edit member.waiter)
       }
     }
 
-    // A thread may have to sleep until the input comes, which it can't do well at a barrier.
-    wait_for(@solving, end_batch)
+    wait_for(@solving, end_batch, edit member.waiter)
     @team.meet(edit member)
     has_ended = Records.has_bad_loads()
     for place in 0..@batches_per_round {
@@ -202,17 +201,23 @@ fn Rounds.take_part(self, thread: Size) {
   }
 
   Records.add_team_times(times)
-  @team.leave()
+  @team.leave(edit member)
 }
 
-fn wait_for(turns: Turns, turn: Size) {
-  if not turns.wait_for(turn) { panic("nothing cancels a solve") }
+fn wait_for(turns: Turns, turn: Size, edit waiter: Waiter) {
+  if not turns.wait_for(turn, edit waiter) { panic("nothing cancels a solve") }
 }
 
 // Leaves a batch's loads in `loads`, and returns how many steps it has.
-fn Rounds.read(self, batch: Size, edit lines: Lines, edit loads: Loads) -> Size {
+fn Rounds.read(
+  self,
+  batch: Size,
+  edit lines: Lines,
+  edit loads: Loads,
+  edit waiter: Waiter,
+) -> Size {
   lines.clear()
-  wait_for(@reading, batch)
+  wait_for(@reading, batch, edit waiter)
   @read_lines(batch, edit lines)
   @reading.pass()
 
@@ -234,12 +239,19 @@ fn Rounds.read_lines(self, batch: Size, edit lines: Lines) {
   if lines.count() == @steps_per_batch { Records.return_reader(reader) }
 }
 
-fn Rounds.solve_alone(self, batch: Size, steps: Size, loads: Loads, edit space: Workspace) {
+fn Rounds.solve_alone(
+  self,
+  batch: Size,
+  steps: Size,
+  loads: Loads,
+  edit space: Workspace,
+  edit waiter: Waiter,
+) {
   space.resize(@plan.layout, steps)
   if steps > 0 { space.set_loads(@plan.layout, loads) }
   Sheets.set_loads(batch % @batches_per_round, steps, space.loads)
 
-  wait_for(@solving, batch)
+  wait_for(@solving, batch, edit waiter)
   start = Clock.monotonic()
   @plan.solve_alone(edit space.loads, edit space.unknowns)
   time = Clock.monotonic() - start

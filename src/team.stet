@@ -1,5 +1,5 @@
 // Solves a step on several threads, which wait for each other in one of three ways.
-import ./counters { Barrier, Counters }
+import ./counters { Barrier, Counters, Waiter }
 import ./jobs { Job }
 import ./layout { Layout }
 import ./plan { Plan }
@@ -47,7 +47,12 @@ pub type Team {
 }
 
 // One thread's own counts of what it has done.
-pub type Member { pub readonly thread: Size, meetings: Size = 0, steps: [Size; 3] = [0; 3] }
+pub type Member {
+  pub readonly thread: Size,
+  meetings: Size = 0,
+  steps: [Size; 3] = [0; 3],
+  pub waiter: Waiter = Waiter(),
+}
 
 pub fn Member.new(thread: Size) -> Member { Member { thread } }
 
@@ -97,12 +102,14 @@ fn Signals.new(schedule: Schedule, waits: Waits, spins: Size) -> Signals {
 }
 
 // Returns once every member has called it.
-pub fn Team.meet(self, edit member: Member) { @barrier.meet(member.thread, edit member.meetings) }
+pub fn Team.meet(self, edit member: Member) {
+  @barrier.meet(member.thread, edit member.meetings, edit member.waiter)
+}
 
 // Each member has to call this before its thread ends, which takes back its signals.
-pub fn Team.leave(self) {
+pub fn Team.leave(self, edit member: Member) {
   @leavers.increment_for_good(0)
-  @leavers.wait_for(0, @stages_of_thread.size)
+  @leavers.wait_for(0, @stages_of_thread.size, edit member.waiter)
 }
 
 // Computes a member's rows of one step, and returns when the whole team has.
@@ -130,7 +137,7 @@ pub fn Team.solve(
     step = member.steps[Int(waiting)]
     for errand in signals.errands[member.thread] {
       for wait in errand.waits {
-        signals.sent.wait_for(wait.thread, step * wait.per_step + wait.nth)
+        signals.sent.wait_for(wait.thread, step * wait.per_step + wait.nth, edit member.waiter)
       }
 
       run(plan.layout, plan.grouped_jobs.by_task[errand.task], waiting, edit loads, edit unknowns)
