@@ -23,11 +23,12 @@ That shakes a braced building of 30 by 30 joints and 60 floors for 2,000 time st
     reduced signals            38     54.6     109.1
     All results match bit for bit.
 
-A wait is one thread waiting for one other, so a barrier among four threads counts as 12. All four
-methods run the same code on the rows, and the last three run them on the same threads. With
-signals, a thread does several levels between waits where it can. The times leave out reading,
-checking and printing. A removed wait was only a look at a counter, so on a few cores the reduction
-saves many waits, but less time than one run differs from the next.
+A wait is one thread waiting for one other, so a barrier among four threads counts as 12. The
+threads count their waits as they make them. All four methods run the same code on the rows, and the
+last three run them on the same threads. With signals, a thread does several levels between waits
+where it can. The waits and times leave out reading, checking and printing. A removed wait was only
+a look at a counter, so on a few cores the reduction saves many waits, but less time than one run
+differs from the next.
 
 `python3 ../examples/frame.py 12 12 40 2000` writes a Cholesky factor with its fill, in frame.mtx
 and sway.txt. Its 568 levels are mostly narrow, so there a step takes about 300 us with barriers,

@@ -7,7 +7,6 @@ import ./plan { Plan }
 import ./rounds { Problem }
 import ./partition { Grain, ThreadCount }
 import ./team { Waiting }
-import ./waits
 
 table Method      | title: Str {
   single_thread   | "single thread"
@@ -16,7 +15,8 @@ table Method      | title: Str {
   reduced_signals | "reduced signals"
 }
 
-// A wait is one thread waiting for one other, and `waits` counts them in one step.
+// A wait is one thread waiting for one other, and `waits` counts those that the threads made in a
+// step.
 data Cost { method: Method, waits: Int, time: Duration }
 
 table method_of(waiting: Waiting) -> Method {
@@ -58,30 +58,23 @@ pub fn compare(
   planning_time = Clock.monotonic() - start
 
   outcome = rounds.solve(matrix, plan, loads)
+  steps = outcome.answers.sum(answer => answer.steps)
   var costs: List<Cost> = [Cost { method: :single_thread, waits: 0, time: outcome.time_alone }]
   for waiting in Waiting.all {
-    time = outcome.team_times[Int(waiting)]
-    costs.push(Cost { method: method_of(waiting), waits: count_waits(plan, waiting), time })
+    effort = outcome.efforts[Int(waiting)]
+    costs.push(Cost { method: method_of(waiting), waits: effort.waits / steps, time: effort.time })
   }
 
   comparison = Comparison {
     rows: matrix.size(),
     levels: plan.division.levels,
-    steps: outcome.answers.sum(answer => answer.steps),
+    steps,
     threads: plan.division.threads,
     planning_time,
     costs,
   }
 
   Solved { plan, answers: take outcome.answers, comparison }
-}
-
-fn count_waits(plan: Plan, waiting: Waiting) -> Int {
-  match waiting {
-    :barriers => plan.division.levels * plan.division.threads * (plan.division.threads - 1)
-    :all_signals => waits.count(plan.direct)
-    :reduced_signals => waits.count(plan.kept)
-  }
 }
 
 pub fn Comparison.report(self) -> Text {

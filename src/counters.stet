@@ -18,7 +18,7 @@ const spins_per_wait = 200
 const most_saved_spins = 16 * spins_on_own_core
 
 // One thread's record of its waits.
-pub type Waiter { allowance: Size = most_saved_spins }
+pub type Waiter { pub readonly waits: Int = 0, allowance: Size = most_saved_spins }
 
 pub fn Waiter.new() -> Waiter { Waiter {} }
 
@@ -50,6 +50,9 @@ pub fn Counters.increment_for_good(self, counter: Size) {
 inline fn Counters.get(self, counter: Size) -> Int { ProcessCounters.count(@ids.id(counter)) }
 
 pub fn Counters.wait_for(self, counter: Size, value: Size, edit waiter: Waiter) {
+  claim waiter.waits == old waiter.waits + 1
+
+  waiter.waits += 1
   if not (@spin_until(counter, value, edit waiter) or @sleep_until(counter, value)) {
     panic("nothing cancels a solve")
   }
@@ -115,9 +118,9 @@ pub fn Barrier.meet(self, thread: Size, edit meetings: Size, edit waiter: Waiter
   meetings += 1
   @arrivals.increment(first + thread)
 
-  // A first look at them all has their cache lines fetched together. None can be ahead.
-  var total = 0
-  for other in 0..@threads { total += @arrivals.get(first + other) }
-  if total == @threads * expected { return }
-  for other in 0..@threads { @arrivals.wait_for(first + other, expected, edit waiter) }
+  // A first look at them all has their cache lines fetched together.
+  for other in 0..@threads { _ = @arrivals.get(first + other) }
+  for other in 0..@threads {
+    if other != thread { @arrivals.wait_for(first + other, expected, edit waiter) }
+  }
 }

@@ -36,11 +36,14 @@ fn Problem.rank(self) -> (Int, Int) {
   }
 }
 
-// The times leave out all but the solves, and the team's are those of its slowest thread.
+// What one way of waiting cost. A team's is the sum of its threads' waits, and its slowest's time.
+pub data Effort { waits: Int = 0, time: Duration = 0s }
+
+// The waits and times leave out all but the solves.
 pub data Outcome {
   answers: List<Answer> = [],
   time_alone: Duration = 0s,
-  team_times: [Duration; 3] = [0s; 3],
+  efforts: [Effort; 3] = [Effort {}; 3],
 }
 
 // `reader` is none while a thread is using it, and once there's no more to read.
@@ -52,7 +55,7 @@ locked port Records = Record {
   note,
   has_bad_loads,
   add_answer,
-  add_team_times,
+  add_efforts,
   finish,
 }
 
@@ -74,8 +77,13 @@ fn Record.add_answer(edit self, take answer: Answer, time: Duration) {
   @outcome.time_alone += time
 }
 
-fn Record.add_team_times(edit self, times: [Duration; 3]) {
-  for at, edit slowest in @outcome.team_times { slowest = max(slowest, times[at]) }
+fn Record.add_efforts(edit self, efforts: [Effort; 3]) {
+  for at, edit total in @outcome.efforts {
+    total = Effort {
+      waits: total.waits + efforts[at].waits,
+      time: max(total.time, efforts[at].time),
+    }
+  }
 }
 
 fn Record.finish(edit self) -> Outcome fails Problem {
@@ -176,7 +184,7 @@ fn solve_in_batches(
 
 fn Rounds.take_part(self, thread: Size) {
   var member = Member(thread), space = Workspace(), lines = Lines(), loads = Loads()
-  var times = [0s; 3], first_batch = 0, has_ended = false
+  var efforts = [Effort {}; 3], first_batch = 0, has_ended = false
   while not has_ended {
     end_batch = first_batch + @batches_per_round
     if thread < @readers {
@@ -192,7 +200,7 @@ fn Rounds.take_part(self, thread: Size) {
     for place in 0..@batches_per_round {
       if has_ended { break }
       steps = Sheets.steps(place)
-      @solve_together(place, steps, edit member, edit space, edit times)
+      @solve_together(place, steps, edit member, edit space, edit efforts)
       has_ended = steps < @steps_per_batch
     }
 
@@ -200,7 +208,7 @@ fn Rounds.take_part(self, thread: Size) {
     first_batch = end_batch
   }
 
-  Records.add_team_times(times)
+  Records.add_efforts(efforts)
   @team.leave(edit member)
 }
 
@@ -278,7 +286,7 @@ fn Rounds.solve_together(
   steps: Size,
   edit member: Member,
   edit space: Workspace,
-  edit times: [Duration; 3],
+  edit efforts: [Effort; 3],
 ) {
   slots = @plan.layout.slots()
   share = @plan.layout.shares[member.thread]
@@ -291,7 +299,7 @@ fn Rounds.solve_together(
     }
 
     @team.meet(edit member)
-    start = Clock.monotonic()
+    (start, earlier_waits) = (Clock.monotonic(), member.waiter.waits)
     for step in 0..steps {
       @team.solve(
         @plan,
@@ -302,7 +310,8 @@ fn Rounds.solve_together(
       )
     }
 
-    times[Int(waiting)] += Clock.monotonic() - start
+    efforts[Int(waiting)].time += Clock.monotonic() - start
+    efforts[Int(waiting)].waits += member.waiter.waits - earlier_waits
     for step in 0..steps {
       first = step * slots + share.first_slot
       if not Sheets.matches(place, first, space.unknowns[first..][..share.slots]) {

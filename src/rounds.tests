@@ -90,6 +90,21 @@ test "steps whose loads were kept are solved again, in their place among the oth
   expect agrees(matrix, on_three_threads(matrix), loads)
 }
 
+test "the threads make just the waits that are planned, at every step" (
+  sample: Sample,
+  threads: FewThreads,
+  grain: SmallGrain,
+) {
+  matrix = sample.matrix()
+  plan = Plan(matrix, threads, grain)
+  with Stdin = FakeStdin.new(("1 ".repeat(matrix.size()) + "\n").repeat(5)) {
+    efforts = solve_in_batches(matrix, plan, io.stdin(), 2, 1, spins: 1).efforts
+    at_barriers = plan.division.levels * plan.division.threads * (plan.division.threads - 1)
+    expect efforts.map(effort => effort.waits)
+      == [5 * at_barriers, 5 * waits.count(plan.direct), 5 * waits.count(plan.kept)]
+  }
+}
+
 test "without the waits, the results differ, and none are given" {
   plan = on_three_threads(braced())
   expect waits.count(plan.direct) == 15 and waits.count(plan.kept) == 12
