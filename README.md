@@ -79,9 +79,9 @@ own order and its waits (src/waits.stet, src/plan.stet):
 **Checked on every run:**
 - The tasks and their stages are in order. The planner would stop with a panic if they weren't, and
   the first and third proofs rest on that check.
-- Each method's displacements match the single-threaded solve bit for bit at every step, and the
-  first step's match plain forward substitution, or none are printed. Where the loads were kept in
-  place of the displacements, the single-threaded solve is run on them again for printing.
+- At every step, each method's displacements match the single-threaded solve bit for bit, and that
+  matches plain forward substitution, or none are printed. Where the loads were kept in place of the
+  displacements, the single-threaded solve is run on them again for printing.
 
 **Only tested:**
 - No remaining wait could be removed, no row is assigned twice, a task has only its own thread's

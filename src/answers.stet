@@ -2,7 +2,7 @@
 import ./layout { Layout }
 import ./matrix { Matrix }
 import ./plan { Plan }
-import ./steps { Loads, have_same_bits }
+import ./steps { Loads }
 
 // Where the loads take far less memory than the displacements, they're kept in their place. Solving
 // them again with the same code is quicker than filling that much memory.
@@ -57,21 +57,28 @@ simd fn are_finite(numbers: [F64]) -> Bool {
   faults == 0
 }
 
-// Whether the first step's unknowns have the bits that plain forward substitution gives.
-pub fn Workspace.starts_like_plain_solve(self, matrix: Matrix, layout: Layout) -> Bool {
-  var plain = copy @by_row[..matrix.size()]
-  matrix.solve(edit plain)
-  have_same_bits(plain, layout.slot_of_row.map(slot => @unknowns[slot]))
-}
-
-pub fn Workspace.answer(self, layout: Layout, first_step: Size, loads: Loads) -> Answer {
-  if loads.bytes() <= 2 * @by_row.size {
-    return Answer { first_step, steps: @steps, kept: :loads(loads) }
+// Solves the steps again by plain forward substitution, and returns none unless the unknowns have
+// its bits. There's no other way to get an Answer.
+pub fn Workspace.checked_answer(
+  edit self,
+  matrix: Matrix,
+  layout: Layout,
+  first_step: Size,
+  loads: Loads,
+) -> Answer? {
+  for step in 0..@steps {
+    edit plain = @by_row.chunk(step, matrix.size())
+    matrix.solve(edit plain)
+    if not layout.holds(@unknowns.chunk(step, layout.slots()), plain) { return none }
   }
 
-  var displacements = List.filled(@by_row.size, 0.0)
-  layout.put_in_rows(@unknowns, edit displacements)
-  Answer { first_step, steps: @steps, kept: :displacements(displacements) }
+  kept: Kept = if loads.bytes() <= 2 * @by_row.size {
+    :loads(loads)
+  } else {
+    :displacements(@by_row)
+  }
+
+  Answer { first_step, steps: @steps, kept }
 }
 
 // Calls `use` with the displacements of each step.

@@ -272,12 +272,11 @@ fn Rounds.solve_alone(
     Records.note(:overflow(first_step + step, row))
   }
 
-  // The methods share their kernels, which do the same whatever the loads are.
-  if batch == 0 and not space.starts_like_plain_solve(@matrix, @plan.layout) {
-    Records.note(:not_plain)
+  // The methods share their kernels, so they could all be wrong in the same way.
+  match space.checked_answer(@matrix, @plan.layout, first_step, loads) {
+    some(answer) => Records.add_answer(answer, time)
+    none => Records.note(:not_plain)
   }
-
-  Records.add_answer(space.answer(@plan.layout, first_step, loads), time)
 }
 
 fn Rounds.solve_together(

@@ -1,6 +1,7 @@
 // `simulate` runs the threads in many orders, switching between them at shared loads and stores.
 import system { FakeStdin }
 import ./decimals { Printer }
+import ./matrix { Entry }
 import ./samples { Dissection, FewThreads, Grid, Sample, SmallGrain, random_loads, with_pattern }
 import ./waits { Waits }
 
@@ -123,6 +124,19 @@ test "an answer that's off by one bit doesn't match" {
 test "kernels that don't solve the given equations are caught" {
   other = with_pattern([[], [], [], [0], [2], [0], [2, 4], [0, 5], [1, 3]])
   expect agrees(braced(), on_three_threads(other), random_loads(9)) fails :not_plain
+}
+
+// The equations whose rows are `2` and `coupling 4`.
+fn coupled(coupling: F64) -> Matrix {
+  entries: [(u32, u32, F64)] = [(0, 0, 2.0), (1, 0, coupling), (1, 1, 4.0)]
+  Matrix(2, entries.map(((row, column, value)) => Entry { row, column, value }))
+}
+
+test "a wrong coefficient is caught at any step, though all the others are at rest" {
+  text = "0 0\n".repeat(each(0..=5)) + "2 5\n" + "0 0\n".repeat(each(0, 2))
+  steps_per_batch = each(1, 3)
+  expect solve_text(coupled(1.0), Plan(coupled(1.0), 1, 1), text, steps_per_batch).has(1.0)
+  expect solve_text(coupled(1.0), Plan(coupled(2.0), 1, 1), text, steps_per_batch) fails :not_plain
 }
 
 test "the first bad line is reported in any order of the threads, even after an overflow" {
