@@ -80,8 +80,9 @@ own order and its waits (src/waits.stet, src/plan.stet):
 - The tasks and their stages are in order. The planner would stop with a panic if they weren't, and
   the first and third proofs rest on that check.
 - At every step, each method's displacements match the single-threaded solve bit for bit, and that
-  matches plain forward substitution, or none are printed. Where the loads were kept in place of the
-  displacements, the single-threaded solve is run on them again for printing.
+  matches plain forward substitution, or none are printed.
+- Where the loads were kept in place of the displacements, they're solved again for printing. The
+  results have the 64-bit fingerprint of those that were checked, or the output stops before them.
 
 **Only tested:**
 - No remaining wait could be removed, no row is assigned twice, a task has only its own thread's

@@ -1,12 +1,17 @@
 // Nothing is printed until every step has been checked, so something of each has to be kept.
+import ./fingerprint { fingerprint }
 import ./layout { Layout }
 import ./matrix { Matrix }
 import ./plan { Plan }
 import ./steps { Loads }
 
 // Where the loads take far less memory than the displacements, they're kept in their place. Solving
-// them again with the same code is quicker than filling that much memory.
-type Kept = displacements(List<F64>) | loads(Loads)
+// them again with the same code is quicker than filling that much memory, and the fingerprint of
+// the displacements that were checked shows that it gave the same ones.
+type Kept = displacements(List<F64>) | loads(Loads, fingerprint: u64)
+
+// Solving the steps from `first_step` on gave other displacements the second time.
+pub data Unrepeatable { first_step: Size }
 
 // Some consecutive steps.
 pub type Answer { pub readonly first_step: Size, pub readonly steps: Size, kept: Kept }
@@ -73,7 +78,7 @@ pub fn Workspace.checked_answer(
   }
 
   kept: Kept = if loads.bytes() <= 2 * @by_row.size {
-    :loads(loads)
+    :loads(loads, fingerprint(@by_row))
   } else {
     :displacements(@by_row)
   }
@@ -81,15 +86,16 @@ pub fn Workspace.checked_answer(
   Answer { first_step, steps: @steps, kept }
 }
 
-// Calls `use` with the displacements of each step.
+// Calls `use` with the displacements of each step, or fails with Unrepeatable before the first.
 pub fn Answer.each_step(self, plan: Plan, edit space: Workspace, use: fn([F64])) {
   match @kept {
     :displacements(numbers) => for step in numbers.chunks(plan.layout.rows()) { use(step) }
-    :loads(loads) => {
+    :loads(loads, checked) => {
       space.resize(plan.layout, @steps)
       space.set_loads(plan.layout, loads)
       plan.solve_alone(edit space.loads, edit space.unknowns)
       plan.layout.put_in_rows(space.unknowns, edit space.by_row)
+      if fingerprint(space.by_row) != checked { fail Unrepeatable { first_step: @first_step } }
       for step in space.by_row.chunks(plan.layout.rows()) { use(step) }
     }
   }

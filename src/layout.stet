@@ -98,7 +98,7 @@ pub fn Layout.put_in_rows(self, by_slot: [F64], edit by_row: [F64]) {
 }
 
 // Whether each row's slot has the bits of that row's number, in one step.
-pub simd fn Layout.holds(self, by_slot: [F64], by_row: [F64]) -> Bool {
+pub fn Layout.holds(self, by_slot: [F64], by_row: [F64]) -> Bool {
   require by_row.size == @rows()
 
   claim result == every row, slot in @slot_of_row { by_slot[slot].bits() == by_row[row].bits() }

@@ -2,6 +2,7 @@ import cli
 import cores
 import io
 import system
+import ./answers { Unrepeatable }
 import ./comparison { compare, describe }
 import ./market
 import ./output
@@ -38,7 +39,12 @@ fn run(options: Options) {
   }
 
   output.print(solved.plan, solved.answers) catch e {
-    fail Failure.output_lost("the output is incomplete: {e}")
+    fail match e {
+      io.Error(reason) => Failure.output_lost("the output is incomplete: {reason}")
+      Unrepeatable(again) => Failure.not_solved(
+        "a bug: step {again.first_step + 1} or a later one changed when it was solved again"
+      )
+    }
   }
 
   io.print_error(solved.comparison.report())

@@ -23,7 +23,7 @@ pub fn print(plan: Plan, answers: [Answer]) {
         answer.each_step(plan, edit space, step => printer.add_line(step))
       }
 
-      // A write that fails cancels the other threads.
+      // A failure cancels the other threads.
       if not turns.rest_until(piece, edit waiter) { return }
       io.write_stdout(printer.text())
       turns.pass()

@@ -1,5 +1,6 @@
 // `simulate` runs the threads in many orders, switching between them at shared loads and stores.
 import system { FakeStdin }
+import ./answers { Unrepeatable }
 import ./decimals { Printer }
 import ./matrix { Entry }
 import ./samples { Dissection, FewThreads, Grid, Sample, SmallGrain, random_loads, with_pattern }
@@ -89,6 +90,22 @@ test "steps whose loads were kept are solved again, in their place among the oth
   matrix = with_pattern(List.filled_by(40, row => if row < 4 { [] } else { [u32(row - 4)] }))
   loads = List.filled(40, 0.5) + random_loads(40) + List.filled(80, -0.0)
   expect agrees(matrix, on_three_threads(matrix), loads)
+}
+
+test "steps that come out differently when they're solved again aren't given" {
+  reads = List<List<u32>>.filled(40, [])
+  matrix = with_pattern(reads)
+  other = with_pattern(reads[..39] + [[u32(0)]])
+  with Stdin = FakeStdin.new("0 ".repeat(40) + "\n" + "1 ".repeat(40)) {
+    found = solve_in_batches(matrix, Plan(matrix, 1, 1), io.stdin(), 1, 1, spins: 1).answers
+    var space = Workspace(), given = 0
+    found[0].each_step(Plan(other, 1, 1), edit space, _ => { given += 1 })
+    expect found[1].each_step(Plan(other, 1, 1), edit space, _ => {
+      given += 1
+    }) fails Unrepeatable { first_step: 1 }
+
+    expect given == 1
+  }
 }
 
 test "the threads make just the waits that are planned, at every step" (
