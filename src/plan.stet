@@ -8,6 +8,7 @@ import ./levels { Levels }
 import ./matrix { Matrix }
 import ./partition { Grain, Partition, ThreadCount }
 import ./schedule { Grouping, Schedule }
+import ./timeline { is_needed }
 import ./waits { Waits }
 
 // Barriers and signals run the same stages on the same threads, but in different tasks.
@@ -38,6 +39,11 @@ pub fn Plan.new(matrix: Matrix, max_threads: ThreadCount, grain: Grain) -> Plan 
 
   claim every id in 0..result.division.stages.size {
     any task in result.grouped.tasks { task.stages.has(id) }
+  }
+
+  // Every wait that the others imply is removed.
+  claim every id in 0..result.kept.size {
+    every source in result.kept[id] { is_needed(result.grouped.tasks, result.kept, id, source) }
   }
 
   levels = Levels(matrix)

@@ -28,3 +28,20 @@ pub spec fn keeps_waits(timeline: [Span], waits: [List<Size>]) -> Bool {
     every source in waits[id] { ends_before(timeline, source, id) }
   }
 }
+
+// Whether task `id` could start before `source` has ended, if that one wait were left out.
+pub spec fn is_needed(tasks: [Task], waits: [List<Size>], id: Int, source: Int) -> Bool {
+  any timeline: [Span] {
+    keeps_thread_order(timeline, tasks)
+      and keeps_other_waits(timeline, waits, id, source)
+      and not ends_before(timeline, source, id)
+  }
+}
+
+pub spec fn keeps_other_waits(timeline: [Span], waits: [List<Size>], id: Int, source: Int) -> Bool {
+  every task in 0..waits.size {
+    every other in waits[task] {
+      (task == id and other == source) or ends_before(timeline, other, task)
+    }
+  }
+}

@@ -2,7 +2,10 @@
 import ./division { Division, Stage }
 import ./matrix { Matrix }
 import ./schedule { Schedule, Task }
-import ./timeline { Span, ends_before, keeps_thread_order, keeps_waits }
+import ./lists { is_rising }
+import ./timeline {
+  Span, ends_before, is_needed, keeps_other_waits, keeps_thread_order, keeps_waits,
+}
 
 // For each task, the tasks of other threads that must finish before it starts, in rising order.
 pub type Waits = List<List<Size>>
@@ -87,6 +90,7 @@ spec fn are_owners(owners: [Size?], division: Division, tasks: [Task], id: Int, 
 // A closing task waits for each other thread's last rows.
 pub fn direct(matrix: Matrix, division: Division, schedule: Schedule) -> Waits {
   claim result.size == schedule.tasks.size
+  claim every sources in result { is_rising(sources) }
   claim every id in 0..result.size { is_ready(matrix, division, schedule.tasks, id, result[id]) }
 
   tasks = schedule.tasks
@@ -98,7 +102,7 @@ pub fn direct(matrix: Matrix, division: Division, schedule: Schedule) -> Waits {
 
     sources = task_waits(matrix, division, tasks, id, edit owners)
     if task.is_closing() {
-      waits.push(on_other_threads(tasks, task.thread, last_of_thread.values()))
+      waits.push(on_other_threads(tasks, task.thread, Set.of(last_of_thread.values())))
     } else {
       last_of_thread[task.thread] = id
       waits.push(sources)
@@ -108,10 +112,11 @@ pub fn direct(matrix: Matrix, division: Division, schedule: Schedule) -> Waits {
   waits
 }
 
-fn on_other_threads(tasks: [Task], thread: Size, sources: [Size]) -> List<Size> {
+fn on_other_threads(tasks: [Task], thread: Size, sources: Set<Size>) -> List<Size> {
   claim every source in sources { tasks[source].thread == thread or result.has(source) }
+  claim is_rising(result)
 
-  sources.filter(source => tasks[source].thread != thread).sorted()
+  sources.keys().sorted().filter(source => tasks[source].thread != thread)
 }
 
 // `owners` has the task that computes each row, for the stages so far, and gets this task's too.
@@ -125,7 +130,7 @@ fn task_waits(
   require id < tasks.size
   proved require are_owners(owners, division, tasks, id, 0)
 
-  claim is_ready(matrix, division, tasks, id, result)
+  claim is_ready(matrix, division, tasks, id, result) and is_rising(result)
   claim are_owners(owners, division, tasks, id + 1, 0)
 
   var sources = Set<Size>()
@@ -146,7 +151,7 @@ fn task_waits(
     set_owner(edit owners, division.stages[stage].rows, id)
   }
 
-  on_other_threads(tasks, tasks[id].thread, sources.keys())
+  on_other_threads(tasks, tasks[id].thread, sources)
 }
 
 fn set_owner(edit owners: [Size?], rows: [u32], id: Size) {
@@ -220,12 +225,19 @@ spec fn is_true_at(timeline: [Span], tasks: [Task], clock: [Size], moment: Int) 
 // at each wait that's kept.
 pub fn reduce(schedule: Schedule, waits: Waits) -> Waits {
   require waits.size == schedule.tasks.size
+  proved require every sources in waits { is_rising(sources) }
 
   // A wait is removed only when the remaining waits and each thread's own order imply it.
   claim every timeline: [Span] {
     if keeps_thread_order(timeline, schedule.tasks) and keeps_waits(timeline, result) {
       keeps_waits(timeline, waits)
     }
+  }
+
+  // Every wait that the others imply is removed, and none is there twice.
+  claim every id in 0..result.size {
+    is_rising(result[id])
+      and every source in result[id] { is_needed(schedule.tasks, result, id, source) }
   }
 
   // No wait is added, and each is for an earlier task, so they can't form a cycle.
@@ -255,13 +267,78 @@ pub fn reduce(schedule: Schedule, waits: Waits) -> Waits {
       }
     }
 
+    // No clock misses a task that has to have ended, so each wait that was kept is news.
+    invariant are_complete(tasks, kept, clock_after)
+    invariant every clock in clocks {
+      clock.size == schedule.threads and every known in clock { known <= id }
+    }
+
+    invariant every done in 0..id {
+      tasks[done].thread < clocks.size
+        and clock_after[done].size == schedule.threads
+        and knows_all(clocks[tasks[done].thread], clock_after[done])
+    }
+
+    invariant every done in 0..id { is_rising(kept[done]) }
+
     edit clock = clocks[task.thread]
     kept.push(keep_unknown(tasks, waits[id], clock_after, edit clock))
     clock[task.thread] = id + 1
     clock_after.push(clock)
   }
 
+  prove every id in 0..kept.size {
+    every source in kept[id] { is_needed(tasks, kept, id, source) }
+  } by {
+    news_is_needed(tasks, kept, clock_after, id, source)
+  }
+
   kept
+}
+
+spec fn knows_all(clock: [Size], other: [Size]) -> Bool {
+  clock.size == other.size and every thread in 0..clock.size { other[thread] <= clock[thread] }
+}
+
+// Whether each task's clock has seen that task, no later one, and all that the tasks just before it
+// had seen, and whether each of its waits is for a task that no other of those had seen.
+spec fn are_complete(tasks: [Task], kept: [List<Size>], clock_after: [VectorClock]) -> Bool {
+  kept.size == clock_after.size <= tasks.size and every id in 0..kept.size {
+    has_seen(clock_after[id], tasks, id)
+      and (every known in clock_after[id] { known <= id + 1 })
+      and (every source in kept[id] { source < id })
+      and every other in 0..id {
+        if tasks[other].thread == tasks[id].thread or kept[id].has(other) {
+          knows_all(clock_after[id], clock_after[other]) and every source in kept[id] {
+            (source == other and tasks[other].thread != tasks[id].thread)
+              or not has_seen(clock_after[other], tasks, source)
+          }
+        }
+      }
+  }
+}
+
+// The timeline that shows it runs the tasks in order, but puts off those that have seen `source`.
+proof fn news_is_needed(
+  tasks: [Task],
+  kept: [List<Size>],
+  clock_after: [VectorClock],
+  id: Int,
+  source: Int,
+) {
+  require are_complete(tasks, kept, clock_after), kept.size == tasks.size
+  require 0 <= id < kept.size, any other in kept[id] { other == source }
+
+  claim is_needed(tasks, kept, id, source)
+
+  timeline = range_list(0, tasks.size).map(task => {
+    delay = if task != id and has_seen(clock_after[task], tasks, source) { tasks.size } else { 0 }
+    Span { start: task + delay, end: task + delay + 1 }
+  })
+
+  prove keeps_thread_order(timeline, tasks)
+  prove keeps_other_waits(timeline, kept, id, source)
+  prove not ends_before(timeline, source, id)
 }
 
 // Returns the `sources` that a thread with this clock still has to wait for, and advances the clock
@@ -272,7 +349,24 @@ fn keep_unknown(
   clock_after: [VectorClock],
   edit clock: VectorClock,
 ) -> List<Size> {
+  proved require is_rising(sources)
+  proved require every id in 0..clock_after.size {
+    clock_after[id].size == clock.size and every known in clock_after[id] { known <= id + 1 }
+  }
+
+  proved require every known in clock { known <= clock_after.size }
+
+  claim is_rising(result)
+  claim knows_all(clock, old clock) and every known in clock { known <= clock_after.size }
   claim every source in result { sources.has(source) and source < clock_after.size }
+  claim every source in result {
+    knows_all(clock, clock_after[source])
+      and not has_seen(old clock, tasks, source)
+      and every other in result {
+        other == source or not has_seen(clock_after[other], tasks, source)
+      }
+  }
+
   claim every source in sources { result.has(source) or has_seen(clock, tasks, source) }
   claim every id in 0..tasks.size {
     if has_seen(clock, tasks, id) {
@@ -282,8 +376,22 @@ fn keep_unknown(
   }
 
   var kept = List<Size>()
-  for source in reverse sources {
+  for at, source in reverse sources {
     invariant every other in kept { sources.has(other) and other < clock_after.size }
+    invariant every other in kept {
+      every next in 0..at { sources[next] < other }
+    }
+
+    invariant every second in 0..kept.size {
+      every first in 0..second { kept[first] > kept[second] }
+    }
+
+    invariant knows_all(clock, old clock) and every known in clock { known <= clock_after.size }
+    invariant every one in kept {
+      knows_all(clock, clock_after[one])
+        and not has_seen(old clock, tasks, one)
+        and every other in kept { other == one or not has_seen(clock_after[other], tasks, one) }
+    }
 
     if source < clock[tasks[source].thread] { continue }
     kept.push(source)
