@@ -1,4 +1,5 @@
 // Sparse lower triangular equations, and the single-threaded solve that the others must match.
+import ./lists { is_rising }
 
 // Rows and columns count from 0 in the code, and from 1 in files and messages.
 pub data Entry { row: u32, column: u32, value: F64 }
@@ -25,6 +26,17 @@ pub type Matrix {
   columns: List<u32>,
   values: List<F64>,
 }
+  claim @starts.size == @diagonal.size + 1 and @diagonal.size <= 1 << 32
+  claim every row in 0..@diagonal.size { is_row(@starts, @columns, row) }
+
+// Whether the row reads only earlier rows, in rising order.
+spec fn is_row(starts: [Int], columns: [u32], row: Int) -> Bool {
+  0 <= row < starts.size - 1
+    and 0 <= starts[row] <= starts[row + 1] <= columns.size
+    and every at in starts[row]..starts[row + 1] {
+      columns[at] < row and every before in starts[row]..at { columns[before] < columns[at] }
+    }
+}
 
 // The entries may be in any order. Nothing is allocated for `size`, which a file may overstate.
 pub fn Matrix.new(size: Size, take entries: List<Entry>) -> Matrix {
@@ -39,25 +51,43 @@ pub fn Matrix.new(size: Size, take entries: List<Entry>) -> Matrix {
     }
   }
 
-  var matrix = Matrix { diagonal: [], starts: [0], columns: [], values: [] }
-  for entry in entries {
-    // A row is complete at its diagonal, so the row being built is always number `size()`.
-    if entry.row != matrix.size() { break }
+  prove every at in 1..entries.size { comes_before(entries[at - 1], entries[at]) }
+
+  var diagonal = List<F64>(), starts: List<Int> = [0], columns = List<u32>(), values = List<F64>()
+  for next, entry in entries {
+    invariant starts.size == diagonal.size + 1
+      and diagonal.size <= 1 << 32
+      and 0 <= starts[diagonal.size] <= columns.size
+    invariant every row in 0..diagonal.size { is_row(starts, columns, row) }
+    invariant every at in starts[diagonal.size]..columns.size {
+      columns[at] < diagonal.size
+        and next > 0
+        and entries[next - 1].row == diagonal.size
+        and columns[at] <= entries[next - 1].column
+        and every before in starts[diagonal.size]..at { columns[before] < columns[at] }
+    }
+
+    // A row is complete at its diagonal, so the row being built is always number `diagonal.size`.
+    if entry.row != diagonal.size { break }
     if entry.column < entry.row {
-      matrix.columns.push(entry.column)
-      matrix.values.push(entry.value)
+      columns.push(entry.column)
+      values.push(entry.value)
     } else if entry.value != 0.0 {
-      matrix.diagonal.push(entry.value)
-      matrix.starts.push(matrix.columns.size)
+      diagonal.push(entry.value)
+      starts.push(columns.size)
     }
   }
 
-  if matrix.size() < size { fail Unsolvable.zero_diagonal(matrix.size()) }
-  matrix
+  if diagonal.size < size { fail Unsolvable.zero_diagonal(diagonal.size) }
+  Matrix { diagonal, starts, columns, values }
+}
+
+spec fn comes_before(first: Entry, second: Entry) -> Bool {
+  first.row < second.row or (first.row == second.row and first.column < second.column)
 }
 
 // Does what `new` does, by putting each entry straight into its row. Returns none where that fails.
-pub fn Matrix.of_lists(size: Size, lists: [List<Entry>]) -> Matrix? {
+pub fn Matrix.of_lists(size: u32, lists: [List<Entry>]) -> Matrix? {
   if size > lists.sum(entries => entries.size) { return none }
 
   // At first, `starts[r + 1]` is where row r's next entry goes, so it ends where the next row
@@ -90,8 +120,16 @@ pub fn Matrix.of_lists(size: Size, lists: [List<Entry>]) -> Matrix? {
   }
 
   for row in 0..size {
+    invariant columns.size == count
+    invariant every done in 0..row {
+      is_row(starts, columns, done) and starts[done + 1] <= starts[row]
+    }
+
     (start, end) = (starts[row], starts[row + 1])
     if not sort_row(edit columns[start..end], edit values[start..end]) { return none }
+
+    // The counting above isn't proved, so this stands in for it.
+    if start < end and columns[end - 1] >= row { return none }
   }
 
   Matrix { diagonal, starts, columns, values }
@@ -99,7 +137,9 @@ pub fn Matrix.of_lists(size: Size, lists: [List<Entry>]) -> Matrix? {
 
 // Returns false if a column is repeated.
 fn sort_row(edit columns: [u32], edit values: [F64]) -> Bool {
-  if is_rising(columns) { return true }
+  claim if result { is_rising(columns) }
+
+  if rises(columns) { return true }
   if columns.size <= 16 {
     for next in 1..columns.size {
       var at = next
@@ -115,11 +155,15 @@ fn sort_row(edit columns: [u32], edit values: [F64]) -> Bool {
     for at, pair in pairs { (columns[at], values[at]) = pair }
   }
 
-  is_rising(columns)
+  rises(columns)
 }
 
-fn is_rising(columns: [u32]) -> Bool {
+fn rises(columns: [u32]) -> Bool {
+  claim if result { is_rising(columns) }
+
   for at in 1..columns.size {
+    invariant is_rising(columns.first_items(at))
+
     if columns[at - 1] >= columns[at] { return false }
   }
 
@@ -132,22 +176,46 @@ pub fn Matrix.size(self) -> Size { @diagonal.size }
 pub fn Matrix.read_count(self) -> Size { @columns.size }
 
 // Returns the earlier rows whose unknowns `row` reads.
-pub fn Matrix.reads(self, row: Int) -> [u32] { @columns[@starts[row]..@starts[row + 1]] }
+pub fn Matrix.reads(self, row: Int) -> [u32] {
+  require 0 <= row < @size()
+
+  claim never panics
+  claim is_rising(result) and every earlier in result { earlier < row }
+
+  @columns[@starts[row]..@starts[row + 1]]
+}
 
 // Returns what each of `reads(row)` is multiplied by.
 pub fn Matrix.coefficients(self, row: Int) -> [F64] { @values[@starts[row]..@starts[row + 1]] }
 
 // Returns a copy in which each row lacks the entries before its column in `first_columns`.
 pub fn Matrix.from_columns(self, first_columns: [u32]) -> Matrix {
-  var matrix = Matrix { diagonal: @diagonal, starts: [0], columns: [], values: [] }
-  for row, first in first_columns {
-    skipped = @reads(row).partition_point(column => column < first)
-    matrix.columns.extend(@reads(row)[skipped..])
-    matrix.values.extend(@coefficients(row)[skipped..])
-    matrix.starts.push(matrix.columns.size)
+  require first_columns.size == @size()
+
+  claim result.size() == @size()
+  claim every row in 0..@size() {
+    every earlier: u32 {
+      result.reads(row).has(earlier) == (@reads(row).has(earlier) and earlier >= first_columns[row])
+    }
   }
 
-  matrix
+  var starts: List<Int> = [0], columns = List<u32>(), values = List<F64>()
+  for row, first in first_columns {
+    invariant starts.size == row + 1 and starts[row] == columns.size
+    invariant every done in 0..row {
+      is_row(starts, columns, done) and every earlier: u32 {
+        columns[starts[done]..starts[done + 1]].has(earlier)
+          == (@reads(done).has(earlier) and earlier >= first_columns[done])
+      }
+    }
+
+    skipped = @reads(row).partition_point(column => column < first)
+    columns.extend(@reads(row)[skipped..])
+    values.extend(@coefficients(row)[skipped..])
+    starts.push(columns.size)
+  }
+
+  Matrix { diagonal: @diagonal, starts, columns, values }
 }
 
 // Turns one step's loads into its displacements, by forward substitution.

@@ -35,9 +35,10 @@ pub proof fn rows_follow_what_they_read(
 }
 
 spec fn reads(matrix: Matrix, stage: Stage, earlier: u32) -> Bool {
-  (any row in stage.rows { matrix.reads(row).has(earlier) }) or any panel in stage.panels {
-    any column in panel.columns { column.row == earlier }
-  }
+  (any row in stage.rows { row < matrix.size() and matrix.reads(row).has(earlier) })
+    or any panel in stage.panels {
+      any column in panel.columns { column.row == earlier }
+    }
 }
 
 // Whether one of the task's first `count` stages computes the row.
@@ -186,7 +187,8 @@ fn add_owners_read(matrix: Matrix, stage: Stage, owners: [Size?], edit sources: 
 
   for at, row in stage.rows {
     invariant every done in stage.rows[..at] {
-      every earlier in matrix.reads(done) { has_owner(owners, earlier, sources) }
+      done < matrix.size()
+        and every earlier in matrix.reads(done) { has_owner(owners, earlier, sources) }
     }
 
     add_owners(owners, matrix.reads(row), edit sources)
