@@ -1,5 +1,5 @@
 // Divides the work of a solve into *stages*, each of which is one thread's part of one level.
-import ./chains { Panel }
+import ./chains { Panel, is_ready_to_cut }
 import ./levels { Levels }
 import ./matrix { Matrix }
 import ./partition { Partition }
@@ -13,6 +13,8 @@ pub data Division { threads: Size, levels: Size, stages: List<Stage> }
 
 // `panels` has one for each whole chain.
 pub fn Division.new(levels: Levels, panels: [Panel], take partition: Partition) -> Division {
+  proved require every panel in panels { is_ready_to_cut(panel, levels.level_of) }
+
   // No row is left out.
   claim every rows in levels.rows {
     every row in rows {
@@ -31,6 +33,8 @@ pub fn Division.new(levels: Levels, panels: [Panel], take partition: Partition) 
 }
 
 fn pieces_by_level(levels: Levels, panels: [Panel], partition: Partition) -> List<List<Panel>> {
+  proved require every panel in panels { is_ready_to_cut(panel, levels.level_of) }
+
   var pieces = List.filled(levels.rows.size, List<Panel>())
   for panel in panels {
     for (level, piece) in take panel.cut(levels.level_of, partition.thread_of_row) {

@@ -5,15 +5,19 @@ import ./matrix { Matrix }
 
 pub data Levels { level_of: List<Int>, rows: List<List<u32>> }
 
-// Whether each row is listed once, at its level, which is above those of all the rows it reads.
 pub spec fn are_levels_of(levels: Levels, matrix: Matrix) -> Bool {
-  levels.level_of.size == matrix.size()
-    and are_listed(levels.level_of, levels.rows)
-    and every row, level in levels.level_of {
-      every earlier in matrix.reads(row) { earlier < row and levels.level_of[earlier] < level }
-    }
+  respects(levels.level_of, matrix) and are_listed(levels.level_of, levels.rows)
 }
 
+// Whether each row's level is above those of all the rows it reads.
+pub spec fn respects(level_of: [Int], matrix: Matrix) -> Bool {
+  level_of.size == matrix.size() and every row, level in level_of {
+    level >= 0
+      and every earlier in matrix.reads(row) { earlier < row and level_of[earlier] < level }
+  }
+}
+
+// Whether each row is listed once, at its level.
 spec fn are_listed(level_of: [Int], levels: [List<u32>]) -> Bool {
   (every row, level in level_of {
     0 <= level < levels.size and any listed in levels[level] { listed == row }

@@ -1,10 +1,10 @@
 // All that's worked out once for a matrix, and then used for every step.
 import parallel
-import ./chains { Panel }
+import ./chains { Panel, are_apart, are_leftovers, is_whole }
 import ./division { Division, Import }
 import ./jobs { Jobs }
 import ./layout { Layout }
-import ./levels { Levels }
+import ./levels { Levels, are_levels_of }
 import ./matrix { Matrix }
 import ./partition { Grain, Partition, ThreadCount }
 import ./schedule { Grouping, Schedule }
@@ -24,6 +24,13 @@ pub data Plan {
 
 // What's the same however the rows are divided.
 data Survey { matrix: read Matrix, leftovers: read Matrix, levels: read Levels, panels: [Panel] }
+
+spec fn is_sound(survey: Survey) -> Bool {
+  are_levels_of(survey.levels, survey.matrix)
+    and are_apart(survey.panels)
+    and (every panel in survey.panels { is_whole(panel, survey.matrix, survey.levels.level_of) })
+    and are_leftovers(survey.leftovers, survey.matrix, survey.panels)
+}
 
 type Cut = levels | strips | subtrees
 
@@ -76,6 +83,8 @@ spec fn has_every_row(division: Division, levels: Levels) -> Bool {
 // The levels decide how many threads there's work for. Of the ways to divide the rows among that
 // many, it takes the one that's expected to be quickest.
 fn Survey.quickest_draft(self, max_threads: ThreadCount, grain: Grain) -> Draft {
+  proved require is_sound(self)
+
   claim has_every_row(result.division, @levels)
 
   by_levels = partition.by_levels(@matrix, @levels, max_threads, grain)
@@ -92,6 +101,8 @@ fn Survey.quickest_draft(self, max_threads: ThreadCount, grain: Grain) -> Draft 
 }
 
 fn Survey.draft(self, take rows: Partition, grain: Grain) -> Draft {
+  proved require is_sound(self)
+
   claim has_every_row(result.division, @levels)
 
   division = Division(@levels, @panels, rows)
