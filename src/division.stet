@@ -1,6 +1,6 @@
 // Divides the work of a solve into *stages*, each of which is one thread's part of one level.
 import ./chains { Panel, is_ready_to_cut }
-import ./levels { Levels }
+import ./levels { Levels, are_listed }
 import ./matrix { Matrix }
 import ./partition { Partition }
 
@@ -9,27 +9,93 @@ pub data Stage { thread: Size, level: Size, panels: List<Panel> = [], rows: List
 
 // Stages are known by their index in `stages`, which is in order of level. A thread runs its own in
 // that order, and each thread has some.
-pub data Division { threads: Size, levels: Size, stages: List<Stage> }
+pub type Division {
+  pub readonly threads: Size,
+  pub readonly levels: Size,
+  pub readonly stages: List<Stage>,
+  pub readonly stage_of_row: List<Size>,
+}
+  claim are_in_order(@stages)
+    and every stage in @stages { stage.thread < @threads and stage.level < @levels }
+
+  // Every row is in exactly one stage, and is there once.
+  claim locates(@stage_of_row, @stages)
+    and every stage in @stages { stage.rows.all_distinct(row => row) }
+
+// So a thread has at most one stage in a level.
+spec fn are_in_order(stages: [Stage]) -> Bool {
+  every second in 0..stages.size {
+    every first in 0..second {
+      stages[first].level < stages[second].level
+        or (stages[first].level == stages[second].level
+          and stages[first].thread < stages[second].thread)
+    }
+  }
+}
+
+spec fn locates(stage_of_row: [Size], stages: [Stage]) -> Bool {
+  (every row, id in stage_of_row {
+    id < stages.size and any listed in stages[id].rows { listed == row }
+  })
+    and every id, stage in stages {
+      every row in stage.rows { row < stage_of_row.size and stage_of_row[row] == id }
+    }
+}
+
+// Whether the division has the matrix's rows, and each reads only rows of lower levels.
+pub spec fn reads_lower_levels(division: Division, matrix: Matrix) -> Bool {
+  division.stage_of_row.size == matrix.size() and every row, id in division.stage_of_row {
+    every earlier in matrix.reads(row) {
+      division.stages[division.stage_of_row[earlier]].level < division.stages[id].level
+    }
+  }
+}
 
 // `panels` has one for each whole chain.
 pub fn Division.new(levels: Levels, panels: [Panel], take partition: Partition) -> Division {
+  proved require are_listed(levels.level_of, levels.rows)
   proved require every panel in panels { is_ready_to_cut(panel, levels.level_of) }
 
-  // No row is left out.
-  claim every rows in levels.rows {
-    every row in rows {
-      any stage in result.stages { stage.rows.has(row) }
-    }
-  }
+  claim result.stage_of_row.size == levels.level_of.size
+  claim every row, id in result.stage_of_row { result.stages[id].level == levels.level_of[row] }
 
   threads = partition.settle(panels)
   pieces = pieces_by_level(levels, panels, partition)
   var stages = List<Stage>()
   for level, rows in levels.rows {
-    stages.append(cut_level(level, rows, pieces[level], partition))
+    invariant are_in_order(stages) and every stage in stages {
+      stage.thread < threads
+        and stage.level < level
+        and takes_from(stage, levels.rows[stage.level], partition.thread_of_row)
+    }
+
+    invariant every row, lower in levels.level_of {
+      lower >= level or any stage in stages {
+        any listed in stage.rows { listed == row }
+      }
+    }
+
+    stages.append(cut_level(level, rows, pieces[level], partition, threads))
   }
 
-  Division { threads, levels: levels.rows.size, stages }
+  stage_of_row = locate_rows(stages, levels.level_of.size)
+  Division { threads, levels: levels.rows.size, stages, stage_of_row }
+}
+
+fn locate_rows(stages: [Stage], count: Size) -> List<Size> {
+  claim result.size == count
+  claim every stage in stages {
+    every row in stage.rows {
+      row < count and result[row] < stages.size and stages[result[row]].rows.has(row)
+    }
+  }
+
+  var stage_of_row = List.filled(count, Size(0))
+  for id, stage in stages {
+    for row in stage.rows { stage_of_row[row] = id }
+  }
+
+  stage_of_row
 }
 
 fn pieces_by_level(levels: Levels, panels: [Panel], partition: Partition) -> List<List<Panel>> {
@@ -45,32 +111,57 @@ fn pieces_by_level(levels: Levels, panels: [Panel], partition: Partition) -> Lis
   pieces
 }
 
-fn cut_level(level: Size, rows: [u32], panels: [Panel], partition: Partition) -> List<Stage> {
+// Whether the stage has only some of these rows, each once, and they're its thread's.
+spec fn takes_from(stage: Stage, rows: [u32], thread_of_row: [u8]) -> Bool {
+  stage.rows.all_distinct(row => row) and every row in stage.rows {
+    rows.has(row) and row < thread_of_row.size and thread_of_row[row] == stage.thread
+  }
+}
+
+fn cut_level(
+  level: Size,
+  rows: [u32],
+  panels: [Panel],
+  partition: Partition,
+  threads: Size,
+) -> List<Stage> {
+  proved require rows.all_distinct(row => row)
+
+  claim are_in_order(result) and every stage in result {
+    stage.level == level
+      and stage.thread < threads
+      and takes_from(stage, rows, partition.thread_of_row)
+  }
+
   claim every row in rows {
     any stage in result { stage.rows.has(row) }
   }
 
-  var stages = List<Stage>()
-  for panel in panels {
-    at = stage_for(edit stages, partition.thread_of_row[panel.first_row], level)
-    stages[at].panels.push(panel)
-  }
-
   var in_order = copy rows
   in_order.sort_by_int(row => partition.place(row))
-  for row in in_order {
-    at = stage_for(edit stages, partition.thread_of_row[row], level)
-    stages[at].rows.push(row)
+  var stages = List.filled_by(threads, thread => Stage { thread, level })
+  for at, row in in_order {
+    invariant stages.size == threads and every thread, stage in stages {
+      stage.thread == thread
+        and stage.level == level
+        and takes_from(stage, in_order[..at], partition.thread_of_row)
+    }
+
+    invariant every done in in_order[..at] {
+      done < partition.thread_of_row.size
+        and partition.thread_of_row[done] < threads
+        and stages[partition.thread_of_row[done]].rows.has(done)
+    }
+
+    stages[partition.thread_of_row[row]].rows.push(row)
   }
 
-  stages.sort_by_int(stage => stage.thread)
-  stages
-}
+  for panel in panels {
+    stages[partition.thread_of_row[panel.first_row]].panels.push(panel)
+  }
 
-inline fn stage_for(edit stages: List<Stage>, thread: Size, level: Size) -> Size {
-  if stages.find_last_where(stage => stage.thread == thread) is some(at) { return at }
-  stages.push(Stage { thread, level })
-  stages.size - 1
+  stages.retain(stage => not (stage.rows.is_empty() and stage.panels.is_empty()))
+  stages
 }
 
 pub fn Division.stages_by_thread(self) -> List<List<Size>> {
@@ -84,11 +175,6 @@ pub data Import { source: Size, reader: Size, row: u32 }
 
 // Returns each thread's imports, in the order of their readers.
 pub fn Division.imports(self, leftovers: Matrix) -> List<List<Import>> {
-  var stage_of_row = List.filled(leftovers.size(), Size(0))
-  for id, stage in @stages {
-    for row in stage.rows { stage_of_row[row] = id }
-  }
-
   var all = List<List<Import>>(), last_holder = List.filled(leftovers.size(), i16(-1))
   for thread, ids in @stages_by_thread() {
     var imports = List<Import>()
@@ -97,7 +183,7 @@ pub fn Division.imports(self, leftovers: Matrix) -> List<List<Import>> {
       @stages[reader].each_read(leftovers, row => {
         if last_holder[row] == holder { return }
         last_holder[row] = holder
-        imports.push(Import { source: stage_of_row[row], reader, row })
+        imports.push(Import { source: @stage_of_row[row], reader, row })
       })
 
       for row in @stages[reader].rows { last_holder[row] = holder }

@@ -18,7 +18,7 @@ pub spec fn respects(level_of: [Int], matrix: Matrix) -> Bool {
 }
 
 // Whether each row is listed once, at its level.
-spec fn are_listed(level_of: [Int], levels: [List<u32>]) -> Bool {
+pub spec fn are_listed(level_of: [Int], levels: [List<u32>]) -> Bool {
   (every row, level in level_of {
     0 <= level < levels.size and any listed in levels[level] { listed == row }
   })
@@ -29,13 +29,6 @@ spec fn are_listed(level_of: [Int], levels: [List<u32>]) -> Bool {
 
 pub fn Levels.new(matrix: Matrix) -> Levels {
   claim are_levels_of(result, matrix)
-
-  // No row is left out.
-  claim every row: u32 {
-    if row < matrix.size() {
-      any rows in result.rows { rows.has(row) }
-    }
-  }
 
   var level_of = List<Int>(), levels = List<List<u32>>()
   for row in 0..matrix.size() {

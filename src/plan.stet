@@ -1,7 +1,7 @@
 // All that's worked out once for a matrix, and then used for every step.
 import parallel
 import ./chains { Panel, are_apart, are_leftovers, is_whole }
-import ./division { Division, Import }
+import ./division { Division, Import, reads_lower_levels }
 import ./jobs { Jobs }
 import ./layout { Layout }
 import ./levels { Levels, are_levels_of }
@@ -72,20 +72,12 @@ pub fn Plan.new(matrix: Matrix, max_threads: ThreadCount, grain: Grain) -> Plan 
   Plan { division, layout, level_jobs, grouped, grouped_jobs, direct, kept }
 }
 
-spec fn has_every_row(division: Division, levels: Levels) -> Bool {
-  every rows in levels.rows {
-    every row in rows {
-      any stage in division.stages { stage.rows.has(row) }
-    }
-  }
-}
-
 // The levels decide how many threads there's work for. Of the ways to divide the rows among that
 // many, it takes the one that's expected to be quickest.
 fn Survey.quickest_draft(self, max_threads: ThreadCount, grain: Grain) -> Draft {
   proved require is_sound(self)
 
-  claim has_every_row(result.division, @levels)
+  claim reads_lower_levels(result.division, @matrix)
 
   by_levels = partition.by_levels(@matrix, @levels, max_threads, grain)
   threads = by_levels.threads()
@@ -103,7 +95,7 @@ fn Survey.quickest_draft(self, max_threads: ThreadCount, grain: Grain) -> Draft 
 fn Survey.draft(self, take rows: Partition, grain: Grain) -> Draft {
   proved require is_sound(self)
 
-  claim has_every_row(result.division, @levels)
+  claim reads_lower_levels(result.division, @matrix)
 
   division = Division(@levels, @panels, rows)
   imports = division.imports(@leftovers)

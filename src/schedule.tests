@@ -1,20 +1,16 @@
-import ./division { Stage }
+import ./levels { Levels }
+import ./partition { Partition }
 import ./samples { with_pattern }
 
 // Two chains of 40 rows, each on its own thread. Each row of the second reads the first.
 fn two_chains() -> (Matrix, Division) {
-  var reads: List<List<u32>> = [[]], stages = List<Stage>()
+  var reads: List<List<u32>> = [[]]
   for row in 1..40 { reads.push([u32(row - 1)]) }
   reads.push([0])
   for row in 41..80 { reads.push([u32(row - 40), u32(row - 1)]) }
-  for level in 0..=40 {
-    if level < 40 { stages.push(Stage { thread: 0, level, rows: [u32(level)] }) }
-    if level > 0 {
-      stages.push(Stage { thread: 1, level, rows: [u32(39 + level)] })
-    }
-  }
-
-  (with_pattern(reads), Division { threads: 2, levels: 41, stages })
+  matrix = with_pattern(reads)
+  halves = Partition { thread_of_row: List.filled_by(80, row => u8(row / 40)) }
+  (matrix, Division(Levels(matrix), [], halves))
 }
 
 fn task_sizes(grain: Grain) -> List<List<Int>> {
