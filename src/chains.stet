@@ -24,6 +24,17 @@ pub spec fn has_column(panel: Panel, row: Int) -> Bool {
   any column in panel.columns { column.row == row }
 }
 
+// Whether one of the pieces has that column for the panel's rows.
+pub spec fn has_piece(pieces: [Panel], panel: Panel, column: Int) -> Bool {
+  any piece in pieces {
+    piece.first_row == panel.first_row and piece.rows == panel.rows and has_column(piece, column)
+  }
+}
+
+pub spec fn share_a_row(one: Panel, other: Panel) -> Bool {
+  max(one.first_row, other.first_row) < min(one.first_row + one.rows, other.first_row + other.rows)
+}
+
 pub spec fn has_rising_columns(panel: Panel) -> Bool {
   every second in 0..panel.columns.size {
     every first in 0..second { panel.columns[first].row < panel.columns[second].row }

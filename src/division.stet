@@ -1,5 +1,8 @@
 // Divides the work of a solve into *stages*, each of which is one thread's part of one level.
-import ./chains { Panel, is_ready_to_cut }
+import ./chains {
+  Panel, are_apart, comes_before, has_piece, has_rising_columns, is_piece, is_ready_to_cut,
+  share_a_row,
+}
 import ./levels { Levels, are_listed }
 import ./matrix { Matrix }
 import ./partition { Partition }
@@ -22,6 +25,18 @@ pub type Division {
   claim locates(@stage_of_row, @stages)
     and every stage in @stages { stage.rows.all_distinct(row => row) }
 
+  // A row's panels are made on its thread, before it, and in the order of their columns.
+  claim every id, stage in @stages {
+    are_apart(stage.panels)
+      and every panel in stage.panels { is_in_place(panel, id, @stages, @stage_of_row) }
+  }
+
+  claim every second in 0..@stages.size {
+    every first in 0..second {
+      all_come_before(@stages[first].panels, @stages[second].panels)
+    }
+  }
+
 // So a thread has at most one stage in a level.
 spec fn are_in_order(stages: [Stage]) -> Bool {
   every second in 0..stages.size {
@@ -42,6 +57,30 @@ spec fn locates(stage_of_row: [Size], stages: [Stage]) -> Bool {
     }
 }
 
+// Whether a panel in stage `id` comes after the levels that it reads, and before its rows.
+spec fn is_in_place(panel: Panel, id: Int, stages: [Stage], stage_of_row: [Size]) -> Bool {
+  0 <= id < stages.size
+    and has_rising_columns(panel)
+    and (every column in panel.columns {
+      column.row < stage_of_row.size
+        and stage_of_row[column.row] < stages.size
+        and stages[stage_of_row[column.row]].level < stages[id].level
+    })
+    and every row in panel.first_row..panel.first_row + panel.rows {
+      row < stage_of_row.size
+        and id <= stage_of_row[row] < stages.size
+        and stages[stage_of_row[row]].thread == stages[id].thread
+    }
+}
+
+spec fn all_come_before(earlier: [Panel], later: [Panel]) -> Bool {
+  every first in earlier {
+    every second in later {
+      if share_a_row(first, second) { comes_before(first, second) }
+    }
+  }
+}
+
 // Whether the division has the matrix's rows, and each reads only rows of lower levels.
 pub spec fn reads_lower_levels(division: Division, matrix: Matrix) -> Bool {
   division.stage_of_row.size == matrix.size() and every row, id in division.stage_of_row {
@@ -54,7 +93,15 @@ pub spec fn reads_lower_levels(division: Division, matrix: Matrix) -> Bool {
 // `panels` has one for each whole chain.
 pub fn Division.new(levels: Levels, panels: [Panel], take partition: Partition) -> Division {
   proved require are_listed(levels.level_of, levels.rows)
-  proved require every panel in panels { is_ready_to_cut(panel, levels.level_of) }
+  proved require are_apart(panels)
+    and every panel in panels { is_ready_to_cut(panel, levels.level_of) }
+
+  // No column of a panel is left out.
+  claim every panel in panels {
+    every column in panel.columns {
+      any stage in result.stages { has_piece(stage.panels, panel, column.row) }
+    }
+  }
 
   claim result.stage_of_row.size == levels.level_of.size
   claim every row, id in result.stage_of_row { result.stages[id].level == levels.level_of[row] }
@@ -72,6 +119,17 @@ pub fn Division.new(levels: Levels, panels: [Panel], take partition: Partition) 
     invariant every row, lower in levels.level_of {
       lower >= level or any stage in stages {
         any listed in stage.rows { listed == row }
+      }
+    }
+
+    invariant every stage in stages {
+      stage.level < pieces.size
+        and takes_panels_from(stage, pieces[stage.level], partition.thread_of_row)
+    }
+
+    invariant every lower in 0..level {
+      every piece in pieces[lower] {
+        any stage in stages { stage.panels.has(piece) }
       }
     }
 
@@ -99,22 +157,66 @@ fn locate_rows(stages: [Stage], count: Size) -> List<Size> {
 }
 
 fn pieces_by_level(levels: Levels, panels: [Panel], partition: Partition) -> List<List<Panel>> {
-  proved require every panel in panels { is_ready_to_cut(panel, levels.level_of) }
+  proved require are_apart(panels)
+    and every panel in panels { is_ready_to_cut(panel, levels.level_of) }
+
+  claim result.size == levels.rows.size and are_cut_from(result, panels, levels.level_of)
 
   var pieces = List.filled(levels.rows.size, List<Panel>())
-  for panel in panels {
-    for (level, piece) in take panel.cut(levels.level_of, partition.thread_of_row) {
-      pieces[level].push(piece)
-    }
+  for at, panel in panels {
+    invariant pieces.size == levels.rows.size
+      and are_cut_from(pieces, panels[..at], levels.level_of)
+
+    add_pieces(panel.cut(levels.level_of, partition.thread_of_row), edit pieces)
   }
 
   pieces
+}
+
+spec fn are_cut_from(by_level: [List<Panel>], panels: [Panel], level_of: [Int]) -> Bool {
+  (every level, pieces in by_level {
+    are_apart(pieces)
+      and (every lower in 0..level { all_come_before(by_level[lower], pieces) })
+      and every piece in pieces {
+        any panel in panels { is_piece(piece, level, panel, level_of) }
+      }
+  })
+    and every panel in panels {
+      every column in panel.columns {
+        any pieces in by_level { has_piece(pieces, panel, column.row) }
+      }
+    }
+}
+
+fn add_pieces(take pieces: List<(Int, Panel)>, edit by_level: [List<Panel>]) {
+  proved require every second in 0..pieces.size {
+    every first in 0..second { pieces[first].0 < pieces[second].0 }
+  }
+
+  claim by_level.size == old by_level.size
+  claim every piece in old pieces {
+    0 <= piece.0 < by_level.size and by_level[piece.0] == (old by_level)[piece.0] + [piece.1]
+  }
+
+  claim every level in 0..by_level.size {
+    by_level[level] == (old by_level)[level] or any piece in old pieces { piece.0 == level }
+  }
+
+  for (level, piece) in take pieces { by_level[level].push(piece) }
 }
 
 // Whether the stage has only some of these rows, each once, and they're its thread's.
 spec fn takes_from(stage: Stage, rows: [u32], thread_of_row: [u8]) -> Bool {
   stage.rows.all_distinct(row => row) and every row in stage.rows {
     rows.has(row) and row < thread_of_row.size and thread_of_row[row] == stage.thread
+  }
+}
+
+spec fn takes_panels_from(stage: Stage, panels: [Panel], thread_of_row: [u8]) -> Bool {
+  are_apart(stage.panels) and every panel in stage.panels {
+    panels.has(panel)
+      and panel.first_row < thread_of_row.size
+      and thread_of_row[panel.first_row] == stage.thread
   }
 }
 
@@ -125,7 +227,7 @@ fn cut_level(
   partition: Partition,
   threads: Size,
 ) -> List<Stage> {
-  proved require rows.all_distinct(row => row)
+  proved require rows.all_distinct(row => row) and are_apart(panels)
 
   claim are_in_order(result) and every stage in result {
     stage.level == level
@@ -137,6 +239,11 @@ fn cut_level(
     any stage in result { stage.rows.has(row) }
   }
 
+  claim every stage in result { takes_panels_from(stage, panels, partition.thread_of_row) }
+  claim every panel in panels {
+    any stage in result { stage.panels.has(panel) }
+  }
+
   var in_order = copy rows
   in_order.sort_by_int(row => partition.place(row))
   var stages = List.filled_by(threads, thread => Stage { thread, level })
@@ -144,6 +251,7 @@ fn cut_level(
     invariant stages.size == threads and every thread, stage in stages {
       stage.thread == thread
         and stage.level == level
+        and stage.panels.is_empty()
         and takes_from(stage, in_order[..at], partition.thread_of_row)
     }
 
@@ -156,7 +264,21 @@ fn cut_level(
     stages[partition.thread_of_row[row]].rows.push(row)
   }
 
-  for panel in panels {
+  spec with_rows = stages
+  for at, panel in panels {
+    invariant stages.size == threads and every thread, stage in stages {
+      stage.thread == thread
+        and stage.level == level
+        and stage.rows == with_rows[thread].rows
+        and takes_panels_from(stage, panels[..at], partition.thread_of_row)
+    }
+
+    invariant every done in panels[..at] {
+      done.first_row < partition.thread_of_row.size
+        and partition.thread_of_row[done.first_row] < threads
+        and stages[partition.thread_of_row[done.first_row]].panels.has(done)
+    }
+
     stages[partition.thread_of_row[panel.first_row]].panels.push(panel)
   }
 

@@ -1,6 +1,6 @@
 // Ways to choose each row's thread. Any choice gives the right answers, so each only has to be good
 // for some matrices.
-import ./chains { Panel }
+import ./chains { Panel, are_apart }
 import ./levels { Levels }
 import ./matrix { Matrix }
 
@@ -21,7 +21,13 @@ pub fn Partition.threads(self) -> Size { Int(@thread_of_row.max() else 0) + 1 }
 
 // Moves each chain's rows to one thread, numbers the threads that still have rows, and counts them.
 pub fn Partition.settle(edit self, panels: [Panel]) -> Size {
-  for panel in panels {
+  proved require are_apart(panels)
+
+  claim every panel in panels { is_on_one_thread(panel, @thread_of_row) }
+
+  for at, panel in panels {
+    invariant every done in panels[..at] { is_on_one_thread(done, @thread_of_row) }
+
     thread = copy @thread_of_row[panel.first_row + panel.rows / 2]
     @thread_of_row[panel.first_row..][..panel.rows].fill(thread)
   }
@@ -34,6 +40,12 @@ pub fn Partition.settle(edit self, panels: [Panel]) -> Size {
 
   for edit thread in @thread_of_row { thread = numbers[thread] }
   count
+}
+
+spec fn is_on_one_thread(panel: Panel, thread_of_row: [u8]) -> Bool {
+  every row in panel.first_row..panel.first_row + panel.rows {
+    row < thread_of_row.size and thread_of_row[row] == thread_of_row[panel.first_row]
+  }
 }
 
 // Gives each level a thread for every grain of its entries, and cuts it into runs with about the
