@@ -1,9 +1,10 @@
 // Divides the work of a solve into *stages*, each of which is one thread's part of one level.
 import ./chains {
-  Panel, are_apart, comes_before, has_piece, has_rising_columns, is_piece, is_ready_to_cut,
-  share_a_row,
+  Panel, are_apart, comes_before, has_column, has_piece, has_rising_columns, is_piece,
+  is_ready_to_cut, share_a_row,
 }
 import ./levels { Levels, are_listed }
+import ./lists { is_rising }
 import ./matrix { Matrix }
 import ./partition { Partition }
 
@@ -287,44 +288,60 @@ fn cut_level(
 }
 
 pub fn Division.stages_by_thread(self) -> List<List<Size>> {
+  claim result.size == @threads
+    and every thread, ids in result { are_stages_of(thread, ids, @stages) }
+
   var ids = List.filled(@threads, List<Size>())
-  for id, stage in @stages { ids[stage.thread].push(id) }
+  for id, stage in @stages {
+    invariant ids.size == @threads
+      and every thread, own in ids { are_stages_of(thread, own, @stages[..id]) }
+
+    ids[stage.thread].push(id)
+  }
+
   ids
 }
 
-// A row that one thread computes in stage `source`, and another first reads in stage `reader`.
-pub data Import { source: Size, reader: Size, row: u32 }
-
-// Returns each thread's imports, in the order of their readers.
-pub fn Division.imports(self, leftovers: Matrix) -> List<List<Import>> {
-  var all = List<List<Import>>(), last_holder = List.filled(leftovers.size(), i16(-1))
-  for thread, ids in @stages_by_thread() {
-    var imports = List<Import>()
-    holder = i16(thread)
-    for reader in ids {
-      @stages[reader].each_read(leftovers, row => {
-        if last_holder[row] == holder { return }
-        last_holder[row] = holder
-        imports.push(Import { source: @stage_of_row[row], reader, row })
-      })
-
-      for row in @stages[reader].rows { last_holder[row] = holder }
+// Whether `ids` are just the thread's stages, in order.
+pub spec fn are_stages_of(thread: Int, ids: [Size], stages: [Stage]) -> Bool {
+  is_rising(ids)
+    and (every id in ids { id < stages.size and stages[id].thread == thread })
+    and every id, stage in stages {
+      stage.thread != thread or any own in ids { own == id }
     }
-
-    all.push(imports)
-  }
-
-  all
 }
 
-inline fn Stage.each_read(self, leftovers: Matrix, visit: fn(u32)) {
-  for panel in @panels {
-    for column in panel.columns { visit(column.row) }
+// Whether one of the stage's rows or panels reads row `earlier`.
+pub spec fn reads(matrix: Matrix, stage: Stage, earlier: u32) -> Bool {
+  (any row in stage.rows { row < matrix.size() and matrix.reads(row).has(earlier) })
+    or any panel in stage.panels { has_column(panel, earlier) }
+}
+
+// Lists a row each time that it's read.
+pub fn Stage.rows_read(self, matrix: Matrix) -> List<u32> {
+  claim every earlier: u32 { result.has(earlier) == reads(matrix, self, earlier) }
+
+  var found = List<u32>()
+  for at, panel in @panels {
+    invariant every earlier: u32 {
+      found.has(earlier) == any done in @panels[..at] { has_column(done, earlier) }
+    }
+
+    found.extend(panel.columns.map(column => column.row))
   }
 
-  for row in @rows {
-    for earlier in leftovers.reads(row) { visit(earlier) }
+  spec by_panels = found
+  for at, row in @rows {
+    invariant every earlier: u32 {
+      found.has(earlier)
+        == (by_panels.has(earlier)
+          or any done in @rows[..at] { done < matrix.size() and matrix.reads(done).has(earlier) })
+    }
+
+    found.extend(matrix.reads(row))
   }
+
+  found
 }
 
 // Roughly how long the stage takes, in entries.

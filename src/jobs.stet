@@ -1,7 +1,7 @@
 // What each task does when it runs. A thread has its own list of unknowns, so it needs copies of
 // the other threads' rows that it reads. Those travel through *mailboxes*. Taking a mailbox's lock
 // costs as much as a wait, so each parcel brings all that the sender has ready for the reader.
-import ./division { Import }
+import ./imports { Import }
 import ./layout { Layout, Passes }
 import ./schedule { Schedule }
 

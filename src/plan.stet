@@ -1,7 +1,8 @@
 // All that's worked out once for a matrix, and then used for every step.
 import parallel
-import ./chains { Panel, are_apart, are_leftovers, is_whole }
-import ./division { Division, Import, reads_lower_levels }
+import ./chains { Panel, are_apart, are_leftovers, has_piece, is_whole }
+import ./division { Division, reads, reads_lower_levels }
+import ./imports { Import, supply }
 import ./jobs { Jobs }
 import ./layout { Layout }
 import ./levels { Levels, are_levels_of }
@@ -34,7 +35,7 @@ spec fn is_sound(survey: Survey) -> Bool {
 
 type Cut = levels | strips | subtrees
 
-data Draft { division: Division, imports: List<List<Import>>, grouping: Grouping }
+data Draft { division: Division, copied: List<List<Import>>, grouping: Grouping }
 
 pub fn Plan.new(matrix: Matrix, max_threads: ThreadCount, grain: Grain) -> Plan {
   // Every row is in a stage, and every stage is in a task.
@@ -58,7 +59,7 @@ pub fn Plan.new(matrix: Matrix, max_threads: ThreadCount, grain: Grain) -> Plan 
   trimmed = if panels.is_empty() { none } else { some(chains.leftovers(matrix, panels)) }
   leftovers = if trimmed is some(rest) { rest } else { matrix }
   survey = Survey { matrix, leftovers, levels, panels }
-  Draft { division, imports, grouping } = survey.quickest_draft(max_threads, grain)
+  Draft { division, copied, grouping } = survey.quickest_draft(max_threads, grain)
 
   grouped = Schedule(division, grouping.task_of_stage)
   (layout, direct) = parallel.both_complete(
@@ -67,8 +68,8 @@ pub fn Plan.new(matrix: Matrix, max_threads: ThreadCount, grain: Grain) -> Plan 
   )
 
   kept = waits.reduce(grouped, direct)
-  level_jobs = Jobs(Schedule.by_level(division), layout, imports)
-  grouped_jobs = Jobs(grouped, layout, imports)
+  level_jobs = Jobs(Schedule.by_level(division), layout, copied)
+  grouped_jobs = Jobs(grouped, layout, copied)
   Plan { division, layout, level_jobs, grouped, grouped_jobs, direct, kept }
 }
 
@@ -78,6 +79,7 @@ fn Survey.quickest_draft(self, max_threads: ThreadCount, grain: Grain) -> Draft 
   proved require is_sound(self)
 
   claim reads_lower_levels(result.division, @matrix)
+    and supply(result.copied, result.division, @matrix)
 
   by_levels = partition.by_levels(@matrix, @levels, max_threads, grain)
   threads = by_levels.threads()
@@ -96,11 +98,34 @@ fn Survey.draft(self, take rows: Partition, grain: Grain) -> Draft {
   proved require is_sound(self)
 
   claim reads_lower_levels(result.division, @matrix)
+    and supply(result.copied, result.division, @matrix)
 
   division = Division(@levels, @panels, rows)
-  imports = division.imports(@leftovers)
-  grouping = schedule.group(@leftovers, division, imports, grain)
-  Draft { division, imports, grouping }
+  copied = imports.find(division, @leftovers)
+  proof panels_and_leftovers_cover(self, division)
+  grouping = schedule.group(@leftovers, division, copied, grain)
+  Draft { division, copied, grouping }
+}
+
+// What a row reads is among its leftovers, or in a panel that its thread has made by then.
+proof fn panels_and_leftovers_cover(survey: Survey, division: Division) {
+  require is_sound(survey)
+  require every panel in survey.panels {
+    every column in panel.columns {
+      any stage in division.stages { has_piece(stage.panels, panel, column.row) }
+    }
+  }
+
+  claim every id, stage in division.stages {
+    every row: u32 {
+      if reads(survey.matrix, stage, row) {
+        any other in 0..=id {
+          division.stages[other].thread == stage.thread
+            and reads(survey.leftovers, division.stages[other], row)
+        }
+      }
+    }
+  }
 }
 
 // Solves some steps on this thread alone, and spoils their loads. Both lists have one step's slots

@@ -1,7 +1,8 @@
 // Groups each thread's stages into *tasks*. A thread waits only before a task and signals only
 // after one, and passing numbers between cores takes as long as thousands of entries. So where rows
 // are read mostly in one direction, threads do several levels at a time, each behind the other.
-import ./division { Division, Import }
+import ./division { Division }
+import ./imports { Import }
 import ./matrix { Matrix }
 import ./partition { Grain }
 

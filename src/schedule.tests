@@ -1,3 +1,4 @@
+import ./imports
 import ./levels { Levels }
 import ./partition { Partition }
 import ./samples { with_pattern }
@@ -15,7 +16,7 @@ fn two_chains() -> (Matrix, Division) {
 
 fn task_sizes(grain: Grain) -> List<List<Int>> {
   (matrix, division) = two_chains()
-  grouping = group(matrix, division, division.imports(matrix), grain)
+  grouping = group(matrix, division, imports.find(division, matrix), grain)
   schedule = Schedule(division, grouping.task_of_stage)
   schedule.tasks_by_thread().map(ids => ids.map(id => schedule.tasks[id].stages.size))
 }

@@ -1,5 +1,5 @@
 // Works out which tasks have to wait for which, and removes the waits that others imply.
-import ./division { Division, Stage }
+import ./division { Division, Stage, reads }
 import ./matrix { Matrix }
 import ./schedule { Schedule, Task }
 import ./lists { is_rising }
@@ -32,13 +32,6 @@ pub proof fn rows_follow_what_they_read(
       }
     }
   }
-}
-
-spec fn reads(matrix: Matrix, stage: Stage, earlier: u32) -> Bool {
-  (any row in stage.rows { row < matrix.size() and matrix.reads(row).has(earlier) })
-    or any panel in stage.panels {
-      any column in panel.columns { column.row == earlier }
-    }
 }
 
 // Whether one of the task's first `count` stages computes the row.
