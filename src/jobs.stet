@@ -23,11 +23,9 @@ pub type Jobs {
 
 pub fn Jobs.new(schedule: Schedule, layout: Layout, imports: [List<Import>]) -> Jobs {
   var jobs = Jobs { copies: List.filled(schedule.threads, []) }
-  var task_of_stage = List.filled(layout.passes_of_stage.size, Size(0))
-  for id, task in schedule.tasks {
+  for task in schedule.tasks {
     var passes = Passes {}
     for at, stage in task.stages {
-      task_of_stage[stage] = id
       if at == 0 { passes.first = layout.passes_of_stage[stage].first }
       passes.end = layout.passes_of_stage[stage].end
     }
@@ -37,8 +35,8 @@ pub fn Jobs.new(schedule: Schedule, layout: Layout, imports: [List<Import>]) -> 
 
   for of_thread in imports {
     between_tasks = of_thread.map(one => Import {
-      source: task_of_stage[one.source],
-      reader: task_of_stage[one.reader],
+      source: schedule.task_of_stage[one.source],
+      reader: schedule.task_of_stage[one.reader],
       row: one.row,
     })
 

@@ -8,7 +8,7 @@ import ./layout { Layout }
 import ./levels { Levels, are_levels_of }
 import ./matrix { Matrix }
 import ./partition { Grain, Partition, ThreadCount }
-import ./schedule { Grouping, Schedule }
+import ./schedule { Grouping, Schedule, keeps_threads }
 import ./timeline { is_needed }
 import ./waits { Waits }
 
@@ -80,6 +80,7 @@ fn Survey.quickest_draft(self, max_threads: ThreadCount, grain: Grain) -> Draft 
 
   claim reads_lower_levels(result.division, @matrix)
     and supply(result.copied, result.division, @matrix)
+  claim keeps_threads(result.grouping.task_of_stage, result.division.stages)
 
   by_levels = partition.by_levels(@matrix, @levels, max_threads, grain)
   threads = by_levels.threads()
@@ -99,6 +100,7 @@ fn Survey.draft(self, take rows: Partition, grain: Grain) -> Draft {
 
   claim reads_lower_levels(result.division, @matrix)
     and supply(result.copied, result.division, @matrix)
+  claim keeps_threads(result.grouping.task_of_stage, result.division.stages)
 
   division = Division(@levels, @panels, rows)
   copied = imports.find(division, @leftovers)

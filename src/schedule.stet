@@ -1,8 +1,9 @@
 // Groups each thread's stages into *tasks*. A thread waits only before a task and signals only
 // after one, and passing numbers between cores takes as long as thousands of entries. So where rows
 // are read mostly in one direction, threads do several levels at a time, each behind the other.
-import ./division { Division }
+import ./division { Division, Stage, are_stages_of }
 import ./imports { Import }
+import ./lists { is_rising }
 import ./matrix { Matrix }
 import ./partition { Grain }
 
@@ -14,27 +15,71 @@ pub data Task { thread: Size, stages: List<Size> }
 //
 // At the end, each thread has a *closing* task with no stages. It waits for the whole solve, as a
 // simulation's next time step would.
-pub data Schedule { threads: Size, tasks: List<Task> }
+pub data Schedule { threads: Size, tasks: List<Task>, task_of_stage: List<Size> }
 
 // A number for each stage's task, and how long a solve is then expected to take, in entries.
 pub data Grouping { task_of_stage: List<Size>, time: Int }
 
-pub fn Schedule.new(division: Division, task_of_stage: [Size]) -> Schedule {
-  // No stage is left out.
-  claim every id in 0..division.stages.size {
-    any task in result.tasks { task.stages.has(id) }
+// Whether a task has only one thread's stages, and a thread's tasks keep its stages in order.
+pub spec fn keeps_threads(task_of_stage: [Size], stages: [Stage]) -> Bool {
+  task_of_stage.size == stages.size and every second in 0..stages.size {
+    every first in 0..second {
+      if stages[first].thread == stages[second].thread {
+        task_of_stage[first] <= task_of_stage[second]
+      } else {
+        task_of_stage[first] != task_of_stage[second]
+      }
+    }
   }
+}
+
+// Whether each stage is in just one task, which is its own thread's, and the closing tasks are
+// last.
+pub spec fn is_schedule_of(schedule: Schedule, division: Division) -> Bool {
+  schedule.threads == division.threads <= schedule.tasks.size
+    and keeps_threads(schedule.task_of_stage, division.stages)
+    and are_tasks_of(schedule.tasks, schedule.task_of_stage, division.stages)
+    and (every task in schedule.tasks { task.thread < schedule.threads })
+    and every thread in 0..schedule.threads {
+      schedule.tasks[closing_task(schedule, thread)].thread == thread
+        and schedule.tasks[closing_task(schedule, thread)].stages.is_empty()
+    }
+}
+
+pub spec fn closing_task(schedule: Schedule, thread: Int) -> Int {
+  schedule.tasks.size - schedule.threads + thread
+}
+
+spec fn are_tasks_of(tasks: [Task], task_of_stage: [Size], stages: [Stage]) -> Bool {
+  stages.size <= task_of_stage.size
+    and (every id in 0..stages.size {
+      task_of_stage[id] < tasks.size and any own in tasks[task_of_stage[id]].stages { own == id }
+    })
+    and every number, task in tasks {
+      is_rising(task.stages) and every id in task.stages {
+        id < stages.size and task_of_stage[id] == number and stages[id].thread == task.thread
+      }
+    }
+}
+
+pub fn Schedule.new(division: Division, take task_of_stage: List<Size>) -> Schedule {
+  proved require keeps_threads(task_of_stage, division.stages)
+
+  claim is_schedule_of(result, division) and result.task_of_stage == old task_of_stage
 
   var tasks = List<Task>()
   for id, stage in division.stages {
+    invariant are_tasks_of(tasks, task_of_stage, division.stages[..id])
+    invariant every task in tasks { task.thread < division.threads }
+
     tasks.grow_to(task_of_stage[id] + 1, Task { thread: 0, stages: [] })
     edit task = tasks[task_of_stage[id]]
     task.thread = stage.thread
     task.stages.push(id)
   }
 
-  for thread in 0..division.threads { tasks.push(Task { thread, stages: [] }) }
-  Schedule { threads: division.threads, tasks }
+  tasks.append(List.filled_by(division.threads, thread => Task { thread, stages: [] }))
+  Schedule { threads: division.threads, tasks, task_of_stage }
 }
 
 // Returns a task for each stage, so that barriers can come between the levels.
@@ -52,7 +97,7 @@ pub fn Schedule.tasks_by_thread(self) -> List<List<Size>> {
 
 // What the grouping needs to know of a stage. `needs` has the last that it imports from on each of
 // the other threads.
-data Outline { work: Int, needs: List<Size> = [], is_needed: Bool = false }
+data Outline { work: Int, needs: Map<Size, Size> = Map(), is_needed: Bool = false }
 
 // Tries several sizes of task. A grain of 1 says that signals cost nothing, so nothing is grouped.
 pub fn group(
@@ -61,6 +106,9 @@ pub fn group(
   imports: [List<Import>],
   grain: Grain,
 ) -> Grouping {
+  claim keeps_threads(result.task_of_stage, division.stages)
+  claim division.threads == 1 or follows(result.task_of_stage, imports)
+
   var outlines = division.stages.map(stage => Outline { work: stage.work(leftovers) })
   if division.threads == 1 {
     return Grouping {
@@ -69,60 +117,295 @@ pub fn group(
     }
   }
 
-  for of_thread in imports {
-    var latest = List.filled(division.threads, -1)
-    for together in of_thread.chunks_by(one => one.reader) {
-      var needs = Map<Size, Size>()
-      for one in together {
-        sender = division.stages[one.source].thread
-        if one.source <= latest[sender] { continue }
-        latest[sender] = one.source
-        needs[sender] = one.source
-      }
-
-      outlines[together[0].reader].needs = needs.values()
-      for _, source in needs { outlines[source].is_needed = true }
+  for at, of_thread in imports {
+    invariant outlines.size == division.stages.size
+      and are_on_their_threads(outlines, division.stages)
+    invariant every done in imports[..at] {
+      every one in done { is_among_needs(one, outlines, division.stages) }
     }
+
+    add_needs(division.stages, of_thread, edit outlines)
   }
 
+  mark_needed(division, edit outlines)
   signal_cost = 12 * (grain - 1)
   groupings =
     [1, 2, 4, 8].map(size => rehearse(division, outlines, signal_cost, size * signal_cost))
   groupings.min_by(grouping => grouping.time) else panic("several were tried")
 }
 
-// Has the threads start a task each in turn. A task goes on for as long as what it imports was
-// ready when it started, or until it has done `enough` and another thread needs its rows.
-fn rehearse(division: Division, outlines: [Outline], signal_cost: Int, enough: Int) -> Grouping {
-  never_ready = Int.max_value()
-  queues = division.stages_by_thread()
-  var taken = List.filled(queues.size, 0), clocks = List.filled(queues.size, 0)
-  var ready_at = List.filled(outlines.size, never_ready)
-  var task_of_stage = List.filled(outlines.size, Size(0)), tasks = 0, left = outlines.size
-  while left > 0 {
-    for thread, queue in queues {
-      var start = clocks[thread], work = 0, count = 0
-      for id in queue[taken[thread]..] {
-        ready = outlines[id].needs.map(source => ready_at[source]).max() else 0
-        if ready == never_ready or (count > 0 and (ready > start or signal_cost == 0)) { break }
-        start = max(start, ready)
-        work += outlines[id].work
-        count += 1
-        if work >= enough and outlines[id].is_needed { break }
-      }
+// Whether each import is computed in an earlier task than it's read in.
+pub spec fn follows(task_of_stage: [Size], imports: [List<Import>]) -> Bool {
+  every of_thread in imports {
+    every one in of_thread {
+      max(one.source, one.reader) < task_of_stage.size
+        and task_of_stage[one.source] < task_of_stage[one.reader]
+    }
+  }
+}
 
-      if count == 0 { continue }
-      clocks[thread] = start + work + signal_cost
-      for id in queue[taken[thread]..][..count] {
-        task_of_stage[id] = tasks
-        ready_at[id] = clocks[thread] + signal_cost / 2
-      }
+spec fn are_on_their_threads(outlines: [Outline], stages: [Stage]) -> Bool {
+  every outline in outlines {
+    every sender, source in outline.needs {
+      source < stages.size and stages[source].thread == sender
+    }
+  }
+}
 
-      taken[thread] += count
-      left -= count
-      tasks += 1
+spec fn is_among_needs(one: Import, outlines: [Outline], stages: [Stage]) -> Bool {
+  one.reader < outlines.size
+    and one.source < stages.size
+    and outlines[one.reader].needs.get(stages[one.source].thread) is some(last)
+    and last >= one.source
+}
+
+fn add_needs(stages: [Stage], imports: [Import], edit outlines: [Outline]) {
+  proved require are_on_their_threads(outlines, stages)
+
+  claim are_on_their_threads(outlines, stages)
+  claim every one: Import {
+    if imports.has(one) or is_among_needs(one, old outlines, stages) {
+      is_among_needs(one, outlines, stages)
     }
   }
 
-  Grouping { task_of_stage, time: clocks.max() else 0 }
+  for at, one in imports {
+    invariant are_on_their_threads(outlines, stages)
+    invariant every done: Import {
+      if imports[..at].has(done) or is_among_needs(done, old outlines, stages) {
+        is_among_needs(done, outlines, stages)
+      }
+    }
+
+    edit last = outlines[one.reader].needs.get_or_insert(stages[one.source].thread, one.source)
+    last = max(last, one.source)
+  }
+}
+
+// Marks the stages that another thread has to wait for.
+fn mark_needed(division: Division, edit outlines: [Outline]) {
+  claim every id in 0..outlines.size { identical(outlines[id].needs, (old outlines)[id].needs) }
+
+  for ids in division.stages_by_thread() {
+    var latest = List.filled(division.threads, -1)
+    for reader in ids {
+      for (sender, source) in outlines[reader].needs.map((sender, source) => (sender, source)) {
+        if source <= latest[sender] { continue }
+        latest[sender] = source
+        outlines[source].is_needed = true
+      }
+    }
+  }
+}
+
+// Has the threads start a task each in turn. A task goes on for as long as what it imports was
+// ready when it started, or until it has done `enough` and another thread needs its rows.
+fn rehearse(division: Division, outlines: [Outline], signal_cost: Int, enough: Int) -> Grouping {
+  require outlines.size == division.stages.size
+
+  claim keeps_threads(result.task_of_stage, division.stages)
+  claim every id, outline in outlines {
+    every _, source in outline.needs {
+      source < outlines.size and result.task_of_stage[source] < result.task_of_stage[id]
+    }
+  }
+
+  queues = division.stages_by_thread()
+  sizes = queues.map(queue => Size(queue.size))
+  var progress = Progress {
+    taken: List.filled(queues.size, 0),
+    ready_at: List.filled(outlines.size, none),
+    task_of_stage: List.filled(outlines.size, 0),
+  }
+
+  var clocks = List.filled(queues.size, 0)
+  while progress.taken != sizes {
+    invariant are_taken(progress, queues) and is_in_order(progress, outlines, division.stages)
+
+    for thread, queue in queues {
+      invariant are_taken(progress, queues) and is_in_order(progress, outlines, division.stages)
+
+      left = queue[progress.taken[thread]..]
+      (count, end) =
+        next_task(left, outlines, progress.ready_at, clocks[thread], signal_cost, enough)
+      if count == 0 { continue }
+      clocks[thread] = end
+      spec before = progress
+      progress.add_task(thread, left[..count], end + signal_cost / 2)
+      proof task_keeps_order(
+        before,
+        progress,
+        thread,
+        left[..count],
+        queues,
+        outlines,
+        division.stages,
+      )
+    }
+  }
+
+  prove every id in 0..outlines.size { progress.ready_at[id] is not none } by {
+    thread = division.stages[id].thread
+    prove progress.taken[thread] == queues[thread].size and queues[thread].has(Size(id))
+  }
+
+  Grouping { task_of_stage: take progress.task_of_stage, time: clocks.max() else 0 }
+}
+
+// How far a rehearsal has got. Each thread has `taken` so many of its stages, and other threads can
+// read a stage's rows from the time that it's `ready_at`.
+data Progress {
+  taken: List<Size>,
+  ready_at: List<Int?>,
+  task_of_stage: List<Size>,
+  tasks: Size = 0,
+}
+
+fn Progress.add_task(edit self, thread: Size, ids: [Size], ready: Int) {
+  claim has_added(old self, self, thread, ids)
+
+  for at, id in ids {
+    invariant has_given_task(old self, self, ids[..at])
+
+    @task_of_stage[id] = @tasks
+    @ready_at[id] = ready
+  }
+
+  @taken[thread] += ids.size
+  @tasks += 1
+}
+
+spec fn has_added(before: Progress, after: Progress, thread: Size, ids: [Size]) -> Bool {
+  has_given_task(before, after, ids)
+    and after.tasks == before.tasks + 1
+    and after.taken.size == before.taken.size
+    and every other, count in before.taken {
+      after.taken[other] == if other == thread { count + ids.size } else { count }
+    }
+}
+
+spec fn has_given_task(before: Progress, after: Progress, ids: [Size]) -> Bool {
+  after.ready_at.size == before.ready_at.size
+    and after.task_of_stage.size == before.task_of_stage.size
+    and every id in 0..min(after.ready_at.size, after.task_of_stage.size) {
+      if any own in ids { own == id } {
+        after.ready_at[id] is not none and after.task_of_stage[id] == before.tasks
+      } else {
+        after.ready_at[id] == before.ready_at[id]
+          and after.task_of_stage[id] == before.task_of_stage[id]
+      }
+    }
+}
+
+proof fn task_keeps_order(
+  before: Progress,
+  after: Progress,
+  thread: Size,
+  ids: [Size],
+  queues: [List<Size>],
+  outlines: [Outline],
+  stages: [Stage],
+) {
+  require every one, queue in queues { are_stages_of(one, queue, stages) }
+  require are_taken(before, queues),
+    is_in_order(before, outlines, stages),
+    has_added(before, after, thread, ids)
+  require thread < queues.size, ids.is_prefix_of(queues[thread][before.taken[thread]..])
+  require every id in ids {
+    id < outlines.size and are_grouped(outlines[id].needs, before.ready_at)
+  }
+
+  claim are_taken(after, queues) and is_in_order(after, outlines, stages)
+
+  prove every at in 0..ids.size { ids[at] == queues[thread][before.taken[thread] + at] }
+  prove every id in ids { stages[id].thread == thread and before.ready_at[id] is none }
+  prove every at, id in queues[thread] {
+    ids.has(id) == (before.taken[thread] <= at < after.taken[thread])
+  } by {
+    prove if before.taken[thread] <= at < after.taken[thread] {
+      ids[at - before.taken[thread]] == id
+    }
+  }
+
+  prove are_taken(after, queues)
+  prove every id in ids {
+    every first in 0..id {
+      stages[first].thread != thread or after.ready_at[first] is not none
+    }
+  }
+}
+
+// Returns how many of the stages that are `left` a thread does in its next task, and when that
+// ends.
+fn next_task(
+  left: [Size],
+  outlines: [Outline],
+  ready_at: [Int?],
+  clock: Int,
+  signal_cost: Int,
+  enough: Int,
+) -> (Size, Int) {
+  claim result.0 <= left.size and every id in left[..result.0] {
+    id < outlines.size and are_grouped(outlines[id].needs, ready_at)
+  }
+
+  var start = clock, work = 0, count: Size = 0
+  for at, id in left {
+    invariant count == at and every done in left[..at] {
+      done < outlines.size and are_grouped(outlines[done].needs, ready_at)
+    }
+
+    ready = last_ready(outlines[id].needs, ready_at) else break
+    if count > 0 and (ready > start or signal_cost == 0) { break }
+    start = max(start, ready)
+    work += outlines[id].work
+    count += 1
+    if work >= enough and outlines[id].is_needed { break }
+  }
+
+  (count, start + work + signal_cost)
+}
+
+// Returns none if one of them has no task yet.
+fn last_ready(needs: Map<Size, Size>, ready_at: [Int?]) -> Int? {
+  claim if result is not none { are_grouped(needs, ready_at) }
+
+  var last = 0
+  for _, source in needs { last = max(last, try ready_at[source]) }
+  last
+}
+
+spec fn are_grouped(needs: Map<Size, Size>, ready_at: [Int?]) -> Bool {
+  every _, source in needs { source < ready_at.size and ready_at[source] is not none }
+}
+
+// Whether just the first `taken` stages of each queue have a task.
+spec fn are_taken(progress: Progress, queues: [List<Size>]) -> Bool {
+  progress.taken.size == queues.size and every thread, queue in queues {
+    progress.taken[thread] <= queue.size and every at, id in queue {
+      id < progress.ready_at.size
+        and (progress.ready_at[id] is not none) == (at < progress.taken[thread])
+    }
+  }
+}
+
+// Whether each stage that has a task comes after those that it needs, and its thread's earlier
+// ones.
+spec fn is_in_order(progress: Progress, outlines: [Outline], stages: [Stage]) -> Bool {
+  (ready_at, task_of_stage) = (progress.ready_at, progress.task_of_stage)
+  task_of_stage.size == ready_at.size == outlines.size == stages.size
+    and every id in 0..stages.size {
+      if ready_at[id] is not none {
+        task_of_stage[id] < progress.tasks
+          and are_grouped(outlines[id].needs, ready_at)
+          and (every _, source in outlines[id].needs { task_of_stage[source] < task_of_stage[id] })
+          and every first in 0..id {
+            if stages[first].thread == stages[id].thread {
+              ready_at[first] is not none and task_of_stage[first] <= task_of_stage[id]
+            } else {
+              ready_at[first] is none or task_of_stage[first] != task_of_stage[id]
+            }
+          }
+      }
+    }
 }

@@ -3,7 +3,7 @@ import ./samples { FewThreads, Sample, SmallGrain }
 
 fn on_threads(threads: [Size]) -> Schedule {
   tasks = List.filled_by(threads.size, id => Task { thread: threads[id], stages: [] })
-  Schedule { threads: 3, tasks }
+  Schedule { threads: 3, tasks, task_of_stage: [] }
 }
 
 // The plain meaning of "imply": a search back from `last`, along waits and each thread's own order.
