@@ -72,23 +72,22 @@ the cores, though each barrier then costs a sleep, and the times in the report m
 
 **Proved** of the plan for signals, whatever the speeds of the threads, as long as each keeps its
 own order and its waits (src/waits.stet, src/plan.stet):
-- Every row is in a task, and is never computed before all the rows it reads. Nor is a panel.
+- Every row is in just one stage, and every stage is in just one task, which is its own thread's.
+- A row is never computed before all the rows it reads. Nor is a panel. A row's panels are made on
+  its thread, in the order of their columns, before it.
+- No thread's closing task starts until every row has been computed.
 - A wait is removed only when the remaining waits and each thread's own order imply it.
 - Every wait that the others imply is removed: without any one that remains, its task could start
   too early.
 - The reduction adds no wait, and the remaining waits have no cycle.
 
 **Checked on every run:**
-- The tasks and their stages are in order. The planner would stop with a panic if they weren't, and
-  the first and last proofs rest on that check.
 - At every step, each method's displacements match the single-threaded solve bit for bit, and that
   matches plain forward substitution, or none are printed.
 - Where the loads were kept in place of the displacements, they're solved again for printing. The
   results have the 64-bit fingerprint of those that were checked, or the output stops before them.
 
 **Only tested:**
-- No row is assigned twice, a task has only its own thread's stages, and a plan's closing waits cover
-  the whole solve.
 - Bands, panels and blocks give the bits of plain forward substitution at every step.
 - The threads follow the plan or the barriers, pass each other the right numbers and don't hang.
   They're run in many simulated orders, and for real against a solve written in Python, on x86-64

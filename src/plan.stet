@@ -8,9 +8,9 @@ import ./layout { Layout }
 import ./levels { Levels, are_levels_of }
 import ./matrix { Matrix }
 import ./partition { Grain, Partition, ThreadCount }
-import ./schedule { Grouping, Schedule, keeps_threads }
-import ./timeline { is_needed }
-import ./waits { Waits }
+import ./schedule { Grouping, Schedule, follows_reads, is_schedule_of, keeps_threads }
+import ./timeline { are_enough, is_reduction }
+import ./waits { Waits, look_back }
 
 // Barriers and signals run the same stages on the same threads, but in different tasks.
 pub data Plan {
@@ -21,6 +21,17 @@ pub data Plan {
   grouped_jobs: Jobs,
   direct: Waits,
   kept: Waits,
+}
+
+// What's proved of every plan, and so of the one that runs.
+pub spec fn is_plan_for(plan: Plan, matrix: Matrix) -> Bool {
+  plan.division.stage_of_row.size == matrix.size()
+    and is_schedule_of(plan.grouped, plan.division)
+    and look_back(plan.direct)
+    and are_enough(plan.direct, matrix, plan.division, plan.grouped)
+    and look_back(plan.kept)
+    and are_enough(plan.kept, matrix, plan.division, plan.grouped)
+    and is_reduction(plan.kept, plan.direct, plan.grouped.tasks)
 }
 
 // What's the same however the rows are divided.
@@ -37,22 +48,15 @@ type Cut = levels | strips | subtrees
 
 data Draft { division: Division, copied: List<List<Import>>, grouping: Grouping }
 
+spec fn is_draft_for(draft: Draft, matrix: Matrix) -> Bool {
+  reads_lower_levels(draft.division, matrix)
+    and supply(draft.copied, draft.division, matrix)
+    and keeps_threads(draft.grouping.task_of_stage, draft.division.stages)
+    and follows_reads(draft.grouping.task_of_stage, draft.division, matrix)
+}
+
 pub fn Plan.new(matrix: Matrix, max_threads: ThreadCount, grain: Grain) -> Plan {
-  // Every row is in a stage, and every stage is in a task.
-  claim every row: u32 {
-    if row < matrix.size() {
-      any stage in result.division.stages { stage.rows.has(row) }
-    }
-  }
-
-  claim every id in 0..result.division.stages.size {
-    any task in result.grouped.tasks { task.stages.has(id) }
-  }
-
-  // Every wait that the others imply is removed.
-  claim every id in 0..result.kept.size {
-    every source in result.kept[id] { is_needed(result.grouped.tasks, result.kept, id, source) }
-  }
+  claim is_plan_for(result, matrix)
 
   levels = Levels(matrix)
   panels = chains.find(matrix, levels.level_of)
@@ -78,9 +82,7 @@ pub fn Plan.new(matrix: Matrix, max_threads: ThreadCount, grain: Grain) -> Plan 
 fn Survey.quickest_draft(self, max_threads: ThreadCount, grain: Grain) -> Draft {
   proved require is_sound(self)
 
-  claim reads_lower_levels(result.division, @matrix)
-    and supply(result.copied, result.division, @matrix)
-  claim keeps_threads(result.grouping.task_of_stage, result.division.stages)
+  claim is_draft_for(result, @matrix)
 
   by_levels = partition.by_levels(@matrix, @levels, max_threads, grain)
   threads = by_levels.threads()
@@ -98,9 +100,7 @@ fn Survey.quickest_draft(self, max_threads: ThreadCount, grain: Grain) -> Draft 
 fn Survey.draft(self, take rows: Partition, grain: Grain) -> Draft {
   proved require is_sound(self)
 
-  claim reads_lower_levels(result.division, @matrix)
-    and supply(result.copied, result.division, @matrix)
-  claim keeps_threads(result.grouping.task_of_stage, result.division.stages)
+  claim is_draft_for(result, @matrix)
 
   division = Division(@levels, @panels, rows)
   copied = imports.find(division, @leftovers)

@@ -9,7 +9,7 @@ import io
 import ./answers { Answer, Workspace }
 import ./counters { Turns, Waiter }
 import ./matrix { Matrix }
-import ./plan { Plan }
+import ./plan { Plan, is_plan_for }
 import ./steps { BadLoads, Lines, Loads, StepReader, have_same_bits }
 import ./team { Mailboxes, Member, Team, Waiting }
 
@@ -141,6 +141,8 @@ type Rounds {
 
 // Fails with the first Problem.
 pub fn solve(matrix: Matrix, plan: Plan, take input: io.Reader) -> Outcome {
+  proved require is_plan_for(plan, matrix)
+
   slots = plan.layout.slots()
   steps_per_batch = max(slots_per_batch / slots, 1)
   solve_in_batches(

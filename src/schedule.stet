@@ -1,7 +1,7 @@
 // Groups each thread's stages into *tasks*. A thread waits only before a task and signals only
 // after one, and passing numbers between cores takes as long as thousands of entries. So where rows
 // are read mostly in one direction, threads do several levels at a time, each behind the other.
-import ./division { Division, Stage, are_stages_of }
+import ./division { Division, Stage, are_stages_of, reads }
 import ./imports { Import }
 import ./lists { is_rising }
 import ./matrix { Matrix }
@@ -58,6 +58,21 @@ spec fn are_tasks_of(tasks: [Task], task_of_stage: [Size], stages: [Stage]) -> B
     and every number, task in tasks {
       is_rising(task.stages) and every id in task.stages {
         id < stages.size and task_of_stage[id] == number and stages[id].thread == task.thread
+      }
+    }
+}
+
+// Whether each row that a stage reads is in an earlier stage, of the same task or an earlier one.
+pub spec fn follows_reads(task_of_stage: [Size], division: Division, matrix: Matrix) -> Bool {
+  division.stage_of_row.size == matrix.size()
+    and task_of_stage.size == division.stages.size
+    and every id, stage in division.stages {
+      every row: u32 {
+        if reads(matrix, stage, row) {
+          row < division.stage_of_row.size
+            and division.stage_of_row[row] < id
+            and task_of_stage[division.stage_of_row[row]] <= task_of_stage[id]
+        }
       }
     }
 }

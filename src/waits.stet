@@ -1,204 +1,188 @@
 // Works out which tasks have to wait for which, and removes the waits that others imply.
-import ./division { Division, Stage, reads }
+import ./division { Division, reads }
 import ./matrix { Matrix }
-import ./schedule { Schedule, Task }
+import ./schedule { Schedule, Task, closing_task, follows_reads, is_schedule_of }
 import ./lists { is_rising }
 import ./timeline {
-  Span, ends_before, is_needed, keeps_other_waits, keeps_thread_order, keeps_waits,
+  Span, are_enough, ends_before, is_needed, is_right, keeps_other_waits, keeps_thread_order,
+  keeps_waits,
 }
 
 // For each task, the tasks of other threads that must finish before it starts, in rising order.
 pub type Waits = List<List<Size>>
 
-// A row is never computed before all the rows it reads, and nor is a panel made.
-pub proof fn rows_follow_what_they_read(
+// Whether the waits of each task are for earlier tasks, in rising order.
+pub spec fn look_back(waits: [List<Size>]) -> Bool {
+  every id, sources in waits {
+    is_rising(sources) and every source in sources { source < id }
+  }
+}
+
+// Whether task `id` has a wait for each row of another thread that it reads.
+pub spec fn cover_reads(
+  sources: [Size],
+  id: Int,
   matrix: Matrix,
   division: Division,
   schedule: Schedule,
-  timeline: [Span],
-) {
-  require keeps_thread_order(timeline, schedule.tasks)
-  require keeps_waits(timeline, reduce(schedule, direct(matrix, division, schedule)))
-
-  claim every id, task in schedule.tasks {
-    every at in 0..task.stages.size {
-      every earlier: u32 {
-        if reads(matrix, division.stages[task.stages[at]], earlier) {
-          computes(division, task, at, earlier) or any owner in 0..id {
-            computes(division, schedule.tasks[owner], schedule.tasks[owner].stages.size, earlier)
-              and ends_before(timeline, owner, id)
-          }
-        }
-      }
-    }
-  }
-}
-
-// Whether one of the task's first `count` stages computes the row.
-spec fn computes(division: Division, task: Task, count: Int, row: u32) -> Bool {
-  any at in 0..count {
-    at < task.stages.size
-      and task.stages[at] < division.stages.size
-      and division.stages[task.stages[at]].rows.has(row)
-  }
-}
-
-// Whether all that task `id` reads is from its own earlier stages, from its thread's earlier tasks,
-// or from `sources`.
-spec fn is_ready(
-  matrix: Matrix,
-  division: Division,
-  tasks: [Task],
-  id: Int,
-  sources: [Size],
 ) -> Bool {
-  0 <= id < tasks.size and every at in 0..tasks[id].stages.size {
-    tasks[id].stages[at] < division.stages.size and every earlier: u32 {
-      if reads(matrix, division.stages[tasks[id].stages[at]], earlier) {
-        computes(division, tasks[id], at, earlier) or any owner in 0..id {
-          computes(division, tasks[owner], tasks[owner].stages.size, earlier)
-            and (tasks[owner].thread == tasks[id].thread or sources.has(owner))
-        }
+  every stage in schedule.tasks[id].stages {
+    every row: u32 {
+      if reads(matrix, division.stages[stage], row) {
+        owner = schedule.task_of_stage[division.stage_of_row[row]]
+        schedule.tasks[owner].thread == schedule.tasks[id].thread or sources.has(owner)
       }
     }
   }
 }
 
-// Whether each row that has an owner was computed by it, before stage `at` of task `id`.
-spec fn are_owners(owners: [Size?], division: Division, tasks: [Task], id: Int, at: Int) -> Bool {
-  every row: u32 {
-    if owners.get(row) is some(some(owner)) {
-      owner <= id
-        and owner < tasks.size
-        and computes(
-          division,
-          tasks[owner],
-          if owner == id { at } else { tasks[owner].stages.size },
-          row,
-        )
-    }
+// Whether task `id` has a wait for the last rows that each other thread has before it.
+spec fn cover_all(sources: [Size], id: Int, tasks: [Task]) -> Bool {
+  every other in 0..id {
+    tasks[other].stages.is_empty()
+      or tasks[other].thread == tasks[id].thread
+      or any source in sources {
+        other <= source < id and tasks[source].thread == tasks[other].thread
+      }
   }
 }
 
 // Returns a wait for each pair of tasks on different threads where one reads a row of the other.
 // A closing task waits for each other thread's last rows.
 pub fn direct(matrix: Matrix, division: Division, schedule: Schedule) -> Waits {
-  claim result.size == schedule.tasks.size
-  claim every sources in result { is_rising(sources) }
-  claim every id in 0..result.size { is_ready(matrix, division, schedule.tasks, id, result[id]) }
+  proved require is_schedule_of(schedule, division)
+    and follows_reads(schedule.task_of_stage, division, matrix)
+
+  claim result.size == schedule.tasks.size and look_back(result)
+  claim every id, sources in result { cover_reads(sources, id, matrix, division, schedule) }
+  claim are_enough(result, matrix, division, schedule)
+  claim never panics
 
   tasks = schedule.tasks
   var waits = Waits(), last_of_thread = Map<Size, Size>()
-  var owners = List<Size?>.filled(matrix.size(), none)
   for id, task in tasks {
-    invariant waits.size == id and are_owners(owners, division, tasks, id, 0)
-    invariant every done in 0..id { is_ready(matrix, division, tasks, done, waits[done]) }
+    invariant waits.size == id and look_back(waits)
+    invariant every done, sources in waits {
+      cover_reads(sources, done, matrix, division, schedule)
+        and (not tasks[done].is_closing() or cover_all(sources, done, tasks))
+    }
 
-    sources = task_waits(matrix, division, tasks, id, edit owners)
+    invariant every thread, last in last_of_thread { last < id and tasks[last].thread == thread }
+    invariant every done in 0..id {
+      tasks[done].is_closing()
+        or (last_of_thread.get(tasks[done].thread) is some(last) and last >= done)
+    }
+
     if task.is_closing() {
       waits.push(on_other_threads(tasks, task.thread, Set.of(last_of_thread.values())))
     } else {
       last_of_thread[task.thread] = id
-      waits.push(sources)
+      waits.push(task_waits(matrix, division, schedule, id))
     }
+  }
+
+  prove every timeline: [Span] {
+    if keeps_thread_order(timeline, tasks) and keeps_waits(timeline, waits) {
+      is_right(timeline, matrix, division, schedule)
+    }
+  } by {
+    covering_waits_are_enough(waits, timeline, matrix, division, schedule)
   }
 
   waits
 }
 
+proof fn covering_waits_are_enough(
+  waits: [List<Size>],
+  timeline: [Span],
+  matrix: Matrix,
+  division: Division,
+  schedule: Schedule,
+) {
+  require is_schedule_of(schedule, division),
+    follows_reads(schedule.task_of_stage, division, matrix)
+  require waits.size == schedule.tasks.size,
+    keeps_thread_order(timeline, schedule.tasks),
+    keeps_waits(timeline, waits)
+  require every id, sources in waits {
+    cover_reads(sources, id, matrix, division, schedule)
+      and (not schedule.tasks[id].stages.is_empty() or cover_all(sources, id, schedule.tasks))
+  }
+
+  claim is_right(timeline, matrix, division, schedule)
+
+  prove every id in 0..division.stages.size {
+    every thread in 0..schedule.threads {
+      ends_before(timeline, schedule.task_of_stage[id], closing_task(schedule, thread))
+    }
+  } by {
+    (task, closing) = (schedule.task_of_stage[id], closing_task(schedule, thread))
+    prove not schedule.tasks[task].stages.is_empty()
+    prove task < closing_task(schedule, 0) by {
+      prove task == closing_task(schedule, task - closing_task(schedule, 0))
+    }
+
+    prove cover_all(waits[closing], closing, schedule.tasks)
+  }
+}
+
 fn on_other_threads(tasks: [Task], thread: Size, sources: Set<Size>) -> List<Size> {
   claim every source in sources { tasks[source].thread == thread or result.has(source) }
   claim is_rising(result)
+    and every source in result { sources.has(source) and tasks[source].thread != thread }
 
   sources.keys().sorted().filter(source => tasks[source].thread != thread)
 }
 
-// `owners` has the task that computes each row, for the stages so far, and gets this task's too.
-fn task_waits(
-  matrix: Matrix,
-  division: Division,
-  tasks: [Task],
-  id: Size,
-  edit owners: [Size?],
-) -> List<Size> {
-  require id < tasks.size
-  proved require are_owners(owners, division, tasks, id, 0)
+fn task_waits(matrix: Matrix, division: Division, schedule: Schedule, id: Size) -> List<Size> {
+  require id < schedule.tasks.size
+  proved require is_schedule_of(schedule, division)
+    and follows_reads(schedule.task_of_stage, division, matrix)
 
-  claim is_ready(matrix, division, tasks, id, result) and is_rising(result)
-  claim are_owners(owners, division, tasks, id + 1, 0)
+  claim cover_reads(result, id, matrix, division, schedule)
+  claim is_rising(result) and every source in result { source < id }
 
-  var sources = Set<Size>()
-  for at, stage in tasks[id].stages {
-    invariant are_owners(owners, division, tasks, id, at)
-    invariant every done in 0..at {
-      tasks[id].stages[done] < division.stages.size and every earlier: u32 {
-        if reads(matrix, division.stages[tasks[id].stages[done]], earlier) {
-          computes(division, tasks[id], done, earlier) or any owner in 0..id {
-            computes(division, tasks[owner], tasks[owner].stages.size, earlier)
-              and sources.has(owner)
-          }
+  task = schedule.tasks[id]
+  var owners = Set<Size>()
+  for at, stage in task.stages {
+    invariant every owner in owners { owner <= id }
+    invariant every done in task.stages[..at] {
+      every row: u32 {
+        if reads(matrix, division.stages[done], row) {
+          owners.has(schedule.task_of_stage[division.stage_of_row[row]])
         }
       }
     }
 
-    add_owners_read(matrix, division.stages[stage], owners, edit sources)
-    set_owner(edit owners, division.stages[stage].rows, id)
+    add_owners(
+      division.stages[stage].rows_read(matrix),
+      division.stage_of_row,
+      schedule.task_of_stage,
+      edit owners,
+    )
   }
 
-  on_other_threads(tasks, tasks[id].thread, sources)
+  on_other_threads(schedule.tasks, task.thread, owners)
 }
 
-fn set_owner(edit owners: [Size?], rows: [u32], id: Size) {
-  claim owners.size == old owners.size
-  claim every row: u32 {
-    if row < owners.size {
-      owners[row] == (old owners)[row] or (owners[row] == id and rows.has(row))
-    }
+fn add_owners(rows: [u32], stage_of_row: [Size], task_of_stage: [Size], edit owners: Set<Size>) {
+  claim every owner: Size {
+    owners.has(owner)
+      == ((old owners).has(owner) or any row in rows { task_of_stage[stage_of_row[row]] == owner })
   }
-
-  for row in rows { owners[row] = id }
-}
-
-spec fn has_owner(owners: [Size?], row: u32, sources: Set<Size>) -> Bool {
-  owners.get(row) is some(some(owner)) and sources.has(owner)
-}
-
-fn add_owners_read(matrix: Matrix, stage: Stage, owners: [Size?], edit sources: Set<Size>) {
-  claim every source in old sources { sources.has(source) }
-  claim every earlier: u32 {
-    if reads(matrix, stage, earlier) { has_owner(owners, earlier, sources) }
-  }
-
-  for at, panel in stage.panels {
-    invariant every done in stage.panels[..at] {
-      every column in done.columns { has_owner(owners, column.row, sources) }
-    }
-
-    rows = panel.columns.map(column => column.row)
-    add_owners(owners, rows, edit sources)
-  }
-
-  for at, row in stage.rows {
-    invariant every done in stage.rows[..at] {
-      done < matrix.size()
-        and every earlier in matrix.reads(done) { has_owner(owners, earlier, sources) }
-    }
-
-    add_owners(owners, matrix.reads(row), edit sources)
-  }
-}
-
-fn add_owners(owners: [Size?], rows: [u32], edit sources: Set<Size>) {
-  claim every source in old sources { sources.has(source) }
-  claim every row in rows { has_owner(owners, row, sources) }
 
   // Neighboring rows mostly have the same owner.
   var last: Size? = none
-  for row in rows {
-    invariant if last is some(owner) { sources.has(owner) }
+  for at, row in rows {
+    invariant if last is some(owner) { owners.has(owner) }
+    invariant every owner: Size {
+      owners.has(owner)
+        == ((old owners).has(owner)
+          or any done in rows[..at] { task_of_stage[stage_of_row[done]] == owner })
+    }
 
-    owner = owners[row] else panic("a row is scheduled after the rows that it reads")
-    if owner != last { sources.add(owner) }
+    owner = task_of_stage[stage_of_row[row]]
+    if owner != last { owners.add(owner) }
     last = owner
   }
 }
@@ -220,7 +204,10 @@ spec fn is_true_at(timeline: [Span], tasks: [Task], clock: [Size], moment: Int) 
 // at each wait that's kept.
 pub fn reduce(schedule: Schedule, waits: Waits) -> Waits {
   require waits.size == schedule.tasks.size
-  proved require every sources in waits { is_rising(sources) }
+  proved require look_back(waits)
+    and every task in schedule.tasks { task.thread < schedule.threads }
+
+  claim never panics
 
   // A wait is removed only when the remaining waits and each thread's own order imply it.
   claim every timeline: [Span] {
