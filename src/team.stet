@@ -4,6 +4,7 @@ import ./jobs { Job }
 import ./layout { Layout }
 import ./plan { Plan }
 import ./schedule { Schedule }
+import ./signals { Errand, carry_out, errands_for }
 import ./waits { Waits }
 
 pub type Waiting = barriers | all_signals | reduced_signals
@@ -28,13 +29,7 @@ pub Mailbox is Mailboxes {
   }
 }
 
-// A wait ends at a thread's `nth` signal of the current step, of the `per_step` that it sends.
-data Wait { thread: Size, nth: Size, per_step: Size }
-
-// A task as its thread runs it. It signals only if another task waits for it.
-data Errand { waits: List<Wait>, task: Size, signals: Bool }
-
-type Signals { errands: List<List<Errand>>, sent: Counters }
+type Signals { errands: List<Errand>, sent: Counters }
 
 // What the threads share. Each way of waiting has its own mailboxes, so that one that comes too
 // early can't find the right numbers left by another.
@@ -42,6 +37,7 @@ pub type Team {
   barrier: Barrier,
   leavers: Counters,
   stages_of_thread: List<List<Size>>,
+  tasks_of_thread: List<List<Size>>,
   all: Signals,
   reduced: Signals,
 }
@@ -57,10 +53,14 @@ pub type Member {
 pub fn Member.new(thread: Size) -> Member { Member { thread } }
 
 pub fn Team.new(plan: Plan, spins: Size) -> Team {
+  claim carry_out(result.all.errands, plan.grouped.tasks, plan.direct)
+  claim carry_out(result.reduced.errands, plan.grouped.tasks, plan.kept)
+
   Team {
     barrier: Barrier(plan.division.threads, spins),
     leavers: Counters(count: 1, spins: spins),
     stages_of_thread: plan.division.stages_by_thread(),
+    tasks_of_thread: plan.grouped.tasks_by_thread(),
     all: Signals(plan.grouped, plan.direct, spins),
     reduced: Signals(plan.grouped, plan.kept, spins),
   }
@@ -80,25 +80,12 @@ pub fn mailboxes_for(plan: Plan) -> List<Mailbox> {
 }
 
 fn Signals.new(schedule: Schedule, waits: Waits, spins: Size) -> Signals {
-  tasks_of_thread = schedule.tasks_by_thread()
-  var is_awaited = List.filled(schedule.tasks.size, false)
-  for source in waits.flatten() { is_awaited[source] = true }
+  claim carry_out(result.errands, schedule.tasks, waits)
 
-  var wait_for_task = List<Wait?>.filled(schedule.tasks.size, none)
-  for thread, ids in tasks_of_thread {
-    senders = ids.filter(id => is_awaited[id])
-    for at, id in senders {
-      wait_for_task[id] = Wait { thread, nth: at + 1, per_step: senders.size }
-    }
+  Signals {
+    errands: errands_for(schedule, waits),
+    sent: Counters(count: schedule.threads, spins: spins),
   }
-
-  errands = tasks_of_thread.map(ids => ids.map(id => Errand {
-    waits: waits[id].map(source => wait_for_task[source] else panic("every task has a thread")),
-    task: id,
-    signals: is_awaited[id],
-  }))
-
-  Signals { errands, sent: Counters(count: schedule.threads, spins: spins) }
 }
 
 // Returns once every member has called it.
@@ -135,12 +122,13 @@ pub fn Team.solve(
   } else {
     signals = if waiting is :all_signals { @all } else { @reduced }
     step = member.steps[Int(waiting)]
-    for errand in signals.errands[member.thread] {
+    for task in @tasks_of_thread[member.thread] {
+      errand = signals.errands[task]
       for wait in errand.waits {
-        signals.sent.wait_for(wait.thread, step * wait.per_step + wait.nth, edit member.waiter)
+        signals.sent.wait_for(wait.thread, wait.target(step), edit member.waiter)
       }
 
-      run(plan.layout, plan.grouped_jobs.by_task[errand.task], waiting, edit loads, edit unknowns)
+      run(plan.layout, plan.grouped_jobs.by_task[task], waiting, edit loads, edit unknowns)
       if errand.signals { signals.sent.increment(member.thread) }
     }
   }
