@@ -49,7 +49,13 @@ pub fn Counters.increment_for_good(self, counter: Size) {
 
 inline fn Counters.get(self, counter: Size) -> Int { ProcessCounters.count(@ids.id(counter)) }
 
+// Whether a look at the counter has found at least that value.
+spec fn has_seen(counters: Counters, counter: Size, value: Size) -> Bool {
+  any ProcessCounters.count(id) returned seen { id == counters.ids.id(counter) and seen >= value }
+}
+
 pub fn Counters.wait_for(self, counter: Size, value: Size, edit waiter: Waiter) {
+  claim has_seen(self, counter, value)
   claim waiter.waits == old waiter.waits + 1
 
   waiter.waits += 1

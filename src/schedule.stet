@@ -105,9 +105,27 @@ pub fn Schedule.by_level(division: Division) -> Schedule {
 pub fn Task.is_closing(self) -> Bool { @stages.is_empty() }
 
 pub fn Schedule.tasks_by_thread(self) -> List<List<Size>> {
+  claim result.size == @threads
+    and every thread, ids in result { are_tasks_on(thread, ids, @tasks) }
+
   var ids = List.filled(@threads, List<Size>())
-  for id, task in @tasks { ids[task.thread].push(id) }
+  for id, task in @tasks {
+    invariant ids.size == @threads
+      and every thread, own in ids { are_tasks_on(thread, own, @tasks[..id]) }
+
+    ids[task.thread].push(id)
+  }
+
   ids
+}
+
+// Whether `ids` are just the thread's tasks, in order.
+pub spec fn are_tasks_on(thread: Int, ids: [Size], tasks: [Task]) -> Bool {
+  is_rising(ids)
+    and (every id in ids { id < tasks.size and tasks[id].thread == thread })
+    and every id, task in tasks {
+      task.thread != thread or any own in ids { own == id }
+    }
 }
 
 // What the grouping needs to know of a stage. `needs` has the last that it imports from on each of

@@ -3,8 +3,8 @@ import ./counters { Barrier, Counters, Waiter }
 import ./jobs { Job }
 import ./layout { Layout }
 import ./plan { Plan }
-import ./schedule { Schedule }
-import ./signals { Errand, carry_out, errands_for }
+import ./schedule { Schedule, are_tasks_on }
+import ./signals { Errand, carry_out, errands_for, exact_target }
 import ./waits { Waits }
 
 pub type Waiting = barriers | all_signals | reduced_signals
@@ -55,6 +55,9 @@ pub fn Member.new(thread: Size) -> Member { Member { thread } }
 pub fn Team.new(plan: Plan, spins: Size) -> Team {
   claim carry_out(result.all.errands, plan.grouped.tasks, plan.direct)
   claim carry_out(result.reduced.errands, plan.grouped.tasks, plan.kept)
+  claim every thread, ids in result.tasks_of_thread {
+    are_tasks_on(thread, ids, plan.grouped.tasks)
+  }
 
   Team {
     barrier: Barrier(plan.division.threads, spins),
@@ -108,35 +111,99 @@ pub fn Team.solve(
   edit loads: [F64],
   edit unknowns: [F64],
 ) {
-  if waiting is :barriers {
-    // A thread also attends the barriers of levels in which it has no rows.
-    var ids = @stages_of_thread[member.thread][..]
-    for level in 0..plan.division.levels {
-      if ids.first() is some(id) and plan.division.stages[id].level == level {
-        run(plan.layout, plan.level_jobs.by_task[id], waiting, edit loads, edit unknowns)
-        ids = ids[1..]
-      }
-
-      @meet(edit member)
-    }
-  } else {
-    signals = if waiting is :all_signals { @all } else { @reduced }
-    step = member.steps[Int(waiting)]
-    for task in @tasks_of_thread[member.thread] {
-      errand = signals.errands[task]
-      for wait in errand.waits {
-        signals.sent.wait_for(wait.thread, wait.target(step), edit member.waiter)
-      }
-
-      run(plan.layout, plan.grouped_jobs.by_task[task], waiting, edit loads, edit unknowns)
-      if errand.signals { signals.sent.increment(member.thread) }
-    }
+  match waiting {
+    :barriers => @solve_by_levels(plan, edit member, edit loads, edit unknowns)
+    :all_signals => @solve_by_tasks(plan, @all, waiting, edit member, edit loads, edit unknowns)
+    :reduced_signals =>
+      @solve_by_tasks(plan, @reduced, waiting, edit member, edit loads, edit unknowns)
   }
 
   member.steps[Int(waiting)] += 1
 }
 
+// A thread also attends the barriers of levels in which it has no rows.
+fn Team.solve_by_levels(
+  self,
+  plan: Plan,
+  edit member: Member,
+  edit loads: [F64],
+  edit unknowns: [F64],
+) {
+  var ids = @stages_of_thread[member.thread][..]
+  for level in 0..plan.division.levels {
+    if ids.first() is some(id) and plan.division.stages[id].level == level {
+      run(plan.layout, plan.level_jobs.by_task[id], :barriers, edit loads, edit unknowns)
+      ids = ids[1..]
+    }
+
+    @meet(edit member)
+  }
+}
+
+fn Team.solve_by_tasks(
+  self,
+  plan: Plan,
+  signals: Signals,
+  waiting: Waiting,
+  edit member: Member,
+  edit loads: [F64],
+  edit unknowns: [F64],
+) {
+  // The thread does each of its tasks once, in order.
+  claim Signals.do_task.calls.size == @tasks_of_thread[old member.thread].size
+  claim before Signals.do_task(task: task) {
+    @tasks_of_thread[old member.thread].get(Signals.do_task.calls.size) == task
+  }
+
+  for task in @tasks_of_thread[member.thread] {
+    signals.do_task(plan, task, waiting, edit member, edit loads, edit unknowns)
+  }
+}
+
+fn Signals.do_task(
+  self,
+  plan: Plan,
+  task: Size,
+  waiting: Waiting,
+  edit member: Member,
+  edit loads: [F64],
+  edit unknowns: [F64],
+) {
+  // The task runs only after all of its waits.
+  claim before run(_, job) {
+    job == plan.grouped_jobs.by_task[task] and every wait in @errands[task].waits {
+      any Counters.wait_for(counters, counter, value) returned _ {
+        counters == @sent
+          and counter == wait.thread
+          and value == exact_target(wait, old member.steps[Int(waiting)])
+      }
+    }
+  }
+
+  // It runs once, and then signals if it's awaited.
+  claim run.calls.size == 1 and Counters.increment.calls.size == Int(@errands[task].signals)
+  claim before Counters.increment(counters, counter) {
+    counters == @sent and counter == old member.thread and run returned _
+  }
+
+  // The thread makes no other wait, and counts each.
+  claim Counters.wait_for.calls.size == @errands[task].waits.size
+  claim member.waiter.waits == old member.waiter.waits + @errands[task].waits.size
+
+  errand = @errands[task]
+  for wait in errand.waits {
+    @sent.wait_for(wait.thread, wait.target(member.steps[Int(waiting)]), edit member.waiter)
+  }
+
+  run(plan.layout, plan.grouped_jobs.by_task[task], waiting, edit loads, edit unknowns)
+  if errand.signals { @sent.increment(member.thread) }
+}
+
 fn run(layout: Layout, job: Job, waiting: Waiting, edit loads: [F64], edit unknowns: [F64]) {
+  // It collects all its parcels before it computes, and posts only after.
+  claim before Layout.compute { Mailboxes.collect.calls.size == job.parcels.size }
+  claim before Mailboxes.post { Layout.compute returned _ }
+
   for parcel in job.parcels {
     Mailboxes.collect(
       mailbox_id(parcel.mailbox, waiting),
