@@ -22,7 +22,8 @@ pub spec fn is_held(row: u32, id: Int, thread: Int, imports: [Import], division:
       or any one in imports { one.row == row and one.reader <= id })
 }
 
-// Whether these are rows that the thread really reads, in the order of their readers.
+// Whether these are other threads' rows that the thread really reads, in the order of their
+// readers.
 pub spec fn are_imports_of(
   thread: Int,
   imports: [Import],
@@ -34,6 +35,7 @@ pub spec fn are_imports_of(
       and one.source == division.stage_of_row[one.row]
       and one.reader < division.stages.size
       and division.stages[one.reader].thread == thread
+      and division.stages[one.source].thread != thread
       and reads(leftovers, division.stages[one.reader], one.row)
       and every before in 0..at { imports[before].reader <= one.reader }
   }
@@ -110,13 +112,8 @@ fn of_thread(
 
       if last_holder[row] == thread { continue }
       last_holder[row] = thread
-      imports.push(Import { source: division.stage_of_row[row], reader, row })
-    }
-
-    for row in division.stages[reader].rows {
-      invariant are_holders(last_holder, thread, imports, division)
-
-      last_holder[row] = thread
+      source = division.stage_of_row[row]
+      if division.stages[source].thread != thread { imports.push(Import { source, reader, row }) }
     }
   }
 

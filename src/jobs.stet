@@ -1,9 +1,8 @@
 // What each task does when it runs. A thread has its own list of unknowns, so it needs copies of
-// the other threads' rows that it reads. Those travel through *mailboxes*. Taking a mailbox's lock
-// costs as much as a wait, so each parcel brings all that the sender has ready for the reader.
-import ./imports { Import }
+// the other threads' rows that it reads. Those travel through *mailboxes*.
 import ./layout { Layout, Passes }
 import ./schedule { Schedule }
+import ./shipments { Shipment }
 
 // The numbers from `offset` on in a mailbox, and the slots that they're for.
 pub data Parcel { mailbox: Size, offset: Size, slots: List<u32> }
@@ -21,7 +20,7 @@ pub type Jobs {
   pub readonly mailboxes: Size = 0,
 }
 
-pub fn Jobs.new(schedule: Schedule, layout: Layout, imports: [List<Import>]) -> Jobs {
+pub fn Jobs.new(schedule: Schedule, layout: Layout, shipments: [Shipment]) -> Jobs {
   var jobs = Jobs { copies: List.filled(schedule.threads, []) }
   for task in schedule.tasks {
     var passes = Passes {}
@@ -33,34 +32,15 @@ pub fn Jobs.new(schedule: Schedule, layout: Layout, imports: [List<Import>]) -> 
     jobs.by_task.push(Job { thread: task.thread, passes })
   }
 
-  for of_thread in imports {
-    between_tasks = of_thread.map(one => Import {
-      source: schedule.task_of_stage[one.source],
-      reader: schedule.task_of_stage[one.reader],
-      row: one.row,
-    })
-
-    for _, from_sender in between_tasks.group_by(one => schedule.tasks[one.source].thread) {
-      jobs.add_parcels(from_sender, layout.slot_of_row)
-    }
+  for shipment in shipments {
+    jobs.add_parcel(
+      shipment.source,
+      shipment.reader,
+      shipment.rows.map(row => layout.slot_of_row[row]),
+    )
   }
 
   jobs
-}
-
-// `imports` are all that one thread reads of another's, between tasks, in the order of their
-// readers.
-fn Jobs.add_parcels(edit self, imports: [Import], slot_of_row: [u32]) {
-  var by_source = copy imports, sent = 0
-  by_source.sort_by_int(one => one.source)
-  for together in imports.chunks_by(one => one.reader) {
-    // The reader has to wait for this task anyway.
-    source = together.map(one => one.source).max() else panic("a chunk isn't empty")
-    ready = by_source.partition_point(one => one.source <= source)
-    if ready <= sent { continue }
-    @add_parcel(source, together[0].reader, by_source[sent..ready].map(one => slot_of_row[one.row]))
-    sent = ready
-  }
 }
 
 fn Jobs.add_parcel(edit self, source: Size, reader: Size, take slots: List<u32>) {

@@ -2,13 +2,14 @@
 import parallel
 import ./chains { Panel, are_apart, are_leftovers, has_piece, is_whole }
 import ./division { Division, reads, reads_lower_levels }
-import ./imports { Import, supply }
+import ./imports { Import, are_imports_of, supply }
 import ./jobs { Jobs }
 import ./layout { Layout }
 import ./levels { Levels, are_levels_of }
 import ./matrix { Matrix }
 import ./partition { Grain, Partition, ThreadCount }
 import ./schedule { Grouping, Schedule, follows_reads, is_schedule_of, keeps_threads }
+import ./shipments
 import ./timeline { are_enough, is_reduction }
 import ./waits { Waits, look_back }
 
@@ -51,6 +52,7 @@ data Draft { division: Division, copied: List<List<Import>>, grouping: Grouping 
 spec fn is_draft_for(draft: Draft, matrix: Matrix) -> Bool {
   reads_lower_levels(draft.division, matrix)
     and supply(draft.copied, draft.division, matrix)
+    and (every thread, own in draft.copied { are_imports_of(thread, own, draft.division, matrix) })
     and keeps_threads(draft.grouping.task_of_stage, draft.division.stages)
     and follows_reads(draft.grouping.task_of_stage, draft.division, matrix)
 }
@@ -72,8 +74,9 @@ pub fn Plan.new(matrix: Matrix, max_threads: ThreadCount, grain: Grain) -> Plan 
   )
 
   kept = waits.reduce(grouped, direct)
-  level_jobs = Jobs(Schedule.by_level(division), layout, copied)
-  grouped_jobs = Jobs(grouped, layout, copied)
+  by_level = Schedule.by_level(division)
+  level_jobs = Jobs(by_level, layout, shipments.find(matrix, division, by_level, copied))
+  grouped_jobs = Jobs(grouped, layout, shipments.find(matrix, division, grouped, copied))
   Plan { division, layout, level_jobs, grouped, grouped_jobs, direct, kept }
 }
 

@@ -1,0 +1,208 @@
+// Decides which task sends each imported row, and which receives it. Taking a mailbox's lock costs
+// as much as a wait, so each *shipment* brings all that the sender has ready for the reader.
+import ./division { Division, reads }
+import ./imports { Import, are_imports_of, supply }
+import ./matrix { Matrix }
+import ./schedule { Schedule, Task, is_schedule_of }
+
+// Task `source` sends these rows when it ends, and task `reader` receives them before it starts.
+pub data Shipment { source: Size, reader: Size, rows: List<u32> }
+
+spec fn task_of_row(row: u32, division: Division, schedule: Schedule) -> Size? {
+  schedule.task_of_stage.get(try division.stage_of_row.get(row))
+}
+
+// Whether the sender's thread has computed each of the rows by then, and the reader reads one of
+// the sender's own, and so comes after it.
+spec fn is_timely(
+  shipment: Shipment,
+  matrix: Matrix,
+  division: Division,
+  schedule: Schedule,
+) -> Bool {
+  tasks = schedule.tasks
+  max(shipment.source, shipment.reader) < tasks.size
+    and tasks[shipment.source].thread != tasks[shipment.reader].thread
+    and (any id, stage in division.stages {
+      schedule.task_of_stage.get(id) == shipment.reader and any row: u32 {
+        reads(matrix, stage, row) and task_of_row(row, division, schedule) == shipment.source
+      }
+    })
+    and every row in shipment.rows {
+      task_of_row(row, division, schedule) is some(task)
+        and task <= shipment.source
+        and tasks[task].thread == tasks[shipment.source].thread
+    }
+}
+
+// Whether each is timely, and each row that a stage reads is its own thread's or has come by then.
+pub spec fn deliver(
+  shipments: [Shipment],
+  matrix: Matrix,
+  division: Division,
+  schedule: Schedule,
+) -> Bool {
+  (every shipment in shipments { is_timely(shipment, matrix, division, schedule) })
+    and every id, stage in division.stages {
+      every row: u32 {
+        if reads(matrix, stage, row)
+            and division.stages[division.stage_of_row[row]].thread != stage.thread {
+          any shipment in shipments {
+            shipment.rows.has(row)
+              and shipment.reader <= schedule.task_of_stage[id]
+              and schedule.tasks[shipment.reader].thread == stage.thread
+          }
+        }
+      }
+    }
+}
+
+pub fn find(
+  matrix: Matrix,
+  division: Division,
+  schedule: Schedule,
+  imports: [List<Import>],
+) -> List<Shipment> {
+  proved require is_schedule_of(schedule, division) and supply(imports, division, matrix)
+  proved require every thread, own in imports { are_imports_of(thread, own, division, matrix) }
+
+  claim deliver(result, matrix, division, schedule)
+
+  var shipments = List<Shipment>()
+  for thread, own in imports {
+    invariant every shipment in shipments { is_timely(shipment, matrix, division, schedule) }
+    invariant every done in 0..thread {
+      every one in imports[done] { has_come(one, done, shipments, schedule) }
+    }
+
+    shipments.append(for_thread(matrix, division, schedule, thread, own))
+  }
+
+  shipments
+}
+
+spec fn has_come(one: Import, thread: Int, shipments: [Shipment], schedule: Schedule) -> Bool {
+  one.reader < schedule.task_of_stage.size and any shipment in shipments {
+    shipment.rows.has(one.row)
+      and shipment.reader <= schedule.task_of_stage[one.reader]
+      and schedule.tasks.get(shipment.reader)?.thread == thread
+  }
+}
+
+fn for_thread(
+  matrix: Matrix,
+  division: Division,
+  schedule: Schedule,
+  thread: Size,
+  imports: [Import],
+) -> List<Shipment> {
+  proved require is_schedule_of(schedule, division)
+    and are_imports_of(thread, imports, division, matrix)
+
+  claim every shipment in result { is_timely(shipment, matrix, division, schedule) }
+  claim every one in imports { has_come(one, thread, result, schedule) }
+
+  between_tasks = imports.map(one => Import {
+    source: schedule.task_of_stage[one.source],
+    reader: schedule.task_of_stage[one.reader],
+    row: one.row,
+  })
+
+  prove every one in between_tasks {
+    schedule.tasks[one.reader].thread == thread
+      and schedule.tasks[one.source].thread != thread
+      and task_of_row(one.row, division, schedule) == one.source
+  }
+
+  shipments = bundle_by_sender(between_tasks, schedule.tasks)
+  prove every at, one in imports { has_come(one, thread, shipments, schedule) } by {
+    prove is_shipped(between_tasks[at].row, between_tasks[at].reader, shipments)
+  }
+
+  shipments
+}
+
+fn bundle_by_sender(imports: [Import], tasks: [Task]) -> List<Shipment> {
+  proved require are_by_reader(imports)
+
+  claim every shipment in result { is_bundle_of(shipment, imports, tasks) }
+  claim every one in imports { is_shipped(one.row, one.reader, result) }
+
+  var shipments = List<Shipment>()
+  by_sender = imports.group_by(one => tasks[one.source].thread)
+  for sender, from_sender in by_sender {
+    invariant every shipment in shipments { is_bundle_of(shipment, imports, tasks) }
+    invariant every one in imports {
+      _rest.has(tasks[one.source].thread) or is_shipped(one.row, one.reader, shipments)
+    }
+
+    prove from_sender == imports.filter(one => tasks[one.source].thread == sender)
+    shipments.append(bundle(from_sender, tasks))
+  }
+
+  shipments
+}
+
+spec fn are_by_reader(imports: [Import]) -> Bool {
+  every second in 0..imports.size {
+    every first in 0..second { imports[first].reader <= imports[second].reader }
+  }
+}
+
+// Whether the shipment is between the tasks of one import, and has only rows that are ready.
+spec fn is_bundle_of(shipment: Shipment, imports: [Import], tasks: [Task]) -> Bool {
+  shipment.source < tasks.size
+    and (any one in imports {
+      one.source == shipment.source and one.reader == shipment.reader
+    })
+    and every row in shipment.rows {
+      any one in imports {
+        one.row == row
+          and one.source <= shipment.source
+          and tasks[one.source].thread == tasks[shipment.source].thread
+      }
+    }
+}
+
+spec fn is_shipped(row: u32, last: Int, shipments: [Shipment]) -> Bool {
+  any shipment in shipments { shipment.rows.has(row) and shipment.reader <= last }
+}
+
+// `imports` are all that one thread reads of another's, between tasks, in the order of their
+// readers.
+fn bundle(imports: [Import], tasks: [Task]) -> List<Shipment> {
+  proved require are_by_reader(imports)
+  proved require every one in imports {
+    one.source < tasks.size and tasks[one.source].thread == tasks[imports[0].source].thread
+  }
+
+  claim every shipment in result { is_bundle_of(shipment, imports, tasks) }
+  claim every one in imports { is_shipped(one.row, one.reader, result) }
+
+  var by_source = copy imports
+  by_source.sort_by_int(one => one.source)
+  var shipments = List<Shipment>(), sent = 0, first = 0
+  while first < imports.size {
+    invariant 0 <= sent <= by_source.size and 0 <= first <= imports.size
+    invariant every shipment in shipments { is_bundle_of(shipment, imports, tasks) }
+    invariant every one in by_source[..sent] {
+      first > 0 and is_shipped(one.row, imports[first - 1].reader, shipments)
+    }
+
+    invariant every one in imports[..first] { is_shipped(one.row, one.reader, shipments) }
+
+    // The reader has to wait for this task anyway.
+    reader = imports[first].reader
+    together = imports[first..][..imports[first..].partition_point(one => one.reader == reader)]
+    source = together.map(one => one.source).max() else panic("it has the first")
+    ready = by_source.partition_point(one => one.source <= source)
+    if ready > sent {
+      shipments.push(Shipment { source, reader, rows: by_source[sent..ready].map(one => one.row) })
+      sent = ready
+    }
+
+    first += together.size
+  }
+
+  shipments
+}
