@@ -3,13 +3,13 @@ import parallel
 import ./chains { Panel, are_apart, are_leftovers, has_piece, is_whole }
 import ./division { Division, reads, reads_lower_levels }
 import ./imports { Import, are_imports_of, supply }
-import ./jobs { Jobs }
+import ./jobs { Jobs, carry }
 import ./layout { Layout }
 import ./levels { Levels, are_levels_of }
 import ./matrix { Matrix }
 import ./partition { Grain, Partition, ThreadCount }
 import ./schedule { Grouping, Schedule, follows_reads, is_schedule_of, keeps_threads }
-import ./shipments
+import ./shipments { Shipment, deliver }
 import ./timeline { are_enough, is_reduction }
 import ./waits { Waits, look_back }
 
@@ -33,6 +33,10 @@ pub spec fn is_plan_for(plan: Plan, matrix: Matrix) -> Bool {
     and look_back(plan.kept)
     and are_enough(plan.kept, matrix, plan.division, plan.grouped)
     and is_reduction(plan.kept, plan.direct, plan.grouped.tasks)
+    and any sent: [Shipment] {
+      deliver(sent, matrix, plan.division, plan.grouped)
+        and carry(plan.grouped_jobs.by_task, sent, plan.layout.slot_of_row)
+    }
 }
 
 // What's the same however the rows are divided.
