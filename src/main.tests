@@ -56,6 +56,7 @@ test "prints only the reason when it can't solve" with scenarios {
   with_tool(() => {
     expect run_command("gone quake") == refused(2, "matrix: \"gone\": no such file or folder")
     expect run_command("frame gone") == refused(2, "loads: \"gone\": no such file or folder")
+    expect run_command("frame .").exit_code == 2
     expect run_command("quake frame")
       == refused(2, "matrix: line 1: expected %%MatrixMarket matrix coordinate real general")
     expect run_command("frame -", input: "1 2 3 4\n1 2\n")

@@ -2,8 +2,10 @@
 import system { FakeStdin }
 import ./answers { Unrepeatable }
 import ./decimals { Printer }
+import ./jobs { Jobs }
 import ./matrix { Entry }
 import ./samples { Dissection, FewThreads, Grid, Sample, SmallGrain, random_loads, with_pattern }
+import ./schedule { Schedule }
 import ./waits { Waits }
 
 // Returns the displacements. Rounds and spins are as short as they can be, so that a
@@ -129,6 +131,16 @@ test "without the waits, the results differ, and none are given" {
 
   careless = Plan { ..plan, kept: Waits.filled(plan.kept.size, []) }
   expect agrees(braced(), careless, random_loads(27)) fails :differs(:reduced_signals)
+}
+
+test "barriers and all signals are compared too" {
+  (matrix, plan) = (braced(), on_three_threads(braced()))
+  loads = random_loads(27)
+  careless = Plan { ..plan, direct: Waits.filled(plan.direct.size, []) }
+  expect agrees(matrix, careless, loads) fails :differs(:all_signals)
+
+  unsent = Jobs(Schedule.by_level(plan.division), plan.layout, [])
+  expect agrees(matrix, Plan { ..plan, level_jobs: unsent }, loads, 3) fails :differs(:barriers)
 }
 
 test "an answer that's off by one bit doesn't match" {
