@@ -4,6 +4,7 @@ import ./division { Division, reads }
 import ./imports { Import, are_imports_of, supply }
 import ./matrix { Matrix }
 import ./schedule { Schedule, Task, is_schedule_of }
+import ./timeline { Span, ends_before, is_right }
 
 // Task `source` sends these rows when it ends, and task `reader` receives them before it starts.
 pub data Shipment { source: Size, reader: Size, rows: List<u32> }
@@ -55,6 +56,21 @@ pub spec fn deliver(
         }
       }
     }
+}
+
+// No shipment is received before it has been sent.
+pub proof fn senders_end_first(
+  shipments: [Shipment],
+  timeline: [Span],
+  matrix: Matrix,
+  division: Division,
+  schedule: Schedule,
+) {
+  require is_schedule_of(schedule, division), division.stage_of_row.size == matrix.size()
+  require deliver(shipments, matrix, division, schedule),
+    is_right(timeline, matrix, division, schedule)
+
+  claim every shipment in shipments { ends_before(timeline, shipment.source, shipment.reader) }
 }
 
 pub fn find(

@@ -111,6 +111,16 @@ pub fn Team.solve(
   edit loads: [F64],
   edit unknowns: [F64],
 ) {
+  // Each way of waiting has its own signals, and its own count of steps.
+  claim waiting is :barriers or Team.solve_by_tasks.calls.size == 1
+  claim before Team.solve_by_tasks(signals: signals, waiting: same) {
+    same == waiting and signals == if waiting is :all_signals { @all } else { @reduced }
+  }
+
+  claim every way in 0..3 {
+    member.steps[way] == (old member).steps[way] + Int(way == Int(waiting))
+  }
+
   match waiting {
     :barriers => @solve_by_levels(plan, edit member, edit loads, edit unknowns)
     :all_signals => @solve_by_tasks(plan, @all, waiting, edit member, edit loads, edit unknowns)
