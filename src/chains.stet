@@ -82,14 +82,12 @@ pub fn find(matrix: Matrix, level_of: [Int]) -> List<Panel> {
 
   var panels = List<Panel>(), readers = List.filled(matrix.size(), u16(0)), first = 0
   while first < matrix.size() {
-    invariant readers.size == matrix.size() and every bits in readers { bits == 0 }
     invariant are_apart(panels) and every panel in panels {
       is_whole(panel, matrix, level_of) and panel.first_row + panel.rows <= first
     }
 
     var rows = 1
     while rows < most_rows and extends_chain(matrix, level_of, first, first + rows) {
-      invariant 1 <= rows <= most_rows and first + rows <= matrix.size()
       invariant every row in first..first + rows {
         level_of[first] <= level_of[row] and every earlier in matrix.reads(row) {
           earlier >= first or level_of[earlier] < level_of[first]
@@ -144,18 +142,7 @@ fn whole_panel(matrix: Matrix, first: Int, rows: Size, edit readers: [u16]) -> P
       every earlier in matrix.reads(row) { earlier >= first or read.has(earlier) }
     }
 
-    for at, earlier in matrix.reads(first + lane) {
-      invariant lists_readers(read, readers) and readers.size == old readers.size
-      invariant every one in read {
-        one < first and any row in first..first + rows { matrix.reads(row).has(one) }
-      }
-
-      invariant every row in first..first + lane {
-        every one in matrix.reads(row) { one >= first or read.has(one) }
-      }
-
-      invariant every done in 0..at { read.has(matrix.reads(first + lane)[done]) }
-
+    for earlier in matrix.reads(first + lane) {
       if earlier >= first { break }
       if readers[earlier] == 0 { read.push(earlier) }
       readers[earlier] |= u16(1) << lane
@@ -229,16 +216,6 @@ pub fn Panel.cut(self, level_of: [Int], thread_of_row: [u8]) -> List<(Int, Panel
         and every one in piece.1.columns { one.row < @columns[start].row }
     }
 
-    invariant every done in 0..start {
-      any piece in pieces { has_column(piece.1, @columns[done].row) }
-    }
-
-    invariant every second in 0..pieces.size {
-      every first in 0..second {
-        pieces[first].0 < pieces[second].0 and comes_before(pieces[first].1, pieces[second].1)
-      }
-    }
-
     has_changed = has_changed | (thread_of_row[column.row] != awaited)
     if level_of[column.row] < level { continue }
     if has_changed and at - start >= most_rows {
@@ -274,7 +251,6 @@ pub fn leftovers(matrix: Matrix, panels: [Panel]) -> Matrix {
 
   var first_columns = List.filled(matrix.size(), u32(0))
   for panel in panels {
-    invariant first_columns.size == matrix.size()
     invariant every row, first in first_columns {
       first == 0 or any one in panels { has_row(one, row) and one.first_row == first }
     }

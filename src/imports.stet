@@ -51,14 +51,6 @@ pub fn find(division: Division, leftovers: Matrix) -> List<List<Import>> {
     invariant all.size == thread
       and last_holder.size == division.stage_of_row.size
       and every holder in last_holder { holder < thread }
-    invariant every done, imports in all { are_imports_of(done, imports, division, leftovers) }
-    invariant every id, stage in division.stages {
-      every row: u32 {
-        if stage.thread < thread and reads(leftovers, stage, row) {
-          is_held(row, id, stage.thread, all[stage.thread], division)
-        }
-      }
-    }
 
     all.push(of_thread(division, leftovers, i16(thread), ids, edit last_holder))
   }
@@ -88,9 +80,6 @@ fn of_thread(
 
   var imports = List<Import>()
   for at, reader in ids {
-    invariant are_imports_of(thread, imports, division, leftovers)
-      and every one in imports { at > 0 and one.reader <= ids[at - 1] }
-    invariant are_holders(last_holder, thread, imports, division)
     invariant every id in ids[..at] {
       every row: u32 {
         if reads(leftovers, division.stages[id], row) {

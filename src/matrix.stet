@@ -58,7 +58,6 @@ pub fn Matrix.new(size: Size, take entries: List<Entry>) -> Matrix {
     invariant starts.size == diagonal.size + 1
       and diagonal.size <= 1 << 32
       and 0 <= starts[diagonal.size] <= columns.size
-    invariant every row in 0..diagonal.size { is_row(starts, columns, row) }
     invariant every at in starts[diagonal.size]..columns.size {
       columns[at] < diagonal.size
         and next > 0
@@ -120,7 +119,6 @@ pub fn Matrix.of_lists(size: u32, lists: [List<Entry>]) -> Matrix? {
   }
 
   for row in 0..size {
-    invariant columns.size == count
     invariant every done in 0..row {
       is_row(starts, columns, done) and starts[done + 1] <= starts[row]
     }
@@ -162,8 +160,6 @@ fn rises(columns: [u32]) -> Bool {
   claim if result { is_rising(columns) }
 
   for at in 1..columns.size {
-    invariant is_rising(columns.first_items(at))
-
     if columns[at - 1] >= columns[at] { return false }
   }
 

@@ -202,13 +202,8 @@ fn add_needs(stages: [Stage], imports: [Import], edit outlines: [Outline]) {
     }
   }
 
-  for at, one in imports {
+  for one in imports {
     invariant are_on_their_threads(outlines, stages)
-    invariant every done: Import {
-      if imports[..at].has(done) or is_among_needs(done, old outlines, stages) {
-        is_among_needs(done, outlines, stages)
-      }
-    }
 
     edit last = outlines[one.reader].needs.get_or_insert(stages[one.source].thread, one.source)
     last = max(last, one.source)
@@ -256,24 +251,12 @@ fn rehearse(division: Division, outlines: [Outline], signal_cost: Int, enough: I
     invariant are_taken(progress, queues) and is_in_order(progress, outlines, division.stages)
 
     for thread, queue in queues {
-      invariant are_taken(progress, queues) and is_in_order(progress, outlines, division.stages)
-
       left = queue[progress.taken[thread]..]
       (count, end) =
         next_task(left, outlines, progress.ready_at, clocks[thread], signal_cost, enough)
       if count == 0 { continue }
       clocks[thread] = end
-      spec before = progress
       progress.add_task(thread, left[..count], end + signal_cost / 2)
-      proof task_keeps_order(
-        before,
-        progress,
-        thread,
-        left[..count],
-        queues,
-        outlines,
-        division.stages,
-      )
     }
   }
 
@@ -297,9 +280,7 @@ data Progress {
 fn Progress.add_task(edit self, thread: Size, ids: [Size], ready: Int) {
   claim has_added(old self, self, thread, ids)
 
-  for at, id in ids {
-    invariant has_given_task(old self, self, ids[..at])
-
+  for id in ids {
     @task_of_stage[id] = @tasks
     @ready_at[id] = ready
   }
@@ -330,44 +311,6 @@ spec fn has_given_task(before: Progress, after: Progress, ids: [Size]) -> Bool {
     }
 }
 
-proof fn task_keeps_order(
-  before: Progress,
-  after: Progress,
-  thread: Size,
-  ids: [Size],
-  queues: [List<Size>],
-  outlines: [Outline],
-  stages: [Stage],
-) {
-  require every one, queue in queues { are_stages_of(one, queue, stages) }
-  require are_taken(before, queues),
-    is_in_order(before, outlines, stages),
-    has_added(before, after, thread, ids)
-  require thread < queues.size, ids.is_prefix_of(queues[thread][before.taken[thread]..])
-  require every id in ids {
-    id < outlines.size and are_grouped(outlines[id].needs, before.ready_at)
-  }
-
-  claim are_taken(after, queues) and is_in_order(after, outlines, stages)
-
-  prove every at in 0..ids.size { ids[at] == queues[thread][before.taken[thread] + at] }
-  prove every id in ids { stages[id].thread == thread and before.ready_at[id] is none }
-  prove every at, id in queues[thread] {
-    ids.has(id) == (before.taken[thread] <= at < after.taken[thread])
-  } by {
-    prove if before.taken[thread] <= at < after.taken[thread] {
-      ids[at - before.taken[thread]] == id
-    }
-  }
-
-  prove are_taken(after, queues)
-  prove every id in ids {
-    every first in 0..id {
-      stages[first].thread != thread or after.ready_at[first] is not none
-    }
-  }
-}
-
 // Returns how many of the stages that are `left` a thread does in its next task, and when that
 // ends.
 fn next_task(
@@ -383,11 +326,7 @@ fn next_task(
   }
 
   var start = clock, work = 0, count: Size = 0
-  for at, id in left {
-    invariant count == at and every done in left[..at] {
-      done < outlines.size and are_grouped(outlines[done].needs, ready_at)
-    }
-
+  for id in left {
     ready = last_ready(outlines[id].needs, ready_at) else break
     if count > 0 and (ready > start or signal_cost == 0) { break }
     start = max(start, ready)

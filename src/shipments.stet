@@ -124,16 +124,7 @@ fn for_thread(
     row: one.row,
   })
 
-  prove every one in between_tasks {
-    schedule.tasks[one.reader].thread == thread
-      and schedule.tasks[one.source].thread != thread
-      and task_of_row(one.row, division, schedule) == one.source
-  }
-
   shipments = bundle_by_sender(between_tasks, schedule.tasks)
-  prove every at, one in imports { has_come(one, thread, shipments, schedule) } by {
-    prove is_shipped(between_tasks[at].row, between_tasks[at].reader, shipments)
-  }
 
   shipments
 }
@@ -199,7 +190,6 @@ fn bundle(imports: [Import], tasks: [Task]) -> List<Shipment> {
   by_source.sort_by_int(one => one.source)
   var shipments = List<Shipment>(), sent = 0, first = 0
   while first < imports.size {
-    invariant 0 <= sent <= by_source.size and 0 <= first <= imports.size
     invariant every shipment in shipments { is_bundle_of(shipment, imports, tasks) }
     invariant every one in by_source[..sent] {
       first > 0 and is_shipped(one.row, imports[first - 1].reader, shipments)

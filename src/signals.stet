@@ -59,7 +59,6 @@ pub fn errands_for(schedule: Schedule, waits: Waits) -> List<Errand> {
     signals: is_awaited[id],
   })
 
-  prove errands.map(errand => errand.signals) == is_awaited
   errands
 }
 

@@ -117,12 +117,9 @@ proof fn covering_waits_are_enough(
     }
   } by {
     (task, closing) = (schedule.task_of_stage[id], closing_task(schedule, thread))
-    prove not schedule.tasks[task].stages.is_empty()
     prove task < closing_task(schedule, 0) by {
       prove task == closing_task(schedule, task - closing_task(schedule, 0))
     }
-
-    prove cover_all(waits[closing], closing, schedule.tasks)
   }
 }
 
