@@ -61,7 +61,7 @@ the cores, though each barrier then costs a sleep, and the times in the report m
 1. **Divide** (src/partition.stet, src/plan.stet). It tries cutting up each level, cutting the
    structure into strips, and sharing out subtrees, and takes what it expects to be quickest. One
    thread's part of one level is a *stage*.
-2. **Group** each thread's stages into *tasks* (src/schedule.stet), find the waits between those,
+2. **Group** each thread's stages into *tasks* (src/grouping.stet), find the waits between those,
    and reduce them (src/waits.stet).
 3. **Compute** many rows at once (src/kernel.stet), each with its terms in their order: *bands* of
    neighbors in a regular structure, *panels* of the terms that a chain of long rows shares, and

@@ -2,13 +2,14 @@
 import parallel
 import ./chains { Panel, are_apart, are_leftovers, has_piece, is_whole }
 import ./division { Division, reads, reads_lower_levels }
+import ./grouping { Grouping, group }
 import ./imports { Import, are_imports_of, supply }
 import ./jobs { Jobs, carry }
 import ./layout { Layout }
 import ./levels { Levels, are_levels_of }
 import ./matrix { Matrix }
 import ./partition { Grain, Partition, ThreadCount }
-import ./schedule { Grouping, Schedule, follows_reads, is_schedule_of, keeps_threads }
+import ./schedule { Schedule, follows_reads, is_schedule_of, keeps_threads }
 import ./shipments { Shipment, deliver }
 import ./timeline { are_enough, is_reduction }
 import ./waits { Waits, look_back }
@@ -112,8 +113,7 @@ fn Survey.draft(self, take rows: Partition, grain: Grain) -> Draft {
   division = Division(@levels, @panels, rows)
   copied = imports.find(division, @leftovers)
   proof panels_and_leftovers_cover(self, division)
-  grouping = schedule.group(@leftovers, division, copied, grain)
-  Draft { division, copied, grouping }
+  Draft { division, copied, grouping: group(@leftovers, division, copied, grain) }
 }
 
 // What a row reads is among its leftovers, or in a panel that its thread has made by then.

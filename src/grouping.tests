@@ -2,6 +2,7 @@ import ./imports
 import ./levels { Levels }
 import ./partition { Partition }
 import ./samples { with_pattern }
+import ./schedule { Schedule }
 
 // Two chains of 40 rows, each on its own thread. Each row of the second reads the first.
 fn two_chains() -> (Matrix, Division) {
