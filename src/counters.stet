@@ -36,6 +36,9 @@ pub fn Counters.new(count: Size, spins: Size) -> Counters {
 
 // The counter falls again when this thread ends, so it mustn't end while another may yet look.
 pub fn Counters.increment(self, counter: Size) {
+  claim ProcessCounters.take.calls.size == 1
+  claim before ProcessCounters.take(id, amount) { id == @ids.id(counter) and amount == 1 }
+
   if not ProcessCounters.take(@ids.id(counter), 1, Int.max_value()) {
     panic("a run uses far fewer counters than a process has")
   }
