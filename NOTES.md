@@ -18,9 +18,11 @@
 1. A row is never computed before all the rows it reads.
 2. A wait is removed only when the remaining waits and each thread's own order imply it.
 3. Every wait that the others imply is removed.
-4. The displacements match the single-threaded solve bit for bit, and printing them loses no bit.
+4. At every step, the displacements match the single-threaded solve and plain forward substitution
+   bit for bit, and printing them loses no bit.
 5. The threads never wait for each other forever, and a run doesn't stall when the cores are shared.
 6. Equations or loads that can't be solved are refused with the reason, and never answered.
+7. The report counts the waits that the threads really made.
 
 ## Other rules
 - A row subtracts its terms from left to right and then divides by its diagonal, in 64-bit floats
@@ -33,5 +35,7 @@
   takes 32 spare numbers for each thread, and 32 more.
 - A bad line of loads is reported even if an earlier step overflows. Loads are read some lines
   ahead, so from a pipe the report may wait for more input, or for its end.
+- If a step comes out differently when it's solved again for printing, which only a bug can cause,
+  the command exits with 1. Earlier steps may have been printed by then.
 - Threads that would get no rows aren't started, and the report counts only those that are.
 - Displacements are printed as the shortest decimals that read back the same, including `-0`.

@@ -15,12 +15,12 @@ prints the displacements, and compares waits and times with a barrier per level.
 That shakes a braced building of 30 by 30 joints and 60 floors for 2,000 time steps, which takes
 900 MB of loads and gives 2.3 GB of displacements. The comparison goes to standard error:
 
-    54,000 rows, 118 levels, 2,000 steps, 4 threads; planned in 10.8 ms
+    54,000 rows, 118 levels, 2,000 steps, 4 threads; planned in 17.9 ms
                        waits/step  us/step  total ms
-    single thread               0     97.6     195.1
-    barrier per level        1416    103.1     206.2
-    all signals                81     54.9     109.8
-    reduced signals            38     54.6     109.1
+    single thread               0    123.1     246.2
+    barrier per level        1416    148.7     297.5
+    all signals                81     72.0     144.0
+    reduced signals            38     71.2     142.4
     All results match bit for bit.
 
 A wait is one thread waiting for one other, so a barrier among four threads counts as 12. The
@@ -31,8 +31,8 @@ a look at a counter, so on a few cores the reduction saves many waits, but less 
 differs from the next.
 
 `python3 ../examples/frame.py 12 12 40 2000` writes a Cholesky factor with its fill, in frame.mtx
-and sway.txt. Its 568 levels are mostly narrow, so there a step takes about 300 us with barriers,
-260 on a single thread and 75 with signals.
+and sway.txt. Its 568 levels are mostly narrow, so there a step takes about 430 us with barriers,
+320 on a single thread and 100 with signals.
 
 ## Usage
 
@@ -50,8 +50,8 @@ and sway.txt. Its 568 levels are mostly narrow, so there a step takes about 300 
 It exits with 2 for a bad option or input, with 1 if it can't solve, as when a displacement
 overflows, and with 3 if output was lost. Nothing is printed until every step has been checked, so
 it keeps 8 bytes for each load, or far less where a line has long runs of one load. On 4 cores, with
-the output discarded, the building takes 1.3 seconds and 37 MB, and the frame 1.5 seconds and
-128 MB.
+the output discarded, the building takes 2.3 seconds and 37 MB, and the frame 2.2 seconds and
+128 MB. About a quarter of the building's time goes on checking it by plain forward substitution.
 
 A thread that has to wait spins at first, and sleeps if that doesn't pay. So several runs can share
 the cores, though each barrier then costs a sleep, and the times in the report mean little.
@@ -62,7 +62,8 @@ the cores, though each barrier then costs a sleep, and the times in the report m
    structure into strips, and sharing out subtrees, and takes what it expects to be quickest. One
    thread's part of one level is a *stage*.
 2. **Group** each thread's stages into *tasks* (src/grouping.stet), find the waits between those,
-   and reduce them (src/waits.stet).
+   and reduce them (src/waits.stet). A thread *signals* by adding to its counter (src/signals.stet),
+   and sends the others copies of its rows through mailboxes (src/shipments.stet).
 3. **Compute** many rows at once (src/kernel.stet), each with its terms in their order: *bands* of
    neighbors in a regular structure, *panels* of the terms that a chain of long rows shares, and
    *blocks* of any others.
@@ -70,26 +71,51 @@ the cores, though each barrier then costs a sleep, and the times in the report m
 
 ## What's proved, and what isn't
 
-**Proved** of the plan for signals, whatever the speeds of the threads, as long as each keeps its
-own order and its waits (src/waits.stet, src/plan.stet):
+**Proved of the plan that runs,** for every matrix and any options (`is_plan_for` in src/plan.stet,
+and the claims on Division). These hold with all the signals and with the reduced ones, whatever the
+speeds of the threads, as long as each keeps its own order and its waits:
 - Every row is in just one stage, and every stage is in just one task, which is its own thread's.
 - A row is never computed before all the rows it reads. Nor is a panel. A row's panels are made on
   its thread, in the order of their columns, before it.
-- No thread's closing task starts until every row has been computed.
+- The closing waits cover the whole solve: no thread ends a step until every row is computed.
 - A wait is removed only when the remaining waits and each thread's own order imply it.
 - Every wait that the others imply is removed: without any one that remains, its task could start
-  too early.
-- The reduction adds no wait, and the remaining waits have no cycle.
+  before the one that it waits for has ended. The reduction adds no wait.
+- Every wait is for an earlier task, so the waits have no cycle.
+- Each row that a thread reads of another's is sent after it's computed, and is received after it's
+  sent and before it's read. It's looked for where it was put, and no two tasks share a mailbox.
+
+The order of the stages and tasks is proved, and not checked as the planner runs. Finding the waits
+and reducing them can't panic.
+
+**Proved of each thread,** with signals (src/signals.stet, src/team.stet, src/counters.stet):
+- In a step, it runs each of its tasks once, in order. Before each, it makes just that task's
+  planned waits, and counts them. It signals only after the task, and only once.
+- A wait returns only after it has seen the counter reach its target, and in every step the target
+  is reached exactly when the awaited task has signaled.
+- Spinning that ends in a sleep comes out of an allowance, which grows by only 200 looks for each
+  wait.
+
+**Where the proofs stop.** No one proof covers the threads running together: it's by reasoning that
+threads which each behave so keep to the plan. The runtime's counters, locks and wakeups are taken
+on trust. The proofs know a stage by its rows and panels, and not by the slots and the code that
+it's turned into (src/layout.stet, src/kernel.stet). They don't say that the rest of the planner
+always ends without a panic.
 
 **Checked on every run:**
 - At every step, each method's displacements match the single-threaded solve bit for bit, and that
   matches plain forward substitution, or none are printed.
 - Where the loads were kept in place of the displacements, they're solved again for printing. The
   results have the 64-bit fingerprint of those that were checked, or the output stops before them.
+- The quick parser puts each row's entries in order and left of the diagonal, or the plain one is
+  used.
 
 **Only tested:**
-- Bands, panels and blocks give the bits of plain forward substitution at every step.
-- The threads follow the plan or the barriers, pass each other the right numbers and don't hang.
-  They're run in many simulated orders, and for real against a solve written in Python, on x86-64
-  only.
+- Bands, panels and blocks give the bits of plain forward substitution, and the checks above notice
+  when they don't.
+- The barriers keep the levels in order, the mailboxes copy the right numbers, and the threads don't
+  hang. They're run in many simulated orders, and for real against a solve written in Python, on
+  x86-64 only.
+- A run ends in good time when two share the cores, and when four threads share one.
+- The totals of the waits that the threads count, which the report shows, are those of the plan.
 - Files are read correctly, bad ones are refused, and printing loses no bit.
