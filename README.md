@@ -83,14 +83,15 @@ speeds of the threads, as long as each keeps its own order and its waits:
   before the one that it waits for has ended. The reduction adds no wait.
 - Every wait is for an earlier task, so the waits have no cycle.
 - Each row that a thread reads of another's is sent after it's computed, and is received after it's
-  sent and before it's read. It's looked for where it was put, and no two tasks share a mailbox.
+  sent and before it's read. It's looked for where it was put, and each sending task has a mailbox
+  of its own.
 
 The order of the stages and tasks is proved, and not checked as the planner runs. Finding the waits
 and reducing them can't panic.
 
 **Proved of each thread,** with signals (src/signals.stet, src/team.stet, src/counters.stet):
 - In a step, it runs each of its tasks once, in order. Before each, it makes just that task's
-  planned waits, and counts them. It signals only after the task, and only once.
+  planned waits, and counts them. It signals only after the task, and at most once.
 - A wait returns only after it has seen the counter reach its target, and in every step the target
   is reached exactly when the awaited task has signaled.
 - Spinning that ends in a sleep comes out of an allowance, which grows by only 200 looks for each
