@@ -143,6 +143,9 @@ type Rounds {
 pub fn solve(matrix: Matrix, plan: Plan, take input: io.Reader) -> Outcome {
   proved require is_plan_for(plan, matrix)
 
+  // One function times every method, so that they're all timed in the same conditions.
+  claim never uses Clock.monotonic except [Rounds.solve_together]
+
   slots = plan.layout.slots()
   steps_per_batch = max(slots_per_batch / slots, 1)
   solve_in_batches(
