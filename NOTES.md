@@ -4,8 +4,7 @@
 - **May two solves overlap?** All the loads are given, so they could. But in a simulation each time
   step needs the one before, and times that came from overlapping them would say nothing about
   one. So no thread starts a timed solve until the one before has ended, and those waits count.
-  Other threads parse loads while one solves alone. Solves that are repeated only for printing
-  aren't timed, and do overlap.
+  The solves for checking and printing aren't timed, and do overlap.
 - **Must the barrier version divide every level evenly?** It runs the division that was chosen for
   signals, with a barrier after each level, so that both compute the same rows on the same threads.
 - **What is a barrier's cost in waits?** A wait is taken to be one thread waiting for one other, so
@@ -23,6 +22,7 @@
 5. The threads never wait for each other forever, and a run doesn't stall when the cores are shared.
 6. Equations or loads that can't be solved are refused with the reason, and never answered.
 7. The report counts the waits that the threads really made.
+8. Every method is timed in the same conditions, with no reading or checking going on beside it.
 
 ## Other rules
 - A row subtracts its terms from left to right and then divides by its diagonal, in 64-bit floats

@@ -104,8 +104,8 @@ it's turned into (src/layout.stet, src/kernel.stet). They don't say that the res
 always ends without a panic.
 
 **Checked on every run:**
-- At every step, each method's displacements match the single-threaded solve bit for bit, and that
-  matches plain forward substitution, or none are printed.
+- At every step, each method's displacements match plain forward substitution bit for bit, and so
+  match each other, or none are printed.
 - Where the loads were kept in place of the displacements, they're solved again for printing. The
   results have the 64-bit fingerprint of those that were checked, or the output stops before them.
 - The quick parser puts each row's entries in order and left of the diagonal, or the plain one is

@@ -6,7 +6,7 @@ import ./plan { Plan }
 import ./steps { Loads }
 
 // Where the loads take far less memory than the displacements, they're kept in their place. Solving
-// them again with the same code is quicker than filling that much memory, and the fingerprint of
+// them again with the kernels is quicker than filling that much memory, and the fingerprint of
 // the displacements that were checked shows that it gave the same ones.
 type Kept = displacements(List<F64>) | loads(Loads, fingerprint: u64)
 
@@ -19,8 +19,8 @@ pub type Answer { pub readonly first_step: Size, pub readonly steps: Size, kept:
 // A thread's lists for the steps that it's working on, one step after another. `loads` and
 // `unknowns` are in the order of their slots.
 pub type Workspace {
-  steps: Size = 0,
-  by_row: List<F64> = [],
+  loads_by_row: List<F64> = [],
+  displacements: List<F64> = [],
   pub loads: List<F64> = [],
   pub unknowns: List<F64> = [],
 }
@@ -28,7 +28,6 @@ pub type Workspace {
 pub fn Workspace.new() -> Workspace { Workspace {} }
 
 pub fn Workspace.resize(edit self, layout: Layout, steps: Size) {
-  @steps = steps
   set_size(edit @loads, steps * layout.slots())
   set_size(edit @unknowns, steps * layout.slots())
 }
@@ -38,19 +37,24 @@ fn set_size(edit numbers: List<F64>, size: Size) {
   numbers.grow_to(size, 0.0)
 }
 
-pub fn Workspace.set_loads(edit self, layout: Layout, loads: Loads) {
-  set_size(edit @by_row, @steps * layout.rows())
-  loads.spread(edit @by_row)
-  layout.put_in_slots(@by_row, edit @loads)
+fn Workspace.set_loads(edit self, rows: Size, steps: Size, loads: Loads) {
+  set_size(edit @loads_by_row, steps * rows)
+  set_size(edit @displacements, steps * rows)
+  loads.spread(edit @loads_by_row)
+}
+
+// Sets `loads` and `unknowns` to those of the plain solve's first `steps` steps.
+pub fn Workspace.put_in_slots(edit self, layout: Layout, steps: Size) {
+  @resize(layout, steps)
+  layout.put_in_slots(@loads_by_row[..steps * layout.rows()], edit @loads)
+  layout.put_in_slots(@displacements[..steps * layout.rows()], edit @unknowns)
 }
 
 // Returns the step and the row.
-pub fn Workspace.first_overflow(self, layout: Layout) -> (Size, Size)? {
-  if are_finite(@unknowns) { return none }
-  var displacements = copy @by_row
-  layout.put_in_rows(@unknowns, edit displacements)
-  at = try displacements.find_where(number => not number.is_finite())
-  (at / layout.rows(), at % layout.rows())
+pub fn Workspace.first_overflow(self, matrix: Matrix) -> (Size, Size)? {
+  if are_finite(@displacements) { return none }
+  at = try @displacements.find_where(number => not number.is_finite())
+  (at / matrix.size(), at % matrix.size())
 }
 
 simd fn are_finite(numbers: [F64]) -> Bool {
@@ -62,28 +66,25 @@ simd fn are_finite(numbers: [F64]) -> Bool {
   faults == 0
 }
 
-// Solves the steps again by plain forward substitution, and returns none unless the unknowns have
-// its bits. There's no other way to get an Answer.
-pub fn Workspace.checked_answer(
+// Solves the steps by plain forward substitution. There's no other way to get an Answer.
+pub fn Workspace.solve_plainly(
   edit self,
   matrix: Matrix,
-  layout: Layout,
   first_step: Size,
+  steps: Size,
   loads: Loads,
-) -> Answer? {
-  for step in 0..@steps {
-    edit plain = @by_row.chunk(step, matrix.size())
-    matrix.solve(edit plain)
-    if not layout.holds(@unknowns.chunk(step, layout.slots()), plain) { return none }
-  }
+) -> Answer {
+  @set_loads(matrix.size(), steps, loads)
+  @displacements.copy_from(@loads_by_row)
+  for step in 0..steps { matrix.solve(edit @displacements.chunk(step, matrix.size())) }
 
-  kept: Kept = if loads.bytes() <= 2 * @by_row.size {
-    :loads(loads, fingerprint(@by_row))
+  kept: Kept = if loads.bytes() <= 2 * @displacements.size {
+    :loads(loads, fingerprint(@displacements))
   } else {
-    :displacements(@by_row)
+    :displacements(@displacements)
   }
 
-  Answer { first_step, steps: @steps, kept }
+  Answer { first_step, steps, kept }
 }
 
 // Calls `use` with the displacements of each step, or fails with Unrepeatable before the first.
@@ -92,11 +93,15 @@ pub fn Answer.each_step(self, plan: Plan, edit space: Workspace, use: fn([F64]))
     :displacements(numbers) => for step in numbers.chunks(plan.layout.rows()) { use(step) }
     :loads(loads, checked) => {
       space.resize(plan.layout, @steps)
-      space.set_loads(plan.layout, loads)
+      space.set_loads(plan.layout.rows(), @steps, loads)
+      plan.layout.put_in_slots(space.loads_by_row, edit space.loads)
       plan.solve_alone(edit space.loads, edit space.unknowns)
-      plan.layout.put_in_rows(space.unknowns, edit space.by_row)
-      if fingerprint(space.by_row) != checked { fail Unrepeatable { first_step: @first_step } }
-      for step in space.by_row.chunks(plan.layout.rows()) { use(step) }
+      plan.layout.put_in_rows(space.unknowns, edit space.displacements)
+      if fingerprint(space.displacements) != checked {
+        fail Unrepeatable { first_step: @first_step }
+      }
+
+      for step in space.displacements.chunks(plan.layout.rows()) { use(step) }
     }
   }
 }

@@ -4,26 +4,12 @@ import unicode
 import ./answers { Answer }
 import ./matrix { Matrix }
 import ./plan { Plan }
-import ./rounds { Problem }
+import ./rounds { Method, Problem }
 import ./partition { Grain, ThreadCount }
-import ./team { Waiting }
-
-table Method      | title: Str {
-  single_thread   | "single thread"
-  barriers        | "barrier per level"
-  all_signals     | "all signals"
-  reduced_signals | "reduced signals"
-}
 
 // A wait is one thread waiting for one other, and `waits` counts those that the threads made in a
 // step.
 data Cost { method: Method, waits: Int, time: Duration }
-
-table method_of(waiting: Waiting) -> Method {
-  :barriers        => :barriers
-  :all_signals     => :all_signals
-  :reduced_signals => :reduced_signals
-}
 
 pub type Comparison {
   rows: Size,
@@ -40,9 +26,8 @@ pub fn describe(problem: Problem) -> Text {
   match problem {
     :bad_loads(_, message) => "loads: {message}"
     :overflow(step, row) => "step {step + 1}: the displacement of row {row + 1} overflows"
-    :not_plain => "a bug: the results differ from those of plain forward substitution"
-    :differs(waiting) =>
-      "a bug: the results of \"{method_of(waiting).title}\" differ from a single thread's"
+    :differs(method) =>
+      "a bug: the results of \"{method.title}\" differ from those of plain forward substitution"
   }
 }
 
@@ -59,11 +44,10 @@ pub fn compare(
 
   outcome = rounds.solve(matrix, plan, loads)
   steps = outcome.answers.sum(answer => answer.steps)
-  var costs: List<Cost> = [Cost { method: :single_thread, waits: 0, time: outcome.time_alone }]
-  for waiting in Waiting.all {
-    effort = outcome.efforts[Int(waiting)]
-    costs.push(Cost { method: method_of(waiting), waits: effort.waits / steps, time: effort.time })
-  }
+  costs = Method.all.map(method => {
+    effort = outcome.efforts[Int(method)]
+    Cost { method, waits: effort.waits / steps, time: effort.time }
+  })
 
   comparison = Comparison {
     rows: matrix.size(),

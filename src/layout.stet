@@ -97,17 +97,6 @@ pub fn Layout.put_in_rows(self, by_slot: [F64], edit by_row: [F64]) {
   }
 }
 
-// Whether each row's slot has the bits of that row's number, in one step.
-pub fn Layout.holds(self, by_slot: [F64], by_row: [F64]) -> Bool {
-  require by_row.size == @rows()
-
-  claim result == every row, slot in @slot_of_row { by_slot[slot].bits() == by_row[row].bits() }
-
-  var differences: u64 = 0
-  for row, slot in @slot_of_row { differences |= by_slot[slot].bits() ^ by_row[row].bits() }
-  differences == 0
-}
-
 fn pick(numbers: [F64], places: [u32], edit picked: [F64]) {
   require picked.size == places.size
 

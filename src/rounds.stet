@@ -1,9 +1,9 @@
 // Takes the loads through every method on threads that are started once, a *round* at a time, so
 // that only a few steps are in flight and those stay in the caches.
 //
-// First the threads take turns to read a *batch* of steps, and then to solve it alone, while the
-// others parse theirs. Then the whole team solves each of the round's batches in each of its ways,
-// and compares the bits. No solve starts until the one before has ended.
+// First the threads take turns to read a *batch* of steps, and each solves its own by plain forward
+// substitution. Then each method solves the whole round, while nothing else runs, and has to give
+// the same bits. No timed solve starts until the one before has ended.
 import cores
 import io
 import ./answers { Answer, Workspace }
@@ -17,34 +17,41 @@ import ./team { Mailboxes, Member, Team, Waiting }
 const slots_per_batch = 1 << 13
 const slots_per_round = 1 << 19
 
-// One solve at a time keeps only this many threads busy with reading and parsing.
+// One read at a time keeps only this many threads busy with parsing and checking.
 const most_readers = 8
+
+pub table Method  | title: Str          | waiting: Waiting? {
+  single_thread   | "single thread"     | none
+  barriers        | "barrier per level" | :barriers
+  all_signals     | "all signals"       | :all_signals
+  reduced_signals | "reduced signals"   | :reduced_signals
+}
+
+// A method starts with the caches as the one before left them. So in any four rounds, each goes
+// first once, and follows each of the others once.
+fn order_in(round: Size) -> List<Method> {
+  [0, 1, 3, 2].map(offset => Method.all[(round + offset) % 4])
+}
 
 // Of two problems, the lesser is reported.
 pub type Problem =
   | bad_loads(batch: Int, message: Text)
   | overflow(step: Int, row: Int)
-  | not_plain
-  | differs(Waiting)
+  | differs(Method)
 
 fn Problem.rank(self) -> (Int, Int) {
   match self {
     :bad_loads(batch, _) => (0, batch)
     :overflow(step, _) => (1, step)
-    :not_plain => (2, 0)
-    :differs(waiting) => (3, Int(waiting))
+    :differs(method) => (2, Int(method))
   }
 }
 
-// What one way of waiting cost. A team's is the sum of its threads' waits, and its slowest's time.
+// What one method cost. A team's is the sum of its threads' waits, and its slowest's time.
 pub data Effort { waits: Int = 0, time: Duration = 0s }
 
 // The waits and times leave out all but the solves.
-pub data Outcome {
-  answers: List<Answer> = [],
-  time_alone: Duration = 0s,
-  efforts: [Effort; 3] = [Effort {}; 3],
-}
+pub data Outcome { answers: List<Answer> = [], efforts: [Effort; 4] = [Effort {}; 4] }
 
 // `reader` is none while a thread is using it, and once there's no more to read.
 type Record { reader: StepReader?, problem: Problem? = none, outcome: Outcome = Outcome {} }
@@ -72,12 +79,9 @@ fn Record.note(edit self, take problem: Problem) {
 
 fn Record.has_bad_loads(self) -> Bool { @problem is some(:bad_loads(_, _)) }
 
-fn Record.add_answer(edit self, take answer: Answer, time: Duration) {
-  @outcome.answers.push(answer)
-  @outcome.time_alone += time
-}
+fn Record.add_answer(edit self, take answer: Answer) { @outcome.answers.push(answer) }
 
-fn Record.add_efforts(edit self, efforts: [Effort; 3]) {
+fn Record.add_efforts(edit self, efforts: [Effort; 4]) {
   for at, edit total in @outcome.efforts {
     total = Effort {
       waits: total.waits + efforts[at].waits,
@@ -93,10 +97,9 @@ fn Record.finish(edit self) -> Outcome fails Problem {
   replace(edit @outcome, Outcome {})
 }
 
-// Each batch of the round, with the single-threaded solve that the team has to match.
+// Each batch of the round, with the plain solve that the methods have to match.
 port Sheets {
-  set_loads(place: Int, steps: Size, loads: [F64])
-  set_unknowns(place: Int, unknowns: [F64])
+  set(place: Int, steps: Size, loads: [F64], unknowns: [F64])
   steps(place: Int) -> Size
   copy_loads(place: Int, first_slot: Size, edit into: [F64])
   matches(place: Int, first_slot: Size, unknowns: [F64]) -> Bool
@@ -105,13 +108,10 @@ port Sheets {
 locked type Sheet { step_count: Size = 0, loads: List<F64> = [], unknowns: List<F64> = [] }
 
 Sheet is Sheets {
-  fn set_loads(edit self, _place: Int, steps: Size, loads: [F64]) {
+  fn set(edit self, _place: Int, steps: Size, loads: [F64], unknowns: [F64]) {
     @step_count = steps
     @loads.clear()
     @loads.extend(loads)
-  }
-
-  fn set_unknowns(edit self, _place: Int, unknowns: [F64]) {
     @unknowns.clear()
     @unknowns.extend(unknowns)
   }
@@ -133,7 +133,6 @@ type Rounds {
   plan: read Plan,
   team: Team,
   reading: Turns,
-  solving: Turns,
   readers: Size,
   steps_per_batch: Size,
   batches_per_round: Size,
@@ -144,7 +143,7 @@ pub fn solve(matrix: Matrix, plan: Plan, take input: io.Reader) -> Outcome {
   proved require is_plan_for(plan, matrix)
 
   // One function times every method, so that they're all timed in the same conditions.
-  claim never uses Clock.monotonic except [Rounds.solve_together]
+  claim never uses Clock.monotonic except [Rounds.solve_timed]
 
   slots = plan.layout.slots()
   steps_per_batch = max(slots_per_batch / slots, 1)
@@ -173,7 +172,6 @@ fn solve_in_batches(
     plan,
     team: Team(plan, spins),
     reading: Turns(spins),
-    solving: Turns(spins),
     readers,
     steps_per_batch,
     batches_per_round: least_batches.round_up(readers),
@@ -189,36 +187,34 @@ fn solve_in_batches(
 
 fn Rounds.take_part(self, thread: Size) {
   var member = Member(thread), space = Workspace(), lines = Lines(), loads = Loads()
-  var efforts = [Effort {}; 3], first_batch = 0, has_ended = false
+  var efforts = [Effort {}; 4], round = 0, has_ended = false
   while not has_ended {
-    end_batch = first_batch + @batches_per_round
     if thread < @readers {
-      for batch in first_batch + thread..end_batch by @readers {
-        steps = @read(batch, edit lines, edit loads, edit member.waiter)
-        @solve_alone(batch, steps, loads, edit space, edit member.waiter)
+      for place in thread..@batches_per_round by @readers {
+        batch = round * @batches_per_round + place
+        steps = @read(batch, edit lines, edit loads, edit member.idler)
+        @solve_plainly(batch, steps, loads, edit space)
       }
     }
 
-    wait_for(@solving, end_batch, edit member.waiter)
-    @team.meet(edit member)
-    has_ended = Records.has_bad_loads()
-    for place in 0..@batches_per_round {
-      if has_ended { break }
-      steps = Sheets.steps(place)
-      @solve_together(place, steps, edit member, edit space, edit efforts)
-      has_ended = steps < @steps_per_batch
+    @team.gather(edit member)
+    if Records.has_bad_loads() { break }
+    has_ended = Sheets.steps(@batches_per_round - 1) < @steps_per_batch
+    for method in order_in(round) {
+      if method.waiting is not none or thread == 0 {
+        for place in 0..@batches_per_round {
+          @solve_timed(method, place, edit member, edit space, edit efforts[Int(method)])
+        }
+      }
+
+      @team.gather(edit member)
     }
 
-    @team.meet(edit member)
-    first_batch = end_batch
+    round += 1
   }
 
   Records.add_efforts(efforts)
   @team.leave(edit member)
-}
-
-fn wait_for(turns: Turns, turn: Size, edit waiter: Waiter) {
-  if not turns.wait_for(turn, edit waiter) { panic("nothing cancels a solve") }
 }
 
 // Leaves a batch's loads in `loads`, and returns how many steps it has.
@@ -230,7 +226,7 @@ fn Rounds.read(
   edit waiter: Waiter,
 ) -> Size {
   lines.clear()
-  wait_for(@reading, batch, edit waiter)
+  if not @reading.wait_for(batch, edit waiter) { panic("nothing cancels a solve") }
   @read_lines(batch, edit lines)
   @reading.pass()
 
@@ -252,58 +248,51 @@ fn Rounds.read_lines(self, batch: Size, edit lines: Lines) {
   if lines.count() == @steps_per_batch { Records.return_reader(reader) }
 }
 
-fn Rounds.solve_alone(
-  self,
-  batch: Size,
-  steps: Size,
-  loads: Loads,
-  edit space: Workspace,
-  edit waiter: Waiter,
-) {
-  space.resize(@plan.layout, steps)
-  if steps > 0 { space.set_loads(@plan.layout, loads) }
-  Sheets.set_loads(batch % @batches_per_round, steps, space.loads)
-
-  wait_for(@solving, batch, edit waiter)
-  start = Clock.monotonic()
-  @plan.solve_alone(edit space.loads, edit space.unknowns)
-  time = Clock.monotonic() - start
-  @solving.pass()
-
-  Sheets.set_unknowns(batch % @batches_per_round, space.unknowns)
-  if steps == 0 { return }
-  first_step = batch * @steps_per_batch
-  if space.first_overflow(@plan.layout) is some((step, row)) {
-    Records.note(:overflow(first_step + step, row))
+// The methods share their kernels, so they could all be wrong in the same way. This doesn't.
+fn Rounds.solve_plainly(self, batch: Size, steps: Size, loads: Loads, edit space: Workspace) {
+  if steps > 0 {
+    first_step = batch * @steps_per_batch
+    Records.add_answer(space.solve_plainly(@matrix, first_step, steps, loads))
+    if space.first_overflow(@matrix) is some((step, row)) {
+      Records.note(:overflow(first_step + step, row))
+    }
   }
 
-  // The methods share their kernels, so they could all be wrong in the same way.
-  match space.checked_answer(@matrix, @plan.layout, first_step, loads) {
-    some(answer) => Records.add_answer(answer, time)
-    none => Records.note(:not_plain)
-  }
+  space.put_in_slots(@plan.layout, steps)
+  Sheets.set(batch % @batches_per_round, steps, space.loads, space.unknowns)
 }
 
-fn Rounds.solve_together(
+// Does a member's part of a batch, and compares the bits.
+fn Rounds.solve_timed(
   self,
+  method: Method,
   place: Size,
-  steps: Size,
   edit member: Member,
   edit space: Workspace,
-  edit efforts: [Effort; 3],
+  edit effort: Effort,
 ) {
-  slots = @plan.layout.slots()
-  share = @plan.layout.shares[member.thread]
+  (steps, slots) = (Sheets.steps(place), @plan.layout.slots())
+  if steps == 0 { return }
+  shares = if method.waiting is none {
+    @plan.layout.shares[..]
+  } else {
+    @plan.layout.shares[member.thread..][..1]
+  }
+
   space.resize(@plan.layout, steps)
-  for waiting in Waiting.all {
-    for step in 0..steps {
+  for step in 0..steps {
+    for share in shares {
       first = step * slots + share.first_slot
       Sheets.copy_loads(place, first, edit space.loads[first..][..share.slots])
-      member.forget(@plan, edit space.unknowns.chunk(step, slots))
+      space.unknowns[first..][..share.slots].fill(F64.infinity())
     }
 
-    @team.meet(edit member)
-    (start, earlier_waits) = (Clock.monotonic(), member.waiter.waits)
+    member.forget(@plan, edit space.unknowns.chunk(step, slots))
+  }
+
+  if method.waiting is not none { @team.meet(edit member) }
+  (start, earlier_waits) = (Clock.monotonic(), member.waiter.waits)
+  if method.waiting is some(waiting) {
     for step in 0..steps {
       @team.solve(
         @plan,
@@ -313,13 +302,17 @@ fn Rounds.solve_together(
         edit space.unknowns.chunk(step, slots),
       )
     }
+  } else {
+    @plan.solve_alone(edit space.loads, edit space.unknowns)
+  }
 
-    efforts[Int(waiting)].time += Clock.monotonic() - start
-    efforts[Int(waiting)].waits += member.waiter.waits - earlier_waits
-    for step in 0..steps {
+  effort.time += Clock.monotonic() - start
+  effort.waits += member.waiter.waits - earlier_waits
+  for step in 0..steps {
+    for share in shares {
       first = step * slots + share.first_slot
       if not Sheets.matches(place, first, space.unknowns[first..][..share.slots]) {
-        Records.note(:differs(waiting))
+        Records.note(:differs(method))
       }
     }
   }

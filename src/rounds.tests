@@ -121,7 +121,7 @@ test "the threads make just the waits that are planned, at every step" (
     efforts = solve_in_batches(matrix, plan, io.stdin(), 2, 1, spins: 1).efforts
     at_barriers = plan.division.levels * plan.division.threads * (plan.division.threads - 1)
     expect efforts.map(effort => effort.waits)
-      == [5 * at_barriers, 5 * waits.count(plan.direct), 5 * waits.count(plan.kept)]
+      == [0, 5 * at_barriers, 5 * waits.count(plan.direct), 5 * waits.count(plan.kept)]
   }
 }
 
@@ -143,16 +143,26 @@ test "barriers and all signals are compared too" {
   expect agrees(matrix, Plan { ..plan, level_jobs: unsent }, loads, 3) fails :differs(:barriers)
 }
 
+test "in any four rounds, each method goes first once and follows each other once" (first: u16) {
+  orders = List.filled_by(4, round => order_in(first + round))
+  for method in Method.all {
+    expect orders.all(order => order.count(one => one == method) == 1)
+    expect orders.count(order => order[0] == method) == 1
+    before = orders.filter_map(order => order.get((try order.find(method)) - 1))
+    expect before.size == 3 and Set.of(before).size == 3
+  }
+}
+
 test "an answer that's off by one bit doesn't match" {
   with Sheets = Sheet {} {
-    Sheets.set_unknowns(0, [1.0, 0.0])
+    Sheets.set(0, 1, [], [1.0, 0.0])
     expect Sheets.matches(0, 1, [0.0]) and not Sheets.matches(0, 1, [-0.0])
   }
 }
 
 test "kernels that don't solve the given equations are caught" {
   other = with_pattern([[], [], [], [0], [2], [0], [2, 4], [0, 5], [1, 3]])
-  expect agrees(braced(), on_three_threads(other), random_loads(9)) fails :not_plain
+  expect agrees(braced(), on_three_threads(other), random_loads(9)) fails :differs(:single_thread)
 }
 
 // The equations whose rows are `2` and `coupling 4`.
@@ -165,7 +175,9 @@ test "a wrong coefficient is caught at any step, though all the others are at re
   text = "0 0\n".repeat(each(0..=5)) + "2 5\n" + "0 0\n".repeat(each(0, 2))
   steps_per_batch = each(1, 3)
   expect solve_text(coupled(1.0), Plan(coupled(1.0), 1, 1), text, steps_per_batch).has(1.0)
-  expect solve_text(coupled(1.0), Plan(coupled(2.0), 1, 1), text, steps_per_batch) fails :not_plain
+  expect solve_text(coupled(1.0), Plan(coupled(2.0), 1, 1), text, steps_per_batch) fails :differs(
+    :single_thread
+  )
 }
 
 test "the first bad line is reported in any order of the threads, even after an overflow" {

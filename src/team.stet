@@ -42,12 +42,14 @@ pub type Team {
   reduced: Signals,
 }
 
-// One thread's own counts of what it has done.
+// One thread's own counts of what it has done. The waits that aren't timed go to `idler`, since
+// they're often long, and would leave the timed ones no allowance for spinning.
 pub type Member {
   pub readonly thread: Size,
   meetings: Size = 0,
   steps: [Size; 3] = [0; 3],
   pub waiter: Waiter = Waiter(),
+  pub idler: Waiter = Waiter(),
 }
 
 pub fn Member.new(thread: Size) -> Member { Member { thread } }
@@ -96,10 +98,15 @@ pub fn Team.meet(self, edit member: Member) {
   @barrier.meet(member.thread, edit member.meetings, edit member.waiter)
 }
 
+// Like `meet`, for when the others may be a long while.
+pub fn Team.gather(self, edit member: Member) {
+  @barrier.meet(member.thread, edit member.meetings, edit member.idler)
+}
+
 // Each member has to call this before its thread ends, which takes back its signals.
 pub fn Team.leave(self, edit member: Member) {
   @leavers.increment_for_good(0)
-  @leavers.wait_for(0, @stages_of_thread.size, edit member.waiter)
+  @leavers.wait_for(0, @stages_of_thread.size, edit member.idler)
 }
 
 // Computes a member's rows of one step, and returns when the whole team has.
