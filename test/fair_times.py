@@ -18,6 +18,7 @@ def write_files():
     header = ["%%MatrixMarket matrix coordinate real general", f"{ROWS} {ROWS} {len(entries)}"]
     Path("matrix").write_text("\n".join(header + entries))
     Path("long").write_text(("1 " * ROWS + "\n") * 512)
+    Path("short").write_text(("1 " * ROWS + "\n") * 64)
 
 
 def time_per_step(method, arguments):
@@ -44,3 +45,6 @@ write_files()
 
 # On one thread there are no waits, so signals can't be any quicker.
 check_alike(1.3, ("single thread", "long -t 1"), ("reduced signals", "long -t 1"))
+
+# A single thread has the same work to do, however many the other methods use.
+check_alike(1.8, ("single thread", "short -t 1"), ("single thread", "short -t 16"))
