@@ -140,6 +140,9 @@ proof fn panels_and_leftovers_cover(survey: Survey, division: Division) {
 // Solves some steps on this thread alone, and spoils their loads. Both lists have one step's slots
 // after another's.
 pub fn Plan.solve_alone(self, edit loads: [F64], edit unknowns: [F64]) {
+  // Rows that were cut up for several threads have narrower bands, and take one thread longer.
+  require @division.threads == 1
+
   slots = @layout.slots()
   for step in 0..loads.size / slots {
     @grouped_jobs.solve_alone(
