@@ -23,6 +23,7 @@
 6. Equations or loads that can't be solved are refused with the reason, and never answered.
 7. The report counts the waits that the threads really made.
 8. Every method is timed in the same conditions, with no reading or checking going on beside it.
+   The single thread does just what it would with `--threads 1`.
 
 ## Other rules
 - A row subtracts its terms from left to right and then divides by its diagonal, in 64-bit floats

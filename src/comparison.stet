@@ -20,7 +20,8 @@ pub type Comparison {
   costs: List<Cost>,
 }
 
-pub data Solved { plan: Plan, answers: List<Answer>, comparison: Comparison }
+// `single` is the plan for one thread.
+pub data Solved { single: Plan, answers: List<Answer>, comparison: Comparison }
 
 pub fn describe(problem: Problem) -> Text {
   match problem {
@@ -42,7 +43,8 @@ pub fn compare(
   plan = Plan(matrix, max_threads, grain)
   planning_time = Clock.monotonic() - start
 
-  outcome = rounds.solve(matrix, plan, loads)
+  single = plan.for_single_thread(matrix)
+  outcome = rounds.solve(matrix, plan, if single is some(own) { own } else { plan }, loads)
   steps = outcome.answers.sum(answer => answer.steps)
   costs = Method.all.map(method => {
     effort = outcome.efforts[Int(method)]
@@ -58,7 +60,7 @@ pub fn compare(
     costs,
   }
 
-  Solved { plan, answers: take outcome.answers, comparison }
+  Solved { single: single else plan, answers: take outcome.answers, comparison }
 }
 
 pub fn Comparison.report(self) -> Text {

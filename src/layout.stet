@@ -1,6 +1,5 @@
 // The matrix rearranged for the threads. Each thread's rows get a range of slots, in the order that
-// it computes them. All the threads use the same numbers for slots, so one can also do all the
-// work.
+// it computes them. All the threads use the same numbers for slots.
 import ./bands
 import ./kernel { Kernel }
 import ./matrix { Matrix }

@@ -38,7 +38,7 @@ fn run(options: Options) {
     }
   }
 
-  output.print(solved.plan, solved.answers) catch e {
+  output.print(solved.single, solved.answers) catch e {
     fail match e {
       io.Error(reason) => Failure.output_lost("the output is incomplete: {reason}")
       Unrepeatable(again) => Failure.not_solved(

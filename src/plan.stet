@@ -137,6 +137,13 @@ proof fn panels_and_leftovers_cover(survey: Survey, division: Division) {
   }
 }
 
+// Returns the plan that a single thread would have, or none if this is it.
+pub fn Plan.for_single_thread(self, matrix: Matrix) -> Plan? {
+  claim if result is some(single) { is_plan_for(single, matrix) }
+
+  if @division.threads == 1 { none } else { Plan(matrix, 1, 1) }
+}
+
 // Solves some steps on this thread alone, and spoils their loads. Both lists have one step's slots
 // after another's.
 pub fn Plan.solve_alone(self, edit loads: [F64], edit unknowns: [F64]) {

@@ -97,18 +97,19 @@ fn Record.finish(edit self) -> Outcome fails Problem {
   replace(edit @outcome, Outcome {})
 }
 
-// Each batch of the round, with the plain solve that the methods have to match.
+// Each batch of the round, with the plain solve that the methods have to match. A batch has two
+// sheets, since the single thread's slots aren't the team's.
 port Sheets {
-  set(place: Int, steps: Size, loads: [F64], unknowns: [F64])
-  steps(place: Int) -> Size
-  copy_loads(place: Int, first_slot: Size, edit into: [F64])
-  matches(place: Int, first_slot: Size, unknowns: [F64]) -> Bool
+  set(sheet: Int, steps: Size, loads: [F64], unknowns: [F64])
+  steps(sheet: Int) -> Size
+  copy_loads(sheet: Int, first_slot: Size, edit into: [F64])
+  matches(sheet: Int, first_slot: Size, unknowns: [F64]) -> Bool
 }
 
 locked type Sheet { step_count: Size = 0, loads: List<F64> = [], unknowns: List<F64> = [] }
 
 Sheet is Sheets {
-  fn set(edit self, _place: Int, steps: Size, loads: [F64], unknowns: [F64]) {
+  fn set(edit self, _sheet: Int, steps: Size, loads: [F64], unknowns: [F64]) {
     @step_count = steps
     @loads.clear()
     @loads.extend(loads)
@@ -116,21 +117,26 @@ Sheet is Sheets {
     @unknowns.extend(unknowns)
   }
 
-  fn steps(self, _place: Int) -> Size { @step_count }
+  fn steps(self, _sheet: Int) -> Size { @step_count }
 
-  fn copy_loads(self, _place: Int, first_slot: Size, edit into: [F64]) {
+  fn copy_loads(self, _sheet: Int, first_slot: Size, edit into: [F64]) {
     into.copy_from(@loads[first_slot..][..into.size])
   }
 
-  fn matches(self, _place: Int, first_slot: Size, unknowns: [F64]) -> Bool {
+  fn matches(self, _sheet: Int, first_slot: Size, unknowns: [F64]) -> Bool {
     have_same_bits(@unknowns[first_slot..][..unknowns.size], unknowns)
   }
 }
+
+fn team_sheet(place: Size) -> Int { 2 * place }
+
+fn single_sheet(place: Size) -> Int { 2 * place + 1 }
 
 // What the threads share. Each of the first `readers` has every `readers`th batch.
 type Rounds {
   matrix: read Matrix,
   plan: read Plan,
+  single: read Plan,
   team: Team,
   reading: Turns,
   readers: Size,
@@ -138,9 +144,9 @@ type Rounds {
   batches_per_round: Size,
 }
 
-// Fails with the first Problem.
-pub fn solve(matrix: Matrix, plan: Plan, take input: io.Reader) -> Outcome {
-  proved require is_plan_for(plan, matrix)
+// `plan` is the team's, and `single` is for one thread. Fails with the first Problem.
+pub fn solve(matrix: Matrix, plan: Plan, single: Plan, take input: io.Reader) -> Outcome {
+  proved require is_plan_for(plan, matrix) and is_plan_for(single, matrix)
 
   // One function times every method, so that they're all timed in the same conditions.
   claim never uses Clock.monotonic except [Rounds.solve_timed]
@@ -150,6 +156,7 @@ pub fn solve(matrix: Matrix, plan: Plan, take input: io.Reader) -> Outcome {
   solve_in_batches(
     matrix,
     plan,
+    single,
     input,
     steps_per_batch,
     slots_per_round.ceil_div(slots * steps_per_batch),
@@ -160,6 +167,7 @@ pub fn solve(matrix: Matrix, plan: Plan, take input: io.Reader) -> Outcome {
 fn solve_in_batches(
   matrix: Matrix,
   plan: Plan,
+  single: Plan,
   take input: io.Reader,
   steps_per_batch: Size,
   least_batches: Size,
@@ -170,6 +178,7 @@ fn solve_in_batches(
   rounds = Rounds {
     matrix,
     plan,
+    single,
     team: Team(plan, spins),
     reading: Turns(spins),
     readers,
@@ -178,7 +187,7 @@ fn solve_in_batches(
   }
 
   with Records = Record { reader: StepReader(input) },
-      Sheets = List.filled_by(rounds.batches_per_round, _ => Sheet {}),
+      Sheets = List.filled_by(2 * rounds.batches_per_round, _ => Sheet {}),
       Mailboxes = team.mailboxes_for(plan) {
     cores.each(threads, thread => rounds.take_part(thread))
     Records.finish()
@@ -199,7 +208,7 @@ fn Rounds.take_part(self, thread: Size) {
 
     @team.gather(edit member)
     if Records.has_bad_loads() { break }
-    has_ended = Sheets.steps(@batches_per_round - 1) < @steps_per_batch
+    has_ended = Sheets.steps(team_sheet(@batches_per_round - 1)) < @steps_per_batch
     for method in order_in(round) {
       if method.waiting is not none or thread == 0 {
         for place in 0..@batches_per_round {
@@ -258,8 +267,11 @@ fn Rounds.solve_plainly(self, batch: Size, steps: Size, loads: Loads, edit space
     }
   }
 
+  place = batch % @batches_per_round
   space.put_in_slots(@plan.layout, steps)
-  Sheets.set(batch % @batches_per_round, steps, space.loads, space.unknowns)
+  Sheets.set(team_sheet(place), steps, space.loads, space.unknowns)
+  if @plan.division.threads > 1 { space.put_in_slots(@single.layout, steps) }
+  Sheets.set(single_sheet(place), steps, space.loads, space.unknowns)
 }
 
 // Does a member's part of a batch, and compares the bits.
@@ -271,23 +283,16 @@ fn Rounds.solve_timed(
   edit space: Workspace,
   edit effort: Effort,
 ) {
-  (steps, slots) = (Sheets.steps(place), @plan.layout.slots())
+  plan = if method is :single_thread { @single } else { @plan }
+  sheet = if method is :single_thread { single_sheet(place) } else { team_sheet(place) }
+  (steps, slots) = (Sheets.steps(sheet), plan.layout.slots())
   if steps == 0 { return }
-  shares = if method.waiting is none {
-    @plan.layout.shares[..]
-  } else {
-    @plan.layout.shares[member.thread..][..1]
-  }
-
-  space.resize(@plan.layout, steps)
+  share = plan.layout.shares[member.thread]
+  space.resize(plan.layout, steps)
   for step in 0..steps {
-    for share in shares {
-      first = step * slots + share.first_slot
-      Sheets.copy_loads(place, first, edit space.loads[first..][..share.slots])
-      space.unknowns[first..][..share.slots].fill(F64.infinity())
-    }
-
-    member.forget(@plan, edit space.unknowns.chunk(step, slots))
+    first = step * slots + share.first_slot
+    Sheets.copy_loads(sheet, first, edit space.loads[first..][..share.slots])
+    member.forget(plan, edit space.unknowns.chunk(step, slots))
   }
 
   if method.waiting is not none { @team.meet(edit member) }
@@ -295,7 +300,7 @@ fn Rounds.solve_timed(
   if method.waiting is some(waiting) {
     for step in 0..steps {
       @team.solve(
-        @plan,
+        plan,
         waiting,
         edit member,
         edit space.loads.chunk(step, slots),
@@ -303,17 +308,15 @@ fn Rounds.solve_timed(
       )
     }
   } else {
-    @plan.solve_alone(edit space.loads, edit space.unknowns)
+    plan.solve_alone(edit space.loads, edit space.unknowns)
   }
 
   effort.time += Clock.monotonic() - start
   effort.waits += member.waiter.waits - earlier_waits
   for step in 0..steps {
-    for share in shares {
-      first = step * slots + share.first_slot
-      if not Sheets.matches(place, first, space.unknowns[first..][..share.slots]) {
-        Records.note(:differs(method))
-      }
+    first = step * slots + share.first_slot
+    if not Sheets.matches(sheet, first, space.unknowns[first..][..share.slots]) {
+      Records.note(:differs(method))
     }
   }
 }

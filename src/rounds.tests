@@ -12,9 +12,11 @@ import ./waits { Waits }
 // simulation has time for many orders.
 fn solve_text(matrix: Matrix, plan: Plan, text: [u8], steps_per_batch: Size = 1) -> List<F64> {
   var displacements = List<F64>(), space = Workspace()
+  single = plan.for_single_thread(matrix) else plan
   with Stdin = FakeStdin.new(text) {
-    for answer in solve_in_batches(matrix, plan, io.stdin(), steps_per_batch, 1, spins: 1).answers {
-      answer.each_step(plan, edit space, step => displacements.extend(step))
+    outcome = solve_in_batches(matrix, plan, single, io.stdin(), steps_per_batch, 1, spins: 1)
+    for answer in outcome.answers {
+      answer.each_step(single, edit space, step => displacements.extend(step))
     }
   }
 
@@ -99,7 +101,8 @@ test "steps that come out differently when they're solved again aren't given" {
   matrix = with_pattern(reads)
   other = with_pattern(reads[..39] + [[u32(0)]])
   with Stdin = FakeStdin.new("0 ".repeat(40) + "\n" + "1 ".repeat(40)) {
-    found = solve_in_batches(matrix, Plan(matrix, 1, 1), io.stdin(), 1, 1, spins: 1).answers
+    plan = Plan(matrix, 1, 1)
+    found = solve_in_batches(matrix, plan, plan, io.stdin(), 1, 1, spins: 1).answers
     var space = Workspace(), given = 0
     found[0].each_step(Plan(other, 1, 1), edit space, _ => { given += 1 })
     expect found[1].each_step(Plan(other, 1, 1), edit space, _ => {
@@ -118,7 +121,7 @@ test "the threads make just the waits that are planned, at every step" (
   matrix = sample.matrix()
   plan = Plan(matrix, threads, grain)
   with Stdin = FakeStdin.new(("1 ".repeat(matrix.size()) + "\n").repeat(5)) {
-    efforts = solve_in_batches(matrix, plan, io.stdin(), 2, 1, spins: 1).efforts
+    efforts = solve_in_batches(matrix, plan, Plan(matrix, 1, 1), io.stdin(), 2, 1, spins: 1).efforts
     at_barriers = plan.division.levels * plan.division.threads * (plan.division.threads - 1)
     expect efforts.map(effort => effort.waits)
       == [0, 5 * at_barriers, 5 * waits.count(plan.direct), 5 * waits.count(plan.kept)]
@@ -162,7 +165,8 @@ test "an answer that's off by one bit doesn't match" {
 
 test "kernels that don't solve the given equations are caught" {
   other = with_pattern([[], [], [], [0], [2], [0], [2, 4], [0, 5], [1, 3]])
-  expect agrees(braced(), on_three_threads(other), random_loads(9)) fails :differs(:single_thread)
+  expect agrees(braced(), on_three_threads(other), random_loads(9)) fails :differs(:barriers)
+  expect agrees(braced(), Plan(other, 1, 1), random_loads(9)) fails :differs(:single_thread)
 }
 
 // The equations whose rows are `2` and `coupling 4`.
