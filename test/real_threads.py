@@ -72,6 +72,10 @@ def check_lost_output(matrix, loads):
         run = subprocess.run(command, stdout=full, stderr=subprocess.PIPE, text=True, timeout=120)
     assert run.returncode == 3 and "the output is incomplete" in run.stderr, run
 
+    with open("/dev/full", "w") as full:
+        run = subprocess.run(command, stdout=subprocess.DEVNULL, stderr=full, timeout=120)
+    assert run.returncode == 3, f"the comparison was lost, and the exit code is {run.returncode}"
+
     with subprocess.Popen(command, stdout=subprocess.PIPE, stderr=subprocess.PIPE) as run:
         run.stdout.read(1_000_000)
         run.stdout.close()
