@@ -47,7 +47,9 @@ fn run(options: Options) {
     }
   }
 
-  io.print_error(solved.comparison.report())
+  if Stderr.write(solved.comparison.report() + "\n") is :failed(_) {
+    fail Failure.output_lost("the comparison couldn't be written")
+  }
 }
 
 fn main() -> u8 {
