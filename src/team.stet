@@ -217,9 +217,29 @@ fn Signals.do_task(
 }
 
 fn run(layout: Layout, job: Job, waiting: Waiting, edit loads: [F64], edit unknowns: [F64]) {
-  // It collects all its parcels before it computes, and posts only after.
-  claim before Layout.compute { Mailboxes.collect.calls.size == job.parcels.size }
-  claim before Mailboxes.post { Layout.compute returned _ }
+  // It collects just its parcels, each from its place, and then makes its passes once.
+  claim Layout.compute.calls.size == 1 and Mailboxes.collect.calls.size == job.parcels.size
+  claim before Layout.compute(_, thread, passes) {
+    thread == job.thread
+      and passes == job.passes
+      and Mailboxes.collect.calls.size == job.parcels.size
+  }
+
+  claim before Mailboxes.collect(mailbox, offset, slots) {
+    job.parcels.get(Mailboxes.collect.calls.size) is some(parcel)
+      and mailbox == mailbox_id(parcel.mailbox, waiting)
+      and offset == parcel.offset
+      and slots == parcel.slots
+  }
+
+  // After that, it posts all that it has to.
+  claim Mailboxes.post.calls.size == Int(job.post is not none)
+  claim before Mailboxes.post(mailbox, _, slots) {
+    Layout.compute returned _
+      and job.post is some(post)
+      and mailbox == mailbox_id(post.mailbox, waiting)
+      and slots == post.slots
+  }
 
   for parcel in job.parcels {
     Mailboxes.collect(
