@@ -270,6 +270,8 @@ fn Rounds.solve_plainly(self, batch: Size, steps: Size, loads: Loads, edit space
   place = batch % @batches_per_round
   space.put_in_slots(@plan.layout, steps)
   Sheets.set(team_sheet(place), steps, space.loads, space.unknowns)
+
+  // A team of one has the single thread's slots already.
   if @plan.division.threads > 1 { space.put_in_slots(@single.layout, steps) }
   Sheets.set(single_sheet(place), steps, space.loads, space.unknowns)
 }
