@@ -10,6 +10,10 @@
 - **What is a barrier's cost in waits?** A wait is taken to be one thread waiting for one other, so
   a barrier among T threads counts as T(T - 1). Every threaded method also takes a brief lock to
   copy numbers between threads, which orders no rows and isn't counted.
+- **Should a file have to end with a newline?** Neither has to, since files that are typed or joined
+  by a script often don't. So a file that's cut short inside its very last number is solved with no
+  warning, as when `2.5e+09` becomes `2.5`. Requiring one would catch that, though not loads that
+  are cut between two lines, since nothing gives the number of steps.
 - **Which formats?** The spec names none. The equations are a lower triangular Matrix Market file,
   and the loads and the displacements are plain text with a line for each solve.
 
@@ -32,8 +36,8 @@
   dependency.
 - Both files may have blank lines, and comment lines that begin with `%`. There must be at least one
   row and one step, and every number must be finite.
-- A matrix can have up to 4,294,967,295 rows, since a row's number has 32 bits. Solving it also
-  takes 32 spare numbers for each thread, and 32 more.
+- A matrix can have up to 4,294,967,295 rows, since a row's number has 32 bits. The threads' spare
+  slots come out of that: 32 for each, and 32 more.
 - A bad line of loads is reported even if an earlier step overflows. Loads are read some lines
   ahead, so from a pipe the report may wait for more input, or for its end.
 - If a step comes out differently when it's solved again for printing, which only a bug can cause,

@@ -15,24 +15,25 @@ prints the displacements, and compares waits and times with a barrier per level.
 That shakes a braced building of 30 by 30 joints and 60 floors for 2,000 time steps, which takes
 900 MB of loads and gives 2.3 GB of displacements. The comparison goes to standard error:
 
-    54,000 rows, 118 levels, 2,000 steps, 4 threads; planned in 17.9 ms
+    54,000 rows, 118 levels, 2,000 steps, 4 threads; planned in 10.8 ms
                        waits/step  us/step  total ms
-    single thread               0    123.1     246.2
-    barrier per level        1416    148.7     297.5
-    all signals                81     72.0     144.0
-    reduced signals            38     71.2     142.4
+    single thread               0     96.2     192.5
+    barrier per level        1416    133.5     266.9
+    all signals                81     59.0     118.0
+    reduced signals            38     58.5     117.0
     All results match bit for bit.
 
 A wait is one thread waiting for one other, so a barrier among four threads counts as 12. The
 threads count their waits as they make them. All four methods run the same code on the rows, and the
-last three run them on the same threads. With signals, a thread does several levels between waits
-where it can. The waits and times leave out reading, checking and printing. A removed wait was only
-a look at a counter, so on a few cores the reduction saves many waits, but less time than one run
-differs from the next.
+last three run them on the same threads. The single thread has them arranged as `--threads 1` would.
+With signals, a thread does several levels between waits where it can. The waits and times leave out
+reading, checking and printing, none of which goes on while a method is timed. A removed wait was
+only a look at a counter, so on a few cores the reduction saves many waits, but less time than one
+run differs from the next.
 
 `python3 ../examples/frame.py 12 12 40 2000` writes a Cholesky factor with its fill, in frame.mtx
-and sway.txt. Its 568 levels are mostly narrow, so there a step takes about 430 us with barriers,
-320 on a single thread and 100 with signals.
+and sway.txt. Its 568 levels are mostly narrow, so there a step takes about 290 us with barriers,
+240 on a single thread and 70 with signals.
 
 ## Usage
 
@@ -48,10 +49,11 @@ and sway.txt. Its 568 levels are mostly narrow, so there a step takes about 430 
   and to see signals in a small example.
 
 It exits with 2 for a bad option or input, with 1 if it can't solve, as when a displacement
-overflows, and with 3 if output was lost. Nothing is printed until every step has been checked, so
-it keeps 8 bytes for each load, or far less where a line has long runs of one load. On 4 cores, with
-the output discarded, the building takes 2.3 seconds and 37 MB, and the frame 2.2 seconds and
-128 MB. About a quarter of the building's time goes on checking it by plain forward substitution.
+overflows, and with 3 if the displacements or the comparison couldn't be written. Nothing is printed
+until every step has been checked, so it keeps 8 bytes for each load, or far less where a line has
+long runs of one load. Each thread also takes up to 32 bytes for every row of the whole matrix. On 4
+cores, with the output discarded, the building takes about 2 seconds and 50 MB, and the frame
+2 seconds and 145 MB.
 
 A thread that has to wait spins at first, and sleeps if that doesn't pay. So several runs can share
 the cores, though each barrier then costs a sleep, and the times in the report mean little.
@@ -72,15 +74,15 @@ the cores, though each barrier then costs a sleep, and the times in the report m
 ## What's proved, and what isn't
 
 **Proved of the plan that runs,** for every matrix and any options (`is_plan_for` in src/plan.stet,
-and the claims on Division). These hold with all the signals and with the reduced ones, whatever the
-speeds of the threads, as long as each keeps its own order and its waits:
+and the claims on Division). These hold with signals, whatever the speeds of the threads, as long as
+each keeps its own order and its waits:
 - Every row is in just one stage, and every stage is in just one task, which is its own thread's.
 - A row is never computed before all the rows it reads. Nor is a panel. A row's panels are made on
   its thread, in the order of their columns, before it.
 - The closing waits cover the whole solve: no thread ends a step until every row is computed.
 - A wait is removed only when the remaining waits and each thread's own order imply it.
-- Every wait that the others imply is removed: without any one that remains, its task could start
-  before the one that it waits for has ended. The reduction adds no wait.
+- Every wait that the others imply is removed: without any one of the reduced signals, its task
+  could start before the one that it waits for has ended. The reduction adds no wait.
 - Every wait is for an earlier task, so the waits have no cycle.
 - Each row that a thread reads of another's is sent after it's computed, and is received after it's
   sent and before it's read. It's looked for where it was put, and each sending task has a mailbox
@@ -92,6 +94,7 @@ and reducing them can't panic.
 **Proved of each thread,** with signals (src/signals.stet, src/team.stet, src/counters.stet):
 - In a step, it runs each of its tasks once, in order. Before each, it makes just that task's
   planned waits, and counts them. It signals only after the task, and at most once.
+- A task collects just its planned copies, computes, and then sends just its planned rows.
 - A wait returns only after it has seen the counter reach its target, and in every step the target
   is reached exactly when the awaited task has signaled.
 - Spinning that ends in a sleep comes out of an allowance, which grows by only 200 looks for each
@@ -101,7 +104,7 @@ and reducing them can't panic.
 threads which each behave so keep to the plan. The runtime's counters, locks and wakeups are taken
 on trust. The proofs know a stage by its rows and panels, and not by the slots and the code that
 it's turned into (src/layout.stet, src/kernel.stet). They don't say that the rest of the planner
-always ends without a panic.
+always ends without a panic, or that a plan is a quick one.
 
 **Checked on every run:**
 - At every step, each method's displacements match plain forward substitution bit for bit, and so
@@ -118,5 +121,7 @@ always ends without a panic.
   hang. They're run in many simulated orders, and for real against a solve written in Python, on
   x86-64 only.
 - A run ends in good time when two share the cores, and when four threads share one.
+- The single thread's time is about that of signals on one thread, and doesn't grow with
+  `--threads`.
 - The totals of the waits that the threads count, which the report shows, are those of the plan.
 - Files are read correctly, bad ones are refused, and printing loses no bit.
