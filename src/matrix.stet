@@ -1,4 +1,4 @@
-// Sparse lower triangular equations, and the single-threaded solve that the others must match.
+// Sparse lower triangular equations, and the single-threaded solves that the others must match.
 import ./lists { is_rising }
 
 // Rows and columns count from 0 in the code, and from 1 in files and messages.
@@ -224,3 +224,46 @@ pub fn Matrix.solve(self, edit unknowns: [F64]) {
     unknowns[row] = rest / diagonal
   }
 }
+
+// Turns y into the u for which Lᵀ u = y, by backward substitution. A row of Lᵀ is a column here, so
+// each gets its terms from right to left.
+pub fn Matrix.solve_backward(self, edit unknowns: [F64]) {
+  require unknowns.size == @size()
+
+  for row, diagonal in reverse @diagonal {
+    known = unknowns[row] / diagonal
+    unknowns[row] = known
+    for at in @starts[row]..@starts[row + 1] { unknowns[@columns[at]] -= @values[at] * known }
+  }
+}
+
+// The load of every backward row of a joined matrix. Adding it changes no number, not even a -0.
+pub const backward_load = -0.0
+
+// Returns both solves as one forward solve with twice the rows, so that one plan covers them. The
+// *backward* rows follow the forward ones, last first. Each starts by adding its forward row's
+// result to `backward_load`, and its other terms are then in their order.
+pub fn Matrix.joined(self) -> Matrix {
+  var readers = List.filled(@size(), List<u32>()), coefficients = List.filled(@size(), List<F64>())
+  for row in reverse 0..@size() {
+    for at, earlier in @reads(row) {
+      readers[earlier].push(u32(twin(row, @size())))
+      coefficients[earlier].push(@coefficients(row)[at])
+    }
+  }
+
+  var starts = copy @starts, columns = copy @columns, values = copy @values
+  for row in reverse 0..@size() {
+    columns.push(u32(row))
+    columns.extend(readers[row])
+    values.push(-1.0)
+    values.extend(coefficients[row])
+    starts.push(columns.size)
+  }
+
+  Matrix { diagonal: @diagonal + @diagonal.reversed(), starts, columns, values }
+}
+
+// Returns a forward row's backward row, or a backward row's forward row, in a matrix that was
+// joined from one of `size` rows.
+pub fn twin(row: Int, size: Size) -> Int { 2 * size - 1 - row }
