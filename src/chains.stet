@@ -2,7 +2,7 @@
 // different levels, but they mostly read the same earlier rows. Those terms come first in each row,
 // and can be subtracted for the whole chain at once, in *panels*, before its first row is computed.
 import ./levels { respects }
-import ./matrix { Matrix }
+import ./matrix { Matrix, Solves, twin }
 
 pub const most_rows = 16
 
@@ -74,20 +74,27 @@ pub spec fn are_apart(panels: [Panel]) -> Bool {
 }
 
 // Returns a panel for each chain, with all the columns before its first row. They're all in levels
-// below that row's.
-pub fn find(matrix: Matrix, level_of: [Int]) -> List<Panel> {
+// below that row's. For `both` solves, the matrix is the joined one.
+pub fn find(matrix: Matrix, level_of: [Int], solves: Solves = :forward) -> List<Panel> {
   proved require respects(level_of, matrix)
 
   claim are_apart(result) and every panel in result { is_whole(panel, matrix, level_of) }
 
   var panels = List<Panel>(), readers = List.filled(matrix.size(), u16(0)), first = 0
+
+  // A panel's rows share a thread, and so do twins. So a backward chain stops at the edges of the
+  // forward panels, or a run of overlapping panels would all have to be on one thread.
+  var starts_chain = List.filled(matrix.size() + 1, false), half = matrix.size() / 2
+  starts_chain[half] = solves is :both
   while first < matrix.size() {
     invariant are_apart(panels) and every panel in panels {
       is_whole(panel, matrix, level_of) and panel.first_row + panel.rows <= first
     }
 
     var rows = 1
-    while rows < most_rows and extends_chain(matrix, level_of, first, first + rows) {
+    while rows < most_rows
+        and not starts_chain[first + rows]
+        and extends_chain(matrix, level_of, first, first + rows) {
       invariant every row in first..first + rows {
         level_of[first] <= level_of[row] and every earlier in matrix.reads(row) {
           earlier >= first or level_of[earlier] < level_of[first]
@@ -100,6 +107,10 @@ pub fn find(matrix: Matrix, level_of: [Int]) -> List<Panel> {
     if rows >= least_entries_per_column
         and whole_panel(matrix, first, rows, edit readers) is some(panel) {
       panels.push(panel)
+      if solves is :both and first < half {
+        starts_chain[twin(first + rows - 1, half)] = true
+        starts_chain[twin(first, half) + 1] = true
+      }
     }
 
     first += rows

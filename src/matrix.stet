@@ -18,6 +18,9 @@ pub Unsolvable is Shown {
 
 fn Entry.position(self) -> Text { "row {Int(@row) + 1}, column {Int(@column) + 1}" }
 
+// What a step solves: L y = load, and with `both` then Lᵀ u = y.
+pub type Solves = forward | both
+
 // Compressed sparse rows. What lies left of row r's diagonal is at `starts[r]..starts[r + 1]` in
 // `columns` and `values`, from left to right.
 pub type Matrix {

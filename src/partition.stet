@@ -2,7 +2,7 @@
 // for some matrices.
 import ./chains { Panel, are_apart }
 import ./levels { Levels }
-import ./matrix { Matrix }
+import ./matrix { Matrix, twin }
 
 pub type ThreadCount = Int where 1 <= it <= 256  // The runtime can't start more.
 
@@ -46,6 +46,30 @@ spec fn is_on_one_thread(panel: Panel, thread_of_row: [u8]) -> Bool {
   every row in panel.first_row..panel.first_row + panel.rows {
     row < thread_of_row.size and thread_of_row[row] == thread_of_row[panel.first_row]
   }
+}
+
+// Returns the same partition for the joined matrix, whose panels these are. Twins share a thread,
+// which so has all that it needs for a row's next load.
+pub fn Partition.joined(self, panels: [Panel]) -> Partition {
+  size = @thread_of_row.size
+  var joins_last = List.filled(size + 1, false)
+  for panel in panels {
+    for row in panel.first_row + 1..panel.first_row + panel.rows {
+      joins_last[min(row, twin(row - 1, size))] = true
+    }
+  }
+
+  // This leaves `settle` no row to move away from its twin.
+  var threads = copy @thread_of_row
+  for row in 1..size {
+    if joins_last[row] { threads[row] = threads[row - 1] }
+  }
+
+  // Twins are computed in the same order, so that a band can read its twins in one term.
+  var in_order = List.filled_by(size, row => u32(row)), ranks = List.filled(size, u32(0))
+  in_order.sort_by_int(row => @place(row))
+  for rank, row in in_order { ranks[row] = u32(rank) }
+  Partition { thread_of_row: threads + threads.reversed(), keys: ranks + ranks.reversed() }
 }
 
 // Gives each level a thread for every grain of its entries, and cuts it into runs with about the

@@ -7,15 +7,17 @@ import ./imports { Import, are_imports_of, supply }
 import ./jobs { Jobs, carry }
 import ./layout { Layout }
 import ./levels { Levels, are_levels_of }
-import ./matrix { Matrix }
+import ./matrix { Matrix, Solves }
 import ./partition { Grain, Partition, ThreadCount }
 import ./schedule { Schedule, follows_reads, is_schedule_of, keeps_threads }
 import ./shipments { Shipment, deliver }
 import ./timeline { are_enough, is_reduction }
 import ./waits { Waits, look_back }
 
-// Barriers and signals run the same stages on the same threads, but in different tasks.
+// Barriers and signals run the same stages on the same threads, but in different tasks. For both
+// solves, the rows are those of the joined matrix.
 pub data Plan {
+  solves: Solves,
   division: Division,
   layout: Layout,
   level_jobs: Jobs,
@@ -27,6 +29,13 @@ pub data Plan {
 
 // What's proved of every plan, and so of the one that runs.
 pub spec fn is_plan_for(plan: Plan, matrix: Matrix) -> Bool {
+  match plan.solves {
+    :forward => orders_rows(plan, matrix)
+    :both => any joined: Matrix { orders_rows(plan, joined) }
+  }
+}
+
+spec fn orders_rows(plan: Plan, matrix: Matrix) -> Bool {
   plan.division.stage_of_row.size == matrix.size()
     and is_schedule_of(plan.grouped, plan.division)
     and look_back(plan.direct)
@@ -41,7 +50,13 @@ pub spec fn is_plan_for(plan: Plan, matrix: Matrix) -> Bool {
 }
 
 // What's the same however the rows are divided.
-data Survey { matrix: read Matrix, leftovers: read Matrix, levels: read Levels, panels: [Panel] }
+data Survey {
+  solves: Solves,
+  matrix: read Matrix,
+  leftovers: read Matrix,
+  levels: read Levels,
+  panels: [Panel],
+}
 
 spec fn is_sound(survey: Survey) -> Bool {
   are_levels_of(survey.levels, survey.matrix)
@@ -62,15 +77,22 @@ spec fn is_draft_for(draft: Draft, matrix: Matrix) -> Bool {
     and follows_reads(draft.grouping.task_of_stage, draft.division, matrix)
 }
 
-pub fn Plan.new(matrix: Matrix, max_threads: ThreadCount, grain: Grain) -> Plan {
-  claim is_plan_for(result, matrix)
+pub fn Plan.new(
+  given: Matrix,
+  max_threads: ThreadCount,
+  grain: Grain,
+  solves: Solves = :forward,
+) -> Plan {
+  claim is_plan_for(result, given) and result.solves == solves
 
+  joined = if solves is :both { some(given.joined()) } else { none }
+  matrix = if joined is some(whole) { whole } else { given }
   levels = Levels(matrix)
-  panels = chains.find(matrix, levels.level_of)
+  panels = chains.find(matrix, levels.level_of, solves)
   trimmed = if panels.is_empty() { none } else { some(chains.leftovers(matrix, panels)) }
   leftovers = if trimmed is some(rest) { rest } else { matrix }
-  survey = Survey { matrix, leftovers, levels, panels }
-  Draft { division, copied, grouping } = survey.quickest_draft(max_threads, grain)
+  survey = Survey { solves, matrix, leftovers, levels, panels }
+  Draft { division, copied, grouping } = survey.quickest_draft(given, max_threads, grain)
 
   grouped = Schedule(division, grouping.task_of_stage)
   (layout, direct) = parallel.both_complete(
@@ -82,24 +104,29 @@ pub fn Plan.new(matrix: Matrix, max_threads: ThreadCount, grain: Grain) -> Plan 
   by_level = Schedule.by_level(division)
   level_jobs = Jobs(by_level, layout, shipments.find(matrix, division, by_level, copied))
   grouped_jobs = Jobs(grouped, layout, shipments.find(matrix, division, grouped, copied))
-  Plan { division, layout, level_jobs, grouped, grouped_jobs, direct, kept }
+  Plan { solves, division, layout, level_jobs, grouped, grouped_jobs, direct, kept }
 }
 
 // The levels decide how many threads there's work for. Of the ways to divide the rows among that
-// many, it takes the one that's expected to be quickest.
-fn Survey.quickest_draft(self, max_threads: ThreadCount, grain: Grain) -> Draft {
+// many, it takes the one that's expected to be quickest. It divides the `given` matrix's rows, and
+// any backward rows go with their twins.
+fn Survey.quickest_draft(self, given: Matrix, max_threads: ThreadCount, grain: Grain) -> Draft {
   proved require is_sound(self)
 
   claim is_draft_for(result, @matrix)
 
-  by_levels = partition.by_levels(@matrix, @levels, max_threads, grain)
+  by_levels = match @solves {
+    :forward => partition.by_levels(given, @levels, max_threads, grain)
+    :both => partition.by_levels(given, Levels(given), max_threads, grain)
+  }
+
   threads = by_levels.threads()
   if threads == 1 or grain == 1 { return @draft(by_levels, grain) }
 
   var drafts = parallel.map(Cut.all, cut => match cut {
     :levels => @draft(by_levels, grain)
-    :strips => @draft(partition.in_strips(@matrix, threads), grain)
-    :subtrees => @draft(partition.by_subtrees(@matrix, threads), grain)
+    :strips => @draft(partition.in_strips(given, threads), grain)
+    :subtrees => @draft(partition.by_subtrees(given, threads), grain)
   })
 
   drafts.swap_remove(drafts.find_min_by(draft => draft.grouping.time) else panic("there are three"))
@@ -110,7 +137,7 @@ fn Survey.draft(self, take rows: Partition, grain: Grain) -> Draft {
 
   claim is_draft_for(result, @matrix)
 
-  division = Division(@levels, @panels, rows)
+  division = Division(@levels, @panels, if @solves is :both { rows.joined(@panels) } else { rows })
   copied = imports.find(division, @leftovers)
   proof panels_and_leftovers_cover(self, division)
   Draft { division, copied, grouping: group(@leftovers, division, copied, grain) }
@@ -139,9 +166,9 @@ proof fn panels_and_leftovers_cover(survey: Survey, division: Division) {
 
 // Returns the plan that a single thread would have, or none if this is it.
 pub fn Plan.for_single_thread(self, matrix: Matrix) -> Plan? {
-  claim if result is some(single) { is_plan_for(single, matrix) }
+  claim if result is some(single) { is_plan_for(single, matrix) and single.solves == @solves }
 
-  if @division.threads == 1 { none } else { Plan(matrix, 1, 1) }
+  if @division.threads == 1 { none } else { Plan(matrix, 1, 1, @solves) }
 }
 
 // Solves some steps on this thread alone, and spoils their loads. Both lists have one step's slots
