@@ -1,7 +1,7 @@
 // Nothing is printed until every step has been checked, so something of each has to be kept.
 import ./fingerprint { fingerprint }
 import ./layout { Layout }
-import ./matrix { Matrix }
+import ./matrix { Matrix, Solves }
 import ./plan { Plan }
 import ./steps { Loads }
 
@@ -17,9 +17,11 @@ pub data Unrepeatable { first_step: Size }
 pub type Answer { pub readonly first_step: Size, pub readonly steps: Size, kept: Kept }
 
 // A thread's lists for the steps that it's working on, one step after another. `loads` and
-// `unknowns` are in the order of their slots.
+// `unknowns` are in the order of their slots. `halfway` has the forward solve's results, if a
+// backward one followed it.
 pub type Workspace {
   loads_by_row: List<F64> = [],
+  halfway: List<F64> = [],
   displacements: List<F64> = [],
   pub loads: List<F64> = [],
   pub unknowns: List<F64> = [],
@@ -46,8 +48,14 @@ fn Workspace.set_loads(edit self, rows: Size, steps: Size, loads: Loads) {
 // Sets `loads` and `unknowns` to those of the plain solve's first `steps` steps.
 pub fn Workspace.put_in_slots(edit self, layout: Layout, steps: Size) {
   @resize(layout, steps)
-  layout.put_in_slots(@loads_by_row[..steps * layout.rows()], edit @loads)
-  layout.put_in_slots(@displacements[..steps * layout.rows()], edit @unknowns)
+  size = steps * layout.rows()
+  layout.put_in_slots(@loads_by_row[..size], edit @loads)
+  if @halfway.is_empty() {
+    layout.put_in_slots(@displacements[..size], edit @unknowns)
+  } else {
+    layout.put_in_slots(@halfway[..size], edit @unknowns)
+    layout.put_in_backward_slots(@displacements[..size], edit @unknowns)
+  }
 }
 
 // Returns the step and the row.
@@ -66,17 +74,19 @@ simd fn are_finite(numbers: [F64]) -> Bool {
   faults == 0
 }
 
-// Solves the steps by plain forward substitution. There's no other way to get an Answer.
+// Solves the steps by plain substitution. There's no other way to get an Answer.
 pub fn Workspace.solve_plainly(
   edit self,
   matrix: Matrix,
+  solves: Solves,
   first_step: Size,
   steps: Size,
   loads: Loads,
 ) -> Answer {
   @set_loads(matrix.size(), steps, loads)
   @displacements.copy_from(@loads_by_row)
-  for step in 0..steps { matrix.solve(edit @displacements.chunk(step, matrix.size())) }
+  @halfway.clear()
+  for step in 0..steps { @substitute(matrix, solves, step) }
 
   kept: Kept = if loads.bytes() <= 2 * @displacements.size {
     :loads(loads, fingerprint(@displacements))
@@ -85,6 +95,16 @@ pub fn Workspace.solve_plainly(
   }
 
   Answer { first_step, steps, kept }
+}
+
+// Turns a step's loads, which are in `displacements`, into its displacements.
+fn Workspace.substitute(edit self, matrix: Matrix, solves: Solves, step: Size) {
+  edit numbers = @displacements.chunk(step, matrix.size())
+  matrix.solve(edit numbers)
+  if solves is :both {
+    @halfway.extend(numbers)
+    matrix.solve_backward(edit numbers)
+  }
 }
 
 // Calls `use` with the displacements of each step, or fails with Unrepeatable before the first.

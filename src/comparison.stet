@@ -2,7 +2,7 @@
 import io
 import unicode
 import ./answers { Answer }
-import ./matrix { Matrix }
+import ./matrix { Matrix, Solves }
 import ./plan { Plan }
 import ./rounds { Method, Problem }
 import ./partition { Grain, ThreadCount }
@@ -28,7 +28,7 @@ pub fn describe(problem: Problem) -> Text {
     :bad_loads(_, message) => "loads: {message}"
     :overflow(step, row) => "step {step + 1}: the displacement of row {row + 1} overflows"
     :differs(method) =>
-      "a bug: the results of \"{method.title}\" differ from those of plain forward substitution"
+      "a bug: the results of \"{method.title}\" differ from those of plain substitution"
   }
 }
 
@@ -38,9 +38,10 @@ pub fn compare(
   take loads: io.Reader,
   max_threads: ThreadCount,
   grain: Grain,
+  solves: Solves,
 ) -> Solved {
   start = Clock.monotonic()
-  plan = Plan(matrix, max_threads, grain)
+  plan = Plan(matrix, max_threads, grain, solves)
   planning_time = Clock.monotonic() - start
 
   single = plan.for_single_thread(matrix)

@@ -2,7 +2,7 @@
 // it computes them. All the threads use the same numbers for slots.
 import ./bands
 import ./kernel { Kernel }
-import ./matrix { Matrix }
+import ./matrix { Matrix, Solves, backward_load }
 import ./division { Division }
 
 // One thread's part.
@@ -11,16 +11,18 @@ pub data Share { first_slot: Size, slots: Size, kernel: Kernel }
 // Consecutive passes of a kernel.
 pub data Passes { first: Size = 0, end: Size = 0 }
 
-// The slots around each thread's are spare, and get row 0's load.
+// The slots around each thread's are spare, and nothing uses their numbers. `backward_slots` has
+// the slot of each forward row's twin, and is empty if there's only the forward solve.
 pub type Layout {
   pub readonly shares: List<Share>,
   pub readonly passes_of_stage: List<Passes>,
   pub readonly slot_of_row: List<u32>,
+  pub readonly backward_slots: List<u32>,
   row_of_slot: List<u32>,
 }
 
 // `leftovers` has the entries that aren't in panels.
-pub fn Layout.new(matrix: Matrix, leftovers: Matrix, division: Division) -> Layout {
+pub fn Layout.new(matrix: Matrix, leftovers: Matrix, division: Division, solves: Solves) -> Layout {
   var shares = List<Share>(), slots = bands.most_rows
   for ids in division.stages_by_thread() {
     rows = ids.sum(id => division.stages[id].rows.size)
@@ -55,7 +57,8 @@ pub fn Layout.new(matrix: Matrix, leftovers: Matrix, division: Division) -> Layo
 
   var row_of_slot = List.filled(slots, u32(0))
   for row, slot in slot_of_row { row_of_slot[slot] = u32(row) }
-  Layout { shares, passes_of_stage, slot_of_row, row_of_slot }
+  backward_slots = if solves is :both { slot_of_row[matrix.size() / 2..].reversed() } else { [] }
+  Layout { shares, passes_of_stage, slot_of_row, backward_slots, row_of_slot }
 }
 
 fn give_slots(
@@ -75,7 +78,8 @@ fn give_slots(
   slot_of_row
 }
 
-pub fn Layout.rows(self) -> Size { @slot_of_row.size }
+// Counts only the forward rows.
+pub fn Layout.rows(self) -> Size { @slot_of_row.size - @backward_slots.size }
 
 pub fn Layout.slots(self) -> Size { @row_of_slot.size }
 
@@ -83,16 +87,31 @@ pub fn Layout.compute(self, thread: Size, passes: Passes, edit loads: [F64], edi
   @shares[thread].kernel.compute(passes.first, passes.end, edit loads, edit unknowns)
 }
 
-// Both lists may have several steps, one after another.
+// Sets the forward rows' slots, and gives any backward rows their load. Here and below, both lists
+// may have several steps, one after another.
 pub fn Layout.put_in_slots(self, by_row: [F64], edit by_slot: [F64]) {
   for step in 0..by_row.size / @rows() {
-    pick(by_row.chunk(step, @rows()), @row_of_slot, edit by_slot.chunk(step, @slots()))
+    edit slots = by_slot.chunk(step, @slots())
+    if @backward_slots.is_empty() {
+      pick(by_row.chunk(step, @rows()), @row_of_slot, edit slots)
+    } else {
+      slots.fill(backward_load)
+      scatter(by_row.chunk(step, @rows()), @slot_of_row[..@rows()], edit slots)
+    }
   }
 }
 
-pub fn Layout.put_in_rows(self, by_slot: [F64], edit by_row: [F64]) {
+pub fn Layout.put_in_backward_slots(self, by_row: [F64], edit by_slot: [F64]) {
   for step in 0..by_row.size / @rows() {
-    pick(by_slot.chunk(step, @slots()), @slot_of_row, edit by_row.chunk(step, @rows()))
+    scatter(by_row.chunk(step, @rows()), @backward_slots, edit by_slot.chunk(step, @slots()))
+  }
+}
+
+// Sets `by_row` to the results of the last solve, which are the displacements.
+pub fn Layout.put_in_rows(self, by_slot: [F64], edit by_row: [F64]) {
+  places = if @backward_slots.is_empty() { @slot_of_row[..] } else { @backward_slots[..] }
+  for step in 0..by_row.size / @rows() {
+    pick(by_slot.chunk(step, @slots()), places, edit by_row.chunk(step, @rows()))
   }
 }
 
@@ -100,4 +119,10 @@ fn pick(numbers: [F64], places: [u32], edit picked: [F64]) {
   require picked.size == places.size
 
   for at, place in places { picked[at] = numbers[place] }
+}
+
+fn scatter(numbers: [F64], places: [u32], edit scattered: [F64]) {
+  require numbers.size == places.size
+
+  for at, place in places { scattered[place] = numbers[at] }
 }

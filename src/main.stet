@@ -5,6 +5,7 @@ import system
 import ./answers { Unrepeatable }
 import ./comparison { compare, describe }
 import ./market
+import ./matrix { Solves }
 import ./output
 import ./partition { Grain, ThreadCount }
 
@@ -15,6 +16,7 @@ data Options {
   loads: cli.FileOrDash,  // a line for each time step, with a load for each row, or - for stdin
   threads: ThreadCount?,  // use up to N threads (default: one for each core)
   grain: Grain = 256,     // use a thread for every N entries of the widest level
+  both: Bool,             // take MATRIX as a Cholesky factor, and solve forward and then backward
 }
 
 Options is cli.Cli {
@@ -29,7 +31,9 @@ fn run(options: Options) {
   }
 
   loads = io.reader_or_stdin(options.loads.path()) catch e { fail Failure.bad_input("loads: {e}") }
-  solved = compare(matrix, loads, options.threads else cores.count(), options.grain) catch problem {
+  solves: Solves = if options.both { :both } else { :forward }
+  threads = options.threads else cores.count()
+  solved = compare(matrix, loads, threads, options.grain, solves) catch problem {
     message = describe(problem)
     fail if problem is :bad_loads(_, _) {
       Failure.bad_input(message)

@@ -1,5 +1,5 @@
 // These tests run the real main on a simulated machine.
-import server/scenarios { CommandResult, run_command }
+import server/scenarios { CommandResult, run_command, write_file }
 
 // Only row 2 goes to a second thread. Row 3's wait for it makes row 4's needless.
 const frame = """
@@ -64,5 +64,31 @@ test "prints only the reason when it can't solve" with scenarios {
     expect run_command("frame -", input: "% nothing\n") == refused(2, "loads: there are no loads")
     expect run_command("frame -", input: "1 2 3 4\n1 1e308 1 1\n")
       == refused(1, "step 2: the displacement of row 2 overflows")
+  })
+}
+
+fn matrix_file(lines: Str) -> Text {
+  "%%MatrixMarket matrix coordinate real general\n{lines.replace(", ", "\n")}\n"
+}
+
+test "--both solves forward and then backward, and counts the levels of both" with scenarios {
+  factor = matrix_file(
+    "4 4 9, 1 1 3, 2 1 0.1, 2 2 2, 3 1 -0.7, 3 3 1.5, 4 1 0.3, 4 2 -1.1, 4 3 0.9, 4 4 1.25"
+  )
+
+  with_tool(() => {
+    write_file("factor", factor)
+    result = run_command(
+      "--both factor -" + each("", " --threads 2 --grain 1"),
+      input: "1 2 3 4\n0.5 -1 0.25 7\n-0 0 0 0\n",
+    )
+
+    expect result.exit_code == 0 and result.stderr.starts_with("4 rows, 6 levels, 3 steps, ")
+    expect result.stdout == """
+      -0.07285802469135803 1.5623333333333334 0.26903703703703696 1.9466666666666665
+      -0.9181919753086417 1.9179666666666668 -2.2066370370370367 3.949333333333333
+      0 0 0 0
+
+      """
   })
 }

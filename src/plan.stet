@@ -96,7 +96,7 @@ pub fn Plan.new(
 
   grouped = Schedule(division, grouping.task_of_stage)
   (layout, direct) = parallel.both_complete(
-    () => Layout(matrix, leftovers, division),
+    () => Layout(matrix, leftovers, division, solves),
     () => waits.direct(matrix, division, grouped),
   )
 

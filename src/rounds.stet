@@ -1,7 +1,7 @@
 // Takes the loads through every method on threads that are started once, a *round* at a time, so
 // that only a few steps are in flight and those stay in the caches.
 //
-// First the threads take turns to read a *batch* of steps, and each solves its own by plain forward
+// First the threads take turns to read a *batch* of steps, and each solves its own by plain
 // substitution. Then each method solves the whole round, while nothing else runs, and has to give
 // the same bits. No timed solve starts until the one before has ended.
 import cores
@@ -147,6 +147,7 @@ type Rounds {
 // `plan` is the team's, and `single` is for one thread. Fails with the first Problem.
 pub fn solve(matrix: Matrix, plan: Plan, single: Plan, take input: io.Reader) -> Outcome {
   proved require is_plan_for(plan, matrix) and is_plan_for(single, matrix)
+  proved require plan.solves == single.solves
 
   // One function times every method, so that they're all timed in the same conditions.
   claim never uses Clock.monotonic except [Rounds.solve_timed]
@@ -261,7 +262,7 @@ fn Rounds.read_lines(self, batch: Size, edit lines: Lines) {
 fn Rounds.solve_plainly(self, batch: Size, steps: Size, loads: Loads, edit space: Workspace) {
   if steps > 0 {
     first_step = batch * @steps_per_batch
-    Records.add_answer(space.solve_plainly(@matrix, first_step, steps, loads))
+    Records.add_answer(space.solve_plainly(@matrix, @plan.solves, first_step, steps, loads))
     if space.first_overflow(@matrix) is some((step, row)) {
       Records.note(:overflow(first_step + step, row))
     }

@@ -3,7 +3,7 @@ import system { FakeStdin }
 import ./answers { Unrepeatable }
 import ./decimals { Printer }
 import ./jobs { Jobs }
-import ./matrix { Entry }
+import ./matrix { Entry, Solves }
 import ./samples { Dissection, FewThreads, Grid, Sample, SmallGrain, random_loads, with_pattern }
 import ./schedule { Schedule }
 import ./waits { Waits }
@@ -23,12 +23,15 @@ fn solve_text(matrix: Matrix, plan: Plan, text: [u8], steps_per_batch: Size = 1)
   displacements
 }
 
-// Whether every method gives the bits of plain forward substitution.
+// Whether every method gives the bits of plain substitution.
 fn agrees(matrix: Matrix, plan: Plan, take numbers: List<F64>, steps_per_batch: Size = 1) -> Bool {
   var printer = Printer()
   for step in 0..numbers.size / matrix.size() {
     printer.add_line(numbers.chunk(step, matrix.size()))
     matrix.solve(edit numbers.chunk(step, matrix.size()))
+    if plan.solves is :both {
+      matrix.solve_backward(edit numbers.chunk(step, matrix.size()))
+    }
   }
 
   have_same_bits(solve_text(matrix, plan, printer.text(), steps_per_batch), numbers)
@@ -48,7 +51,7 @@ test "signals and barriers give the single-threaded bits for any matrix" (
   is_batched: Bool,
 ) {
   matrix = sample.matrix()
-  plan = Plan(matrix, threads, grain)
+  plan = Plan(matrix, threads, grain, each(Solves.all))
   expect agrees(matrix, plan, random_loads(3 * matrix.size()), if is_batched { 2 } else { 1 })
 }
 
@@ -60,7 +63,7 @@ test "they give the same bits for factors, whose chains have panels" (
   set_time_limit(120s)
   matrix = factor.matrix()
   loads = random_loads(matrix.size()) + List.filled(matrix.size(), -0.0)
-  expect agrees(matrix, Plan(matrix, threads, grain), loads)
+  expect agrees(matrix, Plan(matrix, threads, grain, each(Solves.all)), loads)
 }
 
 test "they give the same bits for walls, which have bands" (
@@ -70,7 +73,11 @@ test "they give the same bits for walls, which have bands" (
 ) {
   set_time_limit(120s)
   matrix = wall.matrix()
-  expect agrees(matrix, Plan(matrix, threads, grain), random_loads(2 * matrix.size()))
+  expect agrees(
+    matrix,
+    Plan(matrix, threads, grain, each(Solves.all)),
+    random_loads(2 * matrix.size()),
+  )
 }
 
 test "tasks of several levels give the same bits in any order of the threads" {
@@ -82,7 +89,7 @@ test "tasks of several levels give the same bits in any order of the threads" {
 
 test "signals and barriers give the single-threaded bits in any order of the threads" {
   matrix = each(braced(), with_pattern([[], [], [], [0, 1, 2], [3], [3], [3]]))
-  plan = on_three_threads(matrix)
+  plan = Plan(matrix, 3, 1, each(Solves.all))
   expect simulate(only: [], () => agrees(matrix, plan, random_loads(4 * matrix.size()), 3))
 }
 
@@ -93,7 +100,7 @@ test "the loads may end anywhere in a batch or a round" {
 test "steps whose loads were kept are solved again, in their place among the others" {
   matrix = with_pattern(List.filled_by(40, row => if row < 4 { [] } else { [u32(row - 4)] }))
   loads = List.filled(40, 0.5) + random_loads(40) + List.filled(80, -0.0)
-  expect agrees(matrix, on_three_threads(matrix), loads)
+  expect agrees(matrix, Plan(matrix, 3, 1, each(Solves.all)), loads)
 }
 
 test "steps that come out differently when they're solved again aren't given" {
@@ -119,9 +126,10 @@ test "the threads make just the waits that are planned, at every step" (
   grain: SmallGrain,
 ) {
   matrix = sample.matrix()
-  plan = Plan(matrix, threads, grain)
+  plan = Plan(matrix, threads, grain, each(Solves.all))
+  single = Plan(matrix, 1, 1, plan.solves)
   with Stdin = FakeStdin.new(("1 ".repeat(matrix.size()) + "\n").repeat(5)) {
-    efforts = solve_in_batches(matrix, plan, Plan(matrix, 1, 1), io.stdin(), 2, 1, spins: 1).efforts
+    efforts = solve_in_batches(matrix, plan, single, io.stdin(), 2, 1, spins: 1).efforts
     at_barriers = plan.division.levels * plan.division.threads * (plan.division.threads - 1)
     expect efforts.map(effort => effort.waits)
       == [0, 5 * at_barriers, 5 * waits.count(plan.direct), 5 * waits.count(plan.kept)]

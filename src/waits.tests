@@ -1,3 +1,4 @@
+import ./matrix { Solves }
 import ./plan { Plan }
 import ./samples { FewThreads, Sample, SmallGrain }
 
@@ -45,7 +46,7 @@ test "a wait is removed exactly when the remaining ones imply it" (
   grain: SmallGrain,
 ) {
   matrix = sample.matrix()
-  plan = Plan(matrix, threads, grain)
+  plan = Plan(matrix, threads, grain, each(Solves.all))
   (schedule, waits, kept) = (plan.grouped, plan.direct, plan.kept)
   for id, sources in waits {
     expect kept[id].all(source => sources.has(source))
