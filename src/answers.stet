@@ -13,8 +13,13 @@ type Kept = displacements(List<F64>) | loads(Loads, fingerprint: u64)
 // Solving the steps from `first_step` on gave other displacements the second time.
 pub data Unrepeatable { first_step: Size }
 
-// Some consecutive steps.
-pub type Answer { pub readonly first_step: Size, pub readonly steps: Size, kept: Kept }
+// Some consecutive steps, each with the displacements of `width` rows.
+pub type Answer {
+  pub readonly first_step: Size,
+  pub readonly steps: Size,
+  pub readonly width: Size,
+  kept: Kept,
+}
 
 // A thread's lists for the steps that it's working on, one step after another. `loads` and
 // `unknowns` are in the order of their slots. `halfway` has the forward solve's results, if a
@@ -74,27 +79,41 @@ simd fn are_finite(numbers: [F64]) -> Bool {
   faults == 0
 }
 
-// Solves the steps by plain substitution. There's no other way to get an Answer.
+// Solves the steps by plain substitution.
 pub fn Workspace.solve_plainly(
   edit self,
   matrix: Matrix,
   solves: Solves,
-  first_step: Size,
   steps: Size,
   loads: Loads,
-) -> Answer {
+) {
   @set_loads(matrix.size(), steps, loads)
   @displacements.copy_from(@loads_by_row)
   @halfway.clear()
   for step in 0..steps { @substitute(matrix, solves, step) }
+}
 
+// Keeps every row of the plain solve, which was of these loads. This and `answer_for` are the only
+// ways to get an Answer.
+pub fn Workspace.answer(self, first_step: Size, steps: Size, loads: Loads) -> Answer {
   kept: Kept = if loads.bytes() <= 2 * @displacements.size {
     :loads(loads, fingerprint(@displacements))
   } else {
     :displacements(@displacements)
   }
 
-  Answer { first_step, steps, kept }
+  Answer { first_step, steps, width: @displacements.size / steps, kept }
+}
+
+// Keeps just these rows of the plain solve.
+pub fn Workspace.answer_for(self, rows: [Size], first_step: Size, steps: Size) -> Answer {
+  var numbers = List<F64>()
+  numbers.reserve(steps * rows.size)
+  for step in @displacements.chunks(@displacements.size / steps) {
+    for row in rows { numbers.push(step[row]) }
+  }
+
+  Answer { first_step, steps, width: rows.size, kept: :displacements(numbers) }
 }
 
 // Turns a step's loads, which are in `displacements`, into its displacements.
@@ -110,7 +129,7 @@ fn Workspace.substitute(edit self, matrix: Matrix, solves: Solves, step: Size) {
 // Calls `use` with the displacements of each step, or fails with Unrepeatable before the first.
 pub fn Answer.each_step(self, plan: Plan, edit space: Workspace, use: fn([F64])) {
   match @kept {
-    :displacements(numbers) => for step in numbers.chunks(plan.layout.rows()) { use(step) }
+    :displacements(numbers) => for step in numbers.chunks(@width) { use(step) }
     :loads(loads, checked) => {
       space.resize(plan.layout, @steps)
       space.set_loads(plan.layout.rows(), @steps, loads)

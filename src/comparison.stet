@@ -4,7 +4,7 @@ import unicode
 import ./answers { Answer }
 import ./matrix { Matrix, Solves }
 import ./plan { Plan }
-import ./rounds { Method, Problem }
+import ./rounds { Method, Problem, Request }
 import ./partition { Grain, ThreadCount }
 
 // A wait is one thread waiting for one other, and `waits` counts those that the threads made in a
@@ -39,13 +39,14 @@ pub fn compare(
   max_threads: ThreadCount,
   grain: Grain,
   solves: Solves,
+  request: Request,
 ) -> Solved {
   start = Clock.monotonic()
   plan = Plan(matrix, max_threads, grain, solves)
   planning_time = Clock.monotonic() - start
 
   single = plan.for_single_thread(matrix)
-  outcome = rounds.solve(matrix, plan, if single is some(own) { own } else { plan }, loads)
+  outcome = rounds.solve(matrix, plan, if single is some(own) { own } else { plan }, request, loads)
   steps = outcome.answers.sum(answer => answer.steps)
   costs = Method.all.map(method => {
     effort = outcome.efforts[Int(method)]

@@ -8,6 +8,8 @@ import ./market
 import ./matrix { Solves }
 import ./output
 import ./partition { Grain, ThreadCount }
+import ./rounds { Request }
+import ./watch
 
 // Solves sparse lower triangular equations for each line of loads, and prints the displacements.
 // Standard error gets the waits and times of direct signals, and of a barrier per level.
@@ -17,10 +19,11 @@ data Options {
   threads: ThreadCount?,  // use up to N threads (default: one for each core)
   grain: Grain = 256,     // use a thread for every N entries of the widest level
   both: Bool,             // take MATRIX as a Cholesky factor, and solve forward and then backward
+  watch: Text?,           // print only these rows, such as 3,1,40
 }
 
 Options is cli.Cli {
-  matrix as "MATRIX", loads as "LOADS", threads as "-t --threads"
+  matrix as "MATRIX", loads as "LOADS", threads as "-t --threads", watch as "--watch ROWS"
 }
 
 type Failure = bad_input(Text) | not_solved(Text) | output_lost(Text)
@@ -30,10 +33,11 @@ fn run(options: Options) {
     fail Failure.bad_input("matrix: {e}")
   }
 
+  request = read_request(options, matrix.size())
   loads = io.reader_or_stdin(options.loads.path()) catch e { fail Failure.bad_input("loads: {e}") }
   solves: Solves = if options.both { :both } else { :forward }
   threads = options.threads else cores.count()
-  solved = compare(matrix, loads, threads, options.grain, solves) catch problem {
+  solved = compare(matrix, loads, threads, options.grain, solves, request) catch problem {
     message = describe(problem)
     fail if problem is :bad_loads(_, _) {
       Failure.bad_input(message)
@@ -54,6 +58,15 @@ fn run(options: Options) {
   if Stderr.write(solved.comparison.report() + "\n") is :failed(_) {
     fail Failure.output_lost("the comparison couldn't be written")
   }
+}
+
+fn read_request(options: Options, rows: Size) -> Request {
+  var request = Request {}
+  if options.watch is some(list) {
+    request.watched = watch.parse(list, rows) catch e { fail Failure.bad_input("--watch: {e}") }
+  }
+
+  request
 }
 
 fn main() -> u8 {

@@ -92,3 +92,32 @@ test "--both solves forward and then backward, and counts the levels of both" wi
       """
   })
 }
+
+test "--watch prints only its rows, in its order" with scenarios {
+  with_tool(() => {
+    threads = each("", " -t 2 --grain 1")
+    expect run_command("frame quake --watch 4,1,3" + threads).stdout == "3 1 0.5\n0.5 -0 0.25\n"
+    expect run_command("frame quake --watch 4 --both" + threads).stdout == "3\n0.5\n"
+  })
+}
+
+test "--watch refuses a row outside the matrix, a repeat and an empty item" with scenarios {
+  with_tool(() => {
+    expect run_command("frame quake --watch 1," + each("5", "0", "", ",2"))
+      == refused(2, "--watch: item 2 isn't a row from 1 to 4")
+    expect run_command("frame quake --watch=")
+      == refused(2, "--watch: item 1 isn't a row from 1 to 4")
+    expect run_command("frame quake --watch 2,1,2") == refused(2, "--watch: row 2 is given twice")
+  })
+}
+
+test "an overflow in a row that isn't watched is reported" with scenarios {
+  with_tool(() => {
+    write_file("weak", matrix_file("2 2 2, 1 1 1, 2 2 1e-200"))
+    command = "--both --watch 1 weak -"
+    expect run_command(command, input: "1 0\n1 1\n1 1\n")
+      == refused(1, "step 2: the displacement of row 2 overflows")
+    expect run_command(command, input: "1 0\n1 1\n1\n")
+      == refused(2, "loads: line 3: expected 2 loads, but found 1")
+  })
+}

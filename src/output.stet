@@ -11,7 +11,7 @@ import ./plan { Plan }
 const numbers_per_piece = 1 << 15
 
 pub fn print(plan: Plan, answers: [Answer]) {
-  answers_per_piece = numbers_per_piece.ceil_div(answers[0].steps * plan.layout.rows())
+  answers_per_piece = numbers_per_piece.ceil_div(answers[0].steps * answers[0].width)
   pieces = answers.size.ceil_div(answers_per_piece)
   threads = min(cores.count(), pieces)
   turns = Turns(counters.spins_for(threads))

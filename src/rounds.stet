@@ -47,6 +47,9 @@ fn Problem.rank(self) -> (Int, Int) {
   }
 }
 
+// What's asked for besides the solves. With no `watched` rows, all of them are kept.
+pub data Request { watched: List<Size>? = none }
+
 // What one method cost. A team's is the sum of its threads' waits, and its slowest's time.
 pub data Effort { waits: Int = 0, time: Duration = 0s }
 
@@ -137,6 +140,7 @@ type Rounds {
   matrix: read Matrix,
   plan: read Plan,
   single: read Plan,
+  request: read Request,
   team: Team,
   reading: Turns,
   readers: Size,
@@ -145,7 +149,13 @@ type Rounds {
 }
 
 // `plan` is the team's, and `single` is for one thread. Fails with the first Problem.
-pub fn solve(matrix: Matrix, plan: Plan, single: Plan, take input: io.Reader) -> Outcome {
+pub fn solve(
+  matrix: Matrix,
+  plan: Plan,
+  single: Plan,
+  request: Request,
+  take input: io.Reader,
+) -> Outcome {
   proved require is_plan_for(plan, matrix) and is_plan_for(single, matrix)
   proved require plan.solves == single.solves
 
@@ -162,6 +172,7 @@ pub fn solve(matrix: Matrix, plan: Plan, single: Plan, take input: io.Reader) ->
     steps_per_batch,
     slots_per_round.ceil_div(slots * steps_per_batch),
     counters.spins_for(plan.division.threads),
+    request,
   )
 }
 
@@ -173,6 +184,7 @@ fn solve_in_batches(
   steps_per_batch: Size,
   least_batches: Size,
   spins: Size,
+  request: Request = Request {},
 ) -> Outcome {
   threads = plan.division.threads
   readers = min(threads, most_readers)
@@ -180,6 +192,7 @@ fn solve_in_batches(
     matrix,
     plan,
     single,
+    request,
     team: Team(plan, spins),
     reading: Turns(spins),
     readers,
@@ -262,7 +275,15 @@ fn Rounds.read_lines(self, batch: Size, edit lines: Lines) {
 fn Rounds.solve_plainly(self, batch: Size, steps: Size, loads: Loads, edit space: Workspace) {
   if steps > 0 {
     first_step = batch * @steps_per_batch
-    Records.add_answer(space.solve_plainly(@matrix, @plan.solves, first_step, steps, loads))
+    space.solve_plainly(@matrix, @plan.solves, steps, loads)
+    Records.add_answer(
+      if @request.watched is some(rows) {
+        space.answer_for(rows, first_step, steps)
+      } else {
+        space.answer(first_step, steps, loads)
+      }
+    )
+
     if space.first_overflow(@matrix) is some((step, row)) {
       Records.note(:overflow(first_step + step, row))
     }
