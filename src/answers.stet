@@ -2,6 +2,7 @@
 import ./fingerprint { fingerprint }
 import ./layout { Layout }
 import ./matrix { Matrix, Solves }
+import ./peaks { Peak }
 import ./plan { Plan }
 import ./steps { Loads }
 
@@ -114,6 +115,16 @@ pub fn Workspace.answer_for(self, rows: [Size], first_step: Size, steps: Size) -
   }
 
   Answer { first_step, steps, width: rows.size, kept: :displacements(numbers) }
+}
+
+pub fn Workspace.add_to_peaks(self, edit found: [Peak], first_step: Size, steps: Size) {
+  for at in 0..steps {
+    peaks.add_step(
+      edit found,
+      first_step + at,
+      @displacements.chunk(at, @displacements.size / steps),
+    )
+  }
 }
 
 // Turns a step's loads, which are in `displacements`, into its displacements.

@@ -3,6 +3,7 @@ import io
 import unicode
 import ./answers { Answer }
 import ./matrix { Matrix, Solves }
+import ./peaks { Peak }
 import ./plan { Plan }
 import ./rounds { Method, Problem, Request }
 import ./partition { Grain, ThreadCount }
@@ -21,7 +22,7 @@ pub type Comparison {
 }
 
 // `single` is the plan for one thread.
-pub data Solved { single: Plan, answers: List<Answer>, comparison: Comparison }
+pub data Solved { single: Plan, answers: List<Answer>, peaks: List<Peak>, comparison: Comparison }
 
 pub fn describe(problem: Problem) -> Text {
   match problem {
@@ -47,7 +48,7 @@ pub fn compare(
 
   single = plan.for_single_thread(matrix)
   outcome = rounds.solve(matrix, plan, if single is some(own) { own } else { plan }, request, loads)
-  steps = outcome.answers.sum(answer => answer.steps)
+  steps = outcome.steps
   costs = Method.all.map(method => {
     effort = outcome.efforts[Int(method)]
     Cost { method, waits: effort.waits / steps, time: effort.time }
@@ -62,7 +63,12 @@ pub fn compare(
     costs,
   }
 
-  Solved { single: single else plan, answers: take outcome.answers, comparison }
+  Solved {
+    single: single else plan,
+    answers: take outcome.answers,
+    peaks: take outcome.peaks,
+    comparison,
+  }
 }
 
 pub fn Comparison.report(self) -> Text {

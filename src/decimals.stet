@@ -22,7 +22,7 @@ const minus_zero_point: u64 = "-0.00000".bytes.load_le64(0)
 const fraction_bits: u64 = (1 << 52) - 1
 
 // The plain version, which is followed by a space.
-fn plain_decimal(number: F64) -> Text {
+pub fn plain_decimal(number: F64) -> Text {
   // A negative zero would otherwise print without its sign.
   if number.bits() == 1 << 63 { "-0 " } else { "{number} " }
 }

@@ -14,12 +14,13 @@ import ./watch
 // Solves sparse lower triangular equations for each line of loads, and prints the displacements.
 // Standard error gets the waits and times of direct signals, and of a barrier per level.
 data Options {
-  matrix: cli.File,       // the equations, in Matrix Market's coordinate format
+  matrix: cli.File,  // the equations, in Matrix Market's coordinate format
   loads: cli.FileOrDash,  // a line for each time step, with a load for each row, or - for stdin
   threads: ThreadCount?,  // use up to N threads (default: one for each core)
-  grain: Grain = 256,     // use a thread for every N entries of the widest level
-  both: Bool,             // take MATRIX as a Cholesky factor, and solve forward and then backward
-  watch: Text?,           // print only these rows, such as 3,1,40
+  grain: Grain = 256,  // use a thread for every N entries of the widest level
+  both: Bool,  // take MATRIX as a Cholesky factor, and solve forward and then backward
+  watch: Text?,  // print only these rows, such as 3,1,40
+  peaks: Bool,  // print each row's greatest displacement and its step, in place of the steps
 }
 
 Options is cli.Cli {
@@ -46,7 +47,13 @@ fn run(options: Options) {
     }
   }
 
-  output.print(solved.single, solved.answers) catch e {
+  {
+    if options.peaks {
+      output.print_peaks(solved.peaks)
+    } else {
+      output.print(solved.single, solved.answers)
+    }
+  } catch e {
     fail match e {
       io.Error(reason) => Failure.output_lost("the output is incomplete: {reason}")
       Unrepeatable(again) => Failure.not_solved(
@@ -61,7 +68,7 @@ fn run(options: Options) {
 }
 
 fn read_request(options: Options, rows: Size) -> Request {
-  var request = Request {}
+  var request = Request { wants_peaks: options.peaks }
   if options.watch is some(list) {
     request.watched = watch.parse(list, rows) catch e { fail Failure.bad_input("--watch: {e}") }
   }

@@ -114,10 +114,24 @@ test "--watch refuses a row outside the matrix, a repeat and an empty item" with
 test "an overflow in a row that isn't watched is reported" with scenarios {
   with_tool(() => {
     write_file("weak", matrix_file("2 2 2, 1 1 1, 2 2 1e-200"))
-    command = "--both --watch 1 weak -"
+    command = "--both weak - " + each("--watch 1", "--watch 1 --peaks", "--peaks")
     expect run_command(command, input: "1 0\n1 1\n1 1\n")
       == refused(1, "step 2: the displacement of row 2 overflows")
     expect run_command(command, input: "1 0\n1 1\n1\n")
       == refused(2, "loads: line 3: expected 2 loads, but found 1")
+  })
+}
+
+test "--peaks prints each row's earliest peak, with its sign" with scenarios {
+  with_tool(() => {
+    write_file("small", matrix_file("3 3 4, 1 1 2, 2 2 1, 3 1 1, 3 3 4"))
+    command = "--peaks small -" + each("", " -t 2 --grain 1")
+    input = "2 -0 5\n-6 0 5\n6 0 -9\n"
+    expect run_command(command + " --watch 3,1,2", input: input).stdout
+      == "3 -3 3\n1 -3 2\n2 -0 1\n"
+
+    result = run_command(command, input: input)
+    expect result.stdout == "1 -3 2\n2 -0 1\n3 -3 3\n" and result.stderr.contains(" 3 steps, ")
+    expect run_command(command, input: "% nothing") == refused(2, "loads: there are no loads")
   })
 }

@@ -4,7 +4,8 @@ import cores
 import io
 import ./answers { Answer, Workspace }
 import ./counters { Turns, Waiter }
-import ./decimals { Printer }
+import ./decimals { Printer, plain_decimal }
+import ./peaks { Peak }
 import ./plan { Plan }
 
 // About 700 KB of text, which stays in the core's cache until it's written.
@@ -29,4 +30,11 @@ pub fn print(plan: Plan, answers: [Answer]) {
       turns.pass()
     }
   })
+}
+
+pub fn print_peaks(peaks: [Peak]) {
+  for piece in peaks.chunks(numbers_per_piece) {
+    lines = piece.map(peak => "{peak.row + 1} {plain_decimal(peak.displacement)}{peak.step + 1}\n")
+    io.write_stdout(lines.join(""))
+  }
 }

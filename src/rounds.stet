@@ -9,6 +9,7 @@ import io
 import ./answers { Answer, Workspace }
 import ./counters { Turns, Waiter }
 import ./matrix { Matrix }
+import ./peaks { Peak }
 import ./plan { Plan, is_plan_for }
 import ./steps { BadLoads, Lines, Loads, StepReader, have_same_bits }
 import ./team { Mailboxes, Member, Team, Waiting }
@@ -47,17 +48,28 @@ fn Problem.rank(self) -> (Int, Int) {
   }
 }
 
-// What's asked for besides the solves. With no `watched` rows, all of them are kept.
-pub data Request { watched: List<Size>? = none }
+// What's asked for besides the solves. With no `watched` rows, all of them are wanted.
+pub data Request { watched: List<Size>? = none, wants_peaks: Bool = false }
+
+// The list is empty unless peaks are wanted.
+fn Request.first_peaks(self, rows: Size) -> List<Peak> {
+  if not @wants_peaks { return [] }
+  peaks.before_any_step(@watched else List.filled_by(rows, row => Size(row)))
+}
 
 // What one method cost. A team's is the sum of its threads' waits, and its slowest's time.
 pub data Effort { waits: Int = 0, time: Duration = 0s }
 
-// The waits and times leave out all but the solves.
-pub data Outcome { answers: List<Answer> = [], efforts: [Effort; 4] = [Effort {}; 4] }
+// There are either `answers` or `peaks`. The waits and times leave out all but the solves.
+pub data Outcome {
+  steps: Size = 0,
+  answers: List<Answer> = [],
+  peaks: List<Peak> = [],
+  efforts: [Effort; 4] = [Effort {}; 4],
+}
 
 // `reader` is none while a thread is using it, and once there's no more to read.
-type Record { reader: StepReader?, problem: Problem? = none, outcome: Outcome = Outcome {} }
+type Record { reader: StepReader?, problem: Problem? = none, outcome: Outcome }
 
 locked port Records = Record {
   lend_reader,
@@ -65,6 +77,7 @@ locked port Records = Record {
   note,
   has_bad_loads,
   add_answer,
+  add_peaks,
   add_efforts,
   finish,
 }
@@ -73,7 +86,11 @@ fn Record.lend_reader(edit self) -> StepReader? {
   if @has_bad_loads() { none } else { @reader.take() }
 }
 
-fn Record.return_reader(edit self, take reader: StepReader) { @reader = reader }
+// `reader` is none if the input has ended.
+fn Record.return_reader(edit self, take reader: StepReader?, steps_read: Size) {
+  @reader = reader
+  @outcome.steps += steps_read
+}
 
 fn Record.note(edit self, take problem: Problem) {
   if @problem is some(known) and known.rank() <= problem.rank() { return }
@@ -83,6 +100,8 @@ fn Record.note(edit self, take problem: Problem) {
 fn Record.has_bad_loads(self) -> Bool { @problem is some(:bad_loads(_, _)) }
 
 fn Record.add_answer(edit self, take answer: Answer) { @outcome.answers.push(answer) }
+
+fn Record.add_peaks(edit self, found: [Peak]) { peaks.merge(edit @outcome.peaks, found) }
 
 fn Record.add_efforts(edit self, efforts: [Effort; 4]) {
   for at, edit total in @outcome.efforts {
@@ -95,7 +114,7 @@ fn Record.add_efforts(edit self, efforts: [Effort; 4]) {
 
 fn Record.finish(edit self) -> Outcome fails Problem {
   if @problem is some(problem) { fail problem }
-  if @outcome.answers.is_empty() { fail Problem.bad_loads(0, "{BadLoads.no_steps}") }
+  if @outcome.steps == 0 { fail Problem.bad_loads(0, "{BadLoads.no_steps}") }
   @outcome.answers.sort_by_int(answer => answer.first_step)
   replace(edit @outcome, Outcome {})
 }
@@ -200,7 +219,8 @@ fn solve_in_batches(
     batches_per_round: least_batches.round_up(readers),
   }
 
-  with Records = Record { reader: StepReader(input) },
+  outcome = Outcome { peaks: request.first_peaks(matrix.size()) }
+  with Records = Record { reader: StepReader(input), outcome },
       Sheets = List.filled_by(2 * rounds.batches_per_round, _ => Sheet {}),
       Mailboxes = team.mailboxes_for(plan) {
     cores.each(threads, thread => rounds.take_part(thread))
@@ -211,12 +231,13 @@ fn solve_in_batches(
 fn Rounds.take_part(self, thread: Size) {
   var member = Member(thread), space = Workspace(), lines = Lines(), loads = Loads()
   var efforts = [Effort {}; 4], round = 0, has_ended = false
+  var found = if thread < @readers { @request.first_peaks(@matrix.size()) } else { [] }
   while not has_ended {
     if thread < @readers {
       for place in thread..@batches_per_round by @readers {
         batch = round * @batches_per_round + place
         steps = @read(batch, edit lines, edit loads, edit member.idler)
-        @solve_plainly(batch, steps, loads, edit space)
+        @solve_plainly(batch, steps, loads, edit space, edit found)
       }
     }
 
@@ -236,6 +257,7 @@ fn Rounds.take_part(self, thread: Size) {
     round += 1
   }
 
+  if thread < @readers { Records.add_peaks(found) }
   Records.add_efforts(efforts)
   @team.leave(edit member)
 }
@@ -268,21 +290,29 @@ fn Rounds.read_lines(self, batch: Size, edit lines: Lines) {
     return
   }
 
-  if lines.count() == @steps_per_batch { Records.return_reader(reader) }
+  steps = lines.count()
+  Records.return_reader(if steps == @steps_per_batch { reader } else { none }, steps)
 }
 
 // The methods share their kernels, so they could all be wrong in the same way. This doesn't.
-fn Rounds.solve_plainly(self, batch: Size, steps: Size, loads: Loads, edit space: Workspace) {
+fn Rounds.solve_plainly(
+  self,
+  batch: Size,
+  steps: Size,
+  loads: Loads,
+  edit space: Workspace,
+  edit found: [Peak],
+) {
   if steps > 0 {
     first_step = batch * @steps_per_batch
     space.solve_plainly(@matrix, @plan.solves, steps, loads)
-    Records.add_answer(
-      if @request.watched is some(rows) {
-        space.answer_for(rows, first_step, steps)
-      } else {
-        space.answer(first_step, steps, loads)
-      }
-    )
+    if @request.wants_peaks {
+      space.add_to_peaks(edit found, first_step, steps)
+    } else if @request.watched is some(rows) {
+      Records.add_answer(space.answer_for(rows, first_step, steps))
+    } else {
+      Records.add_answer(space.answer(first_step, steps, loads))
+    }
 
     if space.first_overflow(@matrix) is some((step, row)) {
       Records.note(:overflow(first_step + step, row))

@@ -205,3 +205,17 @@ test "the first bad line is reported in any order of the threads, even after an 
     )
   })
 }
+
+test "the earliest peak wins in any order of the threads, and no step is kept" {
+  matrix = with_pattern([[], [], []])
+  (plan, single) = (on_three_threads(matrix), Plan(matrix, 1, 1))
+  request = Request { watched: [2, 0, 1], wants_peaks: true }
+  simulate(only: [], () => {
+    with Stdin = FakeStdin.new("3 0 0\n-3 0 3\n3 -6 0\n0 6 -3\n") {
+      outcome = solve_in_batches(matrix, plan, single, io.stdin(), 1, 1, 1, request)
+      expect outcome.steps == 4 and outcome.answers.is_empty()
+      expect outcome.peaks.map(peak => (peak.row, peak.displacement, peak.step))
+        == [(2, 1.0, 1), (0, 1.0, 0), (1, -2.0, 2)]
+    }
+  })
+}

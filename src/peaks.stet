@@ -1,0 +1,31 @@
+// Each row's displacement of greatest magnitude. Threads see different steps, so the rule for a tie
+// is on the steps' numbers, and the order in which they're seen doesn't matter.
+
+pub data Peak { row: Size, displacement: F64, step: Int }
+
+// Returns a peak for each row that any step beats, even one at rest.
+pub fn before_any_step(rows: [Size]) -> List<Peak> {
+  rows.map(row => Peak { row, displacement: 0.0, step: Int.max_value() })
+}
+
+inline fn Peak.beats(self, other: Peak) -> Bool {
+  (size, other_size) = (@displacement.abs(), other.displacement.abs())
+  size > other_size or (size == other_size and @step < other.step)
+}
+
+// `displacements` has all of the step's rows.
+pub fn add_step(edit peaks: [Peak], step: Size, displacements: [F64]) {
+  for edit peak in peaks {
+    found = Peak { row: peak.row, displacement: displacements[peak.row], step }
+    if found.beats(peak) { peak = found }
+  }
+}
+
+// Takes in the peaks of the same rows over other steps.
+pub fn merge(edit peaks: [Peak], others: [Peak]) {
+  require peaks.size == others.size
+
+  for at, edit peak in peaks {
+    if others[at].beats(peak) { peak = others[at] }
+  }
+}
