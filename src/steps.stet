@@ -31,6 +31,11 @@ pub fn Lines.clear(edit self) {
   @lines.clear()
 }
 
+// Calls `use` with each line's number in the file, and its text.
+pub fn Lines.each_line<E>(self, use: fn(Int, [u8]) fails E) {
+  for line in @lines { use(line.number, @text[line.start..line.end]) }
+}
+
 pub type StepReader { reader: io.Reader, line_number: Int = 0 }
 
 pub fn StepReader.new(take reader: io.Reader) -> StepReader { StepReader { reader } }
