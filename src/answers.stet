@@ -2,6 +2,7 @@
 import ./fingerprint { fingerprint }
 import ./layout { Layout }
 import ./matrix { Matrix, Solves }
+import ./newmark { History, Shaking }
 import ./peaks { Peak }
 import ./plan { Plan }
 import ./steps { Loads }
@@ -24,11 +25,13 @@ pub type Answer {
 
 // A thread's lists for the steps that it's working on, one step after another. `loads` and
 // `unknowns` are in the order of their slots. `halfway` has the forward solve's results, if a
-// backward one followed it.
+// backward one followed it. If the building is shaken, the `ground` has an acceleration for each
+// step, which is given in place of the loads.
 pub type Workspace {
   loads_by_row: List<F64> = [],
   halfway: List<F64> = [],
   displacements: List<F64> = [],
+  pub ground: List<F64> = [],
   pub loads: List<F64> = [],
   pub unknowns: List<F64> = [],
 }
@@ -40,7 +43,7 @@ pub fn Workspace.resize(edit self, layout: Layout, steps: Size) {
   set_size(edit @unknowns, steps * layout.slots())
 }
 
-fn set_size(edit numbers: List<F64>, size: Size) {
+pub fn set_size(edit numbers: List<F64>, size: Size) {
   numbers.truncate(size)
   numbers.grow_to(size, 0.0)
 }
@@ -51,11 +54,18 @@ fn Workspace.set_loads(edit self, rows: Size, steps: Size, loads: Loads) {
   loads.spread(edit @loads_by_row)
 }
 
+fn Workspace.is_shaken(self) -> Bool { not @ground.is_empty() }
+
+// Returns what a method needs to solve the steps for itself.
+pub fn Workspace.given(self) -> [F64] {
+  if @is_shaken() { @ground } else { @loads }
+}
+
 // Sets `loads` and `unknowns` to those of the plain solve's first `steps` steps.
 pub fn Workspace.put_in_slots(edit self, layout: Layout, steps: Size) {
   @resize(layout, steps)
   size = steps * layout.rows()
-  layout.put_in_slots(@loads_by_row[..size], edit @loads)
+  if not @is_shaken() { layout.put_in_slots(@loads_by_row[..size], edit @loads) }
   if @halfway.is_empty() {
     layout.put_in_slots(@displacements[..size], edit @unknowns)
   } else {
@@ -94,10 +104,30 @@ pub fn Workspace.solve_plainly(
   for step in 0..steps { @substitute(matrix, solves, step) }
 }
 
+// Takes the history on through these steps of the ground's record, by plain substitution.
+pub fn Workspace.shake_plainly(
+  edit self,
+  matrix: Matrix,
+  shaking: Shaking,
+  edit history: History,
+  steps: Size,
+  record: Loads,
+) {
+  set_size(edit @ground, steps)
+  record.spread(edit @ground)
+  set_size(edit @displacements, steps * matrix.size())
+  @halfway.clear()
+  for step in 0..steps {
+    history.set_loads(shaking, @ground[step], edit @displacements.chunk(step, matrix.size()))
+    @substitute(matrix, :both, step)
+    history.advance(shaking, @displacements.chunk(step, matrix.size()))
+  }
+}
+
 // Keeps every row of the plain solve, which was of these loads. This and `answer_for` are the only
 // ways to get an Answer.
 pub fn Workspace.answer(self, first_step: Size, steps: Size, loads: Loads) -> Answer {
-  kept: Kept = if loads.bytes() <= 2 * @displacements.size {
+  kept: Kept = if not @is_shaken() and loads.bytes() <= 2 * @displacements.size {
     :loads(loads, fingerprint(@displacements))
   } else {
     :displacements(@displacements)

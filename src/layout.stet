@@ -83,6 +83,12 @@ pub fn Layout.rows(self) -> Size { @slot_of_row.size - @backward_slots.size }
 
 pub fn Layout.slots(self) -> Size { @row_of_slot.size }
 
+// Lists them in the order of their slots.
+pub fn Layout.forward_rows_of(self, thread: Size) -> List<u32> {
+  share = @shares[thread]
+  @row_of_slot[share.first_slot..][..share.slots].filter(row => row < @rows())
+}
+
 pub fn Layout.compute(self, thread: Size, passes: Passes, edit loads: [F64], edit unknowns: [F64]) {
   @shares[thread].kernel.compute(passes.first, passes.end, edit loads, edit unknowns)
 }

@@ -4,11 +4,16 @@
 // First the threads take turns to read a *batch* of steps, and each solves its own by plain
 // substitution. Then each method solves the whole round, while nothing else runs, and has to give
 // the same bits. No timed solve starts until the one before has ended.
+//
+// If the building is shaken, each step needs the one before. So one thread reads and solves every
+// batch plainly, and each method has its own motion, which goes on from round to round.
 import cores
 import io
-import ./answers { Answer, Workspace }
+import ./answers { Answer, Workspace, set_size }
 import ./counters { Turns, Waiter }
 import ./matrix { Matrix }
+import ./motion { Motion }
+import ./newmark { History, Shaking }
 import ./peaks { Peak }
 import ./plan { Plan, is_plan_for }
 import ./steps { BadLoads, Lines, Loads, StepReader, have_same_bits }
@@ -27,6 +32,8 @@ pub table Method  | title: Str          | waiting: Waiting? {
   all_signals     | "all signals"       | :all_signals
   reduced_signals | "reduced signals"   | :reduced_signals
 }
+
+fn Method.runs_on(self, thread: Size) -> Bool { @waiting is not none or thread == 0 }
 
 // A method starts with the caches as the one before left them. So in any four rounds, each goes
 // first once, and follows each of the others once.
@@ -49,7 +56,11 @@ fn Problem.rank(self) -> (Int, Int) {
 }
 
 // What's asked for besides the solves. With no `watched` rows, all of them are wanted.
-pub data Request { watched: List<Size>? = none, wants_peaks: Bool = false }
+pub data Request {
+  shaking: Shaking? = none,
+  watched: List<Size>? = none,
+  wants_peaks: Bool = false,
+}
 
 // The list is empty unless peaks are wanted.
 fn Request.first_peaks(self, rows: Size) -> List<Peak> {
@@ -120,7 +131,8 @@ fn Record.finish(edit self) -> Outcome fails Problem {
 }
 
 // Each batch of the round, with the plain solve that the methods have to match. A batch has two
-// sheets, since the single thread's slots aren't the team's.
+// sheets, since the single thread's slots aren't the team's. If the building is shaken, its
+// `loads` are the ground's accelerations.
 port Sheets {
   set(sheet: Int, steps: Size, loads: [F64], unknowns: [F64])
   steps(sheet: Int) -> Size
@@ -167,6 +179,9 @@ type Rounds {
   batches_per_round: Size,
 }
 
+// What a reader carries from one of its batches to the next.
+data Carried { peaks: List<Peak> = [], history: History? = none }
+
 // `plan` is the team's, and `single` is for one thread. Fails with the first Problem.
 pub fn solve(
   matrix: Matrix,
@@ -177,6 +192,7 @@ pub fn solve(
 ) -> Outcome {
   proved require is_plan_for(plan, matrix) and is_plan_for(single, matrix)
   proved require plan.solves == single.solves
+  require request.shaking is none or plan.solves is :both
 
   // One function times every method, so that they're all timed in the same conditions.
   claim never uses Clock.monotonic except [Rounds.solve_timed]
@@ -206,7 +222,7 @@ fn solve_in_batches(
   request: Request = Request {},
 ) -> Outcome {
   threads = plan.division.threads
-  readers = min(threads, most_readers)
+  readers = if request.shaking is none { min(threads, most_readers) } else { 1 }
   rounds = Rounds {
     matrix,
     plan,
@@ -231,13 +247,18 @@ fn solve_in_batches(
 fn Rounds.take_part(self, thread: Size) {
   var member = Member(thread), space = Workspace(), lines = Lines(), loads = Loads()
   var efforts = [Effort {}; 4], round = 0, has_ended = false
-  var found = if thread < @readers { @request.first_peaks(@matrix.size()) } else { [] }
+  var carried = Carried {}, motions = Method.all.map(method => @motion_at_rest(method, thread))
+  if thread < @readers {
+    carried.peaks = @request.first_peaks(@matrix.size())
+    carried.history = @request.shaking.map(shaking => History.at_rest(shaking))
+  }
+
   while not has_ended {
     if thread < @readers {
       for place in thread..@batches_per_round by @readers {
         batch = round * @batches_per_round + place
         steps = @read(batch, edit lines, edit loads, edit member.idler)
-        @solve_plainly(batch, steps, loads, edit space, edit found)
+        @solve_plainly(batch, steps, loads, edit space, edit carried)
       }
     }
 
@@ -245,9 +266,16 @@ fn Rounds.take_part(self, thread: Size) {
     if Records.has_bad_loads() { break }
     has_ended = Sheets.steps(team_sheet(@batches_per_round - 1)) < @steps_per_batch
     for method in order_in(round) {
-      if method.waiting is not none or thread == 0 {
+      if method.runs_on(thread) {
         for place in 0..@batches_per_round {
-          @solve_timed(method, place, edit member, edit space, edit efforts[Int(method)])
+          @solve_timed(
+            method,
+            place,
+            edit member,
+            edit space,
+            edit motions[Int(method)],
+            edit efforts[Int(method)],
+          )
         }
       }
 
@@ -257,9 +285,19 @@ fn Rounds.take_part(self, thread: Size) {
     round += 1
   }
 
-  if thread < @readers { Records.add_peaks(found) }
+  if thread < @readers { Records.add_peaks(carried.peaks) }
   Records.add_efforts(efforts)
   @team.leave(edit member)
+}
+
+// Returns none if the building isn't shaken, or the thread has no part in the method.
+fn Rounds.motion_at_rest(self, method: Method, thread: Size) -> Motion? {
+  if not method.runs_on(thread) { return none }
+  Motion.at_rest(try @request.shaking, @plan_of(method).layout, thread)
+}
+
+fn Rounds.plan_of(self, method: Method) -> read Plan {
+  if method is :single_thread { @single } else { @plan }
 }
 
 // Leaves a batch's loads in `loads`, and returns how many steps it has.
@@ -275,7 +313,13 @@ fn Rounds.read(
   @read_lines(batch, edit lines)
   @reading.pass()
 
-  loads.parse(lines, @matrix.size()) catch e {
+  {
+    if @request.shaking is none {
+      loads.parse(lines, @matrix.size())
+    } else {
+      loads.parse_record(lines)
+    }
+  } catch e {
     Records.note(:bad_loads(batch, "{e}"))
     return 0
   }
@@ -301,13 +345,19 @@ fn Rounds.solve_plainly(
   steps: Size,
   loads: Loads,
   edit space: Workspace,
-  edit found: [Peak],
+  edit carried: Carried,
 ) {
   if steps > 0 {
     first_step = batch * @steps_per_batch
-    space.solve_plainly(@matrix, @plan.solves, steps, loads)
+    if @request.shaking is some(shaking) {
+      edit history = carried.history else panic("a reader has one")
+      space.shake_plainly(@matrix, shaking, edit history, steps, loads)
+    } else {
+      space.solve_plainly(@matrix, @plan.solves, steps, loads)
+    }
+
     if @request.wants_peaks {
-      space.add_to_peaks(edit found, first_step, steps)
+      space.add_to_peaks(edit carried.peaks, first_step, steps)
     } else if @request.watched is some(rows) {
       Records.add_answer(space.answer_for(rows, first_step, steps))
     } else {
@@ -321,11 +371,11 @@ fn Rounds.solve_plainly(
 
   place = batch % @batches_per_round
   space.put_in_slots(@plan.layout, steps)
-  Sheets.set(team_sheet(place), steps, space.loads, space.unknowns)
+  Sheets.set(team_sheet(place), steps, space.given(), space.unknowns)
 
   // A team of one has the single thread's slots already.
   if @plan.division.threads > 1 { space.put_in_slots(@single.layout, steps) }
-  Sheets.set(single_sheet(place), steps, space.loads, space.unknowns)
+  Sheets.set(single_sheet(place), steps, space.given(), space.unknowns)
 }
 
 // Does a member's part of a batch, and compares the bits.
@@ -335,34 +385,42 @@ fn Rounds.solve_timed(
   place: Size,
   edit member: Member,
   edit space: Workspace,
+  edit motion: Motion?,
   edit effort: Effort,
 ) {
-  plan = if method is :single_thread { @single } else { @plan }
+  plan = @plan_of(method)
   sheet = if method is :single_thread { single_sheet(place) } else { team_sheet(place) }
   (steps, slots) = (Sheets.steps(sheet), plan.layout.slots())
   if steps == 0 { return }
   share = plan.layout.shares[member.thread]
   space.resize(plan.layout, steps)
+  if motion is not none {
+    set_size(edit space.ground, steps)
+    Sheets.copy_loads(sheet, 0, edit space.ground)
+  }
+
   for step in 0..steps {
     first = step * slots + share.first_slot
-    Sheets.copy_loads(sheet, first, edit space.loads[first..][..share.slots])
+    if motion is none {
+      Sheets.copy_loads(sheet, first, edit space.loads[first..][..share.slots])
+    }
+
     member.forget(plan, edit space.unknowns.chunk(step, slots))
   }
 
   if method.waiting is not none { @team.meet(edit member) }
   (start, earlier_waits) = (Clock.monotonic(), member.waiter.waits)
-  if method.waiting is some(waiting) {
-    for step in 0..steps {
-      @team.solve(
-        plan,
-        waiting,
-        edit member,
-        edit space.loads.chunk(step, slots),
-        edit space.unknowns.chunk(step, slots),
-      )
+  for step in 0..steps {
+    edit loads = space.loads.chunk(step, slots)
+    edit unknowns = space.unknowns.chunk(step, slots)
+    if motion is some(own) { own.set_loads(space.ground[step], edit loads) }
+    if method.waiting is some(waiting) {
+      @team.solve(plan, waiting, edit member, edit loads, edit unknowns)
+    } else {
+      plan.solve_alone(edit loads, edit unknowns)
     }
-  } else {
-    plan.solve_alone(edit space.loads, edit space.unknowns)
+
+    if edit motion is some(own) { own.advance(unknowns) }
   }
 
   effort.time += Clock.monotonic() - start

@@ -3,6 +3,7 @@ import system { FakeStdin }
 import ./answers { Unrepeatable }
 import ./decimals { Printer }
 import ./jobs { Jobs }
+import ./masses { Mass }
 import ./matrix { Entry, Solves }
 import ./samples { Dissection, FewThreads, Grid, Sample, SmallGrain, random_loads, with_pattern }
 import ./schedule { Schedule }
@@ -10,11 +11,17 @@ import ./waits { Waits }
 
 // Returns the displacements. Rounds and spins are as short as they can be, so that a
 // simulation has time for many orders.
-fn solve_text(matrix: Matrix, plan: Plan, text: [u8], steps_per_batch: Size = 1) -> List<F64> {
+fn solve_text(
+  matrix: Matrix,
+  plan: Plan,
+  text: [u8],
+  steps_per_batch: Size = 1,
+  request: Request = Request {},
+) -> List<F64> {
   var displacements = List<F64>(), space = Workspace()
   single = plan.for_single_thread(matrix) else plan
   with Stdin = FakeStdin.new(text) {
-    outcome = solve_in_batches(matrix, plan, single, io.stdin(), steps_per_batch, 1, spins: 1)
+    outcome = solve_in_batches(matrix, plan, single, io.stdin(), steps_per_batch, 1, 1, request)
     for answer in outcome.answers {
       answer.each_step(single, edit space, step => displacements.extend(step))
     }
@@ -218,4 +225,62 @@ test "the earliest peak wins in any order of the threads, and no step is kept" {
         == [(2, 1.0, 1), (0, 1.0, 0), (1, -2.0, 2)]
     }
   })
+}
+
+// Whether every method gives the history that the formulas do, as README.md has them.
+fn shakes_alike(matrix: Matrix, plan: Plan, record: [F64], steps_per_batch: Size) -> Bool {
+  size = matrix.size()
+  masses = random_loads(3 * size)
+    .chunks(3)
+    .map(own => Mass { mass: own[0].abs(), damping: own[1].abs(), share: own[2] })
+
+  r = 2.0 / 0.7
+  var u = List.filled(size, 0.0), v = copy u, a = copy u, history = List<F64>(), printer = Printer()
+  for g in record {
+    printer.add_line([g])
+    p = List.filled_by(size, row => r * u[row] + v[row])
+    q = List.filled_by(size, row => r * (p[row] + v[row]) + a[row])
+    for row, own in masses {
+      u[row] = own.mass * (q[row] - own.share * g) + own.damping * p[row]
+    }
+
+    matrix.solve(edit u)
+    matrix.solve_backward(edit u)
+    v = List.filled_by(size, row => r * u[row] - p[row])
+    a = List.filled_by(size, row => r * (r * u[row]) - q[row])
+    history.extend(u)
+  }
+
+  request = Request { shaking: Shaking(0.7, masses) }
+  have_same_bits(solve_text(matrix, plan, printer.text(), steps_per_batch, request), history)
+}
+
+test "a shaken history has the plain bits for any matrix" (
+  sample: Sample,
+  factor: Dissection,
+  threads: FewThreads,
+  grain: SmallGrain,
+  is_batched: Bool,
+) {
+  set_time_limit(120s)
+  for matrix in [sample.matrix(), factor.matrix()] {
+    plan = Plan(matrix, threads, grain, :both)
+    expect shakes_alike(matrix, plan, [0.0] + random_loads(4), if is_batched { 2 } else { 1 })
+  }
+}
+
+test "a shaken history has the plain bits in any order of the threads" {
+  plan = Plan(braced(), 3, 1, :both)
+  expect simulate(only: [], () => shakes_alike(braced(), plan, random_loads(4), 3))
+}
+
+test "the ground's record may end anywhere in a batch" {
+  wall = Grid { width: 12, height: 12, odd_members: 0, seed: 1 }.matrix()
+  expect shakes_alike(wall, Plan(wall, 2, 2, :both), random_loads(each(1..=7)), 3)
+}
+
+test "a shaken history that lacks its waits isn't given" {
+  plan = Plan(braced(), 3, 1, :both)
+  careless = Plan { ..plan, kept: Waits.filled(plan.kept.size, []) }
+  expect shakes_alike(braced(), careless, random_loads(3), 1) fails :differs(:reduced_signals)
 }

@@ -4,6 +4,7 @@ import io
 pub type BadLoads =
   | not_a_number(line: Int, position: Int)
   | wrong_count(line: Int, found: Int, rows: Int)
+  | not_one_acceleration(line: Int)
   | no_steps
 
 pub BadLoads is Shown {
@@ -11,6 +12,8 @@ pub BadLoads is Shown {
     match self {
       :not_a_number(line, position) => "line {line}: load {position} isn't a finite number"
       :wrong_count(line, found, rows) => "line {line}: expected {rows} loads, but found {found}"
+      :not_one_acceleration(line) =>
+        "line {line}: expected one finite number, the ground's acceleration"
       :no_steps => "there are no loads"
     }
   }
@@ -88,6 +91,14 @@ pub fn Loads.parse(edit self, batch: Lines, rows: Size) {
   for line in batch.lines {
     @add_line(batch.text[line.start..line.end], line.number, rows)
   }
+}
+
+// Reads the ground's record, which has one number for each step.
+pub fn Loads.parse_record(edit self, batch: Lines) {
+  @stretches.clear()
+  batch.each_line((line, text) => {
+    @add_line(text, line, 1) catch _ { fail BadLoads.not_one_acceleration(line) }
+  })
 }
 
 fn Loads.add_line(edit self, text: [u8], line_number: Int, rows: Size) {
