@@ -5,7 +5,9 @@ import system
 import ./answers { Unrepeatable }
 import ./comparison { compare, describe }
 import ./market
+import ./masses
 import ./matrix { Solves }
+import ./newmark { Shaking }
 import ./output
 import ./partition { Grain, ThreadCount }
 import ./rounds { Request }
@@ -14,17 +16,26 @@ import ./watch
 // Solves sparse lower triangular equations for each line of loads, and prints the displacements.
 // Standard error gets the waits and times of direct signals, and of a barrier per level.
 data Options {
-  matrix: cli.File,  // the equations, in Matrix Market's coordinate format
+  matrix: cli.File,       // the equations, in Matrix Market's coordinate format
   loads: cli.FileOrDash,  // a line for each time step, with a load for each row, or - for stdin
   threads: ThreadCount?,  // use up to N threads (default: one for each core)
-  grain: Grain = 256,  // use a thread for every N entries of the widest level
-  both: Bool,  // take MATRIX as a Cholesky factor, and solve forward and then backward
-  watch: Text?,  // print only these rows, such as 3,1,40
-  peaks: Bool,  // print each row's greatest displacement and its step, in place of the steps
-}
+  grain: Grain = 256,     // use a thread for every N entries of the widest level
+  both: Bool,             // take MATRIX as a Cholesky factor, and solve forward and then backward
+  shake: cli.File?,       // shake MASSES by a ground acceleration on each line of LOADS
+  dt: Seconds?,           // the length of a step of --shake
+  watch: Text?,           // print only these rows, such as 3,1,40
+  peaks: Bool,            // print each row's greatest displacement and its step, and not the steps
+} where (shake is none) == (dt is none), "--shake and --dt need each other"
+
+type Seconds = F64 where it.is_finite() and it > 0.0, "has to be finite and above 0"
 
 Options is cli.Cli {
-  matrix as "MATRIX", loads as "LOADS", threads as "-t --threads", watch as "--watch ROWS"
+  matrix as "MATRIX",
+  loads as "LOADS",
+  threads as "-t --threads",
+  shake as "--shake MASSES",
+  dt as "--dt SECONDS",
+  watch as "--watch ROWS"
 }
 
 type Failure = bad_input(Text) | not_solved(Text) | output_lost(Text)
@@ -36,7 +47,7 @@ fn run(options: Options) {
 
   request = read_request(options, matrix.size())
   loads = io.reader_or_stdin(options.loads.path()) catch e { fail Failure.bad_input("loads: {e}") }
-  solves: Solves = if options.both { :both } else { :forward }
+  solves: Solves = if options.both or options.shake is not none { :both } else { :forward }
   threads = options.threads else cores.count()
   solved = compare(matrix, loads, threads, options.grain, solves, request) catch problem {
     message = describe(problem)
@@ -71,6 +82,14 @@ fn read_request(options: Options, rows: Size) -> Request {
   var request = Request { wants_peaks: options.peaks }
   if options.watch is some(list) {
     request.watched = watch.parse(list, rows) catch e { fail Failure.bad_input("--watch: {e}") }
+  }
+
+  if options.shake is some(file) and options.dt is some(seconds) {
+    found = masses.read(io.reader(file.path()), rows) catch e {
+      fail Failure.bad_input("masses: {e}")
+    }
+
+    request.shaking = Shaking(seconds, found)
   }
 
   request

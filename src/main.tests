@@ -135,3 +135,97 @@ test "--peaks prints each row's earliest peak, with its sign" with scenarios {
     expect run_command(command, input: "% nothing") == refused(2, "loads: there are no loads")
   })
 }
+
+test "--shake steps one mass through time" with scenarios {
+  with_tool(() => {
+    write_file("spring", matrix_file("1 1 1, 1 1 4"))
+    write_file("masses", "1 2 1\n")
+    result = run_command("--shake masses --dt 1 spring -", input: "16\n0\n0\n0\n")
+    expect result.exit_code == 0 and result.stdout == "-1\n-1.5\n0.25\n0.625\n"
+    expect result.stderr.starts_with("1 row, 2 levels, 4 steps, 1 thread; ")
+  })
+}
+
+fn with_building(scene: fn()) {
+  with_tool(() => {
+    write_file(
+      "factor",
+      matrix_file("4 4 8, 1 1 30, 2 2 25, 3 1 -3.1, 3 2 -1.7, 3 3 28, 4 2 2.3, 4 3 -4.9, 4 4 9"),
+    )
+
+    write_file(
+      "masses",
+      "% mass, damping, share\n1.2 0.3 9.81\n0.7 0.2 0\n\n0.35 1.1 9.81\n0 0 0\n",
+    )
+    write_file("ground", "% the ground\n0\n0.11\n0.27\n-0.13\n-0.31\n0.05\n0.02\n0.1\n")
+    scene()
+  })
+}
+
+test "a shaken building's rows can be watched, and their peaks found" with scenarios {
+  with_building(() => {
+    command = "--shake masses --dt 0.1 factor ground" + each("", " --threads 3 --grain 1")
+    expect run_command(command + " --watch 3,1,4").stdout == """
+      0 0 0
+      -0.0008458037593537416 -0.0015261997217998866 -0.0011050783333333334
+      -0.003428963524068012 -0.007162168300284117 -0.004523719366135454
+      -0.002174050199417888 -0.007366904995912902 -0.0030131425969704803
+      0.005172776315067735 0.009641083604070047 0.0067060919023299685
+      0.005402984839659188 0.01924140220916994 0.007501080875817172
+      -0.0022631706241412323 -0.0027879873770788825 -0.0026707258685067367
+      -0.005043052068349555 -0.0223094838709731 -0.007169494994172203
+
+      """
+
+    expect run_command(command + " --both --peaks").stdout == """
+      1 -0.0223094838709731 8
+      2 0.0013768733998676206 8
+      3 0.005402984839659188 6
+      4 0.007501080875817172 6
+
+      """
+  })
+}
+
+test "--shake and --dt need each other, and a step that's finite and above 0" with scenarios {
+  with_building(() => {
+    options = each("--shake masses", "--dt 0.1", "--both --dt 0.1")
+    result = run_command("factor ground " + options)
+    expect result.exit_code == 2 and result.stdout == "" and result.stderr.contains("each other")
+
+    for seconds in ["0", "-0", "-1", "inf", "nan", "1e999", "1e-999", "1s", ""] {
+      refusal = run_command("factor ground --shake masses --dt={seconds}")
+      expect refusal.exit_code == 2 and refusal.stdout == "" and refusal.stderr.contains("--dt")
+    }
+  })
+}
+
+test "bad masses and records are refused by their line" with scenarios {
+  with_building(() => {
+    write_file("negative", "1 0 1\n-1 0 1\n1 0 1\n1 0 1\n")
+    expect run_command("--shake negative --dt 0.1 factor ground")
+      == refused(2, "masses: line 2: a mass or a damping can't be negative")
+    expect run_command("--shake gone --dt 0.1 factor ground")
+      == refused(2, "masses: \"gone\": no such file or folder")
+
+    command = "--shake masses --dt 0.1 factor -"
+    expect run_command(command, input: each("0.1 3\n0.2 4\n", "1 1 1 1", "nan"))
+      == refused(2, "loads: line 1: expected one finite number, the ground's acceleration")
+    expect run_command(command, input: "% still") == refused(2, "loads: there are no loads")
+  })
+}
+
+test "a history that overflows names its first such step, unless a line is bad" with scenarios {
+  with_building(() => {
+    command = "--shake masses --dt 0.1 factor -" + each("", " --watch 2", " --peaks -t 2 --grain 1")
+    record = "0\n% a jolt\n1e308\n" + "0\n".repeat(200)
+    expect run_command(command, input: record)
+      == refused(1, "step 2: the displacement of row 1 overflows")
+    expect run_command(command, input: record + "x")
+      == refused(2, "loads: line 204: expected one finite number, the ground's acceleration")
+
+    // Here r overflows.
+    expect run_command("--shake masses --dt 1e-320 factor ground")
+      == refused(1, "step 1: the displacement of row 1 overflows")
+  })
+}
