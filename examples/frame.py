@@ -52,21 +52,25 @@ def factor(columns):
                 target[row] = target.get(row, 0.0) - scale * value
 
 
-if len(sys.argv) != 5:
-    sys.exit(__doc__)
-width, depth, floors, steps = map(int, sys.argv[1:])
-random.seed(1)
-columns = stiffness(dissect([range(floors), range(depth), range(width)]))
-factor(columns)
+def write_matrix(name, columns):
+    with open(name, "w") as out:
+        out.write("%%MatrixMarket matrix coordinate real general\n")
+        out.write(f"{len(columns)} {len(columns)} {sum(map(len, columns))}\n")
+        for at, column in enumerate(columns):
+            out.writelines(f"{row + 1} {at + 1} {value}\n" for row, value in sorted(column.items()))
 
-with open("frame.mtx", "w") as out:
-    out.write("%%MatrixMarket matrix coordinate real general\n")
-    out.write(f"{len(columns)} {len(columns)} {sum(map(len, columns))}\n")
-    for at, column in enumerate(columns):
-        out.writelines(f"{row + 1} {at + 1} {value}\n" for row, value in sorted(column.items()))
 
-masses = [random.uniform(0.5, 1.5) for _ in columns]
-with open("sway.txt", "w") as out:
-    for step in range(1, steps + 1):
-        shaking = math.sin(0.3 * step) * math.exp(-3 * step / steps)
-        out.write(" ".join(str(shaking * mass) for mass in masses) + "\n")
+if __name__ == "__main__":
+    if len(sys.argv) != 5:
+        sys.exit(__doc__)
+    width, depth, floors, steps = map(int, sys.argv[1:])
+    random.seed(1)
+    columns = stiffness(dissect([range(floors), range(depth), range(width)]))
+    factor(columns)
+    write_matrix("frame.mtx", columns)
+
+    masses = [random.uniform(0.5, 1.5) for _ in columns]
+    with open("sway.txt", "w") as out:
+        for step in range(1, steps + 1):
+            shaking = math.sin(0.3 * step) * math.exp(-3 * step / steps)
+            out.write(" ".join(str(shaking * mass) for mass in masses) + "\n")
