@@ -247,16 +247,22 @@ pub const backward_load = -0.0
 // *backward* rows follow the forward ones, last first. Each starts by adding its forward row's
 // result to `backward_load`, and its other terms are then in their order.
 pub fn Matrix.joined(self) -> Matrix {
-  var readers = List.filled(@size(), List<u32>()), coefficients = List.filled(@size(), List<F64>())
-  for row in reverse 0..@size() {
-    for at, earlier in @reads(row) {
-      readers[earlier].push(u32(twin(row, @size())))
-      coefficients[earlier].push(@coefficients(row)[at])
-    }
-  }
+  require 2 * @size() <= 1 << 32
 
-  var starts = copy @starts, columns = copy @columns, values = copy @values
+  claim is_joined(result, self)
+
+  (readers, coefficients) = @transposed()
+  count = @starts[@size()]
+  var starts = copy @starts, columns = copy @columns[..count], values = copy @values[..count]
   for row in reverse 0..@size() {
+    invariant starts.size == 2 * @size() - row + 1 and starts[starts.size - 1] == columns.size
+    invariant every done in 0..starts.size - 1 { is_row(starts, columns, done) }
+    invariant every done in 0..@size() { columns[starts[done]..starts[done + 1]] == @reads(done) }
+    invariant every done in @size()..starts.size - 1 {
+      columns[starts[done]..starts[done + 1]]
+        == [u32(2 * @size() - 1 - done)] + readers[2 * @size() - 1 - done]
+    }
+
     columns.push(u32(row))
     columns.extend(readers[row])
     values.push(-1.0)
@@ -265,6 +271,59 @@ pub fn Matrix.joined(self) -> Matrix {
   }
 
   Matrix { diagonal: @diagonal + @diagonal.reversed(), starts, columns, values }
+}
+
+// Whether each forward row reads just what it does in L. Its twin reads it, and the twin of each
+// row that has an entry in its column of L, and no others.
+pub spec fn is_joined(joined: Matrix, matrix: Matrix) -> Bool {
+  last = 2 * matrix.size() - 1
+  joined.size() == last + 1 and every row in 0..matrix.size() {
+    joined.reads(row) == matrix.reads(row) and every other: u32 {
+      joined.reads(last - row).has(other) == (other == row or is_twin_of_reader(other, row, matrix))
+    }
+  }
+}
+
+spec fn is_twin_of_reader(other: Int, row: Int, matrix: Matrix) -> Bool {
+  reader = 2 * matrix.size() - 1 - other
+  0 <= reader < matrix.size() and any earlier in matrix.reads(reader) { earlier == row }
+}
+
+// Returns the twins of the rows that read each row, and what they multiply it by.
+fn Matrix.transposed(self) -> (List<List<u32>>, List<List<F64>>) {
+  claim result.0.size == @size() and every column, twins in result.0 {
+    is_rising(twins)
+      and every other: u32 { twins.has(other) == is_twin_of_reader(other, column, self) }
+  }
+
+  var readers = List.filled(@size(), List<u32>()), coefficients = List.filled(@size(), List<F64>())
+  for row in reverse 0..@size() {
+    invariant readers.size == @size() and every column, twins in readers {
+      is_rising(twins) and every other: u32 {
+        twins.has(other) == (other < 2 * @size() - row and is_twin_of_reader(other, column, self))
+      }
+    }
+
+    append_to(@reads(row), u32(twin(row, @size())), edit readers)
+    for at, earlier in @reads(row) { coefficients[earlier].push(@coefficients(row)[at]) }
+  }
+
+  (readers, coefficients)
+}
+
+fn append_to(places: [u32], number: u32, edit lists: [List<u32>]) {
+  proved require is_rising(places)
+
+  claim every place, list in lists {
+    list
+      == if any own in places { own == place } {
+        (old lists)[place] + [number]
+      } else {
+        (old lists)[place]
+      }
+  }
+
+  for place in places { lists[place].push(number) }
 }
 
 // Returns a forward row's backward row, or a backward row's forward row, in a matrix that was

@@ -7,7 +7,7 @@ import ./imports { Import, are_imports_of, supply }
 import ./jobs { Jobs, carry }
 import ./layout { Layout }
 import ./levels { Levels, are_levels_of }
-import ./matrix { Matrix, Solves }
+import ./matrix { Matrix, Solves, is_joined }
 import ./partition { Grain, Partition, ThreadCount }
 import ./schedule { Schedule, follows_reads, is_schedule_of, keeps_threads }
 import ./shipments { Shipment, deliver }
@@ -31,7 +31,7 @@ pub data Plan {
 pub spec fn is_plan_for(plan: Plan, matrix: Matrix) -> Bool {
   match plan.solves {
     :forward => orders_rows(plan, matrix)
-    :both => any joined: Matrix { orders_rows(plan, joined) }
+    :both => any joined: Matrix { is_joined(joined, matrix) and orders_rows(plan, joined) }
   }
 }
 
