@@ -6,7 +6,7 @@ import ./chains {
 import ./levels { Levels, are_listed }
 import ./lists { is_rising }
 import ./matrix { Matrix }
-import ./partition { Partition }
+import ./partition { Partition, suits_twins }
 
 // A stage makes its panels, and then computes its rows. It reads only rows of lower levels.
 pub data Stage { thread: Size, level: Size, panels: List<Panel> = [], rows: List<u32> = [] }
@@ -91,6 +91,14 @@ pub spec fn reads_lower_levels(division: Division, matrix: Matrix) -> Bool {
   }
 }
 
+// Whether each row of a joined matrix is on the same thread as its twin.
+pub spec fn keeps_twins(division: Division) -> Bool {
+  every row, id in division.stage_of_row {
+    twin_stage = division.stage_of_row[division.stage_of_row.size - 1 - row]
+    division.stages[id].thread == division.stages[twin_stage].thread
+  }
+}
+
 // `panels` has one for each whole chain.
 pub fn Division.new(levels: Levels, panels: [Panel], take partition: Partition) -> Division {
   proved require are_listed(levels.level_of, levels.rows)
@@ -106,6 +114,11 @@ pub fn Division.new(levels: Levels, panels: [Panel], take partition: Partition) 
 
   claim result.stage_of_row.size == levels.level_of.size
   claim every row, id in result.stage_of_row { result.stages[id].level == levels.level_of[row] }
+
+  claim if old partition.thread_of_row.size == levels.level_of.size
+      and suits_twins(old partition.thread_of_row, panels) {
+    keeps_twins(result)
+  }
 
   threads = partition.settle(panels)
   pieces = pieces_by_level(levels, panels, partition)
@@ -138,6 +151,13 @@ pub fn Division.new(levels: Levels, panels: [Panel], take partition: Partition) 
   }
 
   stage_of_row = locate_rows(stages, levels.level_of.size)
+  prove every row, id in stage_of_row {
+    id < stages.size
+      and row < partition.thread_of_row.size
+      and stages[id].thread == partition.thread_of_row[row]
+      and stages[id].level == levels.level_of[row]
+  }
+
   Division { threads, levels: levels.rows.size, stages, stage_of_row }
 }
 

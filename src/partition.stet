@@ -24,8 +24,11 @@ pub fn Partition.settle(edit self, panels: [Panel]) -> Size {
   proved require are_apart(panels)
 
   claim every panel in panels { is_on_one_thread(panel, @thread_of_row) }
+  claim @thread_of_row.size == old @thread_of_row.size
+  claim if suits_twins(old @thread_of_row, panels) { suits_twins(@thread_of_row, panels) }
 
   for at, panel in panels {
+    invariant if suits_twins(old @thread_of_row, panels) { @thread_of_row == old @thread_of_row }
     invariant every done in panels[..at] { is_on_one_thread(done, @thread_of_row) }
 
     thread = copy @thread_of_row[panel.first_row + panel.rows / 2]
@@ -48,12 +51,29 @@ spec fn is_on_one_thread(panel: Panel, thread_of_row: [u8]) -> Bool {
   }
 }
 
+// Whether each row has its twin's thread, and each panel's rows have one thread already.
+pub spec fn suits_twins(thread_of_row: [u8], panels: [Panel]) -> Bool {
+  (every row, thread in thread_of_row { thread == thread_of_row[thread_of_row.size - 1 - row] })
+    and every panel in panels { is_on_one_thread(panel, thread_of_row) }
+}
+
 // Returns the same partition for the joined matrix, whose panels these are. Twins share a thread,
 // which so has all that it needs for a row's next load.
 pub fn Partition.joined(self, panels: [Panel]) -> Partition {
+  proved require every panel in panels { panel.first_row + panel.rows <= 2 * @thread_of_row.size }
+
+  claim result.thread_of_row.size == 2 * @thread_of_row.size
+  claim suits_twins(result.thread_of_row, panels)
+
   size = @thread_of_row.size
   var joins_last = List.filled(size + 1, false)
-  for panel in panels {
+  for at, panel in panels {
+    invariant joins_last.size == size + 1 and every done in panels[..at] {
+      every row in done.first_row + 1..done.first_row + done.rows {
+        joins_last[min(row, 2 * size - row)]
+      }
+    }
+
     for row in panel.first_row + 1..panel.first_row + panel.rows {
       joins_last[min(row, twin(row - 1, size))] = true
     }
@@ -62,6 +82,10 @@ pub fn Partition.joined(self, panels: [Panel]) -> Partition {
   // This leaves `settle` no row to move away from its twin.
   var threads = copy @thread_of_row
   for row in 1..size {
+    invariant threads.size == size and every done in 1..row {
+      if joins_last[done] { threads[done] == threads[done - 1] }
+    }
+
     if joins_last[row] { threads[row] = threads[row - 1] }
   }
 
@@ -69,7 +93,21 @@ pub fn Partition.joined(self, panels: [Panel]) -> Partition {
   var in_order = List.filled_by(size, row => u32(row)), ranks = List.filled(size, u32(0))
   in_order.sort_by_int(row => @place(row))
   for rank, row in in_order { ranks[row] = u32(rank) }
-  Partition { thread_of_row: threads + threads.reversed(), keys: ranks + ranks.reversed() }
+  thread_of_row = threads + threads.reversed()
+  prove every panel in panels { is_on_one_thread(panel, thread_of_row) } by {
+    neighbors_share_a_thread(thread_of_row, panel.first_row, panel.first_row + panel.rows)
+  }
+
+  Partition { thread_of_row, keys: ranks + ranks.reversed() }
+}
+
+proof fn neighbors_share_a_thread(thread_of_row: [u8], first: Int, end: Int) {
+  require 0 <= first <= end <= thread_of_row.size
+  require every row in first + 1..end { thread_of_row[row] == thread_of_row[row - 1] }
+
+  claim every row in first..end { thread_of_row[row] == thread_of_row[first] }
+
+  if end > first { neighbors_share_a_thread(thread_of_row, first, end - 1) }
 }
 
 // Gives each level a thread for every grain of its entries, and cuts it into runs with about the

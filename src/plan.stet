@@ -1,7 +1,7 @@
 // All that's worked out once for a matrix, and then used for every step.
 import parallel
 import ./chains { Panel, are_apart, are_leftovers, has_piece, is_whole }
-import ./division { Division, reads, reads_lower_levels }
+import ./division { Division, keeps_twins, reads, reads_lower_levels }
 import ./grouping { Grouping, group }
 import ./imports { Import, are_imports_of, supply }
 import ./jobs { Jobs, carry }
@@ -31,7 +31,8 @@ pub data Plan {
 pub spec fn is_plan_for(plan: Plan, matrix: Matrix) -> Bool {
   match plan.solves {
     :forward => orders_rows(plan, matrix)
-    :both => any joined: Matrix { is_joined(joined, matrix) and orders_rows(plan, joined) }
+    :both => keeps_twins(plan.division)
+      and any joined: Matrix { is_joined(joined, matrix) and orders_rows(plan, joined) }
   }
 }
 
@@ -113,7 +114,7 @@ pub fn Plan.new(
 fn Survey.quickest_draft(self, given: Matrix, max_threads: ThreadCount, grain: Grain) -> Draft {
   proved require is_sound(self)
 
-  claim is_draft_for(result, @matrix)
+  claim is_draft_for(result, @matrix) and (@solves is :forward or keeps_twins(result.division))
 
   by_levels = match @solves {
     :forward => partition.by_levels(given, @levels, max_threads, grain)
@@ -134,8 +135,9 @@ fn Survey.quickest_draft(self, given: Matrix, max_threads: ThreadCount, grain: G
 
 fn Survey.draft(self, take rows: Partition, grain: Grain) -> Draft {
   proved require is_sound(self)
+  require @solves is :forward or @matrix.size() == 2 * rows.thread_of_row.size
 
-  claim is_draft_for(result, @matrix)
+  claim is_draft_for(result, @matrix) and (@solves is :forward or keeps_twins(result.division))
 
   division = Division(@levels, @panels, if @solves is :both { rows.joined(@panels) } else { rows })
   copied = imports.find(division, @leftovers)

@@ -3,7 +3,7 @@
 import ./division { Division, reads }
 import ./imports { Import, are_imports_of, supply }
 import ./matrix { Matrix }
-import ./schedule { Schedule, Task, is_schedule_of }
+import ./schedule { Schedule, Task, closing_task, is_schedule_of }
 import ./timeline { Span, ends_before, is_right }
 
 // Task `source` sends these rows when it ends, and task `reader` receives them before it starts.
@@ -71,6 +71,26 @@ pub proof fn senders_end_first(
     is_right(timeline, matrix, division, schedule)
 
   claim every shipment in shipments { ends_before(timeline, shipment.source, shipment.reader) }
+}
+
+// Every shipment is received before any thread ends the step. So when a sender fills its mailbox
+// again in the next, it overwrites nothing that's still needed.
+pub proof fn readers_end_within_the_step(
+  shipments: [Shipment],
+  timeline: [Span],
+  matrix: Matrix,
+  division: Division,
+  schedule: Schedule,
+) {
+  require is_schedule_of(schedule, division), division.stage_of_row.size == matrix.size()
+  require deliver(shipments, matrix, division, schedule),
+    is_right(timeline, matrix, division, schedule)
+
+  claim every shipment in shipments {
+    every thread in 0..schedule.threads {
+      ends_before(timeline, shipment.reader, closing_task(schedule, thread))
+    }
+  }
 }
 
 pub fn find(
