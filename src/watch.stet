@@ -13,6 +13,10 @@ pub BadWatch is Shown {
 
 // Reads a list such as `3,1,40`, and returns its rows counted from 0.
 pub fn parse(text: Str, rows: Size) -> List<Size> {
+  claim if succeeds {
+    result.all_distinct(row => row) and every row in result { row < rows }
+  }
+
   var watched = Set<Size>()
   for item in text.split(',') {
     refusal = BadWatch.not_a_row(watched.size + 1, rows)
