@@ -80,6 +80,7 @@ fn of_thread(
 
   var imports = List<Import>()
   for at, reader in ids {
+    // The stages so far have all that they read.
     invariant every id in ids[..at] {
       every row: u32 {
         if reads(leftovers, division.stages[id], row) {

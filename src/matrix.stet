@@ -256,6 +256,8 @@ pub fn Matrix.joined(self) -> Matrix {
   var starts = copy @starts, columns = copy @columns[..count], values = copy @values[..count]
   for row in reverse 0..@size() {
     invariant starts.size == 2 * @size() - row + 1 and starts[starts.size - 1] == columns.size
+
+    // The proof takes a long search without this.
     invariant every done in 0..starts.size - 1 { is_row(starts, columns, done) }
     invariant every done in 0..@size() { columns[starts[done]..starts[done + 1]] == @reads(done) }
     invariant every done in @size()..starts.size - 1 {

@@ -28,6 +28,7 @@ pub fn Partition.settle(edit self, panels: [Panel]) -> Size {
   claim if suits_twins(old @thread_of_row, panels) { suits_twins(@thread_of_row, panels) }
 
   for at, panel in panels {
+    // No row moves away from its twin, since none moves at all.
     invariant if suits_twins(old @thread_of_row, panels) { @thread_of_row == old @thread_of_row }
     invariant every done in panels[..at] { is_on_one_thread(done, @thread_of_row) }
 
