@@ -3,7 +3,8 @@
 Solves the same sparse lower triangular equations for thousands of loads, on threads that are
 started once. The rows are divided among the threads, which signal each other directly in place of
 meeting at a barrier. A transitive reduction then removes every wait that the others imply. It
-prints the displacements, and compares waits and times with a barrier per level.
+prints the displacements, and compares waits and times with a barrier per level. Given a Cholesky
+factor, it can solve forward and backward, and shake a building from a ground record.
 
 ## Try it
 
@@ -35,9 +36,27 @@ run differs from the next.
 and sway.txt. Its 568 levels are mostly narrow, so there a step takes about 290 us with barriers,
 240 on a single thread and 70 with signals.
 
+## Shake a building
+
+Still in tmp, this writes a tower of 12 by 12 joints and 20 floors, with its masses and 20 seconds
+of an earthquake, and then finds its roof's peak sway:
+
+    $ python3 ../examples/tower.py 12 12 20 2000 0.01
+    A corner of the roof is row 2526.
+    $ ./fewwaits --shake masses.txt --dt 0.01 --watch 2526 --peaks tower.mtx ground.txt
+    2526 -0.3577784578730552 518
+
+So the roof is furthest from its place over the ground at step 518, after 5.18 seconds, by 36 cm.
+Without `--peaks`, it prints the roof's sway at each step.
+
+**MATRIX must factor the stiffness with `r*c + r*r*m` added to its diagonal,** where r is
+2 / SECONDS. The program doesn't check that. With any other factor, such as one that was made for
+another `--dt` or other masses, it gives wrong answers and no warning.
+
 ## Usage
 
-    fewwaits [--threads N] [--grain N] MATRIX LOADS
+    fewwaits [--threads N] [--grain N] [--both] [--shake MASSES --dt SECONDS]
+             [--watch ROWS] [--peaks] MATRIX LOADS
 
 - `MATRIX` is a Matrix Market file: `coordinate`, `real` or `integer`, and `general`. It has to be
   lower triangular, with no zero on its diagonal.
@@ -47,13 +66,40 @@ and sway.txt. Its 568 levels are mostly narrow, so there a step takes about 290 
 - `--grain` allows one thread for every N entries of the widest level, and the larger it is, the
   more work a thread does between signals. The default is 256. Pass 1 to have every level divided,
   and to see signals in a small example.
+- `--both` takes MATRIX as a Cholesky factor L. Each step solves L y = load and then Lᵀ u = y, and
+  prints u. The report counts the levels, waits and time of both solves, and the matrix's own rows.
+- `--shake` and `--dt` need each other, and imply `--both`. `SECONDS` is the length of a step, and
+  is finite and above 0. `MASSES` has a line for each row, with its mass m, its damping c and its
+  share s of the ground's motion. Neither m nor c is negative. `LOADS` then has one number to a
+  line, which is the ground's acceleration g at that step.
+- `--watch`, such as `3,1,40`, prints only those rows, in that order. A row outside the matrix, a
+  repeat or an empty item is refused.
+- `--peaks` prints, in place of the steps, a line for each watched row, or for every row: the row,
+  its displacement of greatest magnitude with its sign, and that step. Rows and steps count from 1.
+  The earliest step wins a tie, and 0 ties with -0.
+
+`--shake` steps through time by Newmark's average acceleration. Every row's u, v and a start at 0,
+and each step does this for every row, in 64-bit floats with no fused multiply-add:
+
+    p = r*u + v
+    q = r*(p + v) + a
+    load = m*(q - s*g) + c*p
+    u = its result from both solves
+    v = r*u - p
+    a = r*(r*u) - q
+
+Each method carries its own results from step to step, and its time includes this arithmetic.
 
 It exits with 2 for a bad option or input, with 1 if it can't solve, as when a displacement
-overflows, and with 3 if the displacements or the comparison couldn't be written. Nothing is printed
-until every step has been checked, so it keeps 8 bytes for each load, or far less where a line has
-long runs of one load. Each thread also takes up to 32 bytes for every row of the whole matrix. On 4
-cores, with the output discarded, the building takes about 2 seconds and 50 MB, and the frame
-2 seconds and 145 MB.
+overflows, watched or not, and with 3 if the displacements or the comparison couldn't be written.
+
+Nothing is printed until every step has been checked, so it keeps 8 bytes for each displacement that
+it will print, or far less where a line of loads has long runs of one load. With `--peaks`, it keeps
+nothing for each step. Each thread also takes up to 32 bytes for every row of the whole matrix, and
+about twice that with `--both`. On 4 cores, with the output discarded, the first example's building
+takes about 2 seconds and 50 MB, and the frame 2 seconds and 145 MB. Shaking that building's 54,000
+rows for 20,000 steps with `--peaks` takes under a minute and 55 MB, since every step is solved five
+times: once by each method, and once plainly. A single chain of 50,000 rows takes over two minutes.
 
 A thread that has to wait spins at first, and sleeps if that doesn't pay. So several runs can share
 the cores, though each barrier then costs a sleep, and the times in the report mean little.
@@ -71,11 +117,18 @@ the cores, though each barrier then costs a sleep, and the times in the report m
    *blocks* of any others.
 4. **Compare** the methods a few steps at a time (src/rounds.stet), and then print (src/output.stet).
 
+With `--both`, the two solves are first *joined* into one lower triangular matrix with twice the
+rows (src/matrix.stet), which is planned like any other. So with signals no barrier separates them,
+and the waits are reduced over the whole step. A forward row and its backward *twin* share a thread,
+so `--shake` has nothing more to hand between threads (src/motion.stet).
+
 ## What's proved, and what isn't
 
 **Proved of the plan that runs,** for every matrix and any options (`is_plan_for` in src/plan.stet,
 and the claims on Division). These hold with signals, whatever the speeds of the threads, as long as
-each keeps its own order and its waits:
+each keeps its own order and its waits. With `--both`, "row" means a forward or a backward one.
+- With `--both`, a forward row reads just what it does in L. Its backward twin reads it, and the
+  twins of the rows in its column of L, and no others. Twins are on the same thread.
 - Every row is in just one stage, and every stage is in just one task, which is its own thread's.
 - A row is never computed before all the rows it reads. Nor is a panel. A row's panels are made on
   its thread, in the order of their columns, before it.
@@ -86,7 +139,8 @@ each keeps its own order and its waits:
 - Every wait is for an earlier task, so the waits have no cycle.
 - Each row that a thread reads of another's is sent after it's computed, and is received after it's
   sent and before it's read. It's looked for where it was put, and each sending task has a mailbox
-  of its own.
+  of its own. All that's sent is received before any thread ends the step, so the next step
+  overwrites no mailbox that's still needed.
 
 The order of the stages and tasks is proved, and not checked as the planner runs. Finding the waits
 and reducing them can't panic.
@@ -100,6 +154,11 @@ and reducing them can't panic.
 - Spinning that ends in a sleep comes out of an allowance, which grows by only 200 looks for each
   wait.
 
+**Proved of watching and peaks** (src/watch.stet, src/peaks.stet):
+- A list of rows that's accepted has only rows of the matrix, and none twice.
+- When a row's peak meets another step's displacement, or another thread's peak, the one of greater
+  magnitude is kept unchanged, and in a tie the earlier. That it meets every step is only tested.
+
 **Where the proofs stop.** No one proof covers the threads running together: it's by reasoning that
 threads which each behave so keep to the plan. The runtime's counters, locks and wakeups are taken
 on trust. The proofs know a stage by its rows and panels, and not by the slots and the code that
@@ -107,15 +166,17 @@ it's turned into (src/layout.stet, src/kernel.stet). They don't say that the res
 always ends without a panic, or that a plan is a quick one.
 
 **Checked on every run:**
-- At every step, each method's displacements match plain forward substitution bit for bit, and so
-  match each other, or none are printed.
+- At every step and in every row, watched or not, each method's displacements match plain
+  substitution bit for bit, and so match each other, or none are printed. With `--both`, so do the
+  forward results. The plain solve works from L itself, and with `--shake` it carries a history of
+  its own (src/newmark.stet).
 - Where the loads were kept in place of the displacements, they're solved again for printing. The
   results have the 64-bit fingerprint of those that were checked, or the output stops before them.
 - The quick parser puts each row's entries in order and left of the diagonal, or the plain one is
   used.
 
 **Only tested:**
-- Bands, panels and blocks give the bits of plain forward substitution, and the checks above notice
+- Bands, panels and blocks give the bits of plain substitution, and the checks above notice
   when they don't.
 - The barriers keep the levels in order, the mailboxes copy the right numbers, and the threads don't
   hang. They're run in many simulated orders, and for real against a solve written in Python, on
@@ -124,4 +185,8 @@ always ends without a panic, or that a plan is a quick one.
 - The single thread's time is about that of signals on one thread, and doesn't grow with
   `--threads`.
 - The totals of the waits that the threads count, which the report shows, are those of the plan.
+- The plain history follows the formulas above, balances a mass's forces, and keeps the energy of
+  one that swings freely.
+- Watching and peaks print the numbers of the whole history, report an overflow in any row, and keep
+  no other rows in memory. slow/long_quake.py runs 20,000 steps of 54,000 rows.
 - Files are read correctly, bad ones are refused, and printing loses no bit.

@@ -2,6 +2,7 @@
 """Runs both solves and shaken histories on real threads, and compares their bits with Python's."""
 import os
 import random
+import re
 import resource
 import subprocess
 import sys
@@ -91,7 +92,7 @@ def check_shake(matrix, seconds):
 
 
 def write_example(name, sizes):
-    subprocess.run([sys.executable, "-B", EXAMPLES / name, *sizes.split()], check=True)
+    subprocess.run([sys.executable, EXAMPLES / name, *sizes.split()], check=True)
 
 
 def check_memory():
@@ -104,8 +105,19 @@ def check_memory():
     assert resource.getrusage(resource.RUSAGE_CHILDREN).ru_maxrss < 150 * 1024
 
 
+def check_readme():
+    """README.md shows each command after a dollar sign, and its output on the next line."""
+    shown = re.findall(r"^    \$ (.*)\n    (.*\n)", (EXAMPLES.parent / "README.md").read_text(), re.M)
+    assert len(shown) == 2
+    places = {"./fewwaits": os.environ["PROGRAM"], "../examples/tower.py": EXAMPLES / "tower.py"}
+    for command, output in shown:
+        words = [places.get(word, word) for word in command.split()]
+        assert subprocess.check_output(words, text=True, timeout=120) == output, command
+
+
 random.seed(1)
 check_memory()
+check_readme()
 
 write_example("tower.py", "6 6 12 300 0.01")
 check_shake("tower.mtx", 0.01)
