@@ -107,7 +107,8 @@ def check_memory():
 
 def check_readme():
     """README.md shows each command after a dollar sign, and its output on the next line."""
-    shown = re.findall(r"^    \$ (.*)\n    (.*\n)", (EXAMPLES.parent / "README.md").read_text(), re.M)
+    readme = (EXAMPLES.parent / "README.md").read_text()
+    shown = re.findall(r"^    \$ (.*)\n    (.*\n)", readme, re.MULTILINE)
     assert len(shown) == 2
     places = {"./fewwaits": os.environ["PROGRAM"], "../examples/tower.py": EXAMPLES / "tower.py"}
     for command, output in shown:
