@@ -1,7 +1,10 @@
 # Notes
 
 ## Open questions
-None.
+- Should a bad line of loads after the step where `--until` stops still be refused? The ticket
+  excuses only later sway and overflow, so rule 6 stands, and it's refused. The cost is that the
+  rest of LOADS is read, though not solved. That's next to nothing for a ground record, but shows
+  with a load for every row, and a pipe has to end before anything is printed.
 
 ## Rules that must always hold
 1. No row, forward or backward, is computed before all the rows it reads, and no value is
@@ -13,11 +16,16 @@ None.
    which each method carries its own results from step to step. Printing them loses no bit.
 5. The threads never wait for each other forever, and a run doesn't stall when the cores are shared.
 6. Equations, masses or loads that can't be solved are refused with the reason, and never answered.
+   Only an overflow after the step where `--until` stops doesn't count.
 7. The report counts the waits that the threads really made.
 8. Every method is timed in the same conditions, with no reading or checking going on beside it.
    The single thread does just what it would with `--threads 1`.
 9. Watching and peaks change no number, and hide no failure. With either, memory doesn't grow with
    the steps times all the rows.
+10. Up to its last step, a stopped history has just the numbers of the full one. No later step
+    reaches the output, the peaks or the report, and the time goes with the steps that are kept,
+    apart from reading the rest.
+11. The step and the row that `--until` names are the same whatever the threads and the grain.
 
 ## Other rules
 - A forward row subtracts its terms from left to right, and a backward row from right to left. Each
@@ -43,8 +51,9 @@ None.
 - An item of `--watch` has only digits, with no sign or space.
 - Only a displacement has to be finite. A velocity or an acceleration that overflows is reported at
   the next step, whose displacement it spoils, and not at all if there's no next step.
-- A bad line of loads is reported even if an earlier step overflows. Loads are read some lines
-  ahead, so from a pipe the report may wait for more input, or for its end.
+- An overflow in the very step that passes the limit is reported as an overflow, in any row.
+- A bad line of loads is reported even if an earlier step overflows or passes the limit. Loads are
+  read some lines ahead, so from a pipe the report may wait for more input, or for its end.
 - If a step comes out differently when it's solved again for printing, which only a bug can cause,
   the command exits with 1. Earlier steps may have been printed by then.
 - Threads may outnumber the cores. Those that would get no rows aren't started, and the report
