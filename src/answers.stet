@@ -1,6 +1,7 @@
 // Nothing is printed until every step has been checked, so something of each has to be kept.
 import ./fingerprint { fingerprint }
 import ./layout { Layout }
+import ./limit { Limit, Stop }
 import ./matrix { Matrix, Solves }
 import ./newmark { History, Shaking }
 import ./peaks { Peak }
@@ -72,6 +73,16 @@ pub fn Workspace.put_in_slots(edit self, layout: Layout, steps: Size) {
     layout.put_in_slots(@halfway[..size], edit @unknowns)
     layout.put_in_backward_slots(@displacements[..size], edit @unknowns)
   }
+}
+
+// Looks in the plain solve's first `steps` steps.
+pub fn Workspace.first_stop(self, matrix: Matrix, limit: Limit, steps: Size) -> Stop? {
+  limit.first_stop(@displacements[..steps * matrix.size()], matrix.size())
+}
+
+// Drops the plain solve's displacements after its first `steps` steps.
+pub fn Workspace.truncate(edit self, matrix: Matrix, steps: Size) {
+  @displacements.truncate(steps * matrix.size())
 }
 
 // Returns the step and the row.

@@ -6,12 +6,10 @@ pub data Limit { magnitude: F64, rows: List<Size> }
 // The last step of a history, and the row that passed the limit in it.
 pub data Stop { step: Size, row: Size }
 
-// `displacements` has the steps from `first_step` on, each with all of its `width` rows.
-pub fn Limit.first_stop(self, first_step: Size, displacements: [F64], width: Size) -> Stop? {
-  for at in 0..displacements.size / width {
-    if @first_row_past(displacements.chunk(at, width)) is some(row) {
-      return Stop { step: first_step + at, row }
-    }
+// `displacements` has one step after another, each with all of its `width` rows.
+pub fn Limit.first_stop(self, displacements: [F64], width: Size) -> Stop? {
+  for step in 0..displacements.size / width {
+    if @first_row_past(displacements.chunk(step, width)) is some(row) { return Stop { step, row } }
   }
 
   none

@@ -7,10 +7,13 @@
 //
 // If the building is shaken, each step needs the one before. So one thread reads and solves every
 // batch plainly, and each method has its own motion, which goes on from round to round.
+//
+// With a limit, the plain solve finds the stop, and the steps after it go no further than that.
 import cores
 import io
 import ./answers { Answer, Workspace, set_size }
 import ./counters { Turns, Waiter }
+import ./limit { Limit, Stop }
 import ./matrix { Matrix }
 import ./motion { Motion }
 import ./newmark { History, Shaking }
@@ -60,12 +63,17 @@ pub data Request {
   shaking: Shaking? = none,
   watched: List<Size>? = none,
   wants_peaks: Bool = false,
+  until: F64? = none,
+}
+
+fn Request.wanted_rows(self, rows: Size) -> List<Size> {
+  @watched else List.filled_by(rows, row => Size(row))
 }
 
 // The list is empty unless peaks are wanted.
 fn Request.first_peaks(self, rows: Size) -> List<Peak> {
   if not @wants_peaks { return [] }
-  peaks.before_any_step(@watched else List.filled_by(rows, row => Size(row)))
+  peaks.before_any_step(@wanted_rows(rows))
 }
 
 // What one method cost. A team's is the sum of its threads' waits, and its slowest's time.
@@ -74,6 +82,7 @@ pub data Effort { waits: Int = 0, time: Duration = 0s }
 // There are either `answers` or `peaks`. The waits and times leave out all but the solves.
 pub data Outcome {
   steps: Size = 0,
+  stop: Stop? = none,
   answers: List<Answer> = [],
   peaks: List<Peak> = [],
   efforts: [Effort; 4] = [Effort {}; 4],
@@ -87,6 +96,8 @@ locked port Records = Record {
   return_reader,
   note,
   has_bad_loads,
+  has_stopped,
+  admit,
   add_answer,
   add_peaks,
   add_efforts,
@@ -98,10 +109,7 @@ fn Record.lend_reader(edit self) -> StepReader? {
 }
 
 // `reader` is none if the input has ended.
-fn Record.return_reader(edit self, take reader: StepReader?, steps_read: Size) {
-  @reader = reader
-  @outcome.steps += steps_read
-}
+fn Record.return_reader(edit self, take reader: StepReader?) { @reader = reader }
 
 fn Record.note(edit self, take problem: Problem) {
   if @problem is some(known) and known.rank() <= problem.rank() { return }
@@ -109,6 +117,22 @@ fn Record.note(edit self, take problem: Problem) {
 }
 
 fn Record.has_bad_loads(self) -> Bool { @problem is some(:bad_loads(_, _)) }
+
+fn Record.has_stopped(self) -> Bool { @outcome.stop is not none }
+
+// Adds a batch to the history, and returns how many of its steps are kept. `stop` is the first
+// among them, counted from the batch's start, so with a limit the batches have to come in order.
+fn Record.admit(edit self, steps: Size, stop: Stop?) -> Size {
+  if @has_stopped() { return 0 }
+  var kept = steps
+  if stop is some(last) {
+    @outcome.stop = Stop { step: @outcome.steps + last.step, row: last.row }
+    kept = last.step + 1
+  }
+
+  @outcome.steps += kept
+  kept
+}
 
 fn Record.add_answer(edit self, take answer: Answer) { @outcome.answers.push(answer) }
 
@@ -172,8 +196,10 @@ type Rounds {
   plan: read Plan,
   single: read Plan,
   request: read Request,
+  limit: Limit?,
   team: Team,
   reading: Turns,
+  admitting: Turns,
   readers: Size,
   steps_per_batch: Size,
   batches_per_round: Size,
@@ -228,8 +254,12 @@ fn solve_in_batches(
     plan,
     single,
     request,
+    limit: request.until.map(magnitude => {
+      Limit { magnitude, rows: request.wanted_rows(matrix.size()) }
+    }),
     team: Team(plan, spins),
     reading: Turns(spins),
+    admitting: Turns(spins),
     readers,
     steps_per_batch,
     batches_per_round: least_batches.round_up(readers),
@@ -258,7 +288,9 @@ fn Rounds.take_part(self, thread: Size) {
       for place in thread..@batches_per_round by @readers {
         batch = round * @batches_per_round + place
         steps = @read(batch, edit lines, edit loads, edit member.idler)
-        @solve_plainly(batch, steps, loads, edit space, edit carried)
+        solved = @solve_plainly(steps, loads, edit space, edit carried)
+        kept = @admit(batch, solved, edit loads, edit space, edit member.idler)
+        @keep(batch, kept, loads, edit space, edit carried)
       }
     }
 
@@ -334,12 +366,55 @@ fn Rounds.read_lines(self, batch: Size, edit lines: Lines) {
     return
   }
 
-  steps = lines.count()
-  Records.return_reader(if steps == @steps_per_batch { reader } else { none }, steps)
+  Records.return_reader(if lines.count() == @steps_per_batch { reader } else { none })
 }
 
 // The methods share their kernels, so they could all be wrong in the same way. This doesn't.
+// Returns how many steps it solved, which is 0 if an earlier batch is known to have stopped.
 fn Rounds.solve_plainly(
+  self,
+  steps: Size,
+  loads: Loads,
+  edit space: Workspace,
+  edit carried: Carried,
+) -> Size {
+  if steps == 0 or Records.has_stopped() { return 0 }
+  if @request.shaking is some(shaking) {
+    edit history = carried.history else panic("a reader has one")
+    space.shake_plainly(@matrix, shaking, edit history, steps, loads)
+  } else {
+    space.solve_plainly(@matrix, @plan.solves, steps, loads)
+  }
+
+  steps
+}
+
+// Drops any of a batch's steps that come after the stop, and returns how many are left. With a
+// limit, the batches take turns, so the earliest stop wins whatever the threads' speeds.
+fn Rounds.admit(
+  self,
+  batch: Size,
+  steps: Size,
+  edit loads: Loads,
+  edit space: Workspace,
+  edit waiter: Waiter,
+) -> Size {
+  limit = @limit else return Records.admit(steps, none)
+  stop = space.first_stop(@matrix, limit, steps)
+  if not @admitting.wait_for(batch, edit waiter) { panic("nothing cancels a solve") }
+  kept = Records.admit(steps, stop)
+  @admitting.pass()
+
+  if kept < steps {
+    space.truncate(@matrix, kept)
+    if @request.shaking is none { loads.truncate(@matrix.size(), kept) }
+  }
+
+  kept
+}
+
+// Keeps what's wanted of a batch's plain solve, and sets out its sheets for the methods.
+fn Rounds.keep(
   self,
   batch: Size,
   steps: Size,
@@ -349,13 +424,6 @@ fn Rounds.solve_plainly(
 ) {
   if steps > 0 {
     first_step = batch * @steps_per_batch
-    if @request.shaking is some(shaking) {
-      edit history = carried.history else panic("a reader has one")
-      space.shake_plainly(@matrix, shaking, edit history, steps, loads)
-    } else {
-      space.solve_plainly(@matrix, @plan.solves, steps, loads)
-    }
-
     if @request.wants_peaks {
       space.add_to_peaks(edit carried.peaks, first_step, steps)
     } else if @request.watched is some(rows) {

@@ -1,4 +1,5 @@
 // `simulate` runs the threads in many orders, switching between them at shared loads and stores.
+import sim
 import system { FakeStdin }
 import ./answers { Unrepeatable }
 import ./decimals { Printer }
@@ -9,15 +10,14 @@ import ./samples { Dissection, FewThreads, Grid, Sample, SmallGrain, random_load
 import ./schedule { Schedule }
 import ./waits { Waits }
 
-// Returns the displacements. Rounds and spins are as short as they can be, so that a
-// simulation has time for many orders.
-fn solve_text(
+// Rounds and spins are as short as they can be, so that a simulation has time for many orders.
+fn outcome_and_displacements(
   matrix: Matrix,
   plan: Plan,
   text: [u8],
-  steps_per_batch: Size = 1,
-  request: Request = Request {},
-) -> List<F64> {
+  steps_per_batch: Size,
+  request: Request,
+) -> (Outcome, List<F64>) {
   var displacements = List<F64>(), space = Workspace()
   single = plan.for_single_thread(matrix) else plan
   with Stdin = FakeStdin.new(text) {
@@ -25,9 +25,20 @@ fn solve_text(
     for answer in outcome.answers {
       answer.each_step(single, edit space, step => displacements.extend(step))
     }
-  }
 
-  displacements
+    (outcome, displacements)
+  }
+}
+
+// Returns the displacements.
+fn solve_text(
+  matrix: Matrix,
+  plan: Plan,
+  text: [u8],
+  steps_per_batch: Size = 1,
+  request: Request = Request {},
+) -> List<F64> {
+  outcome_and_displacements(matrix, plan, text, steps_per_batch, request).1
 }
 
 // Whether every method gives the bits of plain substitution.
@@ -283,4 +294,92 @@ test "a shaken history that lacks its waits isn't given" {
   plan = Plan(braced(), 3, 1, :both)
   careless = Plan { ..plan, kept: Waits.filled(plan.kept.size, []) }
   expect shakes_alike(braced(), careless, random_loads(3), 1) fails :differs(:reduced_signals)
+}
+
+// Compares a run that has a limit with the start of one that has none.
+fn check_stop(
+  matrix: Matrix,
+  plan: Plan,
+  text: [u8],
+  steps_per_batch: Size,
+  request: Request,
+  full: [F64],
+) {
+  limit = request.until else panic("each caller gives one")
+  (size, rows) = (matrix.size(), request.wanted_rows(matrix.size()))
+  var steps = 0, stop: Stop? = none
+  while stop is none and steps * size < full.size {
+    for row in reverse rows {
+      if not (-limit <= full[steps * size + row] <= limit) { stop = Stop { step: steps, row } }
+    }
+
+    steps += 1
+  }
+
+  (outcome, numbers) = outcome_and_displacements(matrix, plan, text, steps_per_batch, request)
+  expect outcome.stop == stop and outcome.steps == steps
+  expect outcome.efforts[Int(Method.reduced_signals)].waits == steps * waits.count(plan.kept)
+  if request.wants_peaks {
+    var expected = peaks.before_any_step(rows)
+    for step in 0..steps { peaks.add_step(edit expected, step, full.chunk(step, size)) }
+    expect outcome.peaks == expected
+  } else {
+    expected = full[..steps * size].chunks(size).map(step => rows.map(row => step[row]))
+    expect have_same_bits(numbers, expected.join([]))
+  }
+}
+
+test "a stopped history is the start of the full one, for any matrix and request" (
+  sample: Sample,
+  threads: FewThreads,
+  grain: SmallGrain,
+  wants_peaks: Bool,
+  is_watched: Bool,
+  is_shaken: Bool,
+) {
+  set_time_limit(120s)
+  (matrix, size) = (sample.matrix(), sample.size)
+  plan = Plan(matrix, threads, grain, if is_shaken { :both } else { sim.one_of(Solves.all) })
+  var request = Request {}, printer = Printer()
+  if is_shaken {
+    request.shaking = Shaking(0.7, List.filled(size, Mass { mass: 0.1, damping: 0.1, share: 1.0 }))
+  }
+
+  width = if is_shaken { 1 } else { size }
+  for step in random_loads(8 * width).chunks(width) { printer.add_line(step) }
+  full = solve_text(matrix, plan, printer.text(), 8, request)
+
+  if is_watched {
+    request.watched = if size > 1 { [size - 1, 0] } else { [0] }
+  }
+
+  request.wants_peaks = wants_peaks
+
+  // The limit is one step's greatest magnitude, so that step ties with it.
+  tied = full.chunk(Sim.below(8), size)
+  request.until = request.wanted_rows(size).map(row => tied[row].abs()).max()
+  check_stop(matrix, plan, printer.text(), 1 + Sim.below(3), request, full)
+}
+
+test "the stop may come anywhere in a batch or a round, even where the loads are kept" {
+  matrix = with_pattern(List.filled(40, []))
+  plan = Plan(matrix, 3, 1)
+  text = List.filled_by(13, step => "{3 * (step + 1)} ".repeat(40) + "\n").join("")
+  request = Request { until: F64(each(0..=13)) + 0.5, wants_peaks: each(false, true) }
+  check_stop(matrix, plan, text, 2, request, solve_text(matrix, plan, text))
+}
+
+test "the first stop wins in any order of the threads, and nothing after it counts" {
+  matrix = with_pattern([[], [], [], [0, 1, 2]])
+  plan = on_three_threads(matrix)
+  kept = "3 0 0 0\n0 0 3 0\n0 -6 9 0\n"
+  later = "1e308 1e308 1e308 1.7e308\n" + "90 0 0 0\n".repeat(3)
+  full = solve_text(matrix, plan, kept)
+  request = Request { until: 1.0, wants_peaks: each(false, true) }
+  simulate(only: [], () => check_stop(matrix, plan, kept + later, 2, request, full))
+}
+
+test "a wrong coefficient is caught in the step that stops" {
+  (plan, request) = (Plan(coupled(2.0), 1, 1), Request { until: 0.5 })
+  expect solve_text(coupled(1.0), plan, "0 0\n2 5\n0 0\n", each(1, 3), request) fails :differs(_)
 }

@@ -86,6 +86,17 @@ pub fn Loads.new() -> Loads { Loads {} }
 
 pub fn Loads.bytes(self) -> Int { 16 * @stretches.size }
 
+// Drops all but the first `steps` steps. No stretch goes past the end of its step.
+pub fn Loads.truncate(edit self, rows: Size, steps: Size) {
+  var kept = 0, loads = 0
+  while loads < steps * rows {
+    loads += @stretches[kept].count
+    kept += 1
+  }
+
+  @stretches.truncate(kept)
+}
+
 pub fn Loads.parse(edit self, batch: Lines, rows: Size) {
   @stretches.clear()
   for line in batch.lines {
