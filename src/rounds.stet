@@ -317,7 +317,11 @@ fn Rounds.take_part(self, thread: Size) {
     round += 1
   }
 
-  if thread < @readers { Records.add_peaks(carried.peaks) }
+  if thread < @readers {
+    Records.add_peaks(carried.peaks)
+    @read_the_rest(round * @batches_per_round + thread, edit member.idler)
+  }
+
   Records.add_efforts(efforts)
   @team.leave(edit member)
 }
@@ -357,6 +361,19 @@ fn Rounds.read(
   }
 
   lines.count()
+}
+
+// Reads a reader's share of any loads that are left after a stop, only to find a bad line.
+fn Rounds.read_the_rest(self, first_batch: Size, edit waiter: Waiter) {
+  var batch = first_batch, lines = Lines(), loads = Loads()
+  loop {
+    _ = @read(batch, edit lines, edit loads, edit waiter)
+
+    // Even after a bad line, another reader may need this one's next turn to be passed. But after
+    // a short batch, all are short.
+    if lines.count() < @steps_per_batch { return }
+    batch += @readers
+  }
 }
 
 fn Rounds.read_lines(self, batch: Size, edit lines: Lines) {

@@ -383,3 +383,18 @@ test "a wrong coefficient is caught in the step that stops" {
   (plan, request) = (Plan(coupled(2.0), 1, 1), Request { until: 0.5 })
   expect solve_text(coupled(1.0), plan, "0 0\n2 5\n0 0\n", each(1, 3), request) fails :differs(_)
 }
+
+test "the first bad line is reported in any order of the threads, however long after the stop" {
+  matrix = with_pattern([[], [], []])
+  (plan, request) = (on_three_threads(matrix), Request { until: 1.0 })
+  line = each(2, 4, 8)
+  text = "9 9 9\n".repeat(line - 1) + "1 x\n9 9 9\n1\n" + "9 9 9\n".repeat(4)
+  simulate(only: [], () => {
+    _ = solve_text(matrix, plan, text, 1, request) catch Problem(problem) {
+      expect problem == :bad_loads(line - 1, "line {line}: load 2 isn't a finite number")
+      return
+    }
+
+    panic("bad loads were answered")
+  })
+}
