@@ -2,6 +2,7 @@
 import io
 import unicode
 import ./answers { Answer }
+import ./limit { Stop }
 import ./matrix { Matrix, Solves }
 import ./peaks { Peak }
 import ./plan { Plan }
@@ -16,6 +17,7 @@ pub type Comparison {
   rows: Size,
   levels: Size,
   steps: Size,
+  stop: Stop? = none,
   threads: Size,
   planning_time: Duration,
   costs: List<Cost>,
@@ -58,6 +60,7 @@ pub fn compare(
     rows: matrix.size(),
     levels: plan.division.levels,
     steps,
+    stop: outcome.stop,
     threads: plan.division.threads,
     planning_time,
     costs,
@@ -89,7 +92,14 @@ pub fn Comparison.report(self) -> Text {
     ])
   }
 
-  "{sizes.join(", ")}; planned in {milliseconds(@planning_time)} ms\n"
+  notice = if @stop is some(stop) {
+    "Stopped at step {stop.step + 1}: row {stop.row + 1} passed the limit.\n"
+  } else {
+    ""
+  }
+
+  notice
+    + "{sizes.join(", ")}; planned in {milliseconds(@planning_time)} ms\n"
     + unicode.format_table(lines, [:left, :right, :right, :right])
     + "All results match bit for bit."
 }

@@ -15,3 +15,19 @@ test "times are shown for a step and in total" {
     All results match bit for bit.
     """
 }
+
+test "a stop comes before the report, and has no commas" {
+  comparison = Comparison {
+    steps: 1204,
+    stop: Stop { step: 1203, row: 2525 },
+    rows: 2880,
+    levels: 1,
+    threads: 1,
+    planning_time: 0s,
+    costs: [],
+  }
+
+  lines = comparison.report().lines().map(line => copy line)
+  expect lines[0] == "Stopped at step 1204: row 2526 passed the limit."
+  expect lines[1].starts_with("2,880 rows, 1 level, 1,204 steps, ")
+}

@@ -22,12 +22,13 @@ data Options {
   grain: Grain = 256,     // use a thread for every N entries of the widest level
   both: Bool,             // take MATRIX as a Cholesky factor, and solve forward and then backward
   shake: cli.File?,       // shake MASSES by a ground acceleration on each line of LOADS
-  dt: Seconds?,           // the length of a step of --shake
+  dt: Positive?,          // the length of a step of --shake
   watch: Text?,           // print only these rows, such as 3,1,40
   peaks: Bool,            // print each row's greatest displacement and its step, and not the steps
+  until: Positive?,       // stop at the first step in which a watched row's magnitude passes LIMIT
 } where (shake is none) == (dt is none), "--shake and --dt need each other"
 
-type Seconds = F64 where it.is_finite() and it > 0.0, "has to be finite and above 0"
+type Positive = F64 where it.is_finite() and it > 0.0, "has to be finite and above 0"
 
 Options is cli.Cli {
   matrix as "MATRIX",
@@ -35,7 +36,8 @@ Options is cli.Cli {
   threads as "-t --threads",
   shake as "--shake MASSES",
   dt as "--dt SECONDS",
-  watch as "--watch ROWS"
+  watch as "--watch ROWS",
+  until as "--until LIMIT"
 }
 
 type Failure = bad_input(Text) | not_solved(Text) | output_lost(Text)
@@ -79,7 +81,7 @@ fn run(options: Options) {
 }
 
 fn read_request(options: Options, rows: Size) -> Request {
-  var request = Request { wants_peaks: options.peaks }
+  var request = Request { wants_peaks: options.peaks, until: options.until }
   if options.watch is some(list) {
     request.watched = watch.parse(list, rows) catch e { fail Failure.bad_input("--watch: {e}") }
   }

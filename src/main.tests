@@ -229,3 +229,77 @@ test "a history that overflows names its first such step, unless a line is bad" 
       == refused(1, "step 1: the displacement of row 1 overflows")
   })
 }
+
+fn expect_stop(result: CommandResult, step: Int, row: Int, stdout: Str) {
+  expect result.exit_code == 0 and result.stdout == stdout
+  expect result.stderr.starts_with("Stopped at step {step}: row {row} passed the limit.\n")
+  expect result.stderr.contains(", {step.with_noun("step", "steps")}, ")
+}
+
+fn with_small_matrices(scene: fn()) {
+  with_tool(() => {
+    write_file("small", matrix_file("3 3 4, 1 1 2, 2 2 1, 3 1 1, 3 3 4"))
+    write_file("weak", matrix_file("2 2 2, 1 1 1, 2 2 1e-200"))
+    scene()
+  })
+}
+
+test "--until stops at the first step that passes the limit, even the last" with scenarios {
+  with_small_matrices(() => {
+    command = "small -" + each("", " --threads 2 --grain 1")
+    result = run_command(command + " --until 3", input: "2 1 5\n6 -3 7\n2 -3.5 21\n20 0 0\n")
+    expect_stop(result, 3, 2, "1 1 1\n3 -3 1\n1 -3.5 5\n")
+
+    at_the_end = run_command(command + " --until 1 --both", input: "2 1 5\n8 0 4\n")
+    expect_stop(at_the_end, 2, 1, "0.375 1 0.25\n2 0 0\n")
+  })
+}
+
+test "--until counts only the watched rows, and names the first in their order" with scenarios {
+  with_small_matrices(() => {
+    command = "--until 3 --watch 3,1 small -" + each("", " --threads 2 --grain 1")
+    expect_stop(run_command(command, input: "2 50 5\n-10 0 11\n2 1 5\n"), 2, 3, "1 1\n4 -5\n")
+  })
+}
+
+test "a limit that's never passed changes nothing" with scenarios {
+  with_small_matrices(() => {
+    result = run_command("--until 3 --peaks small -", input: "2 -0 5\n-6 0 5\n6 0 -9\n")
+    expect result.exit_code == 0 and result.stdout == "1 -3 2\n2 -0 1\n3 -3 3\n"
+    expect result.stderr.starts_with("3 rows, 2 levels, 3 steps, ")
+  })
+}
+
+test "a shaken history stops, and its peaks are those of the steps so far" with scenarios {
+  with_building(() => {
+    command = "--shake masses --dt 0.1 factor ground" + each("", " --threads 3 --grain 1")
+    peaks = run_command(command + " --until 0.005 --watch 3,4 --peaks")
+    expect_stop(peaks, 5, 3, "3 0.005172776315067735 5\n4 0.0067060919023299685 5\n")
+
+    steps = run_command(command + " --until 0.007 --watch 1")
+    expect_stop(steps, 3, 1, "0\n-0.0015261997217998866\n-0.007162168300284117\n")
+  })
+}
+
+test "an overflow counts up to the step that stops, and a bad line anywhere" with scenarios {
+  with_small_matrices(() => {
+    command = "--until 1.5 weak -"
+    expect_stop(run_command(command, input: "1 0\n2 0\n1 1e200\n"), 2, 1, "1 0\n2 0\n")
+    for input in ["1 1e200\n2 0\n", "2 1e200\n"] {
+      expect run_command(command + each("", " --watch 1"), input: input)
+        == refused(1, "step 1: the displacement of row 2 overflows")
+    }
+
+    expect run_command(command, input: "2 0\n1\n")
+      == refused(2, "loads: line 2: expected 2 loads, but found 1")
+  })
+}
+
+test "--until needs a limit that's finite and above 0" with scenarios {
+  with_tool(() => {
+    for limit in ["0", "-0", "-1", "inf", "nan", "1e999", "1e-999", "1m", ""] {
+      refusal = run_command("frame quake --until {limit}")
+      expect refusal.exit_code == 2 and refusal.stdout == "" and refusal.stderr.contains("--until")
+    }
+  })
+}
