@@ -49,6 +49,14 @@ of an earthquake, and then finds its roof's peak sway:
 So the roof is furthest from its place over the ground at step 518, after 5.18 seconds, by 36 cm.
 Without `--peaks`, it prints the roof's sway at each step.
 
+If the building next door is 25 cm away, this finds when the roof first strikes it:
+
+    $ ./fewwaits --shake masses.txt --dt 0.01 --watch 2526 --peaks --until 0.25 tower.mtx ground.txt
+    2526 0.2509312257702303 387
+    Stopped at step 387: row 2526 passed the limit.
+
+That's after 3.87 seconds, and the run doesn't go on through the other 1,613 steps.
+
 **MATRIX must factor the stiffness with `r*c + r*r*m` added to its diagonal,** where r is
 2 / SECONDS. The program doesn't check that. With any other factor, such as one that was made for
 another `--dt` or other masses, it gives wrong answers and no warning.
@@ -56,7 +64,7 @@ another `--dt` or other masses, it gives wrong answers and no warning.
 ## Usage
 
     fewwaits [--threads N] [--grain N] [--both] [--shake MASSES --dt SECONDS]
-             [--watch ROWS] [--peaks] MATRIX LOADS
+             [--watch ROWS] [--peaks] [--until LIMIT] MATRIX LOADS
 
 - `MATRIX` is a Matrix Market file: `coordinate`, `real` or `integer`, and `general`. It has to be
   lower triangular, with no zero on its diagonal.
@@ -77,6 +85,11 @@ another `--dt` or other masses, it gives wrong answers and no warning.
 - `--peaks` prints, in place of the steps, a line for each watched row, or for every row: the row,
   its displacement of greatest magnitude with its sign, and that step. Rows and steps count from 1.
   The earliest step wins a tie, and 0 ties with -0.
+- `--until` stops at the first step in which a watched row, or any row without `--watch`, has a
+  magnitude greater than `LIMIT`, which is finite and above 0. That step is the last of the output,
+  the peaks and the report, and the exit code is 0. Before the report, standard error names the step
+  and the row: the first that passed in the order of `--watch`, or else the lowest. An overflow in a
+  later step doesn't matter. The rest of `LOADS` is still read, and a bad line there is refused.
 
 `--shake` steps through time by Newmark's average acceleration. Every row's u, v and a start at 0,
 and each step does this for every row, in 64-bit floats with no fused multiply-add:
@@ -189,4 +202,7 @@ always ends without a panic, or that a plan is a quick one.
   one that swings freely.
 - Watching and peaks print the numbers of the whole history, report an overflow in any row, and keep
   no other rows in memory. slow/long_quake.py runs 20,000 steps of 54,000 rows.
+- A stopped history, its peaks and its waits are those of the full one up to the stop, which is the
+  same whatever the threads and the grain. Shaking 54,000 rows and stopping at step 200 of 20,000
+  takes about as long as a record of 200 steps.
 - Files are read correctly, bad ones are refused, and printing loses no bit.

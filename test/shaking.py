@@ -6,6 +6,8 @@ import re
 import resource
 import subprocess
 import sys
+import textwrap
+import time
 from array import array
 from pathlib import Path
 
@@ -49,10 +51,12 @@ def shake(solve, masses, seconds, record):
         yield u
 
 
-def run(arguments):
+def run(arguments, notice=""):
+    """`notice` is all that standard error should have before the report."""
     command = [os.environ["PROGRAM"], *arguments.split()]
     done = subprocess.run(command, capture_output=True, text=True, timeout=120)
     assert done.returncode == 0, f"{arguments}: {done.stderr}"
+    assert re.match(re.escape(notice) + r"[\d,]+ rows", done.stderr), f"{arguments}: {done.stderr}"
     return [[float(word) for word in line.split()] for line in done.stdout.splitlines()]
 
 
@@ -65,10 +69,28 @@ def peak(history, row):
     return [row, history[step][row - 1], step + 1]
 
 
+def check_until(arguments, history, rows):
+    limit = 0.9 * max(abs(step[row - 1]) for step in history for row in rows)
+    last, first_row = next(
+        (step, row) for step, u in enumerate(history, 1) for row in rows if abs(u[row - 1]) > limit
+    )
+    notice = f"Stopped at step {last}: row {first_row} passed the limit.\n"
+    kept = history[:last]
+    for options, expected in [
+        ("", [[step[row - 1] for row in rows] for step in kept]),
+        ("--peaks", [peak(kept, row) for row in rows]),
+    ]:
+        for threads in "", "-t 1", "-t 3 --grain 1":
+            command = f"{arguments} --until {limit} {options} {threads}"
+            assert bits(run(command, notice)) == bits(expected), f"{command}: the numbers differ"
+
+
 def check(arguments, history):
     rows = range(1, len(history[0]) + 1)
     watched = random.sample(rows, 5)
     watch = "--watch " + ",".join(map(str, watched))
+    check_until(arguments, history, rows)
+    check_until(f"{arguments} {watch}", history, watched)
     for options, expected in [
         ("", history),
         (watch, [[step[row - 1] for row in watched] for step in history]),
@@ -105,19 +127,41 @@ def check_memory():
     assert resource.getrusage(resource.RUSAGE_CHILDREN).ru_maxrss < 150 * 1024
 
 
+def check_time_saved():
+    """Solving the whole of the long record would take 100 times as long as the short one."""
+    write_example("building.py", "30 30 60 1")
+    Path("masses.txt").write_text("1e-5 1e-4 9.81\n" * 54_000)
+    start = "0.1\n" * 199 + "1e9\n"
+    Path("short.txt").write_text(start)
+    Path("long.txt").write_text(start + "0.1\n" * 19_800)
+
+    def seconds(arguments, notice=""):
+        began = time.monotonic()
+        run(f"--shake masses.txt --dt 0.01 --watch 54000 -t 2 building.mtx {arguments}", notice)
+        return time.monotonic() - began
+
+    # Other programs can only add to a time, so each counts with the least of several.
+    notice = "Stopped at step 200: row 54000 passed the limit.\n"
+    times = [(seconds("short.txt"), seconds("long.txt --until 1", notice)) for _ in range(5)]
+    short, stopped = map(min, zip(*times))
+    assert stopped < 2 * short, times
+
+
 def check_readme():
-    """README.md shows each command after a dollar sign, and its output on the next line."""
+    """README.md shows each command after a dollar sign, and then its output up to the report."""
     readme = (EXAMPLES.parent / "README.md").read_text()
-    shown = re.findall(r"^    \$ (.*)\n    (.*\n)", readme, re.MULTILINE)
-    assert len(shown) == 2
+    shown = re.findall(r"^    \$ (.*)\n((?:    [^$].*\n)+)", readme, re.MULTILINE)
+    assert len(shown) == 3
     places = {"./fewwaits": os.environ["PROGRAM"], "../examples/tower.py": EXAMPLES / "tower.py"}
     for command, output in shown:
         words = [places.get(word, word) for word in command.split()]
-        assert subprocess.check_output(words, text=True, timeout=120) == output, command
+        printed = subprocess.check_output(words, stderr=subprocess.STDOUT, text=True, timeout=120)
+        assert re.split(r"[\d,]+ rows, ", printed)[0] == textwrap.dedent(output), command
 
 
 random.seed(1)
 check_memory()
+check_time_saved()
 check_readme()
 
 write_example("tower.py", "6 6 12 300 0.01")
