@@ -172,6 +172,13 @@ and reducing them can't panic.
 - When a row's peak meets another step's displacement, or another thread's peak, the one of greater
   magnitude is kept unchanged, and in a tie the earlier. That it meets every step is only tested.
 
+**Proved of stopping** (src/limit.stet, src/rounds.stet):
+- In a batch of steps, the stop is the first step in which a row that counts passes the limit, with
+  the first such row. If no stop is found, no such row passes.
+- A batch waits for its turn before its steps are counted. All are counted up to the one that's
+  named, and none after it, and no later stop replaces it. That the right rows count, and that the
+  output has just the counted steps, is only tested.
+
 **Where the proofs stop.** No one proof covers the threads running together: it's by reasoning that
 threads which each behave so keep to the plan. The runtime's counters, locks and wakeups are taken
 on trust. The proofs know a stage by its rows and panels, and not by the slots and the code that

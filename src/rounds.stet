@@ -123,6 +123,22 @@ fn Record.has_stopped(self) -> Bool { @outcome.stop is not none }
 // Adds a batch to the history, and returns how many of its steps are kept. `stop` is the first
 // among them, counted from the batch's start, so with a limit the batches have to come in order.
 fn Record.admit(edit self, steps: Size, stop: Stop?) -> Size {
+  // Nothing is added after a stop, and no other replaces it.
+  claim @outcome.steps == old @outcome.steps + result
+  claim if old @outcome.stop is not none { result == 0 and @outcome.stop == old @outcome.stop }
+
+  // Until then no step is dropped, and the one that's named is the last that's counted.
+  claim if old @outcome.stop is none {
+    if stop is some(found) {
+      result == found.step + 1
+        and @outcome.stop is some(named)
+        and named.row == found.row
+        and named.step + 1 == @outcome.steps
+    } else {
+      result == steps and @outcome.stop is none
+    }
+  }
+
   if @has_stopped() { return 0 }
   var kept = steps
   if stop is some(last) {
@@ -416,6 +432,14 @@ fn Rounds.admit(
   edit space: Workspace,
   edit waiter: Waiter,
 ) -> Size {
+  // With a limit, a batch is admitted only during its own turn.
+  claim before Records.admit(_, _) {
+    @limit is none
+      or any Turns.wait_for(turns, turn) returned true { turns == @admitting and turn == batch }
+  }
+
+  claim before Turns.pass(_) { Records.admit returned _ }
+
   limit = @limit else return Records.admit(steps, none)
   stop = space.first_stop(@matrix, limit, steps)
   if not @admitting.wait_for(batch, edit waiter) { panic("nothing cancels a solve") }
