@@ -142,9 +142,13 @@ def check_time_saved():
 
     # Other programs can only add to a time, so each counts with the least of several.
     notice = "Stopped at step 200: row 54000 passed the limit.\n"
-    times = [(seconds("short.txt"), seconds("long.txt --until 1", notice)) for _ in range(5)]
-    short, stopped = map(min, zip(*times))
-    assert stopped < 2 * short, times
+    short = stopped = float("inf")
+    for runs in range(1, 21):
+        short = min(short, seconds("short.txt"))
+        stopped = min(stopped, seconds("long.txt --until 1", notice))
+        if runs >= 5 and stopped < 2 * short:
+            return
+    raise AssertionError(f"stopping took {stopped} s, and the short record {short} s")
 
 
 def check_readme():
