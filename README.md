@@ -164,26 +164,30 @@ and reducing them can't panic.
 - A task collects just its planned copies, computes, and then sends just its planned rows.
 - A wait returns only after it has seen the counter reach its target, and in every step the target
   is reached exactly when the awaited task has signaled.
-- Spinning that ends in a sleep comes out of an allowance, which grows by only 200 looks for each
-  wait.
+- A thread that spins in vain, and then sleeps, pays for that spinning from an allowance. That the
+  allowance refills only slowly is only tested.
 
 **Proved of watching and peaks** (src/watch.stet, src/peaks.stet):
-- A list of rows that's accepted has only rows of the matrix, and none twice.
+- `--watch` gives only rows of the matrix, and none twice. That they're the rows you listed, in your
+  order, is only tested.
 - When a row's peak meets another step's displacement, or another thread's peak, the one of greater
   magnitude is kept unchanged, and in a tie the earlier. That it meets every step is only tested.
 
 **Proved of stopping** (src/limit.stet, src/rounds.stet):
-- In a batch of steps, the stop is the first step in which a row that counts passes the limit, with
-  the first such row. If no stop is found, no such row passes.
-- A batch waits for its turn before its steps are counted. All are counted up to the one that's
-  named, and none after it, and no later stop replaces it. That the right rows count, and that the
-  output has just the counted steps, is only tested.
+- The history is searched a few steps at a time. Each search finds the first of its steps in which
+  one of the rows that it's given passes the limit, and the first such row. It misses none.
+- Once a stop is recorded, its step is the last that's counted, and no other stop replaces it.
+
+That the stop is the first *of the whole history* is only tested: no proof says that the searches
+get the right rows, or that their results are recorded in order. That the output ends at the stop is
+only tested too.
 
 **Where the proofs stop.** No one proof covers the threads running together: it's by reasoning that
 threads which each behave so keep to the plan. The runtime's counters, locks and wakeups are taken
-on trust. The proofs know a stage by its rows and panels, and not by the slots and the code that
-it's turned into (src/layout.stet, src/kernel.stet). They don't say that the rest of the planner
-always ends without a panic, or that a plan is a quick one.
+on trust. The proofs say which rows are computed when, and not that the numbers are right: the
+arithmetic, and where each number is stored (src/layout.stet, src/kernel.stet), are checked on every
+run. They don't say that the rest of the planner always ends without a panic, or that a plan is a
+quick one.
 
 **Checked on every run:**
 - At every step and in every row, watched or not, each method's displacements match plain
