@@ -303,3 +303,30 @@ test "--until needs a limit that's finite and above 0" with scenarios {
     }
   })
 }
+
+test "an option that takes a value can't be given twice, even with the same one" with scenarios {
+  with_building(() => {
+    command = "--threads 2 --grain 1 --shake masses --dt 0.1 --watch 2 --until 3 factor ground"
+    expect run_command(command).exit_code == 0
+    for (again, name) in [
+      ("--threads 2", "--threads"),
+      ("-t 2", "--threads"),
+      ("--grain=9", "--grain"),
+      ("--shake masses", "--shake"),
+      ("--dt 0.1", "--dt"),
+      ("--watch 1", "--watch"),
+      ("--until 99", "--until"),
+    ] {
+      refusal = refused(2, "{name} was given twice (see --help)")
+      expect run_command("{again} {command}") == refusal
+      expect run_command("{command} {again}") == refusal
+    }
+  })
+}
+
+test "a flag may be given twice, since it has no value to lose" with scenarios {
+  with_tool(() => {
+    result = run_command("frame quake --both --peaks --both --peaks --watch 4")
+    expect result.exit_code == 0 and result.stdout == "4 3 1\n"
+  })
+}
