@@ -1,10 +1,7 @@
 # Notes
 
 ## Open questions
-- Should a bad line of loads after the step where `--until` stops still be refused? The ticket
-  excuses only later sway and overflow, so rule 6 stands, and it's refused. The cost is that the
-  rest of LOADS is read, though not solved. That's next to nothing for a ground record, but shows
-  with a load for every row, and a pipe has to end before anything is printed.
+None.
 
 ## Rules that must always hold
 1. No row, forward or backward, is computed before all the rows it reads, and no value is
@@ -26,6 +23,7 @@
     reaches the output, the peaks or the report, and the time goes with the steps that are kept,
     apart from reading the rest.
 11. The step and the row that `--until` names are the same whatever the threads and the grain.
+12. No value on the command line is dropped.
 
 ## Other rules
 - A forward row subtracts its terms from left to right, and a backward row from right to left. Each
@@ -34,7 +32,8 @@
 - No thread starts a timed step until the one before has ended, and those waits count. The solves
   for checking and printing aren't timed, and may overlap.
 - The barrier version runs the division that was chosen for signals, with a barrier after each
-  level, so that both compute the same rows on the same threads.
+  level, so that both compute the same rows on the same threads. Barriers keep their cost on one
+  thread.
 - Every threaded method takes a brief lock to copy numbers between threads, which orders no rows
   and isn't counted as a wait.
 - With `--both`, a row is on the same thread in both solves, and the forward solve's levels decide
@@ -48,12 +47,14 @@
 - The loads and the masses may begin with a byte-order mark. The matrix may not.
 - A matrix can have up to 4,294,967,295 rows, since a row's number has 32 bits. The threads' spare
   slots come out of that: 32 for each, and 32 more. With `--both`, each row counts twice.
+- `--both` and `--peaks` may be given twice, since they have no value to drop.
 - An item of `--watch` has only digits, with no sign or space.
 - Only a displacement has to be finite. A velocity or an acceleration that overflows is reported at
   the next step, whose displacement it spoils, and not at all if there's no next step.
 - An overflow in the very step that passes the limit is reported as an overflow, in any row.
-- A bad line of loads is reported even if an earlier step overflows or passes the limit. Loads are
-  read some lines ahead, so from a pipe the report may wait for more input, or for its end.
+- A bad line of loads is reported even if an earlier step overflows or passes the limit. So a pipe has
+  to end before anything is printed. A bad line may be found only when the run reaches it. Loads are
+  read some lines ahead, so from a pipe its report may wait for more input.
 - If a step comes out differently when it's solved again for printing, which only a bug can cause,
   the command exits with 1. Earlier steps may have been printed by then.
 - Threads may outnumber the cores. Those that would get no rows aren't started, and the report

@@ -91,6 +91,9 @@ another `--dt` or other masses, it gives wrong answers and no warning.
   and the row: the first that passed in the order of `--watch`, or else the lowest. An overflow in a
   later step doesn't matter. The rest of `LOADS` is still read, and a bad line there is refused.
 
+An option that takes a value is refused if it's given twice, even with the same value. `-t` and
+`--threads` are one option.
+
 `--shake` steps through time by Newmark's average acceleration. Every row's u, v and a start at 0,
 and each step does this for every row, in 64-bit floats with no fused multiply-add:
 

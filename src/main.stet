@@ -98,7 +98,7 @@ fn read_request(options: Options, rows: Size) -> Request {
 }
 
 fn main() -> u8 {
-  options = cli.read<Options>("fewwaits") catch e { return cli.report(e) }
+  options = cli.read<Options>("fewwaits", reject_repeats: true) catch e { return cli.report(e) }
   run(options) catch failure {
     return match failure {
       :not_solved(message) => report_error(1, message)
