@@ -330,3 +330,31 @@ test "a flag may be given twice, since it has no value to lose" with scenarios {
     expect result.exit_code == 0 and result.stdout == "4 3 1\n"
   })
 }
+
+// Shakes one mass, whose matrix has these lines before and after its line of sizes.
+fn shake_spring(seconds: Str, before: Str, after: Str = "") -> CommandResult {
+  write_file("spring", matrix_file("{before}\n1 1 1\n{after}\n1 1 4"))
+  write_file("masses", "1 2 1\n")
+  run_command("--shake masses --dt {seconds} spring -", input: "16\n0\n0\n0\n")
+}
+
+fn contradicted(seconds: Str, line: Int, stated: Str) -> CommandResult {
+  refused(2, "--dt is {seconds}, but line {line} of the matrix says that its step is {stated}")
+}
+
+test "--shake refuses a step that the matrix contradicts" with scenarios {
+  with_tool(() => {
+    expect shake_spring("1.01", "% one mass, %dt 1") == contradicted("1.01", 3, "1")
+
+    result = shake_spring("1", "% dt 2 was too coarse, % dt 1.0e0, % dt unknown")
+    expect result.exit_code == 0 and result.stdout == "-1\n-1.5\n0.25\n0.625\n"
+  })
+}
+
+test "a stated step means nothing without --shake" with scenarios {
+  with_tool(() => {
+    write_file("spring", matrix_file("% dt 1, % dt 2, 1 1 1, 1 1 4"))
+    result = run_command("--both spring -", input: "8\n")
+    expect result.exit_code == 0 and result.stdout == "0.5\n"
+  })
+}
