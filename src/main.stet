@@ -43,6 +43,17 @@ Options is cli.Cli {
 type Failure = bad_input(Text) | not_solved(Text) | output_lost(Text)
 
 fn run(options: Options) {
+  // No building is shaken with a step that its matrix contradicts.
+  claim before compare(matrix: given, request: request) {
+    request.shaking is none or any market.parse(text) returned parsed {
+      identical(parsed, given)
+        and any Shaking.new(seconds, _) returned shaking {
+          identical(request.shaking, some(shaking))
+            and every step in market.stated_steps(text) { step.seconds == seconds }
+        }
+    }
+  }
+
   matrix = market.parse(io.reader(options.matrix.path()).read_all()) catch e {
     fail Failure.bad_input("matrix: {e}")
   }

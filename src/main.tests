@@ -351,6 +351,43 @@ test "--shake refuses a step that the matrix contradicts" with scenarios {
   })
 }
 
+// Lines that may come before the sizes, and whether each allows a step of 0.5.
+table Remark   | text: Str                 | allows_it: Bool = true {
+  plain        | "% dt 0.5"
+  tight        | "%dt .50"
+  spaced       | " \t%\tdt  +5e-1 \r"
+  next_float   | "% dt 0.5000000000000001" | false
+  negative     | "%dt\t-0.5\r"             | false
+  zero         | "  % dt 0"                | false
+  huge         | "% dt 1e999"              | false
+  blank        | ""
+  bare         | "%"
+  no_number    | "% dt"
+  not_a_number | "% dt nan"
+  with_unit    | "% dt 2s"
+  word_after   | "% dt 2 s"
+  word_before  | "% old dt 2"
+  two_signs    | "%% dt 2"
+  capitals     | "% DT 2"
+  joined       | "% dt2"
+}
+
+type Remarks = List<Remark> where it.size <= 4
+
+test "a building is shaken just when every stated step is --dt" (before: Remarks, after: Remark)
+    with scenarios {
+  with_tool(() => {
+    lines = before.map(remark => remark.text).join("\n")
+    result = shake_spring("5e-1", lines, after.text)
+    if before.find_where(remark => not remark.allows_it) is some(at) {
+      number = before[at].text.words().last() else panic("it states one")
+      expect result == contradicted("0.5", at + 2, number)
+    } else {
+      expect result.exit_code == 0 and result.stdout == shake_spring("0.5", "").stdout
+    }
+  })
+}
+
 test "a stated step means nothing without --shake" with scenarios {
   with_tool(() => {
     write_file("spring", matrix_file("% dt 1, % dt 2, 1 1 1, 1 1 4"))

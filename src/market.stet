@@ -114,6 +114,29 @@ fn parse_plainly(text: [u8]) -> Matrix {
   Matrix(sizes.rows, entries)
 }
 
+// A comment such as `% dt 0.01`, which gives the step that the matrix was made for.
+pub data StatedStep { line: Int, written: Text, seconds: F64 }
+
+// Looks only before the line of sizes.
+pub fn stated_steps(text: [u8]) -> List<StatedStep> {
+  var stated = List<StatedStep>(), line_number = 0
+  for line in text.split('\n') {
+    line_number += 1
+    if not is_skipped(line.trim()) { break }
+    comment = line.trim().strip_prefix("%") else continue
+    ["dt", word] = comment.words().list() else continue
+    written = word.utf8_lossy()
+    seconds = written.parse_float() catch problem {
+      if problem is not :too_large { continue }
+      F64.infinity()
+    }
+
+    stated.push(StatedStep { line: line_number, written, seconds })
+  }
+
+  stated
+}
+
 // A `symmetric` file lists only a lower triangle too, but it stands for a matrix that isn't one.
 fn is_banner(line: [u8]) -> Bool {
   banner = line.utf8_lossy().lower_ascii()
