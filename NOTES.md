@@ -24,6 +24,7 @@ None.
     apart from reading the rest.
 11. The step and the row that `--until` names are the same whatever the threads and the grain.
 12. No value on the command line is dropped.
+13. No building is shaken with a step that its matrix contradicts.
 
 ## Other rules
 - A forward row subtracts its terms from left to right, and a backward row from right to left. Each
@@ -48,6 +49,8 @@ None.
 - A matrix can have up to 4,294,967,295 rows, since a row's number has 32 bits. The threads' spare
   slots come out of that: 32 for each, and 32 more. With `--both`, each row counts twice.
 - `--both` and `--peaks` may be given twice, since they have no value to drop.
+- In a comment that states a step, `dt` is in lower case. A number that no `--dt` could equal, such
+  as `0`, `-1` or `1e999`, contradicts them all. `inf` and `nan` aren't numbers, and state nothing.
 - An item of `--watch` has only digits, with no sign or space.
 - Only a displacement has to be finite. A velocity or an acceleration that overflows is reported at
   the next step, whose displacement it spoils, and not at all if there's no next step.

@@ -58,8 +58,10 @@ If the building next door is 25 cm away, this finds when the roof first strikes 
 That's after 3.87 seconds, and the run doesn't go on through the other 1,613 steps.
 
 **MATRIX must factor the stiffness with `r*c + r*r*m` added to its diagonal,** where r is
-2 / SECONDS. The program doesn't check that. With any other factor, such as one that was made for
-another `--dt` or other masses, it gives wrong answers and no warning.
+2 / SECONDS. Any other factor gives wrong answers, and its entries can't show that. So state the
+step in MATRIX, by a comment such as `% dt 0.01`, and `--shake` refuses any other `--dt`.
+**Without that comment nothing is checked, and the masses never are.** A factor that was made for
+other masses gives wrong answers and no warning.
 
 ## Usage
 
@@ -67,7 +69,9 @@ another `--dt` or other masses, it gives wrong answers and no warning.
              [--watch ROWS] [--peaks] [--until LIMIT] MATRIX LOADS
 
 - `MATRIX` is a Matrix Market file: `coordinate`, `real` or `integer`, and `general`. It has to be
-  lower triangular, with no zero on its diagonal.
+  lower triangular, with no zero on its diagonal. A comment before the line of sizes states its step
+  if its only words after the `%` are `dt` and a number. Other comments mean nothing, and neither
+  does this one without `--shake`.
 - `LOADS` has a line for each time step, with a number for each row, or is `-` for standard input.
   The displacements are printed in the same form.
 - `--threads` is the most threads to use, up to 256. The default is one for each core.
@@ -79,7 +83,8 @@ another `--dt` or other masses, it gives wrong answers and no warning.
 - `--shake` and `--dt` need each other, and imply `--both`. `SECONDS` is the length of a step, and
   is finite and above 0. `MASSES` has a line for each row, with its mass m, its damping c and its
   share s of the ground's motion. Neither m nor c is negative. `LOADS` then has one number to a
-  line, which is the ground's acceleration g at that step.
+  line, which is the ground's acceleration g at that step. `SECONDS` has to equal, as a number,
+  every step that MATRIX states.
 - `--watch`, such as `3,1,40`, prints only those rows, in that order. A row outside the matrix, a
   repeat or an empty item is refused.
 - `--peaks` prints, in place of the steps, a line for each watched row, or for every row: the row,
@@ -184,6 +189,9 @@ and reducing them can't panic.
 That the stop is the first *of the whole history* is only tested: no proof says that the searches
 get the right rows, or that their results are recorded in order. That the output ends at the stop is
 only tested too.
+
+**Proved of `--dt`** (src/main.stet): no building is shaken with a step other than those that were
+found in its matrix's comments. Finding them is only tested.
 
 **Where the proofs stop.** No one proof covers the threads running together: it's by reasoning that
 threads which each behave so keep to the plan. The runtime's counters, locks and wakeups are taken

@@ -6,7 +6,7 @@ import ./answers { Unrepeatable }
 import ./comparison { compare, describe }
 import ./market
 import ./masses
-import ./matrix { Solves }
+import ./matrix { Matrix, Solves }
 import ./newmark { Shaking }
 import ./output
 import ./partition { Grain, ThreadCount }
@@ -54,10 +54,7 @@ fn run(options: Options) {
     }
   }
 
-  matrix = market.parse(io.reader(options.matrix.path()).read_all()) catch e {
-    fail Failure.bad_input("matrix: {e}")
-  }
-
+  matrix = read_matrix(options)
   request = read_request(options, matrix.size())
   loads = io.reader_or_stdin(options.loads.path()) catch e { fail Failure.bad_input("loads: {e}") }
   solves: Solves = if options.both or options.shake is not none { :both } else { :forward }
@@ -89,6 +86,24 @@ fn run(options: Options) {
   if Stderr.write(solved.comparison.report() + "\n") is :failed(_) {
     fail Failure.output_lost("the comparison couldn't be written")
   }
+}
+
+fn read_matrix(options: Options) -> Matrix {
+  (matrix, stated) = {
+    text = io.reader(options.matrix.path()).read_all()
+    (market.parse(text), market.stated_steps(text))
+  } catch e {
+    fail Failure.bad_input("matrix: {e}")
+  }
+
+  if options.dt is some(seconds)
+      and stated.first_where(step => step.seconds != seconds) is some(other) {
+    fail Failure.bad_input(
+      "--dt is {seconds}, but line {other.line} of the matrix says that its step is {other.written}"
+    )
+  }
+
+  matrix
 }
 
 fn read_request(options: Options, rows: Size) -> Request {
