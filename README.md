@@ -61,7 +61,10 @@ That's after 3.87 seconds, and the run doesn't go on through the other 1,613 ste
 2 / SECONDS. Any other factor gives wrong answers, and its entries can't show that. So state the
 step in MATRIX, by a comment such as `% dt 0.01`, and `--shake` refuses any other `--dt`.
 **Without that comment nothing is checked, and the masses never are.** A factor that was made for
-other masses gives wrong answers and no warning.
+other masses gives wrong answers and no warning. The tower states its step:
+
+    $ ./fewwaits --shake masses.txt --dt 0.0101 --watch 2526 --peaks tower.mtx ground.txt
+    fewwaits: --dt is 0.0101, but line 2 of the matrix says that its step is 0.01
 
 ## Usage
 

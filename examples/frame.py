@@ -52,9 +52,10 @@ def factor(columns):
                 target[row] = target.get(row, 0.0) - scale * value
 
 
-def write_matrix(name, columns):
+def write_matrix(name, columns, comments=()):
     with open(name, "w") as out:
         out.write("%%MatrixMarket matrix coordinate real general\n")
+        out.writelines(f"% {comment}\n" for comment in comments)
         out.write(f"{len(columns)} {len(columns)} {sum(map(len, columns))}\n")
         for at, column in enumerate(columns):
             out.writelines(f"{row + 1} {at + 1} {value}\n" for row, value in sorted(column.items()))

@@ -4,7 +4,8 @@ usage: python3 tower.py WIDTH DEPTH FLOORS STEPS SECONDS
 
 The tower is a grid of joints that sway in one direction. Each is tied to its six neighbors, and the
 lowest floor stands on the ground. Units are kilograms, meters and seconds, but the ground's record
-is in g, so each joint's share of it is 9.81. The matrix is only right for `--dt SECONDS`.
+is in g, so each joint's share of it is 9.81. The matrix is only right for `--dt SECONDS`, and
+says so in a comment.
 """
 import math
 import random
@@ -57,7 +58,7 @@ with open("masses.txt", "w") as out:
         out.write(f"{mass} {damping} 9.81\n")
 
 factor(columns)
-write_matrix("tower.mtx", columns)
+write_matrix("tower.mtx", columns, [f"dt {seconds}"])
 
 with open("ground.txt", "w") as out:
     out.writelines(f"{ground(step * seconds):.5f}\n" for step in range(1, steps + 1))

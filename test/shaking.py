@@ -155,12 +155,14 @@ def check_readme():
     """README.md shows each command after a dollar sign, and then its output up to the report."""
     readme = (EXAMPLES.parent / "README.md").read_text()
     shown = re.findall(r"^    \$ (.*)\n((?:    [^$].*\n)+)", readme, re.MULTILINE)
-    assert len(shown) == 3
+    assert len(shown) == 4
     places = {"./fewwaits": os.environ["PROGRAM"], "../examples/tower.py": EXAMPLES / "tower.py"}
     for command, output in shown:
         words = [places.get(word, word) for word in command.split()]
-        printed = subprocess.check_output(words, stderr=subprocess.STDOUT, text=True, timeout=120)
-        assert re.split(r"[\d,]+ rows, ", printed)[0] == textwrap.dedent(output), command
+        pipes = dict(stdout=subprocess.PIPE, stderr=subprocess.STDOUT)
+        done = subprocess.run(words, **pipes, text=True, timeout=120)
+        assert done.returncode == (2 if "fewwaits: " in output else 0), command
+        assert re.split(r"[\d,]+ rows, ", done.stdout)[0] == textwrap.dedent(output), command
 
 
 random.seed(1)
