@@ -18,6 +18,8 @@ def write_structures(count, rows, terms, steps):
     header = f"%%MatrixMarket matrix coordinate real general\n{rows} {rows} {len(entries)}\n"
     Path("matrix").write_text(header + "".join(entries))
     Path("loads").write_text(("1 " * rows + "\n") * steps)
+    Path("masses").write_text("1e-5 1e-4 1\n" * rows)
+    Path("ground").write_text("0.1\n" * steps)
 
 
 def times(arguments):
@@ -47,3 +49,11 @@ def check(arguments):
 random.seed(1)
 write_structures(count=16, rows=20_000, terms=100, steps=60)
 check("loads --threads 4")
+
+# With few terms, a shaken step is mostly the arithmetic around its solves.
+for solves in "loads", "loads --both", "ground --shake masses --dt 1":
+    for terms in 1, 60:
+        rows = 32 * random.randint(500, 2000)
+        write_structures(count=16, rows=rows, terms=terms, steps=24)
+        for threads in 2, random.randint(3, 16):
+            check(f"{solves} --threads {threads} {random.choice(['', '--peaks', '--until 1e9'])}")
