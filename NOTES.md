@@ -25,6 +25,7 @@ None.
 11. The step and the row that `--until` names are the same whatever the threads and the grain.
 12. No value on the command line is dropped.
 13. No building is shaken with a step that its matrix contradicts.
+14. A method's reported time leaves out none of its solving, however many threads share a core.
 
 ## Other rules
 - A forward row subtracts its terms from left to right, and a backward row from right to left. Each
@@ -32,6 +33,8 @@ None.
   file's entries doesn't change a bit of the result.
 - No thread starts a timed step until the one before has ended, and those waits count. The solves
   for checking and printing aren't timed, and may overlap.
+- Steps are timed a few at a time, from the first thread's start until the first thread knows that
+  every row is computed. With `--shake`, each thread's arithmetic after that counts too.
 - The barrier version runs the division that was chosen for signals, with a barrier after each
   level, so that both compute the same rows on the same threads. Barriers keep their cost on one
   thread.

@@ -32,6 +32,9 @@ reading, checking and printing, none of which goes on while a method is timed. A
 only a look at a counter, so on a few cores the reduction saves many waits, but less time than one
 run differs from the next.
 
+A method's time runs from when the first of its threads starts until every row is computed, so it
+covers all of the solving, however many threads share a core.
+
 `python3 ../examples/frame.py 12 12 40 2000` writes a Cholesky factor with its fill, in frame.mtx
 and sway.txt. Its 568 levels are mostly narrow, so there a step takes about 290 us with barriers,
 240 on a single thread and 70 with signals.
@@ -221,7 +224,7 @@ quick one.
   x86-64 only.
 - A run ends in good time when two share the cores, and when four threads share one.
 - The single thread's time is about that of signals on one thread, and doesn't grow with
-  `--threads`.
+  `--threads`. On one core, no method is reported as more than a tenth quicker than it.
 - The totals of the waits that the threads count, which the report shows, are those of the plan.
 - The plain history follows the formulas above, balances a mass's forces, and keeps the energy of
   one that swings freely.

@@ -13,6 +13,7 @@ import cores
 import io
 import ./answers { Answer, Workspace, set_size }
 import ./counters { Turns, Waiter }
+import ./laps { Lap, time_taken }
 import ./limit { Limit, Stop }
 import ./matrix { Matrix }
 import ./motion { Motion }
@@ -76,7 +77,7 @@ fn Request.first_peaks(self, rows: Size) -> List<Peak> {
   peaks.before_any_step(@wanted_rows(rows))
 }
 
-// What one method cost. A team's is the sum of its threads' waits, and its slowest's time.
+// What one method cost, on all of its threads.
 pub data Effort { waits: Int = 0, time: Duration = 0s }
 
 // There are either `answers` or `peaks`. The waits and times leave out all but the solves.
@@ -88,8 +89,14 @@ pub data Outcome {
   efforts: [Effort; 4] = [Effort {}; 4],
 }
 
-// `reader` is none while a thread is using it, and once there's no more to read.
-type Record { reader: StepReader?, problem: Problem? = none, outcome: Outcome }
+// `reader` is none while a thread is using it, and once there's no more to read. For each batch of
+// the round, `laps` has those that are in so far for the method that's being timed.
+type Record {
+  reader: StepReader?,
+  problem: Problem? = none,
+  laps: List<List<Lap>>,
+  outcome: Outcome,
+}
 
 locked port Records = Record {
   lend_reader,
@@ -100,7 +107,7 @@ locked port Records = Record {
   admit,
   add_answer,
   add_peaks,
-  add_efforts,
+  add_laps,
   finish,
 }
 
@@ -154,11 +161,16 @@ fn Record.add_answer(edit self, take answer: Answer) { @outcome.answers.push(ans
 
 fn Record.add_peaks(edit self, found: [Peak]) { peaks.merge(edit @outcome.peaks, found) }
 
-fn Record.add_efforts(edit self, efforts: [Effort; 4]) {
-  for at, edit total in @outcome.efforts {
-    total = Effort {
-      waits: total.waits + efforts[at].waits,
-      time: max(total.time, efforts[at].time),
+// Takes one thread's laps of a round. A batch's time is known when all `threads` have given theirs.
+fn Record.add_laps(edit self, method: Method, threads: Size, own: [Lap]) {
+  edit effort = @outcome.efforts[Int(method)]
+  for place, lap in own {
+    effort.waits += lap.waits
+    edit of_batch = @laps[place]
+    of_batch.push(lap)
+    if of_batch.size == threads {
+      effort.time += time_taken(edit of_batch)
+      of_batch.clear()
     }
   }
 }
@@ -282,7 +294,8 @@ fn solve_in_batches(
   }
 
   outcome = Outcome { peaks: request.first_peaks(matrix.size()) }
-  with Records = Record { reader: StepReader(input), outcome },
+  laps = List.filled(rounds.batches_per_round, List<Lap>())
+  with Records = Record { reader: StepReader(input), laps, outcome },
       Sheets = List.filled_by(2 * rounds.batches_per_round, _ => Sheet {}),
       Mailboxes = team.mailboxes_for(plan) {
     cores.each(threads, thread => rounds.take_part(thread))
@@ -292,7 +305,7 @@ fn solve_in_batches(
 
 fn Rounds.take_part(self, thread: Size) {
   var member = Member(thread), space = Workspace(), lines = Lines(), loads = Loads()
-  var efforts = [Effort {}; 4], round = 0, has_ended = false
+  var round = 0, has_ended = false
   var carried = Carried {}, motions = Method.all.map(method => @motion_at_rest(method, thread))
   if thread < @readers {
     carried.peaks = @request.first_peaks(@matrix.size())
@@ -315,16 +328,7 @@ fn Rounds.take_part(self, thread: Size) {
     has_ended = Sheets.steps(team_sheet(@batches_per_round - 1)) < @steps_per_batch
     for method in order_in(round) {
       if method.runs_on(thread) {
-        for place in 0..@batches_per_round {
-          @solve_timed(
-            method,
-            place,
-            edit member,
-            edit space,
-            edit motions[Int(method)],
-            edit efforts[Int(method)],
-          )
-        }
+        @time_round(method, edit member, edit space, edit motions[Int(method)])
       }
 
       @team.gather(edit member)
@@ -338,7 +342,6 @@ fn Rounds.take_part(self, thread: Size) {
     @read_the_rest(round * @batches_per_round + thread, edit member.idler)
   }
 
-  Records.add_efforts(efforts)
   @team.leave(edit member)
 }
 
@@ -487,7 +490,24 @@ fn Rounds.keep(
   Sheets.set(single_sheet(place), steps, space.given(), space.unknowns)
 }
 
-// Does a member's part of a batch, and compares the bits.
+// Does a member's part of a round by one method.
+fn Rounds.time_round(
+  self,
+  method: Method,
+  edit member: Member,
+  edit space: Workspace,
+  edit motion: Motion?,
+) {
+  var laps = List<Lap>()
+  for place in 0..@batches_per_round {
+    lap = @solve_timed(method, place, edit member, edit space, edit motion) else break
+    laps.push(lap)
+  }
+
+  Records.add_laps(method, @plan_of(method).division.threads, laps)
+}
+
+// Does a member's part of a batch, and compares the bits. Returns none if the history has ended.
 fn Rounds.solve_timed(
   self,
   method: Method,
@@ -495,12 +515,11 @@ fn Rounds.solve_timed(
   edit member: Member,
   edit space: Workspace,
   edit motion: Motion?,
-  edit effort: Effort,
-) {
+) -> Lap? {
   plan = @plan_of(method)
   sheet = if method is :single_thread { single_sheet(place) } else { team_sheet(place) }
   (steps, slots) = (Sheets.steps(sheet), plan.layout.slots())
-  if steps == 0 { return }
+  if steps == 0 { return none }
   share = plan.layout.shares[member.thread]
   space.resize(plan.layout, steps)
   if motion is not none {
@@ -519,6 +538,7 @@ fn Rounds.solve_timed(
 
   if method.waiting is not none { @team.meet(edit member) }
   (start, earlier_waits) = (Clock.monotonic(), member.waiter.waits)
+  var solved = start
   for step in 0..steps {
     edit loads = space.loads.chunk(step, slots)
     edit unknowns = space.unknowns.chunk(step, slots)
@@ -529,15 +549,17 @@ fn Rounds.solve_timed(
       plan.solve_alone(edit loads, edit unknowns)
     }
 
+    if step == steps - 1 { solved = Clock.monotonic() }
     if edit motion is some(own) { own.advance(unknowns) }
   }
 
-  effort.time += Clock.monotonic() - start
-  effort.waits += member.waiter.waits - earlier_waits
+  end = if motion is none { solved } else { Clock.monotonic() }
   for step in 0..steps {
     first = step * slots + share.first_slot
     if not Sheets.matches(sheet, first, space.unknowns[first..][..share.slots]) {
       Records.note(:differs(method))
     }
   }
+
+  Lap { start, solved, end, waits: member.waiter.waits - earlier_waits }
 }

@@ -154,6 +154,29 @@ test "the threads make just the waits that are planned, at every step" (
   }
 }
 
+// A clock on which time passes only when it's read.
+locked type Ticker { time: MonotonicTime = MonotonicTime.distant_past() }
+
+Ticker is Clock {
+  forward now, monotonic_micros
+
+  fn monotonic(edit self) -> MonotonicTime {
+    @time += 1ms
+    @time
+  }
+}
+
+test "a method's time runs from the first thread's start in every batch, in any order of them" {
+  (plan, text) = (on_three_threads(braced()), ("1 ".repeat(9) + "\n").repeat(7))
+  simulate(only: [], () => {
+    // A batch takes 1 ms for each thread's start.
+    with Clock = Ticker {} {
+      efforts = outcome_and_displacements(braced(), plan, text, 2, Request {}).0.efforts
+      expect efforts.map(effort => effort.time) == [4ms, 12ms, 12ms, 12ms]
+    }
+  })
+}
+
 test "without the waits, the results differ, and none are given" {
   plan = on_three_threads(braced())
   expect waits.count(plan.direct) == 15 and waits.count(plan.kept) == 12
