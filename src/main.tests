@@ -295,6 +295,19 @@ test "an overflow counts up to the step that stops, and a bad line anywhere" wit
   })
 }
 
+test "an overflow outranks a later stop, and a later bad line outranks it" with scenarios {
+  with_small_matrices(() => {
+    command = "--until 3 --watch 1 --threads 2 --grain 1 weak -"
+    expect run_command(command, input: "1 0\n2 1e200\n5 0\n1 1e200\n")
+      == refused(1, "step 2: the displacement of row 2 overflows")
+
+    write_file("spring", matrix_file("1 1 1, 1 1 4"))
+    write_file("masses", "1 2 4\n")
+    expect run_command("--shake masses --dt 1 --peaks spring -", input: "4\n1e308\n0\n0\nx\n")
+      == refused(2, "loads: line 5: expected one finite number, the ground's acceleration")
+  })
+}
+
 test "--until needs a limit that's finite and above 0" with scenarios {
   with_tool(() => {
     for limit in ["0", "-0", "-1", "inf", "nan", "1e999", "1e-999", "1m", ""] {

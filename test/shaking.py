@@ -151,6 +151,25 @@ def check_time_saved():
     raise AssertionError(f"stopping took {stopped} s, and the short record {short} s")
 
 
+def check_early_overflow():
+    """The rest of this record takes a fraction of a second to read, and minutes to solve."""
+    write_example("building.py", "30 30 60 1")
+    Path("masses.txt").write_text("1e-5 1e-4 9.81\n" * 54_000)
+    Path("ground.txt").write_text("1e308\n" + "0.1\n" * 19_999)
+    arguments = "--shake masses.txt --dt 0.01 --peaks -t 2 building.mtx ground.txt"
+
+    # The limit is on CPU time, which other tests don't add to.
+    done = subprocess.run(
+        [os.environ["PROGRAM"], *arguments.split()],
+        capture_output=True,
+        text=True,
+        timeout=120,
+        preexec_fn=lambda: resource.setrlimit(resource.RLIMIT_CPU, (5, 5)),
+    )
+    message = "fewwaits: step 1: the displacement of row 1 overflows\n"
+    assert (done.returncode, done.stdout, done.stderr) == (1, "", message), done
+
+
 def check_readme():
     """README.md shows each command after a dollar sign, and then its output up to the report."""
     readme = (EXAMPLES.parent / "README.md").read_text()
@@ -168,6 +187,7 @@ def check_readme():
 random.seed(1)
 check_memory()
 check_time_saved()
+check_early_overflow()
 check_readme()
 
 write_example("tower.py", "6 6 12 300 0.01")
