@@ -2,11 +2,14 @@
 import sim
 import system { FakeStdin }
 import ./answers { Unrepeatable }
+import ./comparison { describe }
 import ./decimals { Printer }
 import ./jobs { Jobs }
 import ./masses { Mass }
 import ./matrix { Entry, Solves }
-import ./samples { Dissection, FewThreads, Grid, Sample, SmallGrain, random_loads, with_pattern }
+import ./samples {
+  Dissection, FewThreads, Grid, Sample, SampleSize, SmallGrain, random_loads, with_pattern,
+}
 import ./schedule { Schedule }
 import ./waits { Waits }
 
@@ -420,4 +423,66 @@ test "the first bad line is reported in any order of the threads, however long a
 
     panic("bad loads were answered")
   })
+}
+
+// Returns what went wrong, if anything, and how often the clock was read to time the solves.
+fn problem_and_readings(
+  matrix: Matrix,
+  plan: Plan,
+  text: Str,
+  steps_per_batch: Size,
+  request: Request,
+) -> (Text?, Int) {
+  with Clock = Ticker {} {
+    start = Clock.monotonic()
+    var message: Text? = none
+    _ = solve_text(matrix, plan, text, steps_per_batch, request) catch Problem(problem) {
+      message = describe(problem)
+    }
+
+    (message, (Clock.monotonic() - start).ms())
+  }
+}
+
+type Ending = overflow | stop | bad_line
+
+test "however a history ends, the steps after that cost only their reading" (
+  size: SampleSize,
+  threads: FewThreads,
+  ending: Ending,
+  has_limit: Bool,
+  is_shaken: Bool,
+  is_watched: Bool,
+  wants_peaks: Bool,
+) {
+  set_time_limit(120s)
+  matrix =
+    Matrix(size, List.filled_by(size, row => Entry { row: u32(row), column: u32(row), value: 0.5 }))
+  plan = Plan(matrix, threads, 1, if is_shaken { :both } else { sim.one_of(Solves.all) })
+  var request = Request { wants_peaks }
+  if has_limit or ending is :stop { request.until = 1.0 }
+  if is_watched { request.watched = [Sim.below(size)] }
+  if is_shaken {
+    request.shaking = Shaking(0.7, List.filled(size, Mass { mass: 1.0, damping: 0.1, share: 1.0 }))
+  }
+
+  width = if is_shaken { 1 } else { size }
+  (quiet, before, steps_per_batch) = ("0 ".repeat(width) + "\n", Sim.below(20), 1 + Sim.below(3))
+  load = match ending {
+    :overflow => "1e308 "
+    :stop => "9 "
+    :bad_line => "x "
+  }
+
+  short = quiet.repeat(before) + load.repeat(width) + "\n"
+  long = short + quiet.repeat(40)
+
+  (_, most) = problem_and_readings(matrix, plan, quiet.repeat(before + 1), steps_per_batch, request)
+  (problem, readings) = problem_and_readings(matrix, plan, long, steps_per_batch, request)
+  expect readings <= most and (problem is none) == (ending is :stop)
+  expect problem == problem_and_readings(matrix, plan, short, steps_per_batch, request).0
+
+  bad = if ending is :bad_line { before + 1 } else { before + 42 }
+  refusal = problem_and_readings(matrix, plan, long + "x", steps_per_batch, request).0
+  expect refusal is some(message) and message.starts_with("loads: line {bad}: ")
 }
