@@ -26,6 +26,7 @@ None.
 12. No value on the command line is dropped.
 13. No building is shaken with a step that its matrix contradicts.
 14. A method's reported time leaves out none of its solving, however many threads share a core.
+15. The time to report an overflow goes with the steps up to it, apart from reading the rest.
 
 ## Other rules
 - A forward row subtracts its terms from left to right, and a backward row from right to left. Each

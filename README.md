@@ -119,6 +119,7 @@ Each method carries its own results from step to step, and its time includes thi
 
 It exits with 2 for a bad option or input, with 1 if it can't solve, as when a displacement
 overflows, watched or not, and with 3 if the displacements or the comparison couldn't be written.
+After an overflow the rest of `LOADS` is only read, and a bad line there is reported in its place.
 
 Nothing is printed until every step has been checked, so it keeps 8 bytes for each displacement that
 it will print, or far less where a line of loads has long runs of one load. With `--peaks`, it keeps
@@ -233,4 +234,5 @@ quick one.
 - A stopped history, its peaks and its waits are those of the full one up to the stop, which is the
   same whatever the threads and the grain. Shaking 54,000 rows and stopping at step 200 of 20,000
   takes about as long as a record of 200 steps.
+- The steps after an overflow add little more to a run's time than their reading.
 - Files are read correctly, bad ones are refused, and printing loses no bit.

@@ -9,6 +9,7 @@
 // batch plainly, and each method has its own motion, which goes on from round to round.
 //
 // With a limit, the plain solve finds the stop, and the steps after it go no further than that.
+// It finds an overflow too, after which the loads are only read.
 import cores
 import io
 import ./answers { Answer, Workspace, set_size }
@@ -102,8 +103,8 @@ locked port Records = Record {
   lend_reader,
   return_reader,
   note,
-  has_bad_loads,
-  has_stopped,
+  is_refused,
+  needs_step,
   admit,
   add_answer,
   add_peaks,
@@ -126,6 +127,20 @@ fn Record.note(edit self, take problem: Problem) {
 fn Record.has_bad_loads(self) -> Bool { @problem is some(:bad_loads(_, _)) }
 
 fn Record.has_stopped(self) -> Bool { @outcome.stop is not none }
+
+// A method that differs isn't counted, since an overflow outranks it, and since it may be noted
+// before every thread has asked.
+fn Record.is_refused(self) -> Bool { @problem is some(:bad_loads(_, _) | :overflow(_, _)) }
+
+// Whether solving a step that isn't admitted yet could change the outcome. Without a limit the
+// batches come in any order, so there may still be an overflow before the one that's known.
+fn Record.needs_step(self, step: Size) -> Bool {
+  match @problem {
+    some(:bad_loads(_, _)) => false
+    some(:overflow(known, _)) => step < known
+    else => not @has_stopped()
+  }
+}
 
 // Adds a batch to the history, and returns how many of its steps are kept. `stop` is the first
 // among them, counted from the batch's start, so with a limit the batches have to come in order.
@@ -317,29 +332,29 @@ fn Rounds.take_part(self, thread: Size) {
       for place in thread..@batches_per_round by @readers {
         batch = round * @batches_per_round + place
         steps = @read(batch, edit lines, edit loads, edit member.idler)
-        solved = @solve_plainly(steps, loads, edit space, edit carried)
+        solved = @solve_plainly(batch, steps, loads, edit space, edit carried)
         kept = @admit(batch, solved, edit loads, edit space, edit member.idler)
         @keep(batch, kept, loads, edit space, edit carried)
       }
     }
 
     @team.gather(edit member)
-    if Records.has_bad_loads() { break }
+    order = order_in(round)
+    round += 1
+    if Records.is_refused() { break }
     has_ended = Sheets.steps(team_sheet(@batches_per_round - 1)) < @steps_per_batch
-    for method in order_in(round) {
+    for method in order {
       if method.runs_on(thread) {
         @time_round(method, edit member, edit space, edit motions[Int(method)])
       }
 
       @team.gather(edit member)
     }
-
-    round += 1
   }
 
   if thread < @readers {
     Records.add_peaks(carried.peaks)
-    @read_the_rest(round * @batches_per_round + thread, edit member.idler)
+    @read_the_rest(round * @batches_per_round + thread, edit lines, edit loads, edit member.idler)
   }
 
   @team.leave(edit member)
@@ -382,9 +397,16 @@ fn Rounds.read(
   lines.count()
 }
 
-// Reads a reader's share of any loads that are left after a stop, only to find a bad line.
-fn Rounds.read_the_rest(self, first_batch: Size, edit waiter: Waiter) {
-  var batch = first_batch, lines = Lines(), loads = Loads()
+// Reads a reader's share of any loads that are left after a stop or an overflow, only to find a bad
+// line.
+fn Rounds.read_the_rest(
+  self,
+  first_batch: Size,
+  edit lines: Lines,
+  edit loads: Loads,
+  edit waiter: Waiter,
+) {
+  var batch = first_batch
   loop {
     _ = @read(batch, edit lines, edit loads, edit waiter)
 
@@ -406,15 +428,16 @@ fn Rounds.read_lines(self, batch: Size, edit lines: Lines) {
 }
 
 // The methods share their kernels, so they could all be wrong in the same way. This doesn't.
-// Returns how many steps it solved, which is 0 if an earlier batch is known to have stopped.
+// Returns how many steps it solved, which is 0 if the history is known to have ended before them.
 fn Rounds.solve_plainly(
   self,
+  batch: Size,
   steps: Size,
   loads: Loads,
   edit space: Workspace,
   edit carried: Carried,
 ) -> Size {
-  if steps == 0 or Records.has_stopped() { return 0 }
+  if steps == 0 or not Records.needs_step(batch * @steps_per_batch) { return 0 }
   if @request.shaking is some(shaking) {
     edit history = carried.history else panic("a reader has one")
     space.shake_plainly(@matrix, shaking, edit history, steps, loads)

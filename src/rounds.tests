@@ -250,6 +250,21 @@ test "the first bad line is reported in any order of the threads, even after an 
   })
 }
 
+test "the first overflow is named in any order of the threads, though a later one is found first" {
+  matrix = with_pattern([[], [], [], [0, 1, 2]])
+  (fine, huge) = ("1 1 1 1\n", "1e308 1e308 1e308 1.7e308\n")
+  text = fine.repeat(3) + huge.repeat(9)
+  simulate(only: [], () => {
+    expect solve_text(matrix, on_three_threads(matrix), text, 2) fails :overflow(3, 3)
+  })
+}
+
+test "a step is needed only if it comes before every overflow that's known" {
+  var record = Record { reader: none, laps: [], outcome: Outcome {} }
+  record.note(:overflow(5, 0))
+  expect record.needs_step(4) and not record.needs_step(6)
+}
+
 test "the earliest peak wins in any order of the threads, and no step is kept" {
   matrix = with_pattern([[], [], []])
   (plan, single) = (on_three_threads(matrix), Plan(matrix, 1, 1))
