@@ -121,10 +121,16 @@ It exits with 2 for a bad option or input, with 1 if it can't solve, as when a d
 overflows, watched or not, and with 3 if the displacements or the comparison couldn't be written.
 After an overflow the rest of `LOADS` is only read, and a bad line there is reported in its place.
 
-Nothing is printed until every step has been checked, so it keeps 8 bytes for each displacement that
-it will print, or far less where a line of loads has long runs of one load. With `--peaks`, it keeps
-nothing for each step. Each thread also takes up to 32 bytes for every row of the whole matrix, and
-about twice that with `--both`. On 4 cores, with the output discarded, the first example's building
+Nothing is printed until every step has been checked, so it keeps each displacement that it will print,
+or far less where a line of loads has long runs of one load. With `--peaks`, it keeps nothing for
+each step.
+
+| Bytes for each              | One solve | `--both` | `--shake` |
+|-----------------------------|----------:|---------:|----------:|
+| row, on each thread         |        32 |       64 |        64 |
+| displacement that's printed |         8 |        8 |         8 |
+
+On 4 cores, with the output discarded, the first example's building
 takes about 2 seconds and 50 MB, and the frame 2 seconds and 145 MB. Shaking that building's 54,000
 rows for 20,000 steps with `--peaks` takes under a minute and 55 MB, since every step is solved five
 times: once by each method, and once plainly. A single chain of 50,000 rows takes over two minutes.

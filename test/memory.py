@@ -1,11 +1,19 @@
 #!/usr/bin/env python3
 """Checks that a run stays within the memory that README.md gives."""
 import os
+import random
 import re
 import subprocess
 from pathlib import Path
 
 README = (Path(__file__).resolve().parent.parent / "README.md").read_text()
+SOLVES = ["loads", "loads --both", "ground --shake masses --dt 1"]
+
+# README.md's table, which has a column for each of SOLVES.
+FIGURES = {
+    name: [int(cell.replace(",", "")) for cell in cells.split("|")]
+    for name, cells in re.findall(r"^\| (.*?) +\|([\d, |]+)\|$", README, re.MULTILINE)
+}
 
 
 def write_matrix(rows, reads):
@@ -20,30 +28,107 @@ def write_matrix(rows, reads):
 
 
 def write_numbers(name, lines, numbers):
-    with open(name, "w") as out:
-        line = "".join(f"{number:24.16e} " for number in numbers) + "\n"
+    line = bytearray()
+    for number in numbers:
+        line += b"%24.16e " % number
+    line += b"\n"
+    with open(name, "wb") as out:
         out.writelines(line for _ in range(lines))
 
 
-def run(arguments):
-    """Returns the peak in bytes, and the report. The peak is never less than this script's own."""
-    command = [os.environ["PROGRAM"], "matrix", *arguments.split()]
+def write_steps(rows, steps, has_one_load=False):
+    write_numbers("loads", steps, (-1 / 7 if has_one_load else -row / 7 for row in range(rows)))
+    write_numbers("ground", steps, [0.1])
+    write_numbers("masses", rows, [1e-5, 1e-4, 9.81])
+
+
+def taken_and_allowed(entries, solves, options, cores=4):
+    """Both are in bytes. A child's peak is never below this script's own, so keep that low."""
+    command = [os.environ["PROGRAM"], "matrix", *solves.split(), *options.split()]
     pipes = dict(stdout=subprocess.DEVNULL, stderr=subprocess.PIPE, text=True)
-    with subprocess.Popen(command, **pipes) as child:
+    with subprocess.Popen(command, **pipes, env={**os.environ, "STET_CORES": str(cores)}) as child:
         report = child.stderr.read()
         _, status, usage = os.wait4(child.pid, 0)
-    assert status == 0, f"{arguments}: {report}"
-    return usage.ru_maxrss * 1024, report
+    assert status == 0, f"{command}: {report}"
+
+    rows, levels, steps, threads = map(int, re.findall(r"\d+", report.replace(",", ""))[:4])
+    watched = re.search(r"--watch (\S+)", options)
+    printed_steps = 0 if "--peaks" in options else steps
+    printed_rows = watched[1].count(",") + 1 if watched else rows
+    prints_all = printed_steps > 0 and not watched
+    counts = {
+        "run": 1,
+        "core": cores,
+        "thread": threads,
+        "entry of MATRIX": entries,
+        "row": rows,
+        "row, on each thread": rows * threads,
+        "row, on each of the first 8 threads": rows * min(threads, 8),
+        "row, on each core, if all are printed": rows * cores * prints_all,
+        "level, on each thread": levels * threads,
+        "copy": min(entries - rows, rows * (threads - 1)),
+        "step that's printed": printed_steps,
+        "displacement that's printed": printed_steps * printed_rows,
+    }
+    column = SOLVES.index(solves)
+    return usage.ru_maxrss * 1024, sum(counts[name] * row[column] for name, row in FIGURES.items())
+
+
+def check(name, entries, solves, options, cores=4):
+    taken, allowed = taken_and_allowed(entries, solves, options, cores)
+    assert taken <= allowed, f"{name} {solves} {options}, {cores} cores: {taken:,} > {allowed:,}"
 
 
 def check_added_threads(rows):
-    write_matrix(rows, lambda row: [])
-    write_numbers("loads", 16, (row / 7 for row in range(rows)))
-    per_row = int(re.search(r"Each thread also takes up to (\d+) bytes", README)[1])
-    for options, allowed in ("--watch 1", per_row), ("--both --watch 1", 2 * per_row):
-        one, eight = (run(f"loads {options} --threads {threads}")[0] for threads in (1, 8))
-        taken = (eight - one) / 7 / rows
-        assert taken <= allowed, f"{options}: a thread took {taken:.0f} bytes a row, not {allowed}"
+    entries = write_matrix(rows, lambda row: [])
+    write_steps(rows, 16)
+    for solves in SOLVES:
+        for options in "--watch 1", "--peaks":
+            one, eight = (taken_and_allowed(entries, solves, f"{options} -t {t}") for t in (1, 8))
+            taken, allowed = ((more - less) // 7 // rows for less, more in zip(one, eight))
+            assert taken <= allowed, f"{solves} {options}: {taken} bytes a row, not {allowed}"
 
 
+def check_drawn_options(name, rows, steps, reads):
+    entries = write_matrix(rows, reads)
+    for solves in SOLVES:
+        write_steps(rows, steps, has_one_load=random.random() < 0.5)
+        for threads in 1, random.randint(2, 8), random.choice([16, 64, 256]):
+            watch = ",".join(map(str, random.sample(range(1, rows + 1), random.choice([1, 130]))))
+            options = [f"-t {threads}", f"--grain {random.choice([1, 2, 256])}"]
+            others = [f"--watch {watch}", "--peaks", "--until 1e99"]
+            options += [option for option in others if random.random() < 0.4]
+            check(name, entries, solves, " ".join(options), cores=random.choice([1, 4, 16]))
+
+
+def level_before(row, width):
+    first = (row - 1) // width * width + 1
+    return range(max(first - width, 1), first)
+
+
+def check_printing():
+    """Here most of the memory is for what's printed: first by the step, and then by the core."""
+    entries = write_matrix(4100, lambda row: [])
+    write_steps(4100, 1)
+    write_numbers("ground", 4000, [0.1])
+    check("many steps", entries, SOLVES[2], "-t 1")
+
+    entries = write_matrix(270_000, lambda row: [])
+    write_steps(270_000, 1)
+    Path("ground").write_text("0.1\n" * 32)
+    with open("loads", "w") as out:
+        out.writelines("-1e-99 " * 270_000 + "\n" for _ in range(64))
+    for solves in SOLVES:
+        check("many cores", entries, solves, "-t 1", cores=32)
+
+
+random.seed(1)
 check_added_threads(270_000)
+check_printing()
+
+# Each pattern has most of its memory in one of the figures: rows, levels, copies or entries.
+check_drawn_options("diagonal", 270_000, 16, lambda row: [])
+check_drawn_options("chain", 140_000, 2, lambda row: [row - 1][:row - 1])
+check_drawn_options("narrow levels", 34_000, 2, lambda row: level_before(row, 4)[row % 3::2])
+check_drawn_options("full levels", 8_400, 2, lambda row: level_before(row, 64))
+check_drawn_options("dense", 1_100, 2, lambda row: range(1, row))
