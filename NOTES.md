@@ -27,6 +27,7 @@ None.
 13. No building is shaken with a step that its matrix contradicts.
 14. A method's reported time leaves out none of its solving, however many threads share a core.
 15. The time to report an overflow goes with the steps up to it, apart from reading the rest.
+16. A run stays within the memory that README.md gives.
 
 ## Other rules
 - A forward row subtracts its terms from left to right, and a backward row from right to left. Each
@@ -59,9 +60,9 @@ None.
 - Only a displacement has to be finite. A velocity or an acceleration that overflows is reported at
   the next step, whose displacement it spoils, and not at all if there's no next step.
 - An overflow in the very step that passes the limit is reported as an overflow, in any row.
-- A bad line of loads is reported even if an earlier step overflows or passes the limit. So a pipe has
-  to end before anything is printed. A bad line may be found only when the run reaches it. Loads are
-  read some lines ahead, so from a pipe its report may wait for more input.
+- A bad line of loads is reported even if an earlier step overflows or passes the limit. So a pipe
+  has to end before anything is printed. A bad line may be found only when the run reaches it. Loads
+  are read some lines ahead, so from a pipe its report may wait for more input.
 - If a step comes out differently when it's solved again for printing, which only a bug can cause,
   the command exits with 1. Earlier steps may have been printed by then.
 - Threads may outnumber the cores. Those that would get no rows aren't started, and the report

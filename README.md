@@ -121,22 +121,48 @@ It exits with 2 for a bad option or input, with 1 if it can't solve, as when a d
 overflows, watched or not, and with 3 if the displacements or the comparison couldn't be written.
 After an overflow the rest of `LOADS` is only read, and a bad line there is reported in its place.
 
-Nothing is printed until every step has been checked, so it keeps each displacement that it will print,
-or far less where a line of loads has long runs of one load. With `--peaks`, it keeps nothing for
-each step.
-
-| Bytes for each              | One solve | `--both` | `--shake` |
-|-----------------------------|----------:|---------:|----------:|
-| row, on each thread         |        32 |       64 |        64 |
-| displacement that's printed |         8 |        8 |         8 |
-
-On 4 cores, with the output discarded, the first example's building
-takes about 2 seconds and 50 MB, and the frame 2 seconds and 145 MB. Shaking that building's 54,000
-rows for 20,000 steps with `--peaks` takes under a minute and 55 MB, since every step is solved five
-times: once by each method, and once plainly. A single chain of 50,000 rows takes over two minutes.
+On 4 cores, with the output discarded, the first example's building takes about 2 seconds and 55 MB,
+and the frame 2 seconds and 150 MB. Shaking that building's 54,000 rows for 20,000 steps with
+`--peaks` takes under a minute and 60 MB, since every step is solved five times: once by each
+method, and once plainly. A single chain of 50,000 rows takes over two minutes.
 
 A thread that has to wait spins at first, and sleeps if that doesn't pay. So several runs can share
 the cores, though each barrier then costs a sleep, and the times in the report mean little.
+
+## Memory
+
+A run takes at most the sum of one column, with any `--watch`, `--peaks`, `--until` and `--grain`.
+
+| Bytes for each                        | One solve  | `--both`   | `--shake`  |
+|---------------------------------------|-----------:|-----------:|-----------:|
+| run                                   | 30,000,000 | 30,000,000 | 30,000,000 |
+| core                                  |  2,000,000 |  2,000,000 |  2,000,000 |
+| thread                                |  1,000,000 |  1,000,000 |  1,000,000 |
+| entry of MATRIX                       |        100 |        140 |        140 |
+| row                                   |         50 |        150 |        550 |
+| row, on each thread                   |         32 |         64 |         64 |
+| row, on each of the first 8 threads   |        150 |        200 |          0 |
+| row, on each core, if all are printed |         90 |        110 |         60 |
+| level, on each thread                 |      1,200 |      1,200 |      1,200 |
+| copy                                  |        400 |        800 |        800 |
+| step that's printed                   |        200 |        200 |        200 |
+| displacement that's printed           |         11 |         11 |         11 |
+
+- Threads and levels are those in the report's first line, which a single step is enough to show.
+  There are no more levels than rows, or twice that with both solves.
+- The first eight threads also read and check the loads, each on its own steps.
+- Every core is used to read MATRIX and to print, whatever `--threads` says. Printing needs room for
+  all the rows only without `--watch` and `--peaks`.
+- A *copy* is a row that a thread reads of another's. Count the entries off the diagonal, or the
+  rows times the threads after the first, whichever is less.
+- Nothing is printed until every step has been checked, so the displacements are kept until then.
+  They take far less where a line of loads has long runs of one load. With `--peaks`, no step or
+  displacement counts as printed.
+- The figures are for files that are accepted. They allow 50 characters for each entry's line, and
+  25 for each number of the other files. Much longer text, such as megabytes of comments, adds more.
+
+So a diagonal matrix of a million rows, with 16 steps and `--watch 1` on 4 cores, is allowed 371 MB
+on one thread and 1,652 MB on eight. It takes about 150 and 900.
 
 ## How it works
 
@@ -241,4 +267,6 @@ quick one.
   same whatever the threads and the grain. Shaking 54,000 rows and stopping at step 200 of 20,000
   takes about as long as a record of 200 steps.
 - The steps after an overflow add little more to a run's time than their reading.
+- A run stays within the table under "Memory". Its figures were measured, on Linux, with the
+  patterns that were found to need the most.
 - Files are read correctly, bad ones are refused, and printing loses no bit.
