@@ -90,12 +90,12 @@ pub data Outcome {
   efforts: [Effort; 4] = [Effort {}; 4],
 }
 
-// `reader` is none while a thread is using it, and once there's no more to read. For each batch of
-// the round, `laps` has those that are in so far for the method that's being timed.
+// `reader` is none while a thread is using it, and once there's no more to read. `laps` has a list
+// from each thread that has ended the round by the method that's being timed.
 type Record {
   reader: StepReader?,
   problem: Problem? = none,
-  laps: List<List<Lap>>,
+  laps: List<List<Lap>> = [],
   outcome: Outcome,
 }
 
@@ -176,18 +176,19 @@ fn Record.add_answer(edit self, take answer: Answer) { @outcome.answers.push(ans
 
 fn Record.add_peaks(edit self, found: [Peak]) { peaks.merge(edit @outcome.peaks, found) }
 
-// Takes one thread's laps of a round. A batch's time is known when all `threads` have given theirs.
-fn Record.add_laps(edit self, method: Method, threads: Size, own: [Lap]) {
+// Takes one thread's laps of a round, which are added up once all `threads` have given theirs.
+fn Record.add_laps(edit self, method: Method, threads: Size, take own: List<Lap>) {
+  @laps.push(own)
+  if @laps.size < threads { return }
+
   edit effort = @outcome.efforts[Int(method)]
-  for place, lap in own {
-    effort.waits += lap.waits
-    edit of_batch = @laps[place]
-    of_batch.push(lap)
-    if of_batch.size == threads {
-      effort.time += time_taken(edit of_batch)
-      of_batch.clear()
-    }
+  for place in 0..@laps[0].size {
+    var of_batch = @laps.map(of_thread => of_thread[place])
+    effort.waits += of_batch.sum(lap => lap.waits)
+    effort.time += time_taken(edit of_batch)
   }
+
+  @laps.clear()
 }
 
 fn Record.finish(edit self) -> Outcome fails Problem {
@@ -309,8 +310,7 @@ fn solve_in_batches(
   }
 
   outcome = Outcome { peaks: request.first_peaks(matrix.size()) }
-  laps = List.filled(rounds.batches_per_round, List<Lap>())
-  with Records = Record { reader: StepReader(input), laps, outcome },
+  with Records = Record { reader: StepReader(input), outcome },
       Sheets = List.filled_by(2 * rounds.batches_per_round, _ => Sheet {}),
       Mailboxes = team.mailboxes_for(plan) {
     cores.each(threads, thread => rounds.take_part(thread))

@@ -260,7 +260,7 @@ test "the first overflow is named in any order of the threads, though a later on
 }
 
 test "a step is needed only if it comes before every overflow that's known" {
-  var record = Record { reader: none, laps: [], outcome: Outcome {} }
+  var record = Record { reader: none, outcome: Outcome {} }
   record.note(:overflow(5, 0))
   expect record.needs_step(4) and not record.needs_step(6)
 }
