@@ -6,44 +6,52 @@ None.
 ## Rules that must always hold
 1. No row, forward or backward, is computed before all the rows it reads, and no value is
    overwritten while another thread still needs it.
-2. A wait is removed only when the remaining waits and each thread's own order imply it.
-3. Every wait that the others imply is removed, over the whole step.
-4. At every step and in every row, the displacements match the single-threaded solve and plain
+2. A wait is removed just when the remaining waits and each thread's own order imply it, over the
+   whole step.
+3. At every step and in every row, the displacements match the single-threaded solve and plain
    substitution bit for bit, whatever the threads and the grain. So does a whole shaken history, in
    which each method carries its own results from step to step. Printing them loses no bit.
-5. The threads never wait for each other forever, and a run doesn't stall when the cores are shared.
-6. Equations, masses or loads that can't be solved are refused with the reason, and never answered.
+4. The threads never wait for each other forever, and a run doesn't stall when the cores are shared.
+5. Equations, masses or loads that can't be solved are refused with the reason, and never answered.
    Only an overflow after the step where `--until` stops doesn't count.
-7. The report counts the waits that the threads really made.
-8. Every method is timed in the same conditions, with no reading or checking going on beside it.
-   The single thread does just what it would with `--threads 1`.
-9. Watching and peaks change no number, and hide no failure. With either, memory doesn't grow with
-   the steps times all the rows.
-10. Up to its last step, a stopped history has just the numbers of the full one. No later step
-    reaches the output, the peaks or the report, and the time goes with the steps that are kept,
-    apart from reading the rest.
-11. The step and the row that `--until` names are the same whatever the threads and the grain.
-12. No value on the command line is dropped.
-13. No building is shaken with a step that its matrix contradicts.
-14. A method's reported time leaves out none of its solving, however many threads share a core.
-15. The time to report an overflow goes with the steps up to it, apart from reading the rest.
-16. A run stays within the memory that README.md gives.
+6. The report is fair. It counts the waits that the threads really made, including those that keep a
+   timed step from starting until the one before has ended. Every method is timed in the same
+   conditions, a few steps at a time, with no reading, checking or printing going on beside it. The
+   time runs from the first thread's start until the first thread knows that every row is computed,
+   and adds each thread's arithmetic for `--shake` after that. So it leaves out no solving, however
+   many threads share a core. The single thread does just what it would with `--threads 1`.
+7. Watching and peaks change no number, and hide no failure.
+8. A history ends at its stop or its first overflow, and the step and the row that are named are the
+   same whatever the threads and the grain. Up to a stop it has just the numbers of the full
+   history, and no later step reaches the output, the peaks or the report. The steps after either
+   end cost only the time to read them.
+9. No value on the command line is dropped.
+10. No building is shaken with a step that its matrix contradicts.
+11. A run stays within the memory that README.md gives. With `--watch` or `--peaks`, that doesn't
+    grow with the steps times all the rows.
 
 ## Other rules
+
+### Solving
 - A forward row subtracts its terms from left to right, and a backward row from right to left. Each
   then divides by its diagonal, in 64-bit floats with no fused multiply-add. So the order of a
   file's entries doesn't change a bit of the result.
-- No thread starts a timed step until the one before has ended, and those waits count. The solves
-  for checking and printing aren't timed, and may overlap.
-- Steps are timed a few at a time, from the first thread's start until the first thread knows that
-  every row is computed. With `--shake`, each thread's arithmetic after that counts too.
-- The barrier version runs the division that was chosen for signals, with a barrier after each
-  level, so that both compute the same rows on the same threads. Barriers keep their cost on one
-  thread.
+- Only a displacement has to be finite. A velocity or an acceleration that overflows is reported at
+  the next step, whose displacement it spoils, and not at all if there's no next step.
+- An overflow in the very step that passes the limit is reported as an overflow, in any row.
+- If a step comes out differently when it's solved again for printing, which only a bug can cause,
+  the command exits with 1. Earlier steps may have been printed by then.
+- Displacements are printed as the shortest decimals that read back the same, including `-0`.
+
+### Threads and the report
+- Threads may outnumber the cores. Those that would get no rows aren't started, and the report
+  counts only those that are. With `--both`, the forward solve's levels decide how many that is.
+- The barrier version runs the division that was chosen for signals, so that both compute the same
+  rows on the same threads. Barriers keep their cost on one thread.
 - Every threaded method takes a brief lock to copy numbers between threads, which orders no rows
   and isn't counted as a wait.
-- With `--both`, a row is on the same thread in both solves, and the forward solve's levels decide
-  how many threads there's work for.
+
+### Input
 - An entry that's given twice is refused, and not added up. One whose value is 0 is still a
   dependency.
 - Every file may have blank lines, and comment lines that begin with `%`. There must be at least one
@@ -53,18 +61,8 @@ None.
 - The loads and the masses may begin with a byte-order mark. The matrix may not.
 - A matrix can have up to 4,294,967,295 rows, since a row's number has 32 bits. The threads' spare
   slots come out of that: 32 for each, and 32 more. With `--both`, each row counts twice.
-- `--both` and `--peaks` may be given twice, since they have no value to drop.
 - In a comment that states a step, `dt` is in lower case. A number that no `--dt` could equal, such
   as `0`, `-1` or `1e999`, contradicts them all. `inf` and `nan` aren't numbers, and state nothing.
 - An item of `--watch` has only digits, with no sign or space.
-- Only a displacement has to be finite. A velocity or an acceleration that overflows is reported at
-  the next step, whose displacement it spoils, and not at all if there's no next step.
-- An overflow in the very step that passes the limit is reported as an overflow, in any row.
-- A bad line of loads is reported even if an earlier step overflows or passes the limit. So a pipe
-  has to end before anything is printed. A bad line may be found only when the run reaches it. Loads
-  are read some lines ahead, so from a pipe its report may wait for more input.
-- If a step comes out differently when it's solved again for printing, which only a bug can cause,
-  the command exits with 1. Earlier steps may have been printed by then.
-- Threads may outnumber the cores. Those that would get no rows aren't started, and the report
-  counts only those that are.
-- Displacements are printed as the shortest decimals that read back the same, including `-0`.
+- A pipe of loads has to end before anything is printed. A bad line may be found only when the run
+  reaches it. Loads are read some lines ahead, so from a pipe its report may wait for more input.
