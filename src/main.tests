@@ -408,3 +408,97 @@ test "a stated step means nothing without --shake" with scenarios {
     expect result.exit_code == 0 and result.stdout == "0.5\n"
   })
 }
+
+test "three threads share three levels of three rows, with 12 reduced signals" with scenarios {
+  braced = matrix_file(
+    "9 9 18, 1 1 2, 2 2 4, 3 3 5, 4 2 1, 4 4 2, 5 3 -1, 5 5 4, 6 1 3, 6 6 8, "
+      + "7 3 1, 7 5 2, 7 7 2, 8 1 -2, 8 6 1, 8 8 4, 9 2 2, 9 4 -1, 9 9 1"
+  )
+
+  with_tool(() => {
+    write_file("braced", braced)
+    result = run_command(
+      "--threads 3 --grain 1 braced -",
+      input: "2 8 15 4 5 11 9 3 6\n1 -2 0 0.5 3 -4 7 1 0.25\n",
+    )
+
+    expect result.exit_code == 0 and result.stderr.contains("reduced signals            12 ")
+    expect result.stdout == "1 2 3 1 2 1 1 1 3\n0.5 -0.5 0 0.5 0.75 -0.6875 2.75 0.671875 1.75\n"
+  })
+}
+
+test "reads untidy files, and prints very large and very small numbers" with scenarios {
+  with_tool(() => {
+    write_file(
+      "untidy",
+      "%%MatrixMarket matrix coordinate integer general\r\n% shuffled\r\n3 3 3\r\n"
+        + "3 3 -1\r\n\r\n1\t1\t1\r\n% between\r\n2 2 2",
+    )
+
+    write_file("loads", "\u{feff}1e21 2e20 0\r\n% small\r\n\r\n1e-7 2e-6 -5e-324")
+    result = run_command("untidy loads")
+    expect result.exit_code == 0
+    expect result.stdout == "1e+21 100000000000000000000 -0\n1e-7 0.000001 5e-324\n"
+  })
+}
+
+test "an entry that's given twice is refused" with scenarios {
+  with_tool(() => {
+    write_file("twice", matrix_file("2 2 4, 2 1 1, 1 1 2, 2 2 4, 2 1 1"))
+    expect run_command("twice -", input: "2 5\n")
+      == refused(2, "matrix: row 2, column 1 is given twice")
+  })
+}
+
+// Returns a line with a number for each of the eight rows of each floor.
+fn by_floor(numbers: Str) -> Text {
+  numbers.words().map(number => "{number} ".repeat(8)).join("").trim() + "\n"
+}
+
+test "--until cuts short the loads that are kept for printing, with both solves" with scenarios {
+  var lines = "24 24 40"
+  for row in 1..=24 {
+    lines.add(", {row} {row} 2")
+    if row > 8 { lines.add(", {row} {row - 8} -1") }
+  }
+
+  loads = ["1 1 1", "-2 -2 -2", "8 8 8", "1 1 1"].map(by_floor).join("")
+  kept = ["0.546875 0.59375 0.4375", "-1.09375 -1.1875 -0.875", "4.375 4.75 3.5"].map(by_floor)
+  with_tool(() => {
+    write_file("floors", matrix_file(lines))
+    result = run_command("--both --until 4.5 --threads 2 --grain 1 floors -", input: loads)
+    expect_stop(result, 3, 9, kept.join(""))
+  })
+}
+
+test "an overflow in the step that stops is reported, though its row isn't watched" with scenarios {
+  with_small_matrices(() => {
+    expect run_command("--until 3 --watch 1 weak -", input: "1 0\n5 1e200\n")
+      == refused(1, "step 2: the displacement of row 2 overflows")
+  })
+}
+
+test "a bad line after the stop leaves no peaks" with scenarios {
+  with_small_matrices(() => {
+    expect run_command("--until 3 --peaks weak -", input: "5 0\n% later\n1 0\n1\n")
+      == refused(2, "loads: line 4: expected 2 loads, but found 1")
+  })
+}
+
+test "a tiny step is solved, and a comment after the sizes states none" with scenarios {
+  with_tool(() => {
+    write_file("soft", matrix_file("1 1 1, % dt 3, 1 1 2"))
+    write_file("undamped", "1 -0 1\n")
+    result = run_command("--shake undamped --dt 1e-200 soft -", input: "0\n1\n")
+    expect result.exit_code == 0 and result.stdout == "0\n-0.25\n"
+  })
+}
+
+test "there can't be more masses than rows" with scenarios {
+  with_tool(() => {
+    write_file("spring", matrix_file("1 1 1, 1 1 4"))
+    write_file("two", "1 2 1\n% one more\n1 2 1\n")
+    expect run_command("--shake two --dt 1 spring -", input: "16\n")
+      == refused(2, "masses: line 3: there are more lines of masses than rows")
+  })
+}
