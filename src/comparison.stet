@@ -4,9 +4,10 @@ import unicode
 import ./answers { Answer }
 import ./limit { Stop }
 import ./matrix { Matrix, Solves }
+import ./methods { Method }
 import ./peaks { Peak }
 import ./plan { Plan }
-import ./rounds { Method, Problem, Request }
+import ./rounds { Problem, Request }
 import ./partition { Grain, ThreadCount }
 
 // A wait is one thread waiting for one other, and `waits` counts those that the threads made in a

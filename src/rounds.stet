@@ -14,15 +14,16 @@ import cores
 import io
 import ./answers { Answer, Workspace, set_size }
 import ./counters { Turns, Waiter }
-import ./laps { Lap, time_taken }
+import ./laps { Lap }
 import ./limit { Limit, Stop }
 import ./matrix { Matrix }
+import ./methods { Effort, Efforts, Method, Tally, order_in }
 import ./motion { Motion }
 import ./newmark { History, Shaking }
 import ./peaks { Peak }
 import ./plan { Plan, is_plan_for }
 import ./steps { BadLoads, Lines, Loads, StepReader, have_same_bits }
-import ./team { Mailboxes, Member, Team, Waiting }
+import ./team { Mailboxes, Member, Team }
 
 // A small matrix has several steps to a batch, so that turns and clocks cost little beside them.
 const slots_per_batch = 1 << 13
@@ -30,21 +31,6 @@ const slots_per_round = 1 << 19
 
 // One read at a time keeps only this many threads busy with parsing and checking.
 const most_readers = 8
-
-pub table Method  | title: Str          | waiting: Waiting? {
-  single_thread   | "single thread"     | none
-  barriers        | "barrier per level" | :barriers
-  all_signals     | "all signals"       | :all_signals
-  reduced_signals | "reduced signals"   | :reduced_signals
-}
-
-fn Method.runs_on(self, thread: Size) -> Bool { @waiting is not none or thread == 0 }
-
-// A method starts with the caches as the one before left them. So in any four rounds, each goes
-// first once, and follows each of the others once.
-fn order_in(round: Size) -> List<Method> {
-  [0, 1, 3, 2].map(offset => Method.all[(round + offset) % 4])
-}
 
 // Of two problems, the lesser is reported.
 pub type Problem =
@@ -78,9 +64,6 @@ fn Request.first_peaks(self, rows: Size) -> List<Peak> {
   peaks.before_any_step(@wanted_rows(rows))
 }
 
-// What one method cost, on all of its threads.
-pub data Effort { waits: Int = 0, time: Duration = 0s }
-
 // There are either `answers` or `peaks`. The waits and times leave out all but the solves.
 pub data Outcome {
   steps: Size = 0,
@@ -90,14 +73,8 @@ pub data Outcome {
   efforts: [Effort; 4] = [Effort {}; 4],
 }
 
-// `reader` is none while a thread is using it, and once there's no more to read. `laps` has a list
-// from each thread that has ended the round by the method that's being timed.
-type Record {
-  reader: StepReader?,
-  problem: Problem? = none,
-  laps: List<List<Lap>> = [],
-  outcome: Outcome,
-}
+// `reader` is none while a thread is using it, and once there's no more to read.
+type Record { reader: StepReader?, problem: Problem? = none, outcome: Outcome }
 
 locked port Records = Record {
   lend_reader,
@@ -108,7 +85,6 @@ locked port Records = Record {
   admit,
   add_answer,
   add_peaks,
-  add_laps,
   finish,
 }
 
@@ -175,21 +151,6 @@ fn Record.admit(edit self, steps: Size, stop: Stop?) -> Size {
 fn Record.add_answer(edit self, take answer: Answer) { @outcome.answers.push(answer) }
 
 fn Record.add_peaks(edit self, found: [Peak]) { peaks.merge(edit @outcome.peaks, found) }
-
-// Takes one thread's laps of a round, which are added up once all `threads` have given theirs.
-fn Record.add_laps(edit self, method: Method, threads: Size, take own: List<Lap>) {
-  @laps.push(own)
-  if @laps.size < threads { return }
-
-  edit effort = @outcome.efforts[Int(method)]
-  for place in 0..@laps[0].size {
-    var of_batch = @laps.map(of_thread => of_thread[place])
-    effort.waits += of_batch.sum(lap => lap.waits)
-    effort.time += time_taken(edit of_batch)
-  }
-
-  @laps.clear()
-}
 
 fn Record.finish(edit self) -> Outcome fails Problem {
   if @problem is some(problem) { fail problem }
@@ -311,10 +272,11 @@ fn solve_in_batches(
 
   outcome = Outcome { peaks: request.first_peaks(matrix.size()) }
   with Records = Record { reader: StepReader(input), outcome },
+      Efforts = Tally(),
       Sheets = List.filled_by(2 * rounds.batches_per_round, _ => Sheet {}),
       Mailboxes = team.mailboxes_for(plan) {
     cores.each(threads, thread => rounds.take_part(thread))
-    Records.finish()
+    Outcome { ..Records.finish(), efforts: Efforts.by_method() }
   }
 }
 
@@ -527,7 +489,7 @@ fn Rounds.time_round(
     laps.push(lap)
   }
 
-  Records.add_laps(method, @plan_of(method).division.threads, laps)
+  Efforts.add_laps(method, @plan_of(method).division.threads, laps)
 }
 
 // Does a member's part of a batch, and compares the bits. Returns none if the history has ended.
