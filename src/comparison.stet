@@ -7,7 +7,8 @@ import ./matrix { Matrix, Solves }
 import ./methods { Method }
 import ./peaks { Peak }
 import ./plan { Plan }
-import ./rounds { Problem, Request }
+import ./progress { Problem }
+import ./rounds { Request }
 import ./partition { Grain, ThreadCount }
 
 // A wait is one thread waiting for one other, and `waits` counts those that the threads made in a

@@ -22,7 +22,8 @@ import ./motion { Motion }
 import ./newmark { History, Shaking }
 import ./peaks { Peak }
 import ./plan { Plan, is_plan_for }
-import ./steps { BadLoads, Lines, Loads, StepReader, have_same_bits }
+import ./progress { Ending, Findings, Progress }
+import ./steps { Lines, Loads, StepReader, have_same_bits }
 import ./team { Mailboxes, Member, Team }
 
 // A small matrix has several steps to a batch, so that turns and clocks cost little beside them.
@@ -31,20 +32,6 @@ const slots_per_round = 1 << 19
 
 // One read at a time keeps only this many threads busy with parsing and checking.
 const most_readers = 8
-
-// Of two problems, the lesser is reported.
-pub type Problem =
-  | bad_loads(batch: Int, message: Text)
-  | overflow(step: Int, row: Int)
-  | differs(Method)
-
-fn Problem.rank(self) -> (Int, Int) {
-  match self {
-    :bad_loads(batch, _) => (0, batch)
-    :overflow(step, _) => (1, step)
-    :differs(method) => (2, Int(method))
-  }
-}
 
 // What's asked for besides the solves. With no `watched` rows, all of them are wanted.
 pub data Request {
@@ -66,97 +53,35 @@ fn Request.first_peaks(self, rows: Size) -> List<Peak> {
 
 // There are either `answers` or `peaks`. The waits and times leave out all but the solves.
 pub data Outcome {
-  steps: Size = 0,
-  stop: Stop? = none,
-  answers: List<Answer> = [],
-  peaks: List<Peak> = [],
-  efforts: [Effort; 4] = [Effort {}; 4],
+  steps: Size,
+  stop: Stop?,
+  answers: List<Answer>,
+  peaks: List<Peak>,
+  efforts: [Effort; 4],
 }
 
 // `reader` is none while a thread is using it, and once there's no more to read.
-type Record { reader: StepReader?, problem: Problem? = none, outcome: Outcome }
+type SharedReader { reader: StepReader? }
 
-locked port Records = Record {
-  lend_reader,
-  return_reader,
-  note,
-  is_refused,
-  needs_step,
-  admit,
-  add_answer,
-  add_peaks,
-  finish,
-}
+locked port Input = SharedReader { lend, give_back }
 
-fn Record.lend_reader(edit self) -> StepReader? {
-  if @has_bad_loads() { none } else { @reader.take() }
-}
+fn SharedReader.lend(edit self) -> StepReader? { @reader.take() }
 
-// `reader` is none if the input has ended.
-fn Record.return_reader(edit self, take reader: StepReader?) { @reader = reader }
+fn SharedReader.give_back(edit self, take reader: StepReader) { @reader = reader }
 
-fn Record.note(edit self, take problem: Problem) {
-  if @problem is some(known) and known.rank() <= problem.rank() { return }
-  @problem = problem
-}
+// What's kept to be printed.
+type Collection { answers: List<Answer> = [], peaks: List<Peak> }
 
-fn Record.has_bad_loads(self) -> Bool { @problem is some(:bad_loads(_, _)) }
+locked port Results = Collection { add_answer, add_peaks, finish }
 
-fn Record.has_stopped(self) -> Bool { @outcome.stop is not none }
+fn Collection.add_answer(edit self, take answer: Answer) { @answers.push(answer) }
 
-// A method that differs isn't counted, since an overflow outranks it, and since it may be noted
-// before every thread has asked.
-fn Record.is_refused(self) -> Bool { @problem is some(:bad_loads(_, _) | :overflow(_, _)) }
+fn Collection.add_peaks(edit self, found: [Peak]) { peaks.merge(edit @peaks, found) }
 
-// Whether solving a step that isn't admitted yet could change the outcome. Without a limit the
-// batches come in any order, so there may still be an overflow before the one that's known.
-fn Record.needs_step(self, step: Size) -> Bool {
-  match @problem {
-    some(:bad_loads(_, _)) => false
-    some(:overflow(known, _)) => step < known
-    else => not @has_stopped()
-  }
-}
-
-// Adds a batch to the history, and returns how many of its steps are kept. `stop` is the first
-// among them, counted from the batch's start, so with a limit the batches have to come in order.
-fn Record.admit(edit self, steps: Size, stop: Stop?) -> Size {
-  // Nothing is added after a stop, and no other replaces it.
-  claim @outcome.steps == old @outcome.steps + result
-  claim if old @outcome.stop is not none { result == 0 and @outcome.stop == old @outcome.stop }
-
-  // Until then no step is dropped, and the one that's named is the last that's counted.
-  claim if old @outcome.stop is none {
-    if stop is some(found) {
-      result == found.step + 1
-        and @outcome.stop is some(named)
-        and named.row == found.row
-        and named.step + 1 == @outcome.steps
-    } else {
-      result == steps and @outcome.stop is none
-    }
-  }
-
-  if @has_stopped() { return 0 }
-  var kept = steps
-  if stop is some(last) {
-    @outcome.stop = Stop { step: @outcome.steps + last.step, row: last.row }
-    kept = last.step + 1
-  }
-
-  @outcome.steps += kept
-  kept
-}
-
-fn Record.add_answer(edit self, take answer: Answer) { @outcome.answers.push(answer) }
-
-fn Record.add_peaks(edit self, found: [Peak]) { peaks.merge(edit @outcome.peaks, found) }
-
-fn Record.finish(edit self) -> Outcome fails Problem {
-  if @problem is some(problem) { fail problem }
-  if @outcome.steps == 0 { fail Problem.bad_loads(0, "{BadLoads.no_steps}") }
-  @outcome.answers.sort_by_int(answer => answer.first_step)
-  replace(edit @outcome, Outcome {})
+// Returns the answers in the order of their steps, and the peaks.
+fn Collection.finish(edit self) -> (List<Answer>, List<Peak>) {
+  @answers.sort_by_int(answer => answer.first_step)
+  (replace(edit @answers, []), replace(edit @peaks, []))
 }
 
 // Each batch of the round, with the plain solve that the methods have to match. A batch has two
@@ -270,26 +195,29 @@ fn solve_in_batches(
     batches_per_round: least_batches.round_up(readers),
   }
 
-  outcome = Outcome { peaks: request.first_peaks(matrix.size()) }
-  with Records = Record { reader: StepReader(input), outcome },
+  with Input = SharedReader { reader: StepReader(input) },
+      Progress = Findings(),
+      Results = Collection { peaks: request.first_peaks(matrix.size()) },
       Efforts = Tally(),
       Sheets = List.filled_by(2 * rounds.batches_per_round, _ => Sheet {}),
       Mailboxes = team.mailboxes_for(plan) {
     cores.each(threads, thread => rounds.take_part(thread))
-    Outcome { ..Records.finish(), efforts: Efforts.by_method() }
+    (steps, stop) = Progress.finish()
+    (answers, peaks) = Results.finish()
+    Outcome { steps, stop, answers, peaks, efforts: Efforts.by_method() }
   }
 }
 
 fn Rounds.take_part(self, thread: Size) {
   var member = Member(thread), space = Workspace(), lines = Lines(), loads = Loads()
-  var round = 0, has_ended = false
+  var round = 0, ending = Ending.not_yet
   var carried = Carried {}, motions = Method.all.map(method => @motion_at_rest(method, thread))
   if thread < @readers {
     carried.peaks = @request.first_peaks(@matrix.size())
     carried.history = @request.shaking.map(shaking => History.at_rest(shaking))
   }
 
-  while not has_ended {
+  while ending is :not_yet {
     if thread < @readers {
       for place in thread..@batches_per_round by @readers {
         batch = round * @batches_per_round + place
@@ -301,21 +229,22 @@ fn Rounds.take_part(self, thread: Size) {
     }
 
     @team.gather(edit member)
-    order = order_in(round)
-    round += 1
-    if Records.is_refused() { break }
-    has_ended = Sheets.steps(team_sheet(@batches_per_round - 1)) < @steps_per_batch
-    for method in order {
-      if method.runs_on(thread) {
-        @time_round(method, edit member, edit space, edit motions[Int(method)])
-      }
+    ending = Progress.ending()
+    if ending.needs_methods() {
+      for method in order_in(round) {
+        if method.runs_on(thread) {
+          @time_round(method, edit member, edit space, edit motions[Int(method)])
+        }
 
-      @team.gather(edit member)
+        @team.gather(edit member)
+      }
     }
+
+    round += 1
   }
 
   if thread < @readers {
-    Records.add_peaks(carried.peaks)
+    Results.add_peaks(carried.peaks)
     @read_the_rest(round * @batches_per_round + thread, edit lines, edit loads, edit member.idler)
   }
 
@@ -352,7 +281,7 @@ fn Rounds.read(
       loads.parse_record(lines)
     }
   } catch e {
-    Records.note(:bad_loads(batch, "{e}"))
+    Progress.note(:bad_loads(batch, "{e}"))
     return 0
   }
 
@@ -380,13 +309,18 @@ fn Rounds.read_the_rest(
 }
 
 fn Rounds.read_lines(self, batch: Size, edit lines: Lines) {
-  var reader = Records.lend_reader() else return
+  if not Progress.ending().needs_lines() { return }
+  var reader = Input.lend() else return
   reader.read(@steps_per_batch, edit lines) catch e {
-    Records.note(:bad_loads(batch, "{e}"))
+    Progress.note(:bad_loads(batch, "{e}"))
     return
   }
 
-  Records.return_reader(if lines.count() == @steps_per_batch { reader } else { none })
+  if lines.count() == @steps_per_batch {
+    Input.give_back(reader)
+  } else {
+    Progress.note_last_line()
+  }
 }
 
 // The methods share their kernels, so they could all be wrong in the same way. This doesn't.
@@ -399,7 +333,7 @@ fn Rounds.solve_plainly(
   edit space: Workspace,
   edit carried: Carried,
 ) -> Size {
-  if steps == 0 or not Records.needs_step(batch * @steps_per_batch) { return 0 }
+  if steps == 0 or not Progress.ending().needs_step(batch * @steps_per_batch) { return 0 }
   if @request.shaking is some(shaking) {
     edit history = carried.history else panic("a reader has one")
     space.shake_plainly(@matrix, shaking, edit history, steps, loads)
@@ -421,17 +355,17 @@ fn Rounds.admit(
   edit waiter: Waiter,
 ) -> Size {
   // With a limit, a batch is admitted only during its own turn.
-  claim before Records.admit(_, _) {
+  claim before Progress.admit(_, _) {
     @limit is none
       or any Turns.wait_for(turns, turn) returned true { turns == @admitting and turn == batch }
   }
 
-  claim before Turns.pass(_) { Records.admit returned _ }
+  claim before Turns.pass(_) { Progress.admit returned _ }
 
-  limit = @limit else return Records.admit(steps, none)
+  limit = @limit else return Progress.admit(steps, none)
   stop = space.first_stop(@matrix, limit, steps)
   if not @admitting.wait_for(batch, edit waiter) { panic("nothing cancels a solve") }
-  kept = Records.admit(steps, stop)
+  kept = Progress.admit(steps, stop)
   @admitting.pass()
 
   if kept < steps {
@@ -456,13 +390,13 @@ fn Rounds.keep(
     if @request.wants_peaks {
       space.add_to_peaks(edit carried.peaks, first_step, steps)
     } else if @request.watched is some(rows) {
-      Records.add_answer(space.answer_for(rows, first_step, steps))
+      Results.add_answer(space.answer_for(rows, first_step, steps))
     } else {
-      Records.add_answer(space.answer(first_step, steps, loads))
+      Results.add_answer(space.answer(first_step, steps, loads))
     }
 
     if space.first_overflow(@matrix) is some((step, row)) {
-      Records.note(:overflow(first_step + step, row))
+      Progress.note(:overflow(first_step + step, row))
     }
   }
 
@@ -542,7 +476,7 @@ fn Rounds.solve_timed(
   for step in 0..steps {
     first = step * slots + share.first_slot
     if not Sheets.matches(sheet, first, space.unknowns[first..][..share.slots]) {
-      Records.note(:differs(method))
+      Progress.note(:differs(method))
     }
   }
 

@@ -7,6 +7,7 @@ import ./decimals { Printer }
 import ./jobs { Jobs }
 import ./masses { Mass }
 import ./matrix { Entry, Solves }
+import ./progress { Problem }
 import ./samples {
   Dissection, FewThreads, Grid, Sample, SampleSize, SmallGrain, random_loads, with_pattern,
 }
@@ -249,12 +250,6 @@ test "the first overflow is named in any order of the threads, though a later on
   })
 }
 
-test "a step is needed only if it comes before every overflow that's known" {
-  var record = Record { reader: none, outcome: Outcome {} }
-  record.note(:overflow(5, 0))
-  expect record.needs_step(4) and not record.needs_step(6)
-}
-
 test "the earliest peak wins in any order of the threads, and no step is kept" {
   matrix = with_pattern([[], [], []])
   (plan, single) = (on_three_threads(matrix), Plan(matrix, 1, 1))
@@ -449,12 +444,12 @@ fn problem_and_readings(
   }
 }
 
-type Ending = overflow | stop | bad_line
+type Cause = overflow | stop | bad_line
 
 test "however a history ends, the steps after that cost only their reading" (
   size: SampleSize,
   threads: FewThreads,
-  ending: Ending,
+  cause: Cause,
   has_limit: Bool,
   is_shaken: Bool,
   is_watched: Bool,
@@ -465,7 +460,7 @@ test "however a history ends, the steps after that cost only their reading" (
     Matrix(size, List.filled_by(size, row => Entry { row: u32(row), column: u32(row), value: 0.5 }))
   plan = Plan(matrix, threads, 1, if is_shaken { :both } else { sim.one_of(Solves.all) })
   var request = Request { wants_peaks }
-  if has_limit or ending is :stop { request.until = 1.0 }
+  if has_limit or cause is :stop { request.until = 1.0 }
   if is_watched { request.watched = [Sim.below(size)] }
   if is_shaken {
     request.shaking = Shaking(0.7, List.filled(size, Mass { mass: 1.0, damping: 0.1, share: 1.0 }))
@@ -473,7 +468,7 @@ test "however a history ends, the steps after that cost only their reading" (
 
   width = if is_shaken { 1 } else { size }
   (quiet, before, steps_per_batch) = ("0 ".repeat(width) + "\n", Sim.below(20), 1 + Sim.below(3))
-  load = match ending {
+  load = match cause {
     :overflow => "1e308 "
     :stop => "9 "
     :bad_line => "x "
@@ -484,10 +479,10 @@ test "however a history ends, the steps after that cost only their reading" (
 
   (_, most) = problem_and_readings(matrix, plan, quiet.repeat(before + 1), steps_per_batch, request)
   (problem, readings) = problem_and_readings(matrix, plan, long, steps_per_batch, request)
-  expect readings <= most and (problem is none) == (ending is :stop)
+  expect readings <= most and (problem is none) == (cause is :stop)
   expect problem == problem_and_readings(matrix, plan, short, steps_per_batch, request).0
 
-  bad = if ending is :bad_line { before + 1 } else { before + 42 }
+  bad = if cause is :bad_line { before + 1 } else { before + 42 }
   refusal = problem_and_readings(matrix, plan, long + "x", steps_per_batch, request).0
   expect refusal is some(message) and message.starts_with("loads: line {bad}: ")
 }
