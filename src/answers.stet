@@ -1,5 +1,6 @@
 // Nothing is printed until every step has been checked, so something of each has to be kept.
 import ./fingerprint { fingerprint }
+import ./floats { are_finite, set_size }
 import ./layout { Layout }
 import ./limit { Limit, Stop }
 import ./matrix { Matrix, Solves }
@@ -44,11 +45,6 @@ pub fn Workspace.resize(edit self, layout: Layout, steps: Size) {
   set_size(edit @unknowns, steps * layout.slots())
 }
 
-pub fn set_size(edit numbers: List<F64>, size: Size) {
-  numbers.truncate(size)
-  numbers.grow_to(size, 0.0)
-}
-
 fn Workspace.set_loads(edit self, rows: Size, steps: Size, loads: Loads) {
   set_size(edit @loads_by_row, steps * rows)
   set_size(edit @displacements, steps * rows)
@@ -90,15 +86,6 @@ pub fn Workspace.first_overflow(self, matrix: Matrix) -> (Size, Size)? {
   if are_finite(@displacements) { return none }
   at = try @displacements.find_where(number => not number.is_finite())
   (at / matrix.size(), at % matrix.size())
-}
-
-simd fn are_finite(numbers: [F64]) -> Bool {
-  var faults: u64 = 0
-  for number in numbers {
-    faults |= if number.abs() < F64.infinity() { 0 } else { 1 }
-  }
-
-  faults == 0
 }
 
 // Solves the steps by plain substitution.

@@ -1,6 +1,6 @@
-import ./samples { Grid, random_loads }
+import ./floats { have_same_bits }
 import ./levels { Levels }
-import ./steps { have_same_bits }
+import ./samples { Grid, random_loads }
 
 // Solves with bands alone, however narrow, and returns them and the displacements.
 fn solve_in_bands(matrix: Matrix, loads: [F64]) -> (Bands, List<F64>) {

@@ -1,6 +1,6 @@
 // Masses as text: a line for each row, with comments and blank lines as among the loads.
 import io
-import ./steps { Lines, StepReader }
+import ./lines { LineReader, Lines }
 
 // `share` is the row's share of the ground's motion.
 pub data Mass { mass: F64, damping: F64, share: F64 }
@@ -24,7 +24,7 @@ pub BadMasses is Shown {
 }
 
 pub fn read(take input: io.Reader, rows: Size) -> List<Mass> {
-  var reader = StepReader(input), lines = Lines(), masses = List<Mass>()
+  var reader = LineReader(input), lines = Lines(), masses = List<Mass>()
   reader.read(rows + 1, edit lines)
   lines.each_line((line, text) => {
     if masses.size == rows { fail BadMasses.too_many(line) }

@@ -1,5 +1,5 @@
+import ./floats { have_same_bits }
 import ./samples { Sample, random_loads }
-import ./steps { have_same_bits }
 
 fn matrix_of(size: Size, entries: [(u32, u32, F64)]) -> Matrix {
   Matrix(size, entries.map(((row, column, value)) => Entry { row, column, value }))

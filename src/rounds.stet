@@ -12,10 +12,12 @@
 // It finds an overflow too, after which the loads are only read.
 import cores
 import io
-import ./answers { Answer, Workspace, set_size }
+import ./answers { Answer, Workspace }
 import ./counters { Turns, Waiter }
+import ./floats { have_same_bits, set_size }
 import ./laps { Lap }
 import ./limit { Limit, Stop }
+import ./lines { LineReader, Lines }
 import ./matrix { Matrix }
 import ./methods { Effort, Efforts, Method, Tally, order_in }
 import ./motion { Motion }
@@ -23,7 +25,7 @@ import ./newmark { History, Shaking }
 import ./peaks { Peak }
 import ./plan { Plan, is_plan_for }
 import ./progress { Ending, Findings, Progress }
-import ./steps { Lines, Loads, StepReader, have_same_bits }
+import ./steps { Loads }
 import ./team { Mailboxes, Member, Team }
 
 // A small matrix has several steps to a batch, so that turns and clocks cost little beside them.
@@ -61,13 +63,13 @@ pub data Outcome {
 }
 
 // `reader` is none while a thread is using it, and once there's no more to read.
-type SharedReader { reader: StepReader? }
+type SharedReader { reader: LineReader? }
 
 locked port Input = SharedReader { lend, give_back }
 
-fn SharedReader.lend(edit self) -> StepReader? { @reader.take() }
+fn SharedReader.lend(edit self) -> LineReader? { @reader.take() }
 
-fn SharedReader.give_back(edit self, take reader: StepReader) { @reader = reader }
+fn SharedReader.give_back(edit self, take reader: LineReader) { @reader = reader }
 
 // What's kept to be printed.
 type Collection { answers: List<Answer> = [], peaks: List<Peak> }
@@ -195,7 +197,7 @@ fn solve_in_batches(
     batches_per_round: least_batches.round_up(readers),
   }
 
-  with Input = SharedReader { reader: StepReader(input) },
+  with Input = SharedReader { reader: LineReader(input) },
       Progress = Findings(),
       Results = Collection { peaks: request.first_peaks(matrix.size()) },
       Efforts = Tally(),

@@ -4,6 +4,7 @@ import system { FakeStdin }
 import ./answers { Unrepeatable }
 import ./comparison { describe }
 import ./decimals { Printer }
+import ./floats { have_same_bits }
 import ./jobs { Jobs }
 import ./masses { Mass }
 import ./matrix { Entry, Solves }

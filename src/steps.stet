@@ -1,5 +1,6 @@
 // Loads as text: a line for each time step, with a number for each row.
 import io
+import ./lines { Lines }
 
 pub type BadLoads =
   | not_a_number(line: Int, position: Int)
@@ -16,63 +17,6 @@ pub BadLoads is Shown {
         "line {line}: expected one finite number, the ground's acceleration"
       :no_steps => "there are no loads"
     }
-  }
-}
-
-// A step's line in the file, and its place in a batch's text.
-data Line { number: Int, start: Size, end: Size }
-
-// The lines of some steps. A thread keeps one, so that its memory stays in that core's cache.
-pub type Lines { text: List<u8> = [], lines: List<Line> = [] }
-
-pub fn Lines.new() -> Lines { Lines {} }
-
-pub fn Lines.count(self) -> Size { @lines.size }
-
-pub fn Lines.clear(edit self) {
-  @text.clear()
-  @lines.clear()
-}
-
-// Calls `use` with each line's number in the file, and its text.
-pub fn Lines.each_line<E>(self, use: fn(Int, [u8]) fails E) {
-  for line in @lines { use(line.number, @text[line.start..line.end]) }
-}
-
-pub type StepReader { reader: io.Reader, line_number: Int = 0 }
-
-pub fn StepReader.new(take reader: io.Reader) -> StepReader { StepReader { reader } }
-
-const byte_order_mark: [u8; 3] = [0xef, 0xbb, 0xbf]
-
-// Adds lines until there are `count`, or the input ends.
-pub fn StepReader.read(edit self, count: Size, edit batch: Lines) {
-  while batch.count() < count and @reader.fill(1) > 0 {
-    var start = batch.text.size
-    @add_line_to(edit batch.text)
-    @line_number += 1
-    if @line_number == 1 and batch.text[start..].starts_with(byte_order_mark) {
-      start += byte_order_mark.size
-    }
-
-    content = batch.text[start..].trim_start()
-    if content.is_empty() or content.starts_with("%") {
-      batch.text.truncate(start)
-    } else {
-      batch.lines.push(Line { number: @line_number, start, end: batch.text.size })
-    }
-  }
-}
-
-// The reader's own `read_line` would gather a long line in its buffer, which goes from core to
-// core.
-fn StepReader.add_line_to(edit self, edit text: List<u8>) {
-  while @reader.fill(1) > 0 {
-    size = @reader.buffered().find_or_end('\n')
-    has_ended = size < @reader.buffered().size
-    text.extend(@reader.buffered()[..size])
-    @reader.skip(size + Int(has_ended))
-    if has_ended { return }
   }
 }
 
@@ -99,9 +43,7 @@ pub fn Loads.truncate(edit self, rows: Size, steps: Size) {
 
 pub fn Loads.parse(edit self, batch: Lines, rows: Size) {
   @stretches.clear()
-  for line in batch.lines {
-    @add_line(batch.text[line.start..line.end], line.number, rows)
-  }
+  batch.each_line((line, text) => @add_line(text, line, rows))
 }
 
 // Reads the ground's record, which has one number for each step.
@@ -143,12 +85,4 @@ pub simd fn Loads.spread(self, edit numbers: [F64]) {
     numbers[at..][..stretch.count].fill(stretch.load)
     at += stretch.count
   }
-}
-
-// Unlike `==`, this tells 0 from -0.
-pub simd fn have_same_bits(left: [F64], right: [F64]) -> Bool {
-  if left.size != right.size { return false }
-  var differences: u64 = 0
-  for at, number in left { differences |= number.bits() ^ right[at].bits() }
-  differences == 0
 }

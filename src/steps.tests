@@ -1,11 +1,13 @@
 import sim
 import system { FakeStdin }
 import ./decimals { Printer }
+import ./floats { have_same_bits }
+import ./lines { LineReader, Lines }
 
 fn read_loads(text: [u8], rows: Size) -> Loads {
   var loads = Loads(), lines = Lines()
   with Stdin = FakeStdin.new(text) {
-    var reader = StepReader(io.stdin())
+    var reader = LineReader(io.stdin())
     reader.read(9, edit lines) catch _ { panic("a fake input can be read") }
   }
 
@@ -21,9 +23,9 @@ fn parse(text: [u8], rows: Size) -> List<F64> {
 }
 
 test "a byte-order mark is skipped only at the start" {
-  expect parse(concat([byte_order_mark, "1 2\r\n3 4"]), 2) == [1.0, 2.0, 3.0, 4.0]
-  expect parse(concat([byte_order_mark, "% quake\n3 4"]), 2) == [3.0, 4.0]
-  expect parse(concat(["1 2\n", byte_order_mark, "3 4"]), 2) fails :not_a_number(2, 1)
+  expect parse("\u{feff}1 2\r\n3 4", 2) == [1.0, 2.0, 3.0, 4.0]
+  expect parse("\u{feff}% quake\n3 4", 2) == [3.0, 4.0]
+  expect parse("1 2\n\u{feff}3 4", 2) fails :not_a_number(2, 1)
 }
 
 test "a line may be longer than the reader's buffer" {
@@ -66,10 +68,4 @@ test "printing loses no bit" (patterns: List<u64>) {
   var printer = Printer()
   printer.add_line(numbers)
   expect have_same_bits(parse(printer.text().utf8_lossy(), numbers.size), numbers)
-}
-
-test "the smallest difference counts" {
-  expect not have_same_bits([0.0], [-0.0])
-  expect not have_same_bits([2.0, 1.0], [2.0, 1.0 + F64.epsilon()])
-  expect not have_same_bits([1.0], [1.0, 1.0])
 }
