@@ -7,6 +7,8 @@ import ./matrix { Matrix, Solves }
 import ./newmark { History, Shaking }
 import ./peaks { Peak }
 import ./plan { Plan }
+import ./sheets { Sheets }
+import ./slots { Slots }
 import ./steps { Loads }
 
 // Where the loads take far less memory than the displacements, they're kept in their place. Solving
@@ -25,25 +27,17 @@ pub type Answer {
   kept: Kept,
 }
 
-// A thread's lists for the steps that it's working on, one step after another. `loads` and
-// `unknowns` are in the order of their slots. `halfway` has the forward solve's results, if a
-// backward one followed it. If the building is shaken, the `ground` has an acceleration for each
-// step, which is given in place of the loads.
+// A thread's lists for the steps that it's solving plainly, one step after another. `halfway` has
+// the forward solve's results, if a backward one followed it. If the building is shaken, the
+// `ground` has an acceleration for each step, which is given in place of the loads.
 pub type Workspace {
   loads_by_row: List<F64> = [],
   halfway: List<F64> = [],
   displacements: List<F64> = [],
-  pub ground: List<F64> = [],
-  pub loads: List<F64> = [],
-  pub unknowns: List<F64> = [],
+  ground: List<F64> = [],
 }
 
 pub fn Workspace.new() -> Workspace { Workspace {} }
-
-pub fn Workspace.resize(edit self, layout: Layout, steps: Size) {
-  set_size(edit @loads, steps * layout.slots())
-  set_size(edit @unknowns, steps * layout.slots())
-}
 
 fn Workspace.set_loads(edit self, rows: Size, steps: Size, loads: Loads) {
   set_size(edit @loads_by_row, steps * rows)
@@ -53,21 +47,27 @@ fn Workspace.set_loads(edit self, rows: Size, steps: Size, loads: Loads) {
 
 fn Workspace.is_shaken(self) -> Bool { not @ground.is_empty() }
 
-// Returns what a method needs to solve the steps for itself.
-pub fn Workspace.given(self) -> [F64] {
-  if @is_shaken() { @ground } else { @loads }
+// `slots` has the plain solve's first `steps` steps.
+pub fn Workspace.set_sheet(self, sheet: Int, steps: Size, slots: Slots) {
+  if @is_shaken() {
+    Sheets.set_accelerations(sheet, @ground)
+  } else {
+    Sheets.set_loads(sheet, slots.loads)
+  }
+
+  Sheets.set_unknowns(sheet, steps, slots.unknowns)
 }
 
-// Sets `loads` and `unknowns` to those of the plain solve's first `steps` steps.
-pub fn Workspace.put_in_slots(edit self, layout: Layout, steps: Size) {
-  @resize(layout, steps)
+// Sets `slots` to the plain solve's first `steps` steps.
+pub fn Workspace.put_in_slots(self, layout: Layout, steps: Size, edit slots: Slots) {
+  slots.resize(layout, steps)
   size = steps * layout.rows()
-  if not @is_shaken() { layout.put_in_slots(@loads_by_row[..size], edit @loads) }
+  if not @is_shaken() { layout.put_in_slots(@loads_by_row[..size], edit slots.loads) }
   if @halfway.is_empty() {
-    layout.put_in_slots(@displacements[..size], edit @unknowns)
+    layout.put_in_slots(@displacements[..size], edit slots.unknowns)
   } else {
-    layout.put_in_slots(@halfway[..size], edit @unknowns)
-    layout.put_in_backward_slots(@displacements[..size], edit @unknowns)
+    layout.put_in_slots(@halfway[..size], edit slots.unknowns)
+    layout.put_in_backward_slots(@displacements[..size], edit slots.unknowns)
   }
 }
 
@@ -165,21 +165,32 @@ fn Workspace.substitute(edit self, matrix: Matrix, solves: Solves, step: Size) {
   }
 }
 
+// A thread's lists for solving kept loads again. Both have one step's rows after another's.
+pub type Replay { loads: List<F64> = [], displacements: List<F64> = [], slots: Slots = Slots {} }
+
+pub fn Replay.new() -> Replay { Replay {} }
+
+fn Replay.solve(edit self, plan: Plan, steps: Size, loads: Loads) {
+  @slots.resize(plan.layout, steps)
+  set_size(edit @loads, steps * plan.layout.rows())
+  set_size(edit @displacements, steps * plan.layout.rows())
+  loads.spread(edit @loads)
+  plan.layout.put_in_slots(@loads, edit @slots.loads)
+  plan.solve_alone(edit @slots.loads, edit @slots.unknowns)
+  plan.layout.put_in_rows(@slots.unknowns, edit @displacements)
+}
+
 // Calls `use` with the displacements of each step, or fails with Unrepeatable before the first.
-pub fn Answer.each_step(self, plan: Plan, edit space: Workspace, use: fn([F64])) {
+pub fn Answer.each_step(self, plan: Plan, edit replay: Replay, use: fn([F64])) {
   match @kept {
     :displacements(numbers) => for step in numbers.chunks(@width) { use(step) }
     :loads(loads, checked) => {
-      space.resize(plan.layout, @steps)
-      space.set_loads(plan.layout.rows(), @steps, loads)
-      plan.layout.put_in_slots(space.loads_by_row, edit space.loads)
-      plan.solve_alone(edit space.loads, edit space.unknowns)
-      plan.layout.put_in_rows(space.unknowns, edit space.displacements)
-      if fingerprint(space.displacements) != checked {
+      replay.solve(plan, @steps, loads)
+      if fingerprint(replay.displacements) != checked {
         fail Unrepeatable { first_step: @first_step }
       }
 
-      for step in space.displacements.chunks(plan.layout.rows()) { use(step) }
+      for step in replay.displacements.chunks(@width) { use(step) }
     }
   }
 }

@@ -2,7 +2,7 @@
 // cores take turns to write.
 import cores
 import io
-import ./answers { Answer, Workspace }
+import ./answers { Answer, Replay }
 import ./counters { Turns, Waiter }
 import ./decimals { Printer, plain_decimal }
 import ./peaks { Peak }
@@ -17,11 +17,11 @@ pub fn print(plan: Plan, answers: [Answer]) {
   threads = min(cores.count(), pieces)
   turns = Turns(counters.spins_for(threads))
   cores.each(threads, thread => {
-    var printer = Printer(), space = Workspace(), waiter = Waiter()
+    var printer = Printer(), replay = Replay(), waiter = Waiter()
     for piece in thread..pieces by threads {
       printer.clear()
       for answer in answers.chunk_up_to(piece, answers_per_piece) {
-        answer.each_step(plan, edit space, step => printer.add_line(step))
+        answer.each_step(plan, edit replay, step => printer.add_line(step))
       }
 
       // A failure cancels the other threads.

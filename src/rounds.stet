@@ -14,7 +14,6 @@ import cores
 import io
 import ./answers { Answer, Workspace }
 import ./counters { Turns, Waiter }
-import ./floats { have_same_bits, set_size }
 import ./laps { Lap }
 import ./limit { Limit, Stop }
 import ./lines { LineReader, Lines }
@@ -25,6 +24,8 @@ import ./newmark { History, Shaking }
 import ./peaks { Peak }
 import ./plan { Plan, is_plan_for }
 import ./progress { Ending, Findings, Progress }
+import ./sheets { Sheets, blank_sheets, single_sheet, team_sheet }
+import ./slots { Slots }
 import ./steps { Loads }
 import ./team { Mailboxes, Member, Team }
 
@@ -85,42 +86,6 @@ fn Collection.finish(edit self) -> (List<Answer>, List<Peak>) {
   @answers.sort_by_int(answer => answer.first_step)
   (replace(edit @answers, []), replace(edit @peaks, []))
 }
-
-// Each batch of the round, with the plain solve that the methods have to match. A batch has two
-// sheets, since the single thread's slots aren't the team's. If the building is shaken, its
-// `loads` are the ground's accelerations.
-port Sheets {
-  set(sheet: Int, steps: Size, loads: [F64], unknowns: [F64])
-  steps(sheet: Int) -> Size
-  copy_loads(sheet: Int, first_slot: Size, edit into: [F64])
-  matches(sheet: Int, first_slot: Size, unknowns: [F64]) -> Bool
-}
-
-locked type Sheet { step_count: Size = 0, loads: List<F64> = [], unknowns: List<F64> = [] }
-
-Sheet is Sheets {
-  fn set(edit self, _sheet: Int, steps: Size, loads: [F64], unknowns: [F64]) {
-    @step_count = steps
-    @loads.clear()
-    @loads.extend(loads)
-    @unknowns.clear()
-    @unknowns.extend(unknowns)
-  }
-
-  fn steps(self, _sheet: Int) -> Size { @step_count }
-
-  fn copy_loads(self, _sheet: Int, first_slot: Size, edit into: [F64]) {
-    into.copy_from(@loads[first_slot..][..into.size])
-  }
-
-  fn matches(self, _sheet: Int, first_slot: Size, unknowns: [F64]) -> Bool {
-    have_same_bits(@unknowns[first_slot..][..unknowns.size], unknowns)
-  }
-}
-
-fn team_sheet(place: Size) -> Int { 2 * place }
-
-fn single_sheet(place: Size) -> Int { 2 * place + 1 }
 
 // What the threads share. Each of the first `readers` has every `readers`th batch.
 type Rounds {
@@ -201,7 +166,7 @@ fn solve_in_batches(
       Progress = Findings(),
       Results = Collection { peaks: request.first_peaks(matrix.size()) },
       Efforts = Tally(),
-      Sheets = List.filled_by(2 * rounds.batches_per_round, _ => Sheet {}),
+      Sheets = blank_sheets(rounds.batches_per_round),
       Mailboxes = team.mailboxes_for(plan) {
     cores.each(threads, thread => rounds.take_part(thread))
     (steps, stop) = Progress.finish()
@@ -211,8 +176,12 @@ fn solve_in_batches(
 }
 
 fn Rounds.take_part(self, thread: Size) {
-  var member = Member(thread), space = Workspace(), lines = Lines(), loads = Loads()
-  var round = 0, ending = Ending.not_yet
+  var member = Member(thread)
+  var space = Workspace()
+  var slots = Slots {}
+  var lines = Lines()
+  var loads = Loads()
+  var accelerations = List<F64>(), round = 0, ending = Ending.not_yet
   var carried = Carried {}, motions = Method.all.map(method => @motion_at_rest(method, thread))
   if thread < @readers {
     carried.peaks = @request.first_peaks(@matrix.size())
@@ -226,7 +195,8 @@ fn Rounds.take_part(self, thread: Size) {
         steps = @read(batch, edit lines, edit loads, edit member.idler)
         solved = @solve_plainly(batch, steps, loads, edit space, edit carried)
         kept = @admit(batch, solved, edit loads, edit space, edit member.idler)
-        @keep(batch, kept, loads, edit space, edit carried)
+        @keep(batch, kept, loads, space, edit carried)
+        @hand_out(place, kept, space, edit slots)
       }
     }
 
@@ -235,7 +205,13 @@ fn Rounds.take_part(self, thread: Size) {
     if ending.needs_methods() {
       for method in order_in(round) {
         if method.runs_on(thread) {
-          @time_round(method, edit member, edit space, edit motions[Int(method)])
+          @time_round(
+            method,
+            edit member,
+            edit slots,
+            edit accelerations,
+            edit motions[Int(method)],
+          )
         }
 
         @team.gather(edit member)
@@ -378,13 +354,13 @@ fn Rounds.admit(
   kept
 }
 
-// Keeps what's wanted of a batch's plain solve, and sets out its sheets for the methods.
+// Keeps what's wanted of a batch's plain solve.
 fn Rounds.keep(
   self,
   batch: Size,
   steps: Size,
   loads: Loads,
-  edit space: Workspace,
+  space: Workspace,
   edit carried: Carried,
 ) {
   if steps > 0 {
@@ -401,14 +377,16 @@ fn Rounds.keep(
       Progress.note(:overflow(first_step + step, row))
     }
   }
+}
 
-  place = batch % @batches_per_round
-  space.put_in_slots(@plan.layout, steps)
-  Sheets.set(team_sheet(place), steps, space.given(), space.unknowns)
+// Sets out a batch's sheets for the methods.
+fn Rounds.hand_out(self, place: Size, steps: Size, space: Workspace, edit slots: Slots) {
+  space.put_in_slots(@plan.layout, steps, edit slots)
+  space.set_sheet(team_sheet(place), steps, slots)
 
   // A team of one has the single thread's slots already.
-  if @plan.division.threads > 1 { space.put_in_slots(@single.layout, steps) }
-  Sheets.set(single_sheet(place), steps, space.given(), space.unknowns)
+  if @plan.division.threads > 1 { space.put_in_slots(@single.layout, steps, edit slots) }
+  space.set_sheet(single_sheet(place), steps, slots)
 }
 
 // Does a member's part of a round by one method.
@@ -416,12 +394,14 @@ fn Rounds.time_round(
   self,
   method: Method,
   edit member: Member,
-  edit space: Workspace,
+  edit slots: Slots,
+  edit accelerations: List<F64>,
   edit motion: Motion?,
 ) {
   var laps = List<Lap>()
   for place in 0..@batches_per_round {
-    lap = @solve_timed(method, place, edit member, edit space, edit motion) else break
+    lap = @solve_timed(method, place, edit member, edit slots, edit accelerations, edit motion)
+      else break
     laps.push(lap)
   }
 
@@ -434,36 +414,34 @@ fn Rounds.solve_timed(
   method: Method,
   place: Size,
   edit member: Member,
-  edit space: Workspace,
+  edit slots: Slots,
+  edit accelerations: List<F64>,
   edit motion: Motion?,
 ) -> Lap? {
   plan = @plan_of(method)
   sheet = if method is :single_thread { single_sheet(place) } else { team_sheet(place) }
-  (steps, slots) = (Sheets.steps(sheet), plan.layout.slots())
+  (steps, width) = (Sheets.steps(sheet), plan.layout.slots())
   if steps == 0 { return none }
   share = plan.layout.shares[member.thread]
-  space.resize(plan.layout, steps)
-  if motion is not none {
-    set_size(edit space.ground, steps)
-    Sheets.copy_loads(sheet, 0, edit space.ground)
-  }
+  slots.resize(plan.layout, steps)
+  if motion is not none { Sheets.copy_accelerations(sheet, edit accelerations) }
 
   for step in 0..steps {
-    first = step * slots + share.first_slot
+    first = step * width + share.first_slot
     if motion is none {
-      Sheets.copy_loads(sheet, first, edit space.loads[first..][..share.slots])
+      Sheets.copy_loads(sheet, first, edit slots.loads[first..][..share.slots])
     }
 
-    member.forget(plan, edit space.unknowns.chunk(step, slots))
+    member.forget(plan, edit slots.unknowns.chunk(step, width))
   }
 
   if method.waiting is not none { @team.meet(edit member) }
   (start, earlier_waits) = (Clock.monotonic(), member.waiter.waits)
   var solved = start
   for step in 0..steps {
-    edit loads = space.loads.chunk(step, slots)
-    edit unknowns = space.unknowns.chunk(step, slots)
-    if motion is some(own) { own.set_loads(space.ground[step], edit loads) }
+    edit loads = slots.loads.chunk(step, width)
+    edit unknowns = slots.unknowns.chunk(step, width)
+    if motion is some(own) { own.set_loads(accelerations[step], edit loads) }
     if method.waiting is some(waiting) {
       @team.solve(plan, waiting, edit member, edit loads, edit unknowns)
     } else {
@@ -476,8 +454,8 @@ fn Rounds.solve_timed(
 
   end = if motion is none { solved } else { Clock.monotonic() }
   for step in 0..steps {
-    first = step * slots + share.first_slot
-    if not Sheets.matches(sheet, first, space.unknowns[first..][..share.slots]) {
+    first = step * width + share.first_slot
+    if not Sheets.matches(sheet, first, slots.unknowns[first..][..share.slots]) {
       Progress.note(:differs(method))
     }
   }

@@ -1,7 +1,7 @@
 // `simulate` runs the threads in many orders, switching between them at shared loads and stores.
 import sim
 import system { FakeStdin }
-import ./answers { Unrepeatable }
+import ./answers { Replay, Unrepeatable }
 import ./comparison { describe }
 import ./decimals { Printer }
 import ./floats { have_same_bits }
@@ -23,12 +23,12 @@ fn outcome_and_displacements(
   steps_per_batch: Size,
   request: Request,
 ) -> (Outcome, List<F64>) {
-  var displacements = List<F64>(), space = Workspace()
+  var displacements = List<F64>(), replay = Replay()
   single = plan.for_single_thread(matrix) else plan
   with Stdin = FakeStdin.new(text) {
     outcome = solve_in_batches(matrix, plan, single, io.stdin(), steps_per_batch, 1, 1, request)
     for answer in outcome.answers {
-      answer.each_step(single, edit space, step => displacements.extend(step))
+      answer.each_step(single, edit replay, step => displacements.extend(step))
     }
 
     (outcome, displacements)
@@ -133,9 +133,9 @@ test "steps that come out differently when they're solved again aren't given" {
   with Stdin = FakeStdin.new("0 ".repeat(40) + "\n" + "1 ".repeat(40)) {
     plan = Plan(matrix, 1, 1)
     found = solve_in_batches(matrix, plan, plan, io.stdin(), 1, 1, spins: 1).answers
-    var space = Workspace(), given = 0
-    found[0].each_step(Plan(other, 1, 1), edit space, _ => { given += 1 })
-    expect found[1].each_step(Plan(other, 1, 1), edit space, _ => {
+    var replay = Replay(), given = 0
+    found[0].each_step(Plan(other, 1, 1), edit replay, _ => { given += 1 })
+    expect found[1].each_step(Plan(other, 1, 1), edit replay, _ => {
       given += 1
     }) fails Unrepeatable { first_step: 1 }
 
@@ -198,13 +198,6 @@ test "barriers and all signals are compared too" {
 
   unsent = Jobs(Schedule.by_level(plan.division), plan.layout, [])
   expect agrees(matrix, Plan { ..plan, level_jobs: unsent }, loads, 3) fails :differs(:barriers)
-}
-
-test "an answer that's off by one bit doesn't match" {
-  with Sheets = Sheet {} {
-    Sheets.set(0, 1, [], [1.0, 0.0])
-    expect Sheets.matches(0, 1, [0.0]) and not Sheets.matches(0, 1, [-0.0])
-  }
 }
 
 test "kernels that don't solve the given equations are caught" {
