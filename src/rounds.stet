@@ -14,12 +14,12 @@ import cores
 import io
 import ./answers { Answer, Workspace }
 import ./counters { Turns, Waiter }
-import ./laps { Lap }
+import ./drives { CopiedLoads, Drive, ShakenLoads }
+import ./layout { Layout }
 import ./limit { Limit, Stop }
 import ./lines { LineReader, Lines }
 import ./matrix { Matrix }
-import ./methods { Effort, Efforts, Method, Tally, order_in }
-import ./motion { Motion }
+import ./methods { Effort, Efforts, Tally }
 import ./newmark { History, Shaking }
 import ./peaks { Peak }
 import ./plan { Plan, is_plan_for }
@@ -28,6 +28,7 @@ import ./sheets { Sheets, blank_sheets, single_sheet, team_sheet }
 import ./slots { Slots }
 import ./steps { Loads }
 import ./team { Mailboxes, Member, Team }
+import ./timing { Timer }
 
 // A small matrix has several steps to a batch, so that turns and clocks cost little beside them.
 const slots_per_batch = 1 << 13
@@ -94,7 +95,8 @@ type Rounds {
   single: read Plan,
   request: read Request,
   limit: Limit?,
-  team: Team,
+  team: read Team,
+  timer: Timer,
   reading: Turns,
   admitting: Turns,
   readers: Size,
@@ -118,7 +120,7 @@ pub fn solve(
   require request.shaking is none or plan.solves is :both
 
   // One function times every method, so that they're all timed in the same conditions.
-  claim never uses Clock.monotonic except [Rounds.solve_timed]
+  claim never uses Clock.monotonic except [Timer.solve_timed]
 
   slots = plan.layout.slots()
   steps_per_batch = max(slots_per_batch / slots, 1)
@@ -146,6 +148,7 @@ fn solve_in_batches(
 ) -> Outcome {
   threads = plan.division.threads
   readers = if request.shaking is none { min(threads, most_readers) } else { 1 }
+  (crew, batches_per_round) = (Team(plan, spins), least_batches.round_up(readers))
   rounds = Rounds {
     matrix,
     plan,
@@ -154,12 +157,13 @@ fn solve_in_batches(
     limit: request.until.map(magnitude => {
       Limit { magnitude, rows: request.wanted_rows(matrix.size()) }
     }),
-    team: Team(plan, spins),
+    team: crew,
+    timer: Timer { plan, single, team: crew, batches_per_round },
     reading: Turns(spins),
     admitting: Turns(spins),
     readers,
     steps_per_batch,
-    batches_per_round: least_batches.round_up(readers),
+    batches_per_round,
   }
 
   with Input = SharedReader { reader: LineReader(input) },
@@ -168,21 +172,29 @@ fn solve_in_batches(
       Efforts = Tally(),
       Sheets = blank_sheets(rounds.batches_per_round),
       Mailboxes = team.mailboxes_for(plan) {
-    cores.each(threads, thread => rounds.take_part(thread))
+    cores.each(threads, thread => rounds.run_thread(thread))
     (steps, stop) = Progress.finish()
     (answers, peaks) = Results.finish()
     Outcome { steps, stop, answers, peaks, efforts: Efforts.by_method() }
   }
 }
 
-fn Rounds.take_part(self, thread: Size) {
+fn Rounds.run_thread(self, thread: Size) {
+  if @request.shaking is some(shaking) {
+    @take_part(thread, layout => ShakenLoads(shaking, layout, thread))
+  } else {
+    @take_part(thread, layout => CopiedLoads(layout, thread))
+  }
+}
+
+fn Rounds.take_part<D: Drive>(self, thread: Size, make_drive: fn(Layout) -> D) {
   var member = Member(thread)
   var space = Workspace()
   var slots = Slots {}
   var lines = Lines()
   var loads = Loads()
-  var accelerations = List<F64>(), round = 0, ending = Ending.not_yet
-  var carried = Carried {}, motions = Method.all.map(method => @motion_at_rest(method, thread))
+  var round = 0, ending = Ending.not_yet
+  var carried = Carried {}, drives = @timer.drives_for(thread, make_drive)
   if thread < @readers {
     carried.peaks = @request.first_peaks(@matrix.size())
     carried.history = @request.shaking.map(shaking => History.at_rest(shaking))
@@ -203,19 +215,7 @@ fn Rounds.take_part(self, thread: Size) {
     @team.gather(edit member)
     ending = Progress.ending()
     if ending.needs_methods() {
-      for method in order_in(round) {
-        if method.runs_on(thread) {
-          @time_round(
-            method,
-            edit member,
-            edit slots,
-            edit accelerations,
-            edit motions[Int(method)],
-          )
-        }
-
-        @team.gather(edit member)
-      }
+      @timer.time_round(round, edit member, edit slots, edit drives)
     }
 
     round += 1
@@ -227,16 +227,6 @@ fn Rounds.take_part(self, thread: Size) {
   }
 
   @team.leave(edit member)
-}
-
-// Returns none if the building isn't shaken, or the thread has no part in the method.
-fn Rounds.motion_at_rest(self, method: Method, thread: Size) -> Motion? {
-  if not method.runs_on(thread) { return none }
-  Motion.at_rest(try @request.shaking, @plan_of(method).layout, thread)
-}
-
-fn Rounds.plan_of(self, method: Method) -> read Plan {
-  if method is :single_thread { @single } else { @plan }
 }
 
 // Leaves a batch's loads in `loads`, and returns how many steps it has.
@@ -387,78 +377,4 @@ fn Rounds.hand_out(self, place: Size, steps: Size, space: Workspace, edit slots:
   // A team of one has the single thread's slots already.
   if @plan.division.threads > 1 { space.put_in_slots(@single.layout, steps, edit slots) }
   space.set_sheet(single_sheet(place), steps, slots)
-}
-
-// Does a member's part of a round by one method.
-fn Rounds.time_round(
-  self,
-  method: Method,
-  edit member: Member,
-  edit slots: Slots,
-  edit accelerations: List<F64>,
-  edit motion: Motion?,
-) {
-  var laps = List<Lap>()
-  for place in 0..@batches_per_round {
-    lap = @solve_timed(method, place, edit member, edit slots, edit accelerations, edit motion)
-      else break
-    laps.push(lap)
-  }
-
-  Efforts.add_laps(method, @plan_of(method).division.threads, laps)
-}
-
-// Does a member's part of a batch, and compares the bits. Returns none if the history has ended.
-fn Rounds.solve_timed(
-  self,
-  method: Method,
-  place: Size,
-  edit member: Member,
-  edit slots: Slots,
-  edit accelerations: List<F64>,
-  edit motion: Motion?,
-) -> Lap? {
-  plan = @plan_of(method)
-  sheet = if method is :single_thread { single_sheet(place) } else { team_sheet(place) }
-  (steps, width) = (Sheets.steps(sheet), plan.layout.slots())
-  if steps == 0 { return none }
-  share = plan.layout.shares[member.thread]
-  slots.resize(plan.layout, steps)
-  if motion is not none { Sheets.copy_accelerations(sheet, edit accelerations) }
-
-  for step in 0..steps {
-    first = step * width + share.first_slot
-    if motion is none {
-      Sheets.copy_loads(sheet, first, edit slots.loads[first..][..share.slots])
-    }
-
-    member.forget(plan, edit slots.unknowns.chunk(step, width))
-  }
-
-  if method.waiting is not none { @team.meet(edit member) }
-  (start, earlier_waits) = (Clock.monotonic(), member.waiter.waits)
-  var solved = start
-  for step in 0..steps {
-    edit loads = slots.loads.chunk(step, width)
-    edit unknowns = slots.unknowns.chunk(step, width)
-    if motion is some(own) { own.set_loads(accelerations[step], edit loads) }
-    if method.waiting is some(waiting) {
-      @team.solve(plan, waiting, edit member, edit loads, edit unknowns)
-    } else {
-      plan.solve_alone(edit loads, edit unknowns)
-    }
-
-    if step == steps - 1 { solved = Clock.monotonic() }
-    if edit motion is some(own) { own.advance(unknowns) }
-  }
-
-  end = if motion is none { solved } else { Clock.monotonic() }
-  for step in 0..steps {
-    first = step * width + share.first_slot
-    if not Sheets.matches(sheet, first, slots.unknowns[first..][..share.slots]) {
-      Progress.note(:differs(method))
-    }
-  }
-
-  Lap { start, solved, end, waits: member.waiter.waits - earlier_waits }
 }

@@ -8,6 +8,7 @@ import ./floats { have_same_bits }
 import ./jobs { Jobs }
 import ./masses { Mass }
 import ./matrix { Entry, Solves }
+import ./methods { Method }
 import ./progress { Problem }
 import ./samples {
   Dissection, FewThreads, Grid, Sample, SampleSize, SmallGrain, random_loads, with_pattern,
