@@ -12,7 +12,7 @@
 // It finds an overflow too, after which the loads are only read.
 import cores
 import io
-import ./answers { Answer, Workspace }
+import ./answers { Answer }
 import ./counters { Turns, Waiter }
 import ./drives { CopiedLoads, Drive, ShakenLoads }
 import ./layout { Layout }
@@ -20,13 +20,14 @@ import ./limit { Limit, Stop }
 import ./lines { LineReader, Lines }
 import ./matrix { Matrix }
 import ./methods { Effort, Efforts, Tally }
-import ./newmark { History, Shaking }
+import ./newmark { Shaking }
 import ./peaks { Peak }
+import ./plain { PlainSolve }
 import ./plan { Plan, is_plan_for }
 import ./progress { Ending, Findings, Progress }
 import ./sheets { Sheets, blank_sheets, single_sheet, team_sheet }
 import ./slots { Slots }
-import ./steps { Loads }
+import ./sources { GivenLoads, GroundRecord, Source }
 import ./team { Mailboxes, Member, Team }
 import ./timing { Timer }
 
@@ -104,8 +105,8 @@ type Rounds {
   batches_per_round: Size,
 }
 
-// What a reader carries from one of its batches to the next.
-data Carried { peaks: List<Peak> = [], history: History? = none }
+// What one of the threads that read has of its own. The peaks go on from batch to batch.
+type Reader<S: Source> { source: S, lines: Lines = Lines(), plain: PlainSolve, peaks: List<Peak> }
 
 // `plan` is the team's, and `single` is for one thread. Fails with the first Problem.
 pub fn solve(
@@ -181,34 +182,25 @@ fn solve_in_batches(
 
 fn Rounds.run_thread(self, thread: Size) {
   if @request.shaking is some(shaking) {
-    @take_part(thread, layout => ShakenLoads(shaking, layout, thread))
+    @take_part(thread, () => GroundRecord(shaking), layout => ShakenLoads(shaking, layout, thread))
   } else {
-    @take_part(thread, layout => CopiedLoads(layout, thread))
+    @take_part(thread, () => GivenLoads(@matrix.size()), layout => CopiedLoads(layout, thread))
   }
 }
 
-fn Rounds.take_part<D: Drive>(self, thread: Size, make_drive: fn(Layout) -> D) {
-  var member = Member(thread)
-  var space = Workspace()
-  var slots = Slots {}
-  var lines = Lines()
-  var loads = Loads()
+fn Rounds.take_part<S: Source, D: Drive>(
+  self,
+  thread: Size,
+  make_source: fn() -> S,
+  make_drive: fn(Layout) -> D,
+) {
+  var member = Member(thread), slots = Slots {}, drives = @timer.drives_for(thread, make_drive)
+  var reader = if thread < @readers { some(@new_reader(make_source())) } else { none }
   var round = 0, ending = Ending.not_yet
-  var carried = Carried {}, drives = @timer.drives_for(thread, make_drive)
-  if thread < @readers {
-    carried.peaks = @request.first_peaks(@matrix.size())
-    carried.history = @request.shaking.map(shaking => History.at_rest(shaking))
-  }
-
   while ending is :not_yet {
-    if thread < @readers {
+    if edit reader is some(own) {
       for place in thread..@batches_per_round by @readers {
-        batch = round * @batches_per_round + place
-        steps = @read(batch, edit lines, edit loads, edit member.idler)
-        solved = @solve_plainly(batch, steps, loads, edit space, edit carried)
-        kept = @admit(batch, solved, edit loads, edit space, edit member.idler)
-        @keep(batch, kept, loads, space, edit carried)
-        @hand_out(place, kept, space, edit slots)
+        @prepare(round * @batches_per_round + place, edit own, edit slots, edit member.idler)
       }
     }
 
@@ -221,57 +213,73 @@ fn Rounds.take_part<D: Drive>(self, thread: Size, make_drive: fn(Layout) -> D) {
     round += 1
   }
 
-  if thread < @readers {
-    Results.add_peaks(carried.peaks)
-    @read_the_rest(round * @batches_per_round + thread, edit lines, edit loads, edit member.idler)
+  if edit reader is some(own) {
+    Results.add_peaks(own.peaks)
+    @read_the_rest(round * @batches_per_round + thread, edit own, edit member.idler)
   }
 
   @team.leave(edit member)
 }
 
-// Leaves a batch's loads in `loads`, and returns how many steps it has.
-fn Rounds.read(
+fn Rounds.new_reader<S: Source>(self, take source: S) -> Reader<S> {
+  Reader {
+    source,
+    plain: PlainSolve(@matrix, @plan.solves),
+    peaks: @request.first_peaks(@matrix.size()),
+  }
+}
+
+// Reads a batch, solves it plainly, keeps what's wanted of it, and sets out its sheets.
+fn Rounds.prepare<S: Source>(
   self,
   batch: Size,
-  edit lines: Lines,
-  edit loads: Loads,
+  edit reader: Reader<S>,
+  edit slots: Slots,
   edit waiter: Waiter,
-) -> Size {
-  lines.clear()
+) {
+  (steps, first_step) = (@read(batch, edit reader, edit waiter), batch * @steps_per_batch)
+  if steps > 0 and Progress.ending().needs_step(first_step) {
+    reader.source.solve(steps, edit reader.plain)
+  } else {
+    reader.plain.truncate(0)
+  }
+
+  kept = @admit(batch, reader.plain, edit waiter)
+  reader.plain.truncate(kept)
+  if kept > 0 { @keep(first_step, edit reader) }
+  @hand_out(batch % @batches_per_round, reader, edit slots)
+}
+
+// Has the source parse a batch, and returns how many steps it has, or 0 if one is bad.
+fn Rounds.read<S: Source>(self, batch: Size, edit reader: Reader<S>, edit waiter: Waiter) -> Size {
+  reader.lines.clear()
   if not @reading.wait_for(batch, edit waiter) { panic("nothing cancels a solve") }
-  @read_lines(batch, edit lines)
+  @read_lines(batch, edit reader.lines)
   @reading.pass()
 
-  {
-    if @request.shaking is none {
-      loads.parse(lines, @matrix.size())
-    } else {
-      loads.parse_record(lines)
-    }
-  } catch e {
+  reader.source.parse(reader.lines) catch e {
     Progress.note(:bad_loads(batch, "{e}"))
     return 0
   }
 
-  lines.count()
+  reader.lines.count()
 }
 
 // Reads a reader's share of any loads that are left after a stop or an overflow, only to find a bad
 // line.
-fn Rounds.read_the_rest(
+fn Rounds.read_the_rest<S: Source>(
   self,
   first_batch: Size,
-  edit lines: Lines,
-  edit loads: Loads,
+  edit reader: Reader<S>,
   edit waiter: Waiter,
 ) {
   var batch = first_batch
   loop {
-    _ = @read(batch, edit lines, edit loads, edit waiter)
+    _ = @read(batch, edit reader, edit waiter)
 
     // Even after a bad line, another reader may need this one's next turn to be passed. But after
     // a short batch, all are short.
-    if lines.count() < @steps_per_batch { return }
+    if reader.lines.count() < @steps_per_batch { return }
     batch += @readers
   }
 }
@@ -291,37 +299,9 @@ fn Rounds.read_lines(self, batch: Size, edit lines: Lines) {
   }
 }
 
-// The methods share their kernels, so they could all be wrong in the same way. This doesn't.
-// Returns how many steps it solved, which is 0 if the history is known to have ended before them.
-fn Rounds.solve_plainly(
-  self,
-  batch: Size,
-  steps: Size,
-  loads: Loads,
-  edit space: Workspace,
-  edit carried: Carried,
-) -> Size {
-  if steps == 0 or not Progress.ending().needs_step(batch * @steps_per_batch) { return 0 }
-  if @request.shaking is some(shaking) {
-    edit history = carried.history else panic("a reader has one")
-    space.shake_plainly(@matrix, shaking, edit history, steps, loads)
-  } else {
-    space.solve_plainly(@matrix, @plan.solves, steps, loads)
-  }
-
-  steps
-}
-
-// Drops any of a batch's steps that come after the stop, and returns how many are left. With a
+// Adds a batch to the history, and returns how many of its steps don't come after the stop. With a
 // limit, the batches take turns, so the earliest stop wins whatever the threads' speeds.
-fn Rounds.admit(
-  self,
-  batch: Size,
-  steps: Size,
-  edit loads: Loads,
-  edit space: Workspace,
-  edit waiter: Waiter,
-) -> Size {
+fn Rounds.admit(self, batch: Size, plain: PlainSolve, edit waiter: Waiter) -> Size {
   // With a limit, a batch is admitted only during its own turn.
   claim before Progress.admit(_, _) {
     @limit is none
@@ -330,51 +310,43 @@ fn Rounds.admit(
 
   claim before Turns.pass(_) { Progress.admit returned _ }
 
-  limit = @limit else return Progress.admit(steps, none)
-  stop = space.first_stop(@matrix, limit, steps)
+  limit = @limit else return Progress.admit(plain.steps(), none)
+  stop = plain.first_stop(limit)
   if not @admitting.wait_for(batch, edit waiter) { panic("nothing cancels a solve") }
-  kept = Progress.admit(steps, stop)
+  kept = Progress.admit(plain.steps(), stop)
   @admitting.pass()
-
-  if kept < steps {
-    space.truncate(@matrix, kept)
-    if @request.shaking is none { loads.truncate(@matrix.size(), kept) }
-  }
-
   kept
 }
 
-// Keeps what's wanted of a batch's plain solve.
-fn Rounds.keep(
-  self,
-  batch: Size,
-  steps: Size,
-  loads: Loads,
-  space: Workspace,
-  edit carried: Carried,
-) {
-  if steps > 0 {
-    first_step = batch * @steps_per_batch
-    if @request.wants_peaks {
-      space.add_to_peaks(edit carried.peaks, first_step, steps)
-    } else if @request.watched is some(rows) {
-      Results.add_answer(space.answer_for(rows, first_step, steps))
-    } else {
-      Results.add_answer(space.answer(first_step, steps, loads))
-    }
+// Keeps what's wanted of a batch's plain solve, and notes any overflow in it.
+fn Rounds.keep<S: Source>(self, first_step: Size, edit reader: Reader<S>) {
+  if @request.wants_peaks {
+    reader.plain.add_to_peaks(edit reader.peaks, first_step)
+  } else if @request.watched is some(rows) {
+    Results.add_answer(Answer.of_rows(reader.plain, first_step, rows))
+  } else {
+    Results.add_answer(reader.source.answer(reader.plain, first_step))
+  }
 
-    if space.first_overflow(@matrix) is some((step, row)) {
-      Progress.note(:overflow(first_step + step, row))
-    }
+  if reader.plain.first_overflow() is some((step, row)) {
+    Progress.note(:overflow(first_step + step, row))
   }
 }
 
-// Sets out a batch's sheets for the methods.
-fn Rounds.hand_out(self, place: Size, steps: Size, space: Workspace, edit slots: Slots) {
-  space.put_in_slots(@plan.layout, steps, edit slots)
-  space.set_sheet(team_sheet(place), steps, slots)
+// Sets out a batch's sheets for the methods. A team of one has the single thread's slots.
+fn Rounds.hand_out<S: Source>(self, place: Size, reader: Reader<S>, edit slots: Slots) {
+  if @plan.division.threads == 1 {
+    reader.set_sheets([team_sheet(place), single_sheet(place)], @plan.layout, edit slots)
+  } else {
+    reader.set_sheets([team_sheet(place)], @plan.layout, edit slots)
+    reader.set_sheets([single_sheet(place)], @single.layout, edit slots)
+  }
+}
 
-  // A team of one has the single thread's slots already.
-  if @plan.division.threads > 1 { space.put_in_slots(@single.layout, steps, edit slots) }
-  space.set_sheet(single_sheet(place), steps, slots)
+fn Reader.set_sheets(self, sheets: [Int], layout: Layout, edit slots: Slots) {
+  steps = @plain.steps()
+  slots.resize(layout, steps)
+  @source.set_sheets(sheets, layout, steps, edit slots)
+  @plain.put_in_slots(layout, edit slots.unknowns)
+  for sheet in sheets { Sheets.set_unknowns(sheet, steps, slots.unknowns) }
 }

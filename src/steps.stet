@@ -1,5 +1,5 @@
-// Loads as text: a line for each time step, with a number for each row.
-import io
+// Loads as text. Each time step has a line, with a load for each row, or in the ground's record
+// with one acceleration.
 import ./lines { Lines }
 
 pub type BadLoads =
@@ -46,14 +46,6 @@ pub fn Loads.parse(edit self, batch: Lines, rows: Size) {
   batch.each_line((line, text) => @add_line(text, line, rows))
 }
 
-// Reads the ground's record, which has one number for each step.
-pub fn Loads.parse_record(edit self, batch: Lines) {
-  @stretches.clear()
-  batch.each_line((line, text) => {
-    @add_line(text, line, 1) catch _ { fail BadLoads.not_one_acceleration(line) }
-  })
-}
-
 fn Loads.add_line(edit self, text: [u8], line_number: Int, rows: Size) {
   var at = text.skip(0, spaces), found = 0
   while at < text.size {
@@ -85,4 +77,12 @@ pub simd fn Loads.spread(self, edit numbers: [F64]) {
     numbers[at..][..stretch.count].fill(stretch.load)
     at += stretch.count
   }
+}
+
+// Sets `accelerations` to those of some lines of the ground's record.
+pub fn parse_accelerations(batch: Lines, edit accelerations: List<F64>) {
+  accelerations.clear()
+  batch.each_line((line, text) => {
+    accelerations.push(text.trim().to_float() else fail BadLoads.not_one_acceleration(line))
+  })
 }

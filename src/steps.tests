@@ -1,17 +1,23 @@
+import io
 import sim
 import system { FakeStdin }
 import ./decimals { Printer }
 import ./floats { have_same_bits }
 import ./lines { LineReader, Lines }
 
-fn read_loads(text: [u8], rows: Size) -> Loads {
-  var loads = Loads(), lines = Lines()
+fn lines_of(text: [u8]) -> Lines {
+  var lines = Lines()
   with Stdin = FakeStdin.new(text) {
     var reader = LineReader(io.stdin())
     reader.read(9, edit lines) catch _ { panic("a fake input can be read") }
   }
 
-  loads.parse(lines, rows)
+  lines
+}
+
+fn read_loads(text: [u8], rows: Size) -> Loads {
+  var loads = Loads()
+  loads.parse(lines_of(text), rows)
   loads
 }
 
@@ -68,4 +74,13 @@ test "printing loses no bit" (patterns: List<u64>) {
   var printer = Printer()
   printer.add_line(numbers)
   expect have_same_bits(parse(printer.text().utf8_lossy(), numbers.size), numbers)
+}
+
+test "each line of the ground's record has one finite number" {
+  var accelerations: List<F64> = [9.0]
+  parse_accelerations(lines_of("\u{feff} 1.5\t\r\n% calm\n\n-0"), edit accelerations)
+  expect have_same_bits(accelerations, [1.5, -0.0])
+
+  bad = lines_of("1\n\n" + each("1 1", "1\t2", "x", "nan", "inf", "1e999"))
+  expect parse_accelerations(bad, edit accelerations) fails :not_one_acceleration(3)
 }
