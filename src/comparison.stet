@@ -5,11 +5,12 @@ import ./answers { Answer }
 import ./limit { Stop }
 import ./matrix { Matrix, Solves }
 import ./methods { Method }
+import ./partition { Grain, ThreadCount }
 import ./peaks { Peak }
 import ./plan { Plan }
 import ./progress { Problem }
-import ./rounds { Request }
-import ./partition { Grain, ThreadCount }
+import ./request { Request }
+import ./rounds
 
 // A wait is one thread waiting for one other, and `waits` counts those that the threads made in a
 // step.

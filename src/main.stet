@@ -10,7 +10,7 @@ import ./matrix { Matrix, Solves }
 import ./newmark { Shaking }
 import ./output
 import ./partition { Grain, ThreadCount }
-import ./rounds { Request }
+import ./request { Request }
 import ./watch
 
 // Solves sparse lower triangular equations for each line of loads, and prints the displacements.

@@ -9,6 +9,7 @@ import ./jobs { Jobs }
 import ./masses { Mass }
 import ./matrix { Entry, Solves }
 import ./methods { Method }
+import ./newmark { Shaking }
 import ./progress { Problem }
 import ./samples {
   Dissection, FewThreads, Grid, Sample, SampleSize, SmallGrain, random_loads, with_pattern,
@@ -27,7 +28,16 @@ fn outcome_and_displacements(
   var displacements = List<F64>(), replay = Replay()
   single = plan.for_single_thread(matrix) else plan
   with Stdin = FakeStdin.new(text) {
-    outcome = solve_in_batches(matrix, plan, single, io.stdin(), steps_per_batch, 1, 1, request)
+    outcome = solve_in_batches(
+      matrix,
+      plan,
+      single,
+      request,
+      io.stdin(),
+      steps_per_batch,
+      least_batches: 1,
+      spins: 1,
+    )
     for answer in outcome.answers {
       answer.each_step(single, edit replay, step => displacements.extend(step))
     }
@@ -133,7 +143,7 @@ test "steps that come out differently when they're solved again aren't given" {
   other = with_pattern(reads[..39] + [[u32(0)]])
   with Stdin = FakeStdin.new("0 ".repeat(40) + "\n" + "1 ".repeat(40)) {
     plan = Plan(matrix, 1, 1)
-    found = solve_in_batches(matrix, plan, plan, io.stdin(), 1, 1, spins: 1).answers
+    found = solve_in_batches(matrix, plan, plan, Request {}, io.stdin(), 1, 1, spins: 1).answers
     var replay = Replay(), given = 0
     found[0].each_step(Plan(other, 1, 1), edit replay, _ => { given += 1 })
     expect found[1].each_step(Plan(other, 1, 1), edit replay, _ => {
@@ -153,7 +163,7 @@ test "the threads make just the waits that are planned, at every step" (
   plan = Plan(matrix, threads, grain, each(Solves.all))
   single = Plan(matrix, 1, 1, plan.solves)
   with Stdin = FakeStdin.new(("1 ".repeat(matrix.size()) + "\n").repeat(5)) {
-    efforts = solve_in_batches(matrix, plan, single, io.stdin(), 2, 1, spins: 1).efforts
+    efforts = solve_in_batches(matrix, plan, single, Request {}, io.stdin(), 2, 1, spins: 1).efforts
     at_barriers = plan.division.levels * plan.division.threads * (plan.division.threads - 1)
     expect efforts.map(effort => effort.waits)
       == [0, 5 * at_barriers, 5 * waits.count(plan.direct), 5 * waits.count(plan.kept)]
@@ -251,7 +261,7 @@ test "the earliest peak wins in any order of the threads, and no step is kept" {
   request = Request { watched: [2, 0, 1], wants_peaks: true }
   simulate(only: [], () => {
     with Stdin = FakeStdin.new("3 0 0\n-3 0 3\n3 -6 0\n0 6 -3\n") {
-      outcome = solve_in_batches(matrix, plan, single, io.stdin(), 1, 1, 1, request)
+      outcome = solve_in_batches(matrix, plan, single, request, io.stdin(), 1, 1, spins: 1)
       expect outcome.steps == 4 and outcome.answers.is_empty()
       expect outcome.peaks.map(peak => (peak.row, peak.displacement, peak.step))
         == [(2, 1.0, 1), (0, 1.0, 0), (1, -2.0, 2)]

@@ -11,7 +11,7 @@ import ./slots { Slots }
 import ./team { Member, Team }
 
 // `plan` is the team's, and `single` is for one thread.
-pub data Timer { plan: read Plan, single: read Plan, team: read Team, batches_per_round: Size }
+pub data Timer { plan: read Plan, single: read Plan, team: Team, batches_per_round: Size }
 
 fn Timer.plan_of(self, method: Method) -> read Plan {
   if method is :single_thread { @single } else { @plan }
