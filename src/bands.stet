@@ -2,8 +2,9 @@
 // 32 rows in consecutive slots, for which each *term* is one load of consecutive unknowns. A row
 // that lacks a term, as at a wall, is masked out of it, so each row subtracts just its own entries,
 // in their order.
-import ./matrix { Matrix }
+import ./costs
 import ./masked { subtract_masked, vector_lanes }
+import ./matrix { Matrix }
 
 // A band reads and writes whole vectors. So the slots need this much room at each end, and those
 // after a band's last row must belong to rows that its thread computes later, or to none.
@@ -28,11 +29,11 @@ pub fn Bands.new() -> Bands { Bands {} }
 // Cuts rows that have consecutive slots into bands. Returns none if those would be too narrow to be
 // quicker than computing the rows some other way.
 pub fn sketch(matrix: Matrix, slot_of_row: [u32], rows: [u32]) -> List<Sketch>? {
-  // In cycles, roughly.
-  var budget = rows.sum(row => 3 + matrix.reads(row).size), sketches = List<Sketch>(), at = 0
+  // The bands may cost as much as the rows would without them.
+  var budget = rows.sum(row => costs.of_row(matrix, row)), sketches = List<Sketch>(), at = 0
   while at < rows.size {
     band = widest_band(matrix, slot_of_row, rows[at..].first_items(most_rows))
-    budget -= 10 + (2 + band.rows.ceil_div(vector_lanes)) * matrix.reads(rows[at + band.model]).size
+    budget -= costs.of_band(band.rows, matrix.reads(rows[at + band.model]).size)
     if budget < 0 { return none }
     sketches.push(band)
     at += band.rows

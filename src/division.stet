@@ -3,6 +3,7 @@ import ./chains {
   Panel, are_apart, comes_before, has_column, has_piece, has_rising_columns, is_piece,
   is_ready_to_cut, share_a_row,
 }
+import ./costs
 import ./levels { Levels, are_listed }
 import ./lists { is_rising }
 import ./matrix { Matrix }
@@ -366,6 +367,5 @@ pub fn Stage.rows_read(self, matrix: Matrix) -> List<u32> {
 
 // Roughly how long the stage takes, in entries.
 pub fn Stage.work(self, leftovers: Matrix) -> Int {
-  @panels.sum(panel => 32 + 4 * panel.columns.size)
-    + @rows.sum(row => 3 + leftovers.reads(row).size)
+  @panels.sum(panel => costs.of_panel(panel)) + @rows.sum(row => costs.of_row(leftovers, row))
 }

@@ -1,6 +1,7 @@
 // Groups each thread's stages into tasks. A thread waits only before a task and signals only
 // after one, and passing numbers between cores takes as long as thousands of entries. So where rows
 // are read mostly in one direction, threads do several levels at a time, each behind the other.
+import ./costs
 import ./division { Division, Stage }
 import ./imports { Import }
 import ./matrix { Matrix }
@@ -43,7 +44,7 @@ pub fn group(
   }
 
   mark_needed(division, edit outlines)
-  signal_cost = 12 * (grain - 1)
+  signal_cost = costs.of_signal(grain)
   groupings =
     [1, 2, 4, 8].map(size => rehearse(division, outlines, signal_cost, size * signal_cost))
   groupings.min_by(grouping => grouping.time) else panic("several were tried")

@@ -1,6 +1,7 @@
 // Ways to choose each row's thread. Any choice gives the right answers, so each only has to be good
 // for some matrices.
 import ./chains { Panel, are_apart }
+import ./costs
 import ./levels { Levels }
 import ./matrix { Matrix, twin }
 
@@ -140,8 +141,6 @@ pub fn by_levels(
 
 fn entry_count(matrix: Matrix, row: Int) -> Int { matrix.reads(row).size + 1 }
 
-fn work(matrix: Matrix, row: Int) -> Int { 3 + matrix.reads(row).size }
-
 // Cuts a structure that's numbered floor by floor into upright strips, each of which reads only
 // those before it. A row's key is the row of the middle floor that it lines up with.
 pub fn in_strips(matrix: Matrix, threads: Size) -> Partition {
@@ -162,7 +161,7 @@ pub fn in_strips(matrix: Matrix, threads: Size) -> Partition {
   }
 
   var work_of_key = List.filled(size, 0)
-  for row, key in keys { work_of_key[key] += work(matrix, row) }
+  for row, key in keys { work_of_key[key] += costs.of_row(matrix, row) }
   total = work_of_key.sum()
   var thread_of_key = List<u8>(), before = 0
   for amount in work_of_key {
@@ -196,14 +195,16 @@ pub fn by_subtrees(matrix: Matrix, threads: Size) -> Partition {
     for earlier in matrix.reads(row) { parents[earlier] = row }
   }
 
-  for row, parent in parents { work_below[parent] += work_below[row] + work(matrix, row) }
+  for row, parent in parents {
+    work_below[parent] += work_below[row] + costs.of_row(matrix, row)
+  }
 
   // A parent's portion and work shrink as its children take theirs. The roots' parent is `size`.
   var portions = List.filled(size + 1, Portion { start: 0.0, end: F64(threads) })
   var ranges = List.filled(size, (0, 0))
   for row, parent in reverse parents {
     left = portions[parent]
-    own = work_below[row] + work(matrix, row)
+    own = work_below[row] + costs.of_row(matrix, row)
     start = left.end - (left.end - left.start) * F64(own) / F64(work_below[parent])
     portions[parent].end = start
     work_below[parent] -= own
