@@ -21,10 +21,10 @@ const ascii_zeros: u64 = 0x3030_3030_3030_3030
 const minus_zero_point: u64 = "-0.00000".bytes.load_le64(0)
 const fraction_bits: u64 = (1 << 52) - 1
 
-// The plain version, which is followed by a space.
+// The plain version, by the library's printer.
 pub fn plain_decimal(number: F64) -> Text {
   // A negative zero would otherwise print without its sign.
-  if number.bits() == 1 << 63 { "-0 " } else { "{number} " }
+  if number.bits() == 1 << 63 { "-0" } else { "{number}" }
 }
 
 // The gap between floats with some exponent, times the power of ten that puts it in 0.1..1. It's
@@ -321,6 +321,7 @@ inline fn Batch.write(self, at: Size, edit window: [u8]) -> Size {
   ending_at + Int(ending >> 56)
 }
 
+// Like `write`, this ends with a space, and returns the size.
 fn write_plainly(number: F64, edit window: [u8]) -> u8 {
   if number.bits() == 0 {
     window[..2].copy_from("0 ")
@@ -329,5 +330,6 @@ fn write_plainly(number: F64, edit window: [u8]) -> u8 {
 
   text = plain_decimal(number)
   window[..text.size].copy_from(text)
-  u8(text.size)
+  window[text.size] = ' '
+  u8(text.size + 1)
 }

@@ -3,7 +3,7 @@ import random
 fn prints_plainly(numbers: [F64]) -> Bool {
   var printer = Printer()
   printer.add_line(numbers)
-  printer.text() == (numbers.map(plain_decimal).join("").trim() + "\n").bytes
+  printer.text() == (numbers.map(plain_decimal).join(" ") + "\n").bytes
 }
 
 test "prints each form of number" {

@@ -251,7 +251,7 @@ pub fn Matrix.joined(self) -> Matrix {
 
   claim is_joined(result, self)
 
-  (readers, coefficients) = @transposed()
+  (twins, coefficients) = @twins_of_readers()
   count = @starts[@size()]
   var starts = copy @starts, columns = copy @columns[..count], values = copy @values[..count]
   for row in reverse 0..@size() {
@@ -262,11 +262,11 @@ pub fn Matrix.joined(self) -> Matrix {
     invariant every done in 0..@size() { columns[starts[done]..starts[done + 1]] == @reads(done) }
     invariant every done in @size()..starts.size - 1 {
       columns[starts[done]..starts[done + 1]]
-        == [u32(2 * @size() - 1 - done)] + readers[2 * @size() - 1 - done]
+        == [u32(2 * @size() - 1 - done)] + twins[2 * @size() - 1 - done]
     }
 
     columns.push(u32(row))
-    columns.extend(readers[row])
+    columns.extend(twins[row])
     values.push(-1.0)
     values.extend(coefficients[row])
     starts.push(columns.size)
@@ -292,25 +292,26 @@ spec fn is_twin_of_reader(other: Int, row: Int, matrix: Matrix) -> Bool {
 }
 
 // Returns the twins of the rows that read each row, and what they multiply it by.
-fn Matrix.transposed(self) -> (List<List<u32>>, List<List<F64>>) {
+fn Matrix.twins_of_readers(self) -> (List<List<u32>>, List<List<F64>>) {
   claim result.0.size == @size() and every column, twins in result.0 {
     is_rising(twins)
       and every other: u32 { twins.has(other) == is_twin_of_reader(other, column, self) }
   }
 
-  var readers = List.filled(@size(), List<u32>()), coefficients = List.filled(@size(), List<F64>())
+  var by_column = List.filled(@size(), List<u32>())
+  var coefficients = List.filled(@size(), List<F64>())
   for row in reverse 0..@size() {
-    invariant readers.size == @size() and every column, twins in readers {
+    invariant by_column.size == @size() and every column, twins in by_column {
       is_rising(twins) and every other: u32 {
         twins.has(other) == (other < 2 * @size() - row and is_twin_of_reader(other, column, self))
       }
     }
 
-    append_to(@reads(row), u32(twin(row, @size())), edit readers)
+    append_to(@reads(row), u32(twin(row, @size())), edit by_column)
     for at, earlier in @reads(row) { coefficients[earlier].push(@coefficients(row)[at]) }
   }
 
-  (readers, coefficients)
+  (by_column, coefficients)
 }
 
 fn append_to(places: [u32], number: u32, edit lists: [List<u32>]) {

@@ -34,7 +34,7 @@ pub fn print(plan: Plan, answers: [Answer]) {
 
 pub fn print_peaks(peaks: [Peak]) {
   for piece in peaks.chunks(numbers_per_piece) {
-    lines = piece.map(peak => "{peak.row + 1} {plain_decimal(peak.displacement)}{peak.step + 1}\n")
+    lines = piece.map(peak => "{peak.row + 1} {plain_decimal(peak.displacement)} {peak.step + 1}\n")
     io.write_stdout(lines.join(""))
   }
 }

@@ -9,6 +9,10 @@ import ./timeline { Span, ends_before, is_right }
 // Task `source` sends these rows when it ends, and task `reader` receives them before it starts.
 pub data Shipment { source: Size, reader: Size, rows: List<u32> }
 
+// Task `source` computes this row, and task `reader` is the first on its own thread to read it. An
+// Import says the same of stages.
+data Need { source: Size, reader: Size, row: u32 }
+
 spec fn task_of_row(row: u32, division: Division, schedule: Schedule) -> Size? {
   schedule.task_of_stage.get(try division.stage_of_row.get(row))
 }
@@ -138,52 +142,52 @@ fn for_thread(
   claim every shipment in result { is_timely(shipment, matrix, division, schedule) }
   claim every one in imports { has_come(one, thread, result, schedule) }
 
-  between_tasks = imports.map(one => Import {
+  needs = imports.map(one => Need {
     source: schedule.task_of_stage[one.source],
     reader: schedule.task_of_stage[one.reader],
     row: one.row,
   })
 
-  shipments = bundle_by_sender(between_tasks, schedule.tasks)
+  shipments = bundle_by_sender(needs, schedule.tasks)
 
   shipments
 }
 
-fn bundle_by_sender(imports: [Import], tasks: [Task]) -> List<Shipment> {
-  proved require are_by_reader(imports)
+fn bundle_by_sender(needs: [Need], tasks: [Task]) -> List<Shipment> {
+  proved require are_by_reader(needs)
 
-  claim every shipment in result { is_bundle_of(shipment, imports, tasks) }
-  claim every one in imports { is_shipped(one.row, one.reader, result) }
+  claim every shipment in result { is_bundle_of(shipment, needs, tasks) }
+  claim every one in needs { is_shipped(one.row, one.reader, result) }
 
   var shipments = List<Shipment>()
-  by_sender = imports.group_by(one => tasks[one.source].thread)
+  by_sender = needs.group_by(one => tasks[one.source].thread)
   for sender, from_sender in by_sender {
-    invariant every shipment in shipments { is_bundle_of(shipment, imports, tasks) }
-    invariant every one in imports {
+    invariant every shipment in shipments { is_bundle_of(shipment, needs, tasks) }
+    invariant every one in needs {
       _rest.has(tasks[one.source].thread) or is_shipped(one.row, one.reader, shipments)
     }
 
-    prove from_sender == imports.filter(one => tasks[one.source].thread == sender)
+    prove from_sender == needs.filter(one => tasks[one.source].thread == sender)
     shipments.append(bundle(from_sender, tasks))
   }
 
   shipments
 }
 
-spec fn are_by_reader(imports: [Import]) -> Bool {
-  every second in 0..imports.size {
-    every first in 0..second { imports[first].reader <= imports[second].reader }
+spec fn are_by_reader(needs: [Need]) -> Bool {
+  every second in 0..needs.size {
+    every first in 0..second { needs[first].reader <= needs[second].reader }
   }
 }
 
-// Whether the shipment is between the tasks of one import, and has only rows that are ready.
-spec fn is_bundle_of(shipment: Shipment, imports: [Import], tasks: [Task]) -> Bool {
+// Whether the shipment is between the tasks of one need, and has only rows that are ready.
+spec fn is_bundle_of(shipment: Shipment, needs: [Need], tasks: [Task]) -> Bool {
   shipment.source < tasks.size
-    and (any one in imports {
+    and (any one in needs {
       one.source == shipment.source and one.reader == shipment.reader
     })
     and every row in shipment.rows {
-      any one in imports {
+      any one in needs {
         one.row == row
           and one.source <= shipment.source
           and tasks[one.source].thread == tasks[shipment.source].thread
@@ -195,31 +199,30 @@ spec fn is_shipped(row: u32, last: Int, shipments: [Shipment]) -> Bool {
   any shipment in shipments { shipment.rows.has(row) and shipment.reader <= last }
 }
 
-// `imports` are all that one thread reads of another's, between tasks, in the order of their
-// readers.
-fn bundle(imports: [Import], tasks: [Task]) -> List<Shipment> {
-  proved require are_by_reader(imports)
-  proved require every one in imports {
-    one.source < tasks.size and tasks[one.source].thread == tasks[imports[0].source].thread
+// `needs` are all that one thread reads of another's, in the order of their readers.
+fn bundle(needs: [Need], tasks: [Task]) -> List<Shipment> {
+  proved require are_by_reader(needs)
+  proved require every one in needs {
+    one.source < tasks.size and tasks[one.source].thread == tasks[needs[0].source].thread
   }
 
-  claim every shipment in result { is_bundle_of(shipment, imports, tasks) }
-  claim every one in imports { is_shipped(one.row, one.reader, result) }
+  claim every shipment in result { is_bundle_of(shipment, needs, tasks) }
+  claim every one in needs { is_shipped(one.row, one.reader, result) }
 
-  var by_source = copy imports
+  var by_source = copy needs
   by_source.sort_by_int(one => one.source)
   var shipments = List<Shipment>(), sent = 0, first = 0
-  while first < imports.size {
-    invariant every shipment in shipments { is_bundle_of(shipment, imports, tasks) }
+  while first < needs.size {
+    invariant every shipment in shipments { is_bundle_of(shipment, needs, tasks) }
     invariant every one in by_source[..sent] {
-      first > 0 and is_shipped(one.row, imports[first - 1].reader, shipments)
+      first > 0 and is_shipped(one.row, needs[first - 1].reader, shipments)
     }
 
-    invariant every one in imports[..first] { is_shipped(one.row, one.reader, shipments) }
+    invariant every one in needs[..first] { is_shipped(one.row, one.reader, shipments) }
 
     // The reader has to wait for this task anyway.
-    reader = imports[first].reader
-    together = imports[first..][..imports[first..].partition_point(one => one.reader == reader)]
+    reader = needs[first].reader
+    together = needs[first..][..needs[first..].partition_point(one => one.reader == reader)]
     source = together.map(one => one.source).max() else panic("it has the first")
     ready = by_source.partition_point(one => one.source <= source)
     if ready > sent {
