@@ -1,9 +1,5 @@
 import ./floats { have_same_bits }
-import ./samples { Sample, random_loads }
-
-fn matrix_of(size: Size, entries: [(u32, u32, F64)]) -> Matrix {
-  Matrix(size, entries.map(((row, column, value)) => Entry { row, column, value }))
-}
+import ./samples { Sample, matrix_of, random_loads }
 
 test "solves equations whose entries come in any order" {
   matrix = matrix_of(3, [(2, 2, 4.0), (2, 1, -1.0), (0, 0, 2.0), (1, 1, 1.0), (2, 0, 3.0)])

@@ -26,6 +26,11 @@ pub fn Sample.matrix(self) -> Matrix {
   Matrix(@size, entries)
 }
 
+// Each entry is a row, a column and a value.
+pub fn matrix_of(size: Size, entries: [(u32, u32, F64)]) -> Matrix {
+  Matrix(size, entries.map(((row, column, value)) => Entry { row, column, value }))
+}
+
 // Returns a matrix in which row r reads the rows in `reads[r]`.
 pub fn with_pattern(reads: [List<u32>]) -> Matrix {
   var entries = List<Entry>()
