@@ -8,15 +8,14 @@ import sys
 import tempfile
 from pathlib import Path
 
-BUILDING = Path(__file__).resolve().parent.parent / "examples" / "building.py"
-PROGRAM = Path(os.environ["PROGRAM"]).resolve()
+sys.path.insert(0, str(Path(__file__).resolve().parent.parent / "test"))
+from support import finish, start, write_large_building
 
 with tempfile.TemporaryDirectory() as folder:
-    subprocess.run([sys.executable, BUILDING, "30", "30", "60", "1"], cwd=folder, check=True)
-    Path(folder, "masses.txt").write_text("1e-5 1e-4 9.81\n" * 54_000)
+    os.chdir(folder)
     record = "".join(f"{math.sin(0.03 * step):.5f}\n" for step in range(20_000))
-    command = [PROGRAM, *"--shake masses.txt --dt 0.01 --peaks building.mtx -".split()]
-    peaks = subprocess.check_output(command, input=record, text=True, cwd=folder, timeout=600)
+    child = start(f"{write_large_building()} - --peaks", stdin=subprocess.PIPE, stderr=None)
+    peaks, _ = finish(child, input=record, timeout=600)
 
 assert len(peaks.splitlines()) == 54_000
 megabytes = resource.getrusage(resource.RUSAGE_CHILDREN).ru_maxrss // 1024

@@ -1,9 +1,10 @@
 #!/usr/bin/env python3
 """Checks that the report gives the same work the same time, so that its speedups are real."""
-import os
 import random
 import subprocess
 from pathlib import Path
+
+from support import check_least_times, read_report, run, write_matrix
 
 # A core's cache holds these equations, but not the copy for the plain check as well.
 ROWS, WIDTH, TERMS = 8192, 512, 14
@@ -13,31 +14,25 @@ def write_files():
     entries = []
     for row in range(1, ROWS + 1):
         columns = [row - back for back in range(WIDTH, WIDTH + TERMS) if back < row]
-        entries += [f"{row} {column} {random.uniform(-1, 1) / TERMS:.3f}" for column in columns]
-        entries.append(f"{row} {row} 2")
-    header = ["%%MatrixMarket matrix coordinate real general", f"{ROWS} {ROWS} {len(entries)}"]
-    Path("matrix").write_text("\n".join(header + entries))
+        entries += [(row, column, round(random.uniform(-1, 1) / TERMS, 3)) for column in columns]
+        entries.append((row, row, 2))
+    write_matrix(ROWS, entries)
     Path("long").write_text(("1 " * ROWS + "\n") * 512)
     Path("short").write_text(("1 " * ROWS + "\n") * 64)
 
 
 def time_per_step(method, arguments):
-    command = [os.environ["PROGRAM"], "matrix", *arguments.split()]
-    run = subprocess.run(
-        command, stdout=subprocess.DEVNULL, stderr=subprocess.PIPE, text=True, timeout=120, check=True
-    )
-    [line] = [line for line in run.stderr.splitlines() if line.startswith(method)]
-    return float(line.split()[-2])
+    _, errors = run(f"matrix {arguments}", stdout=subprocess.DEVNULL)
+    return read_report(errors).costs[method].us_per_step
 
 
 def check_alike(most_ratio, *cases):
-    """Other programs can only add to a time, so each case counts with the least of many runs."""
-    least = [float("inf")] * len(cases)
-    for runs in range(1, 41):
-        least = [min(time, time_per_step(*case)) for time, case in zip(least, cases)]
-        if runs >= 8 and max(least) <= most_ratio * min(least):
-            return
-    raise AssertionError(f"{cases} took {least} us a step")
+    check_least_times(
+        f"us a step for {cases}",
+        measure=lambda: [time_per_step(*case) for case in cases],
+        are_right=lambda *least: max(least) <= most_ratio * min(least),
+        fewest_runs=8,
+    )
 
 
 random.seed(1)

@@ -1,12 +1,12 @@
 #!/usr/bin/env python3
 """Checks that a run stays within the memory that README.md gives."""
-import os
 import random
 import re
-import subprocess
 from pathlib import Path
 
-README = (Path(__file__).resolve().parent.parent / "README.md").read_text()
+from support import ROOT, peak_bytes_and_report, write_matrix
+
+README = (ROOT / "README.md").read_text()
 SOLVES = ["loads", "loads --both", "ground --shake masses --dt 1"]
 
 # README.md's table, which has a column for each of SOLVES.
@@ -16,15 +16,16 @@ FIGURES = {
 }
 
 
-def write_matrix(rows, reads):
+def write_pattern(rows, reads):
     """Returns the number of entries. Lines and numbers are about as long as README.md allows."""
-    entries = sum(len(reads(row)) + 1 for row in range(1, rows + 1))
-    with open("matrix", "w") as out:
-        out.write(f"%%MatrixMarket matrix coordinate real general\n{rows} {rows} {entries}\n")
+    def entries():
         for row in range(1, rows + 1):
-            out.writelines(f"{row:11} {column:11} {-1e-7 / 3:25}\n" for column in reads(row))
-            out.write(f"{row:11} {row:11} {3e3:25}\n")
-    return entries
+            yield from ((row, column, -1e-7 / 3) for column in reads(row))
+            yield row, row, 3e3
+
+    count = sum(len(reads(row)) + 1 for row in range(1, rows + 1))
+    write_matrix(rows, entries(), count, line="{:11} {:11} {:25}")
+    return count
 
 
 def write_numbers(name, lines, numbers):
@@ -43,15 +44,9 @@ def write_steps(rows, steps, has_one_load=False):
 
 
 def taken_and_allowed(entries, solves, options, cores=4):
-    """Both are in bytes. A child's peak is never below this script's own, so keep that low."""
-    command = [os.environ["PROGRAM"], "matrix", *solves.split(), *options.split()]
-    pipes = dict(stdout=subprocess.DEVNULL, stderr=subprocess.PIPE, text=True)
-    with subprocess.Popen(command, **pipes, env={**os.environ, "STET_CORES": str(cores)}) as child:
-        report = child.stderr.read()
-        _, status, usage = os.wait4(child.pid, 0)
-    assert status == 0, f"{command}: {report}"
-
-    rows, levels, steps, threads = map(int, re.findall(r"\d+", report.replace(",", ""))[:4])
+    """Both are in bytes."""
+    taken, report = peak_bytes_and_report(f"matrix {solves} {options}", cores=cores)
+    rows, levels, steps, threads = report.rows, report.levels, report.steps, report.threads
     watched = re.search(r"--watch (\S+)", options)
     printed_steps = 0 if "--peaks" in options else steps
     printed_rows = watched[1].count(",") + 1 if watched else rows
@@ -71,7 +66,7 @@ def taken_and_allowed(entries, solves, options, cores=4):
         "displacement that's printed": printed_steps * printed_rows,
     }
     column = SOLVES.index(solves)
-    return usage.ru_maxrss * 1024, sum(counts[name] * row[column] for name, row in FIGURES.items())
+    return taken, sum(counts[name] * row[column] for name, row in FIGURES.items())
 
 
 def check(name, entries, solves, options, cores=4):
@@ -80,7 +75,7 @@ def check(name, entries, solves, options, cores=4):
 
 
 def check_added_threads(rows):
-    entries = write_matrix(rows, lambda row: [])
+    entries = write_pattern(rows, lambda row: [])
     write_steps(rows, 16)
     for solves in SOLVES:
         for options in "--watch 1", "--peaks":
@@ -90,7 +85,7 @@ def check_added_threads(rows):
 
 
 def check_drawn_options(name, rows, steps, reads):
-    entries = write_matrix(rows, reads)
+    entries = write_pattern(rows, reads)
     for solves in SOLVES:
         write_steps(rows, steps, has_one_load=random.random() < 0.5)
         for threads in 1, random.randint(2, 8), random.choice([16, 64, 256]):
@@ -108,12 +103,12 @@ def level_before(row, width):
 
 def check_printing():
     """Here most of the memory is for what's printed: first by the step, and then by the core."""
-    entries = write_matrix(4100, lambda row: [])
+    entries = write_pattern(4100, lambda row: [])
     write_steps(4100, 1)
     write_numbers("ground", 4000, [0.1])
     check("many steps", entries, SOLVES[2], "-t 1")
 
-    entries = write_matrix(270_000, lambda row: [])
+    entries = write_pattern(270_000, lambda row: [])
     write_steps(270_000, 1)
     Path("ground").write_text("0.1\n" * 32)
     with open("loads", "w") as out:

@@ -1,14 +1,12 @@
 #!/usr/bin/env python3
 """Runs the built program on real threads, and compares its bits with a solve written in Python."""
-import os
 import random
 import subprocess
-import sys
 import time
 from array import array
 from pathlib import Path
 
-EXAMPLES = Path(__file__).resolve().parent.parent / "examples"
+from support import TIMEOUT, finish, run, start, write_example, write_matrix
 
 
 def reference(matrix, loads):
@@ -34,10 +32,8 @@ def reference(matrix, loads):
 def check(name, matrix, loads, option_sets):
     expected = reference(matrix, loads)
     for options in option_sets:
-        command = [os.environ["PROGRAM"], matrix, loads, *options.split()]
-        run = subprocess.run(command, capture_output=True, text=True, timeout=120)
-        assert run.returncode == 0, f"{name} {options}: {run.stderr}"
-        printed = array("d", map(float, run.stdout.split())).tobytes()
+        output, _ = run(f"{matrix} {loads} {options}")
+        printed = array("d", map(float, output.split())).tobytes()
         assert printed == expected, f"{name} {options}: the displacements differ"
 
 
@@ -45,11 +41,10 @@ def check_pattern(name, size, steps, reads):
     entries = []
     for row in range(1, size + 1):
         columns = set(reads(row)) if row > 1 else ()
-        entries += [f"{row} {column} {random.uniform(-1, 1) / len(columns)}" for column in columns]
-        entries.append(f"{row} {row} {random.uniform(1, 2)}")
+        entries += [(row, column, random.uniform(-1, 1) / len(columns)) for column in columns]
+        entries.append((row, row, random.uniform(1, 2)))
     random.shuffle(entries)
-    header = ["%%MatrixMarket matrix coordinate real general", f"{size} {size} {len(entries)}"]
-    Path("matrix").write_text("\n".join(header + entries))
+    write_matrix(size, entries)
     Path("loads").write_text(
         "\n".join(" ".join(str(random.uniform(-1, 1)) for _ in range(size)) for _ in range(steps))
     )
@@ -57,43 +52,38 @@ def check_pattern(name, size, steps, reads):
 
 
 def check_building(sizes, option_sets):
-    subprocess.run([sys.executable, EXAMPLES / "building.py", *sizes.split()], check=True)
+    write_example("building.py", sizes)
     check(f"building {sizes}", "building.mtx", "quake.txt", option_sets)
 
 
 def check_frame(sizes, option_sets):
-    subprocess.run([sys.executable, EXAMPLES / "frame.py", *sizes.split()], check=True)
+    write_example("frame.py", sizes)
     check(f"frame {sizes}", "frame.mtx", "sway.txt", option_sets)
 
 
 def check_lost_output(matrix, loads):
-    command = [os.environ["PROGRAM"], matrix, loads]
+    files = f"{matrix} {loads}"
     with open("/dev/full", "w") as full:
-        run = subprocess.run(command, stdout=full, stderr=subprocess.PIPE, text=True, timeout=120)
-    assert run.returncode == 3 and "the output is incomplete" in run.stderr, run
+        _, errors = run(files, exit_code=3, stdout=full)
+        assert "the output is incomplete" in errors, errors
+        run(files, exit_code=3, stdout=subprocess.DEVNULL, stderr=full)
 
-    with open("/dev/full", "w") as full:
-        run = subprocess.run(command, stdout=subprocess.DEVNULL, stderr=full, timeout=120)
-    assert run.returncode == 3, f"the comparison was lost, and the exit code is {run.returncode}"
-
-    with subprocess.Popen(command, stdout=subprocess.PIPE, stderr=subprocess.PIPE) as run:
-        run.stdout.read(1_000_000)
-        run.stdout.close()
-        assert run.wait(timeout=120) == 3 and b"the output is incomplete" in run.stderr.read()
+    with start(files) as child:
+        child.stdout.read(1_000_000)
+        child.stdout.close()
+        assert child.wait(TIMEOUT) == 3 and "the output is incomplete" in child.stderr.read()
 
 
 def check_pipe(matrix, loads):
     """The input stalls for long enough that the threads sleep. A bad last line leaves no output."""
-    text = Path(loads).read_bytes()
-    command = [os.environ["PROGRAM"], matrix, "-"]
-    whole = subprocess.run(command, input=text, capture_output=True, timeout=120, check=True).stdout
-    for ending, exit_code, expected in (b"", 0, whole), (b"1 x", 2, b""):
-        pipes = dict(stdin=subprocess.PIPE, stdout=subprocess.PIPE, stderr=subprocess.PIPE)
-        with subprocess.Popen(command, **pipes) as run:
-            run.stdin.write(text[:len(text) // 2])
-            time.sleep(0.2)
-            printed, errors = run.communicate(text[len(text) // 2:] + ending, timeout=120)
-        assert (run.returncode, printed) == (exit_code, expected), errors
+    text = Path(loads).read_text()
+    whole, _ = run(f"{matrix} -", input=text)
+    for ending, exit_code, expected in ("", 0, whole), ("1 x", 2, ""):
+        child = start(f"{matrix} -", stdin=subprocess.PIPE)
+        child.stdin.write(text[:len(text) // 2])
+        time.sleep(0.2)
+        printed, errors = finish(child, exit_code, input=text[len(text) // 2:] + ending)
+        assert printed == expected, errors
 
 
 random.seed(1)

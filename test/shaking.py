@@ -1,17 +1,15 @@
 #!/usr/bin/env python3
 """Runs both solves and shaken histories on real threads, and compares their bits with Python's."""
-import os
 import random
 import re
-import resource
 import subprocess
-import sys
 import textwrap
 import time
 from array import array
 from pathlib import Path
 
-EXAMPLES = Path(__file__).resolve().parent.parent / "examples"
+from support import PROGRAM, ROOT, check_least_times, peak_bytes_and_report
+from support import read_report, run, write_example, write_large_building
 
 
 def read_numbers(name):
@@ -51,13 +49,11 @@ def shake(solve, masses, seconds, record):
         yield u
 
 
-def run(arguments, notice=""):
+def printed(arguments, notice=""):
     """`notice` is all that standard error should have before the report."""
-    command = [os.environ["PROGRAM"], *arguments.split()]
-    done = subprocess.run(command, capture_output=True, text=True, timeout=120)
-    assert done.returncode == 0, f"{arguments}: {done.stderr}"
-    assert re.match(re.escape(notice) + r"[\d,]+ rows", done.stderr), f"{arguments}: {done.stderr}"
-    return [[float(word) for word in line.split()] for line in done.stdout.splitlines()]
+    output, errors = run(arguments)
+    assert read_report(errors).preamble == notice, f"{arguments}: {errors}"
+    return [[float(word) for word in line.split()] for line in output.splitlines()]
 
 
 def bits(lines):
@@ -82,7 +78,7 @@ def check_until(arguments, history, rows):
     ]:
         for threads in "", "-t 1", "-t 3 --grain 1":
             command = f"{arguments} --until {limit} {options} {threads}"
-            assert bits(run(command, notice)) == bits(expected), f"{command}: the numbers differ"
+            assert bits(printed(command, notice)) == bits(expected), f"{command}: the numbers differ"
 
 
 def check(arguments, history):
@@ -100,7 +96,7 @@ def check(arguments, history):
         # More threads than cores make every barrier slow, so they get just one run.
         for threads in ["", "-t 1", "-t 3 --grain 1"] + ([] if options else ["-t 9 --grain 16"]):
             command = f"{arguments} {options} {threads}"
-            assert bits(run(command)) == bits(expected), f"{command}: the numbers differ"
+            assert bits(printed(command)) == bits(expected), f"{command}: the numbers differ"
 
 
 def check_both(matrix, loads):
@@ -113,69 +109,50 @@ def check_shake(matrix, seconds):
     check(f"--shake masses.txt --dt {seconds} {matrix} ground.txt", history)
 
 
-def write_example(name, sizes):
-    subprocess.run([sys.executable, EXAMPLES / name, *sizes.split()], check=True)
-
-
 def check_memory():
     """Keeping every row of these steps would take 430 MB."""
-    write_example("building.py", "30 30 60 1")
-    Path("masses.txt").write_text("1e-5 1e-4 9.81\n" * 54_000)
+    shake = write_large_building()
     Path("ground.txt").write_text("0.1\n" * 1000)
     for options in "--watch 54000", "--watch 54000 --peaks":
-        run(f"--shake masses.txt --dt 0.01 -t 2 {options} building.mtx ground.txt")
-    assert resource.getrusage(resource.RUSAGE_CHILDREN).ru_maxrss < 150 * 1024
+        taken, report = peak_bytes_and_report(f"{shake} ground.txt -t 2 {options}")
+        assert taken < 150 << 20 and report.preamble == "", f"{options}: {taken:,} bytes, {report}"
 
 
-def check_time_saved():
+def check_time_saved(shake):
     """Solving the whole of the long record would take 100 times as long as the short one."""
-    write_example("building.py", "30 30 60 1")
-    Path("masses.txt").write_text("1e-5 1e-4 9.81\n" * 54_000)
     start = "0.1\n" * 199 + "1e9\n"
     Path("short.txt").write_text(start)
     Path("long.txt").write_text(start + "0.1\n" * 19_800)
 
     def seconds(arguments, notice=""):
         began = time.monotonic()
-        run(f"--shake masses.txt --dt 0.01 --watch 54000 -t 2 building.mtx {arguments}", notice)
+        _, errors = run(f"{shake} {arguments} --watch 54000 -t 2")
+        assert read_report(errors).preamble == notice, errors
         return time.monotonic() - began
 
-    # Other programs can only add to a time, so each counts with the least of several.
     notice = "Stopped at step 200: row 54000 passed the limit.\n"
-    short = stopped = float("inf")
-    for runs in range(1, 21):
-        short = min(short, seconds("short.txt"))
-        stopped = min(stopped, seconds("long.txt --until 1", notice))
-        if runs >= 5 and stopped < 2 * short:
-            return
-    raise AssertionError(f"stopping took {stopped} s, and the short record {short} s")
-
-
-def check_early_overflow():
-    """The rest of this record takes a fraction of a second to read, and minutes to solve."""
-    write_example("building.py", "30 30 60 1")
-    Path("masses.txt").write_text("1e-5 1e-4 9.81\n" * 54_000)
-    Path("ground.txt").write_text("1e308\n" + "0.1\n" * 19_999)
-    arguments = "--shake masses.txt --dt 0.01 --peaks -t 2 building.mtx ground.txt"
-
-    # The limit is on CPU time, which other tests don't add to.
-    done = subprocess.run(
-        [os.environ["PROGRAM"], *arguments.split()],
-        capture_output=True,
-        text=True,
-        timeout=120,
-        preexec_fn=lambda: resource.setrlimit(resource.RLIMIT_CPU, (5, 5)),
+    check_least_times(
+        "seconds for the short record, and for stopping",
+        measure=lambda: [seconds("short.txt"), seconds("long.txt --until 1", notice)],
+        are_right=lambda short, stopped: stopped < 2 * short,
+        fewest_runs=5,
+        most_runs=20,
     )
-    message = "fewwaits: step 1: the displacement of row 1 overflows\n"
-    assert (done.returncode, done.stdout, done.stderr) == (1, "", message), done
+
+
+def check_early_overflow(shake):
+    """The rest of this record takes a fraction of a second to read, and minutes to solve."""
+    Path("ground.txt").write_text("1e308\n" + "0.1\n" * 19_999)
+    streams = run(f"{shake} ground.txt --peaks -t 2", exit_code=1, cpu_seconds=5)
+    assert streams == ("", "fewwaits: step 1: the displacement of row 1 overflows\n"), streams
 
 
 def check_readme():
     """README.md shows each command after a dollar sign, and then its output up to the report."""
-    readme = (EXAMPLES.parent / "README.md").read_text()
+    readme = (ROOT / "README.md").read_text()
     shown = re.findall(r"^    \$ (.*)\n((?:    [^$].*\n)+)", readme, re.MULTILINE)
     assert len(shown) == 4
-    places = {"./fewwaits": os.environ["PROGRAM"], "../examples/tower.py": EXAMPLES / "tower.py"}
+    places = {"./fewwaits": PROGRAM, "../examples/tower.py": ROOT / "examples/tower.py"}
     for command, output in shown:
         words = [places.get(word, word) for word in command.split()]
         pipes = dict(stdout=subprocess.PIPE, stderr=subprocess.STDOUT)
@@ -186,8 +163,9 @@ def check_readme():
 
 random.seed(1)
 check_memory()
-check_time_saved()
-check_early_overflow()
+large = write_large_building()
+check_time_saved(large)
+check_early_overflow(large)
 check_readme()
 
 write_example("tower.py", "6 6 12 300 0.01")

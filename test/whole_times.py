@@ -2,8 +2,9 @@
 """Checks that the report leaves out no solving. On one core, threads can't beat a single thread."""
 import os
 import random
-import subprocess
 from pathlib import Path
+
+from support import check_least_times, read_report, run, write_matrix
 
 CORE = max(os.sched_getaffinity(0))
 
@@ -11,39 +12,28 @@ CORE = max(os.sched_getaffinity(0))
 def write_structures(count, rows, terms, steps):
     """Half of the rows read `terms` of the other half, each within its own structure."""
     half, size = rows // 2, rows // 2 // count
-    entries = [f"{row} {row} 2\n" for row in range(1, rows + 1)]
+    entries = [(row, row, 2) for row in range(1, rows + 1)]
     for row in range(half):
         columns = random.sample(range(1, size + 1), terms)
-        entries += [f"{half + row + 1} {row // size * size + column} 0.01\n" for column in columns]
-    header = f"%%MatrixMarket matrix coordinate real general\n{rows} {rows} {len(entries)}\n"
-    Path("matrix").write_text(header + "".join(entries))
+        entries += [(half + row + 1, row // size * size + column, 0.01) for column in columns]
+    write_matrix(rows, entries)
     Path("loads").write_text(("1 " * rows + "\n") * steps)
     Path("masses").write_text("1e-5 1e-4 1\n" * rows)
     Path("ground").write_text("0.1\n" * steps)
 
 
 def times(arguments):
-    done = subprocess.run(
-        [os.environ["PROGRAM"], "matrix", "--watch", "1", *arguments.split()],
-        capture_output=True,
-        text=True,
-        timeout=120,
-        check=True,
-        env={**os.environ, "STET_CORES": "1"},
-        preexec_fn=lambda: os.sched_setaffinity(0, [CORE]),
-    )
-    return [float(line.split()[-1]) for line in done.stderr.splitlines()[2:6]]
+    _, errors = run(f"matrix --watch 1 {arguments}", cores=1, pinned_to=[CORE])
+    return [cost.total_ms for cost in read_report(errors).costs.values()]
 
 
 def check(arguments):
-    """Other programs can only add to a time, so each method counts with the least of many runs."""
-    least = [float("inf")] * 4
-    for runs in range(1, 41):
-        least = list(map(min, least, times(arguments)))
-        single, *threaded = least
-        if runs >= 3 and min(threaded) >= 0.9 * single:
-            return
-    raise AssertionError(f"{arguments}: one thread took {single} ms, and several {threaded}")
+    check_least_times(
+        f"each method's ms for {arguments}",
+        measure=lambda: times(arguments),
+        are_right=lambda single, *threaded: min(threaded) >= 0.9 * single,
+        fewest_runs=3,
+    )
 
 
 random.seed(1)
