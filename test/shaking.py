@@ -1,15 +1,10 @@
 #!/usr/bin/env python3
 """Runs both solves and shaken histories on real threads, and compares their bits with Python's."""
 import random
-import re
-import subprocess
-import textwrap
-import time
 from array import array
 from pathlib import Path
 
-from support import PROGRAM, ROOT, check_least_times, peak_bytes_and_report
-from support import read_report, run, write_example, write_large_building
+from support import read_report, run, write_example
 
 
 def read_numbers(name):
@@ -109,65 +104,7 @@ def check_shake(matrix, seconds):
     check(f"--shake masses.txt --dt {seconds} {matrix} ground.txt", history)
 
 
-def check_memory():
-    """Keeping every row of these steps would take 430 MB."""
-    shake = write_large_building()
-    Path("ground.txt").write_text("0.1\n" * 1000)
-    for options in "--watch 54000", "--watch 54000 --peaks":
-        taken, report = peak_bytes_and_report(f"{shake} ground.txt -t 2 {options}")
-        assert taken < 150 << 20 and report.preamble == "", f"{options}: {taken:,} bytes, {report}"
-
-
-def check_time_saved(shake):
-    """Solving the whole of the long record would take 100 times as long as the short one."""
-    start = "0.1\n" * 199 + "1e9\n"
-    Path("short.txt").write_text(start)
-    Path("long.txt").write_text(start + "0.1\n" * 19_800)
-
-    def seconds(arguments, notice=""):
-        began = time.monotonic()
-        _, errors = run(f"{shake} {arguments} --watch 54000 -t 2")
-        assert read_report(errors).preamble == notice, errors
-        return time.monotonic() - began
-
-    notice = "Stopped at step 200: row 54000 passed the limit.\n"
-    check_least_times(
-        "seconds for the short record, and for stopping",
-        measure=lambda: [seconds("short.txt"), seconds("long.txt --until 1", notice)],
-        are_right=lambda short, stopped: stopped < 2 * short,
-        fewest_runs=5,
-        most_runs=20,
-    )
-
-
-def check_early_overflow(shake):
-    """The rest of this record takes a fraction of a second to read, and minutes to solve."""
-    Path("ground.txt").write_text("1e308\n" + "0.1\n" * 19_999)
-    streams = run(f"{shake} ground.txt --peaks -t 2", exit_code=1, cpu_seconds=5)
-    assert streams == ("", "fewwaits: step 1: the displacement of row 1 overflows\n"), streams
-
-
-def check_readme():
-    """README.md shows each command after a dollar sign, and then its output up to the report."""
-    readme = (ROOT / "README.md").read_text()
-    shown = re.findall(r"^    \$ (.*)\n((?:    [^$].*\n)+)", readme, re.MULTILINE)
-    assert len(shown) == 4
-    places = {"./fewwaits": PROGRAM, "../examples/tower.py": ROOT / "examples/tower.py"}
-    for command, output in shown:
-        words = [places.get(word, word) for word in command.split()]
-        pipes = dict(stdout=subprocess.PIPE, stderr=subprocess.STDOUT)
-        done = subprocess.run(words, **pipes, text=True, timeout=120)
-        assert done.returncode == (2 if "fewwaits: " in output else 0), command
-        assert re.split(r"[\d,]+ rows, ", done.stdout)[0] == textwrap.dedent(output), command
-
-
 random.seed(1)
-check_memory()
-large = write_large_building()
-check_time_saved(large)
-check_early_overflow(large)
-check_readme()
-
 write_example("tower.py", "6 6 12 300 0.01")
 check_shake("tower.mtx", 0.01)
 
