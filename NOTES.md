@@ -38,14 +38,20 @@ None.
   file's entries doesn't change a bit of the result.
 - Only a displacement has to be finite. A velocity or an acceleration that overflows is reported at
   the next step, whose displacement it spoils, and not at all if there's no next step.
+- A bad line of loads, wherever it is, is reported in place of an overflow or a stop.
+- `--until` names the first row that passed in the order of `--watch`, or else the lowest, on
+  standard error before the report. In a peak, 0 ties with -0.
 - An overflow in the very step that passes the limit is reported as an overflow, in any row.
-- If a step comes out differently when it's solved again for printing, which only a bug can cause,
-  the command exits with 1. Earlier steps may have been printed by then.
+- Steps whose loads take far less memory than their displacements are solved again for printing. If
+  one then comes out differently, which only a bug can cause, the command exits with 1. Earlier
+  steps may have been printed by then.
 - Displacements are printed as the shortest decimals that read back the same, including `-0`.
 
 ### Threads and the report
 - Threads may outnumber the cores. Those that would get no rows aren't started, and the report
   counts only those that are. With `--both`, the forward solve's levels decide how many that is.
+- With `--both`, the report counts the levels, waits and time of both solves, and the matrix's own
+  rows. The forward results have to match plain substitution too.
 - The barrier version runs the division that was chosen for signals, so that both compute the same
   rows on the same threads. Barriers keep their cost on one thread.
 - Every threaded method takes a brief lock to copy numbers between threads, which orders no rows
@@ -61,8 +67,12 @@ None.
 - The loads and the masses may begin with a byte-order mark. The matrix may not.
 - A matrix can have up to 4,294,967,295 rows, since a row's number has 32 bits. The threads' spare
   slots come out of that: 32 for each, and 32 more. With `--both`, each row counts twice.
-- In a comment that states a step, `dt` is in lower case. A number that no `--dt` could equal, such
-  as `0`, `-1` or `1e999`, contradicts them all. `inf` and `nan` aren't numbers, and state nothing.
-- An item of `--watch` has only digits, with no sign or space.
+- A comment states a step if it comes before the line of sizes, and its only words after the `%` are
+  `dt`, in lower case, and a number. `--dt` has to equal every such number, so `0`, `-1` or `1e999`
+  contradicts them all. `inf` and `nan` state nothing. Without `--shake`, no comment means anything.
+- `SECONDS` and `LIMIT` are finite and above 0.
+- An item of `--watch` has only digits, with no sign or space. A row outside the matrix, a repeat or
+  an empty item is refused.
+- An option that takes a value is refused the second time even if the value is the same.
 - A pipe of loads has to end before anything is printed. A bad line may be found only when the run
   reaches it. Loads are read some lines ahead, so from a pipe its report may wait for more input.

@@ -73,7 +73,7 @@ def check_until(arguments, history, rows):
     ]:
         for threads in "", "-t 1", "-t 3 --grain 1":
             command = f"{arguments} --until {limit} {options} {threads}"
-            assert bits(printed(command, notice)) == bits(expected), f"{command}: the numbers differ"
+            assert bits(printed(command, notice)) == bits(expected), f"{command}: the bits differ"
 
 
 def check(arguments, history):
@@ -91,7 +91,7 @@ def check(arguments, history):
         # More threads than cores make every barrier slow, so they get just one run.
         for threads in ["", "-t 1", "-t 3 --grain 1"] + ([] if options else ["-t 9 --grain 16"]):
             command = f"{arguments} {options} {threads}"
-            assert bits(printed(command)) == bits(expected), f"{command}: the numbers differ"
+            assert bits(printed(command)) == bits(expected), f"{command}: the bits differ"
 
 
 def check_both(matrix, loads):
